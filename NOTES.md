@@ -1,0 +1,23 @@
+# Notes
+
+## Open questions about the spec
+- **Is "one element" one shot's smoke, or all smoke?** It's one shot's. A list may ask for darker
+  smoke in one shot and lighter smoke in another.
+- **Does a sequence note cover a shot that's added later?** No. It covers the sequence's shots that
+  have its element when it's posted, since those are what the reviewer saw.
+- **Does an overruled shot count as excused?** No. The sequence note stays incomplete until its
+  author or a supervisor excuses that shot.
+- **Does a change to the order of authority reach back?** No. A note keeps the rank that its author
+  had when they posted it, even after they leave the crew.
+- **How is an author told?** By a notice that they fetch from the service. It sends no mail.
+- **When does a shot "keep swinging"?** From the second reversal of one quality of one element, as
+  in darker, lighter, darker.
+
+## Rules that must always hold
+1. My list never holds opposing live notes about the same quality of one element.
+2. My note is only overruled by a higher rank, a supervisor's ruling or my own change of mind. A
+   clash between equals goes to a supervisor.
+3. An overruled note stays on record, and its author is told.
+4. A sequence note is complete only when each shot it covers is done or excused.
+5. The two versions that I'm shown as a bracket really were judged to be off in opposite directions.
+6. Nobody outside a production's crew sees or changes it, and only its supervisors set it up.
