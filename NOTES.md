@@ -21,3 +21,8 @@
 4. A sequence note is complete only when each shot it covers is done or excused.
 5. The two versions that I'm shown as a bracket really were judged to be off in opposite directions.
 6. Nobody outside a production's crew sees or changes it, and only its supervisors set it up.
+
+## Other rules
+- A supervisor can add any account to the crew by its name, without being asked. That shows them
+  nothing of the person's other productions.
+- A production always has at least one supervisor. Its founder is the first, with rank 0.

@@ -1,10 +1,17 @@
-// The routes for productions.
+// The routes for productions and their crews.
 import json { Json }
 import server/http { Created, Reply, Request, Response, SignedIn }
 import server/verbs { Verbs }
-import ./state { database, Title }
+import ./paging { Listing, Paging }
+import ./state { database, Person, Rank, Role, Title }
 
-pub fn add_routes(edit router: http.Router<Text>) { router.write("POST /productions", create) }
+pub fn add_routes(edit router: http.Router<Text>) {
+  router.write("POST /productions", create)
+  router.read("GET /productions", list)
+  router.read("GET /productions/:production/crew", list_crew)
+  router.write("PUT /productions/:production/crew/:name", put_person)
+  router.write("DELETE /productions/:production/crew/:name", remove_person)
+}
 
 data NewProduction is Json { title: Title }
 data ProductionView is Json { id: Text, title: Text }
@@ -13,5 +20,54 @@ fn create(caller: SignedIn<Text>, request: Request, new: NewProduction) -> Respo
   database.write(request, caller, (state, tx) => {
     id = state.add_production(edit tx, new.title)
     Created(ProductionView { id, title: new.title }).respond()
+  })
+}
+
+fn list(caller: SignedIn<Text>, request: Request, paging: Paging) -> Listing<ProductionView> {
+  database.read(request, state => {
+    page = state.productions_of(caller, paging)
+    Listing {
+      items: page.items.map(((id, title)) => ProductionView { id, title }),
+      next: page.next,
+    }
+  })
+}
+
+data PersonView is Json { name: Text, role: Role, rank: Int }
+data CrewView is Json { crew: List<PersonView> }
+
+fn view_of(person: Person) -> PersonView {
+  PersonView { name: person.name, role: person.role, rank: person.rank }
+}
+
+// The crew is listed in its order of authority.
+fn list_crew(caller: SignedIn<Text>, request: Request, production: Str) -> CrewView {
+  database.read(request, state => {
+    crew = state.current_crew(state.viewer(caller, production))
+    CrewView { crew: crew.sorted_by(person => (-person.rank, person.name[..])).map(view_of) }
+  })
+}
+
+type CurrentRole = Role where it != :former, "must be supervisor, reviewer or artist"
+data Seat is Json { role: CurrentRole, rank: Rank = 0 }
+
+fn put_person(
+  caller: SignedIn<Text>,
+  request: Request,
+  production: Str,
+  name: Str,
+  seat: Seat,
+) -> Response {
+  database.write(request, caller, (state, tx) => {
+    viewer = state.writer(tx, production)
+    http.json_of(200, view_of(state.put_person(edit tx, viewer, name, seat.role, seat.rank)))
+  })
+}
+
+fn remove_person(caller: SignedIn<Text>, request: Request, production: Str, name: Str) -> Response {
+  database.write(request, caller, (state, tx) => {
+    viewer = state.writer(tx, production)
+    _ = state.put_person(edit tx, viewer, name, :former, 0)
+    http.empty(204)
   })
 }

@@ -1,5 +1,6 @@
+import tasks
 import server/scenarios { anonymous }
-import ./helpers { sign_up, with_server }
+import ./helpers { founder, sign_up, with_server }
 
 with scenarios
 
@@ -21,5 +22,44 @@ test "an account starts at most 100 productions" {
 
     expect sue.post("/productions", `{"title":"A"}`).text_at("error") == "over_quota"
     expect sign_up("bo").post("/productions", `{"title":"A"}`).status() == 201
+  })
+}
+
+test "the crew is listed in its order of authority" {
+  with_server(() => {
+    sue = founder("sue")
+    _ = sue.hire("ann", "reviewer", 5)
+    dee = sue.hire("dee", "reviewer", 9)
+    expect dee.client.get("/productions").text_at("items.0.title") == "sue's film"
+    crew = dee.get("/crew")
+    expect [0, 1, 2].map(i => crew.text_at("crew.{i}.name")) == ["dee", "ann", "sue"]
+  })
+}
+
+test "only a supervisor changes the crew, and someone who is removed is shut out" {
+  with_server(() => {
+    sue = founder("sue")
+    ann = sue.hire("ann", "reviewer", 5)
+    expect ann.put("/crew/ann", `{"role":"reviewer","rank":99}`).status() == 403
+    expect ann.delete("/crew/sue").status() == 403
+    expect sue.put("/crew/nobody", `{"role":"artist"}`).status() == 404
+    expect sue.put("/crew/ann", `{"role":"former"}`).status() == 400
+
+    expect sue.delete("/crew/ann").status() == 204
+    expect ann.get("/crew").status() == 404
+    expect ann.client.get("/productions").int_at("items.size") == 0
+    expect sue.get("/crew").int_at("crew.size") == 1
+  })
+}
+
+test "when both supervisors step down at once, one has to stay" {
+  with_server(() => {
+    sue = founder("sue")
+    leaving = [(sue, "sue"), (sue.hire("sam", "supervisor"), "sam")]
+    statuses = simulate(only: [], () => {
+      tasks.map_index(2, i => leaving[i].0.delete("/crew/{leaving[i].1}").status())
+    })
+
+    expect statuses.sorted() == [204, 409]
   })
 }

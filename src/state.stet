@@ -1,6 +1,11 @@
 // The stored data, and the rules that every change has to follow.
+part access, setup
+
+import error
+import server/http
 import server/saved_state { Tx }
 import server/store
+import ./paging { Paging }
 import ./quotas
 
 pub type Title = Text
@@ -14,8 +19,27 @@ ProductionIndexes is store.Indexes<Text, Production> {
   fn add_keys(edit self, _id: Text, production: Production) { @founder.add(production.founder) }
 }
 
+// Someone who is taken off the crew keeps their row, as `former`, so that the record can name them.
+pub type Role = supervisor | reviewer | artist | former
+
+// A place in the order of authority. The higher rank wins.
+pub type Rank = Int where 0 <= it <= 100
+
+pub data Person { name: Text, role: Role, rank: Rank }
+
+data CrewIndexes { account: store.Index<Text> }
+
+CrewIndexes is store.Indexes<(Text, Text), Person> {
+  fn add_keys(edit self, key: (Text, Text), person: Person) {
+    if person.role != :former { @account.add(key.1) }
+  }
+}
+
+// Every key begins with a production's id.
 pub type State {
   productions: store.Table<Text, Production, store.InMemory, ProductionIndexes> = store.Table(),
+  // By account id.
+  crew: store.Table<(Text, Text), Person, store.InMemory, CrewIndexes> = store.Table(),
 }
 
 pub State is store.Tables
@@ -27,19 +51,20 @@ pub State is saved_state.Stored {
 
   fn rules(before: State, after: State, edit tx: Tx) {
     // A new table won't compile until it's listed here.
-    State { productions } = after
+    State { productions, crew } = after
 
     tx.guard_rule(
       "a production is never changed or removed",
       productions.all_old_rows(before.productions, _ => false),
     )
+
+    supervisors_set_up = crew.all_changes(before.crew, ((production, _), _, _) => {
+      before.role_of(production, tx.user_id) == :supervisor
+        or not before.productions.has(production)
+    })
+
+    tx.guard_rule("only a supervisor sets up a production", supervisors_set_up)
   }
 }
 
-// Returns the new production's id.
-pub fn State.add_production(edit self, edit tx: Tx, title: Title) -> Text {
-  quotas.check(:productions, @productions.count_by(it => it.founder, tx.user_id))
-  id = tx.new_id()
-  @productions.insert(id, Production { title, founder: tx.user_id })
-  id
-}
+fn State.role_of(self, production: Str, id: Str) -> Role? { @crew.get((production, id))?.role }

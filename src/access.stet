@@ -1,0 +1,37 @@
+// Who may do what. State's tables are private, and the methods that reach them take a Viewer and
+// use only the keys under its production.
+part of state
+
+// Someone who is on a production's crew now. Only this module can make one.
+pub check Viewer { pub readonly production: Text, pub readonly id: Text, person: Person }
+
+pub fn State.viewer(self, caller: http.SignedIn<Text>, production: Str) -> Viewer {
+  @admit(caller.id, production)
+}
+
+// The Viewer that a change is made for.
+pub fn State.writer(self, tx: Tx, production: Str) -> Viewer { @admit(tx.user_id, production) }
+
+// An outsider gets 404, as if the production didn't exist.
+fn State.admit(self, id: Str, production: Str) -> Viewer {
+  claim succeeds == (@crew.get((production, id)) is some(person) and person.role != :former)
+  claim if succeeds { result.production == production and result.id == id }
+
+  person = error.found(@crew.get((production, id)))
+  if person.role == :former { fail error.not_found() }
+  Viewer { production, id, person }
+}
+
+// Everyone on the crew may read. These are the things that take more.
+type Action = set_up
+
+table may(role: Role, action: Action) -> Bool {
+  :supervisor | _ => true
+  _           | _ => false
+}
+
+fn Viewer.permit(self, action: Action) {
+  if not may(@person.role, action) {
+    fail error.forbidden("Your role doesn't allow that.", code: "not_allowed")
+  }
+}

@@ -1,0 +1,33 @@
+// These tests find every route by themselves, and try each with generated requests.
+import server/access_test { Customer }
+import server/request_search
+import server/scenarios
+import ./helpers { founder, with_server }
+
+with scenarios
+
+// One production, with someone in each role.
+fn set_up_production(name: Str) -> Customer {
+  supervisor = founder(name)
+  reviewer = supervisor.hire("{name}reviewer", "reviewer")
+  artist = supervisor.hire("{name}artist", "artist")
+  spare = supervisor.hire("{name}spare", "supervisor")
+  removal = supervisor.client.new_request("DELETE", "{supervisor.base}/crew/{name}spare", "")
+  Customer {
+    people: [supervisor.client, reviewer.client, artist.client],
+    leavers: [(spare.client, removal)],
+  }
+}
+
+test "each route keeps productions apart" {
+  set_time_limit(5m)
+
+  // Accounts belong to no production, so any supervisor can add anyone by name.
+  access_test.run(with_server, set_up_production, [
+    :shared_input("PUT /productions/:production/crew/:name", "name"),
+  ])
+}
+
+test "no sequence of requests breaks a rule" (seed: request_search.Seed) {
+  request_search.run(with_server, seed, set_up_production)
+}

@@ -1,0 +1,32 @@
+// These tests break each rule in `State.rules` on purpose. The routes never do, so nothing else
+// would notice if a rule were weakened.
+
+// The production "p", where Sue supervises and Ann reviews.
+fn sample() -> State {
+  var state = State {}
+  state.productions.insert("p", Production { title: "Ashfall", founder: "sue" })
+  state.crew.insert(("p", "sue"), Person { name: "sue", role: :supervisor, rank: 0 })
+  state.crew.insert(("p", "ann"), Person { name: "ann", role: :reviewer, rank: 1 })
+  state
+}
+
+// Returns the name of the rule that refuses this edit of the sample, or none if it's allowed.
+fn broken_rule(user_id: Str, make_edit: fn(edit State)) -> Text? {
+  before = sample()
+  var after = copy before, tx = saved_state.fake_tx(user_id, Moment.epoch())
+  make_edit(edit after)
+  saved_state.run_rules(before, after, edit tx)
+  tx.broken_rule.map(broken => "{broken.text()}")
+}
+
+test "a production is never changed or removed" {
+  expect broken_rule("sue", state => state.productions.remove("p"))
+    == "a production is never changed or removed"
+}
+
+test "only a supervisor sets up a production" {
+  promoted = Person { name: "ann", role: :reviewer, rank: 9 }
+  expect broken_rule("sue", state => state.crew.put(("p", "ann"), promoted)) is none
+  expect broken_rule(each("ann", "outsider"), state => state.crew.put(("p", "ann"), promoted))
+    == "only a supervisor sets up a production"
+}
