@@ -3,7 +3,8 @@ import json { Json }
 import server/http { Created, Reply, Request, Response, SignedIn }
 import server/verbs { Verbs }
 import ./paging { Listing, Paging }
-import ./state { database, Person, Rank, Role, Title }
+import ./state { database, Person, Role, Title }
+import ./thread { Rank }
 
 pub fn add_routes(edit router: http.Router<Text>) {
   router.write("POST /productions", create)

@@ -7,6 +7,7 @@ import server/saved_state { Tx }
 import server/store
 import ./paging { Paging }
 import ./quotas
+import ./thread { Rank }
 
 pub type Title = Text
   where not it.is_blank() and it.char_count() <= 200, "must be 1 to 200 characters"
@@ -21,9 +22,6 @@ ProductionIndexes is store.Indexes<Text, Production> {
 
 // Someone who is taken off the crew keeps their row, as `former`, so that the record can name them.
 pub type Role = supervisor | reviewer | artist | former
-
-// A place in the order of authority. The higher rank wins.
-pub type Rank = Int where 0 <= it <= 100
 
 pub data Person { name: Text, role: Role, rank: Rank }
 

@@ -1,0 +1,136 @@
+// A thread is everything that has been asked about one quality of one element of one shot, such as
+// the brightness of shot 10's smoke. This module decides which of those requests stand.
+import server/store
+
+// Each quality has its own words for these, such as "lighter" and "darker".
+pub type Direction = more | less
+
+// A place in the order of authority. The higher rank wins.
+pub type Rank = Int where 0 <= it <= 100
+
+pub const max_version = 99_999
+pub type Version = Int where 1 <= it <= max_version
+
+// What overruled a note: a later note by the same author, or a note of higher rank.
+pub type Overruling = by_author(Text) | by_rank(Text)
+
+pub type Outcome = overruled(Overruling)
+
+// What one note asks of one shot. A sequence note has an entry in a thread of each of its shots.
+pub data Entry {
+  note: Text,
+  author: Text,
+  rank: Rank,  // the author's, when they posted the note
+  direction: Direction,
+  seen: Version,  // the version that the author was looking at
+  outcome: Outcome? = none,
+}
+
+pub fn Entry.is_open(self) -> Bool { @outcome is none }
+
+fn Entry.pulls_against(self, direction: Direction) -> Bool {
+  @is_open() and @direction != direction
+}
+
+// The entries are in the order that they were posted.
+pub type Thread { pub readonly entries: List<Entry> = [] }
+  // No clash is left standing that the order of authority can settle.
+  // allow(slow-guard): a quota keeps each thread short.
+  claim every entry in @entries { not entry.prevails(@entries) }
+
+pub Thread is store.Row
+pub Thread is Equal
+
+// Whether this entry has opponents, and outranks every one of them.
+fn Entry.prevails(self, entries: [Entry]) -> Bool {
+  @is_open()
+    and entries.any(other => other.pulls_against(@direction))
+    and not entries.any(other => other.pulls_against(@direction) and other.rank >= @rank)
+}
+
+pub fn Thread.find(self, note: Str) -> Entry? { @entries.first_where(entry => entry.note == note) }
+
+// Whether open notes pull both ways. All of them are then held for a supervisor.
+pub fn Thread.has_clash(self) -> Bool {
+  @entries.any(entry => entry.pulls_against(:more))
+    and @entries.any(entry => entry.pulls_against(:less))
+}
+
+// The entries that belong on the artist's list.
+pub fn Thread.live(self) -> List<Entry> {
+  claim every a in result {
+    every b in result { a.direction == b.direction }
+  }
+
+  claim every entry in result { entry.is_open() and @entries.has(entry) }
+
+  // An open note is only kept off the list by an open note that opposes it.
+  claim every entry in @entries {
+    if entry.is_open() and not result.has(entry) {
+      any other in @entries { other.is_open() and other.direction != entry.direction }
+    }
+  }
+
+  if @has_clash() { [] } else { @entries.filter(entry => entry.is_open()) }
+}
+
+// Adds a new note's entry, and applies the order of authority.
+pub fn Thread.add(edit self, take new: Entry) {
+  require new.is_open()
+  claim @entries.size == (old @entries).size + 1
+  claim stands_or_is_outranked(new, @entries[@entries.size - 1], @entries)
+  claim every i, was in old @entries {
+    if was.is_open() and was.author == new.author and was.direction != new.direction {
+      @entries[i] == Entry { ..was, outcome: :overruled(:by_author(new.note)) }
+    } else {
+      stands_or_is_outranked(was, @entries[i], @entries)
+    }
+  }
+
+  // An author who changes their mind doesn't clash with themselves.
+  for edit entry in @entries {
+    if entry.author == new.author and entry.pulls_against(new.direction) {
+      entry.outcome = :overruled(:by_author(new.note))
+    }
+  }
+
+  @entries.push(new)
+  apply_authority(edit @entries)
+}
+
+// An entry is as it was, or else it has lost to an opposing note of higher rank, which is open.
+spec fn stands_or_is_outranked(was: Entry, now: Entry, entries: [Entry]) -> Bool {
+  now == was
+    or (was.is_open() and any winner in entries {
+      winner.is_open()
+        and winner.direction != was.direction
+        and winner.rank > was.rank
+        and now == Entry { ..was, outcome: :overruled(:by_rank(winner.note)) }
+    })
+}
+
+// Overrules one side if the other has a note that outranks all of it.
+fn apply_authority(edit entries: List<Entry>) {
+  claim entries.size == (old entries).size
+  claim every i, was in old entries { stands_or_is_outranked(was, entries[i], entries) }
+  claim every entry in entries { not entry.prevails(entries) }
+
+  leader = entries.filter(entry => entry.is_open()).max_by(entry => entry.rank) else return
+  is_matched =
+    entries.any(entry => entry.pulls_against(leader.direction) and entry.rank == leader.rank)
+  if not is_matched {
+    overrule(edit entries, leader.direction, :by_rank(leader.note))
+  }
+}
+
+fn overrule(edit entries: List<Entry>, winner: Direction, why: Overruling) {
+  claim entries.size == (old entries).size
+  claim every i, was in old entries {
+    entries[i]
+      == if was.pulls_against(winner) { Entry { ..was, outcome: :overruled(why) } } else { was }
+  }
+
+  for edit entry in entries {
+    if entry.pulls_against(winner) { entry.outcome = :overruled(why) }
+  }
+}

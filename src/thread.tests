@@ -1,0 +1,52 @@
+// Builds a thread from (author, rank, direction). Its notes are named "0", "1" and so on.
+fn thread_of(notes: [(Str, Int, Direction)]) -> Thread {
+  var thread = Thread {}
+  for i, (author, rank, direction) in notes {
+    thread.add(Entry { note: "{i}", author, rank, direction, seen: 1 })
+  }
+
+  thread
+}
+
+fn Thread.live_notes(self) -> List<Text> { @live().map(entry => entry.note) }
+fn Thread.outcomes(self) -> List<Outcome?> { @entries.map(entry => entry.outcome) }
+
+test "notes that agree are all live, whatever their ranks" {
+  expect Thread {}.live().is_empty()
+  expect thread_of([("ann", 1, :less), ("dee", 9, :less)]).live_notes() == ["0", "1"]
+}
+
+test "the higher rank wins, whether it comes first or last" {
+  expect thread_of([("ann", 1, :less), ("dee", 9, :more)]).outcomes()
+    == [:overruled(:by_rank("1")), none]
+  expect thread_of([("dee", 9, :more), ("ann", 1, :less)]).outcomes()
+    == [none, :overruled(:by_rank("0"))]
+}
+
+test "a side is as strong as its highest rank, and numbers don't count" {
+  backed = thread_of([("ann", 1, :less), ("dee", 9, :less), ("bo", 5, :more)])
+  expect backed.live_notes() == ["0", "1"]
+  outnumbered = thread_of([("ann", 1, :less), ("bo", 1, :less), ("dee", 2, :more)])
+  expect outnumbered.live_notes() == ["2"]
+}
+
+test "equals clash, and a lower rank doesn't break the tie" {
+  thread = thread_of([("ann", 5, :less), ("bo", 5, :more), ("cy", 1, :more)])
+  expect thread.has_clash() and thread.live().is_empty()
+  expect thread.outcomes() == [none, none, none]
+}
+
+test "a higher rank settles a clash" {
+  thread = thread_of([("ann", 5, :less), ("bo", 5, :more), ("dee", 9, :less)])
+  expect thread.live_notes() == ["0", "2"]
+}
+
+test "an author who changes their mind replaces their own note, even from a lower rank" {
+  expect thread_of([("ann", 5, :less), ("ann", each(1, 5, 9), :more)]).outcomes()
+    == [:overruled(:by_author("1")), none]
+}
+
+test "an author who changes sides ends the clash that their rank kept up" {
+  thread = thread_of([("cy", 1, :less), ("ann", 5, :less), ("bo", 5, :more), ("ann", 5, :more)])
+  expect thread.live_notes() == ["2", "3"]
+}
