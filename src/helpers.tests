@@ -30,3 +30,40 @@ pub fn Colleague.hire(self, name: Str, role: Str, rank: Int = 0) -> Colleague {
   expect @put("/crew/{name}", seat).status() == 200
   Colleague { client, base: @base }
 }
+
+pub fn Colleague.add_shot(self, name: Str, sequence: Str, element: Str, artist: Str) {
+  shot = json.object().put("name", name).put("sequence", sequence).finish()
+  expect @post("/shots", shot).status() == 201
+  assignment = json.object().put("artist", artist).finish()
+  expect @put("/shots/{name}/elements/{element}", assignment).status() == 200
+}
+
+pub data Studio {
+  sue: Colleague,  // the supervisor, of rank 0
+  dee: Colleague,  // the director, of rank 9
+  ann: Colleague,  // a reviewer of rank 5
+  bo: Colleague,   // another
+  art: Colleague,  // the artist
+}
+
+// In the sequence "chase", s1 and s2 have smoke, and s3 has only fire. s4 has smoke too, but is in
+// "finale". All of them are Art's.
+pub fn studio() -> Studio {
+  sue = founder("sue")
+  art = sue.hire("art", "artist")
+  expect sue.post("/qualities", `{"name":"brightness","more":"lighter","less":"darker"}`).status()
+    == 201
+  expect sue.post("/qualities", `{"name":"density","more":"thicker","less":"thinner"}`).status()
+    == 201
+  sue.add_shot("s1", "chase", "smoke", "art")
+  sue.add_shot("s2", "chase", "smoke", "art")
+  sue.add_shot("s3", "chase", "fire", "art")
+  sue.add_shot("s4", "finale", "smoke", "art")
+  Studio {
+    sue,
+    dee: sue.hire("dee", "reviewer", 9),
+    ann: sue.hire("ann", "reviewer", 5),
+    bo: sue.hire("bo", "reviewer", 5),
+    art,
+  }
+}

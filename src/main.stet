@@ -11,11 +11,13 @@ import server/members
 import server/saved_state
 import ./accounts
 import ./productions
+import ./shots
 import ./state { database }
 
 fn add_routes(edit router: http.Router<Text>) {
   accounts.add_routes(edit router)
   productions.add_routes(edit router)
+  shots.add_routes(edit router)
   router.health("/healthz", () => true)
 }
 

@@ -1,4 +1,5 @@
 // These tests find every route by themselves, and try each with generated requests.
+import json
 import server/access_test { Customer }
 import server/request_search
 import server/scenarios
@@ -12,6 +13,12 @@ fn set_up_production(name: Str) -> Customer {
   reviewer = supervisor.hire("{name}reviewer", "reviewer")
   artist = supervisor.hire("{name}artist", "artist")
   spare = supervisor.hire("{name}spare", "supervisor")
+  words = json.object().put("name", "{name}glow").put("more", "lighter").put("less", "darker")
+  expect supervisor.post("/qualities", words.finish()).status() == 201
+  for shot in ["{name}1", "{name}2"] {
+    supervisor.add_shot(shot, "{name}chase", "{name}smoke", "{name}artist")
+  }
+
   removal = supervisor.client.new_request("DELETE", "{supervisor.base}/crew/{name}spare", "")
   Customer {
     people: [supervisor.client, reviewer.client, artist.client],

@@ -1,9 +1,13 @@
 // How much may be stored. README.md lists the same numbers.
 import error
 
-pub table Quota | limit: Int | message: error.Sentence {
-  productions   | 100        | "An account can start at most 100 productions."
-  crew          | 1_000      | "A production can have at most 1,000 people, counting those who have left."
+pub table Quota     | limit: Int | message: error.Sentence {
+  productions       | 100        | "An account can start at most 100 productions."
+  crew              | 1_000      | "A production can have at most 1,000 people, counting those who have left."
+  qualities         | 200        | "A production can have at most 200 qualities."
+  shots             | 10_000     | "A production can have at most 10,000 shots."
+  shots_in_sequence | 500        | "A sequence can have at most 500 shots."
+  elements          | 50         | "A shot can have at most 50 elements."
 }
 
 // Fails with 409 unless there's room for one more.

@@ -1,5 +1,7 @@
-// Setting up a production: its crew and their order of authority.
+// Setting up a production: its crew and their order of authority, and what notes can be about.
 part of state
+
+import server/members
 
 // Returns the new production's id. Its founder is its first supervisor.
 pub fn State.add_production(edit self, edit tx: Tx, title: Title) -> Text {
@@ -55,4 +57,77 @@ pub fn State.put_person(
 
 fn State.has_supervisor(self, production: Str) -> Bool {
   @crew.all().under(production).values().any(person => person.role == :supervisor)
+}
+
+// The name behind an account id that one of the production's rows holds.
+pub fn State.name_of(self, viewer: Viewer, id: Str) -> Text {
+  @crew.get((viewer.production, id))?.name else panic("a crew's rows are never removed")
+}
+
+// Finds someone who is or was on the crew, and returns their account id too.
+pub fn State.person_named(
+  self,
+  viewer: Viewer,
+  accounts: members.Members,
+  name: Str,
+) -> (Text, Person)? {
+  account = try accounts.by_name(name)
+  person = try @crew.get((viewer.production, account.id))
+  (account.id, person)
+}
+
+pub fn State.add_quality(edit self, viewer: Viewer, name: Name, quality: Quality) {
+  viewer.permit(:set_up)
+  error.check(quality.more != quality.less, "The two directions need different words.")
+  key = (viewer.production, name)
+  if @qualities.has(key) {
+    fail error.conflict("That quality already exists.", code: "taken")
+  }
+
+  quotas.check(:qualities, @qualities.count_under(viewer.production))
+  @qualities.insert(key, quality)
+}
+
+pub fn State.all_qualities(self, viewer: Viewer) -> List<(Text, Quality)> {
+  @qualities.all().under(viewer.production).map(row => (row.key().1, row.value()))
+}
+
+pub fn State.add_shot(edit self, viewer: Viewer, name: Name, shot: Shot) {
+  viewer.permit(:set_up)
+  key = (viewer.production, name)
+  if @shots.has(key) {
+    fail error.conflict("That shot already exists.", code: "taken")
+  }
+
+  quotas.check(:shots, @shots.count_under(viewer.production))
+  quotas.check(
+    :shots_in_sequence,
+    @shots.count_by(it => it.sequence, (viewer.production, shot.sequence)),
+  )
+  @shots.insert(key, shot)
+}
+
+pub fn State.shot(self, viewer: Viewer, name: Str) -> Shot {
+  error.found(@shots.get((viewer.production, name)))
+}
+
+pub fn State.all_shots(self, viewer: Viewer) -> store.Iter<(Text, Text), Shot> {
+  from self
+  claim not result.has_started
+
+  @shots.all().under(viewer.production)
+}
+
+// Adds an element to a shot, or hands it to another artist.
+pub fn State.assign(edit self, tx: Tx, viewer: Viewer, shot_name: Str, element: Name, artist: Str) {
+  viewer.permit(:set_up)
+  var shot = @shot(viewer, shot_name)
+  if not shot.artists.has(element) { quotas.check(:elements, shot.artists.size) }
+  match @person_named(viewer, tx.members, artist) {
+    some((id, person)) if may(person.role, :work) => shot.artists[element] = id
+    else =>
+      fail error.bad_request("Name an artist or a supervisor on the crew.", code: "not_an_artist")
+  }
+
+  @shots.put((viewer.production, shot_name), shot)
 }

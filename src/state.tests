@@ -29,4 +29,13 @@ test "only a supervisor sets up a production" {
   expect broken_rule("sue", state => state.crew.put(("p", "ann"), promoted)) is none
   expect broken_rule(each("ann", "outsider"), state => state.crew.put(("p", "ann"), promoted))
     == "only a supervisor sets up a production"
+  expect broken_rule("ann", state => state.qualities.put(("p", "size"), Quality {
+    more: "a",
+    less: "b",
+  })) == "only a supervisor sets up a production"
+
+  expect broken_rule("ann", state => state.shots.put(("p", "s9"), Shot {
+    sequence: "a",
+    version: 1,
+  })) == "only a supervisor sets up a production"
 }

@@ -1,0 +1,98 @@
+// The routes for what notes can be about: shots, their elements, and qualities.
+import json { Json }
+import server/http { Created, Reply, Request, Response, SignedIn }
+import server/verbs { Verbs }
+import ./paging { Listing, Paging }
+import ./state { database, Name, Quality, Shot, State, Viewer }
+import ./thread { Version }
+
+pub fn add_routes(edit router: http.Router<Text>) {
+  router.write("POST /productions/:production/qualities", add_quality)
+  router.read("GET /productions/:production/qualities", list_qualities)
+  router.write("POST /productions/:production/shots", add_shot)
+  router.read("GET /productions/:production/shots", list_shots)
+  router.write("PUT /productions/:production/shots/:shot/elements/:element", assign)
+}
+
+data QualityView is Json { name: Name, more: Name, less: Name }
+data QualitiesView is Json { qualities: List<QualityView> }
+
+fn add_quality(
+  caller: SignedIn<Text>,
+  request: Request,
+  production: Str,
+  new: QualityView,
+) -> Response {
+  database.write(request, caller, (state, tx) => {
+    viewer = state.writer(tx, production)
+    state.add_quality(viewer, new.name, Quality { more: new.more, less: new.less })
+    Created(new).respond()
+  })
+}
+
+fn list_qualities(caller: SignedIn<Text>, request: Request, production: Str) -> QualitiesView {
+  database.read(request, state => {
+    qualities = state.all_qualities(state.viewer(caller, production))
+    QualitiesView {
+      qualities: qualities.map(((name, words)) => QualityView {
+        name,
+        more: words.more,
+        less: words.less,
+      }),
+    }
+  })
+}
+
+data ElementView is Json { name: Text, artist: Text }
+data ShotView is Json { name: Text, sequence: Text, version: Int, elements: List<ElementView> }
+
+fn view_of(state: State, viewer: Viewer, name: Str, shot: Shot) -> ShotView {
+  elements = shot.artists.map((element, artist) => {
+    ElementView { name: element, artist: state.name_of(viewer, artist) }
+  })
+
+  ShotView { name, sequence: shot.sequence, version: shot.version, elements }
+}
+
+data NewShot is Json { name: Name, sequence: Name, version: Version = 1 }
+
+fn add_shot(caller: SignedIn<Text>, request: Request, production: Str, new: NewShot) -> Response {
+  database.write(request, caller, (state, tx) => {
+    viewer = state.writer(tx, production)
+    shot = Shot { sequence: new.sequence, version: new.version }
+    state.add_shot(viewer, new.name, shot)
+    Created(view_of(state, viewer, new.name, shot)).respond()
+  })
+}
+
+fn list_shots(
+  caller: SignedIn<Text>,
+  request: Request,
+  production: Str,
+  paging: Paging,
+) -> Listing<ShotView> {
+  database.read(request, state => {
+    viewer = state.viewer(caller, production)
+    page = state.all_shots(viewer)
+      .page(paging.from, paging.limit, ((_, name), shot) => { view_of(state, viewer, name, shot) })
+
+    Listing { items: page.items, next: page.next }
+  })
+}
+
+data Assignment is Json { artist: Text }
+
+fn assign(
+  caller: SignedIn<Text>,
+  request: Request,
+  production: Str,
+  shot: Str,
+  element: Name,
+  assignment: Assignment,
+) -> Response {
+  database.write(request, caller, (state, tx) => {
+    viewer = state.writer(tx, production)
+    state.assign(tx, viewer, shot, element, assignment.artist)
+    http.json_of(200, view_of(state, viewer, shot, state.shot(viewer, shot)))
+  })
+}
