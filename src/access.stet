@@ -23,12 +23,13 @@ fn State.admit(self, id: Str, production: Str) -> Viewer {
 }
 
 // Everyone on the crew may read. These are the things that take more.
-type Action = set_up | work
+type Action = set_up | review | work
 
 table may(role: Role, action: Action) -> Bool {
-  :supervisor | _     => true
-  :artist     | :work => true
-  _           | _     => false
+  :supervisor | _       => true
+  :reviewer   | :review => true
+  :artist     | :work   => true
+  _           | _       => false
 }
 
 fn Viewer.permit(self, action: Action) {

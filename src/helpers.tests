@@ -67,3 +67,23 @@ pub fn studio() -> Studio {
     art,
   }
 }
+
+// The body of a note about the brightness of a shot's smoke.
+pub fn note_on(shot: Str, direction: Str) -> Text {
+  json.object()
+    .put("shot", shot)
+    .put("element", "smoke")
+    .put("quality", "brightness")
+    .put("direction", direction)
+    .finish()
+}
+
+// Posts such a note, and returns its id.
+pub fn Colleague.ask(self, shot: Str, direction: Str) -> Text {
+  @post("/notes", note_on(shot, direction)).text_at("id")
+}
+
+// Where a note stands on one of its shots.
+pub fn Colleague.status_of(self, note: Str, position: Int = 0) -> Text {
+  @get("/notes/{note}").text_at("shots.{position}.status")
+}

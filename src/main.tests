@@ -3,9 +3,19 @@ import json
 import server/access_test { Customer }
 import server/request_search
 import server/scenarios
-import ./helpers { founder, with_server }
+import ./helpers { Colleague, founder, with_server }
 
 with scenarios
+
+fn post_note(author: Colleague, name: Str, scope: Str, target: Str, direction: Str) -> Text {
+  note = json.object()
+    .put(scope, target)
+    .put("element", "{name}smoke")
+    .put("quality", "{name}glow")
+    .put("direction", direction)
+    .put("text", "{name}'s note")
+  author.post("/notes", note.finish()).text_at("id")
+}
 
 // One production, with someone in each role.
 fn set_up_production(name: Str) -> Customer {
@@ -18,6 +28,8 @@ fn set_up_production(name: Str) -> Customer {
   for shot in ["{name}1", "{name}2"] {
     supervisor.add_shot(shot, "{name}chase", "{name}smoke", "{name}artist")
   }
+
+  _ = post_note(reviewer, name, "shot", "{name}1", "darker")
 
   removal = supervisor.client.new_request("DELETE", "{supervisor.base}/crew/{name}spare", "")
   Customer {

@@ -1,5 +1,5 @@
 // The stored data, and the rules that every change has to follow.
-part access, setup
+part access, review, setup
 
 import error
 import server/http
@@ -7,7 +7,7 @@ import server/saved_state { Tx }
 import server/store
 import ./paging { Paging }
 import ./quotas
-import ./thread { Rank, Version }
+import ./thread { Direction, Entry, Rank, Thread, Version }
 
 pub type Title = Text
   where not it.is_blank() and it.char_count() <= 200, "must be 1 to 200 characters"
@@ -54,6 +54,25 @@ pub ShotIndexes is store.Indexes<(Text, Text), Shot> {
   fn add_keys(edit self, key: (Text, Text), shot: Shot) { @sequence.add((key.0, shot.sequence)) }
 }
 
+pub type Comment = Text where it.char_count() <= 2_000, "must be at most 2,000 characters"
+
+// What a reviewer said. What became of it on each shot is in that shot's thread.
+pub data Note {
+  author: Text,
+  rank: Rank,
+  posted_at: Moment,
+  shots: List<Text>,
+  element: Text,
+  quality: Text,
+  direction: Direction,
+  text: Comment,
+}
+
+// What a thread is about: a production, a shot, an element and a quality.
+pub type Topic = (Text, Text, Text, Text)
+
+fn Note.topic(self, production: Str, shot: Str) -> Topic { (production, shot, @element, @quality) }
+
 // Every key begins with a production's id.
 pub type State {
   productions: store.Table<Text, Production, store.InMemory, ProductionIndexes> = store.Table(),
@@ -62,6 +81,9 @@ pub type State {
   // These two are by name.
   qualities: store.Table<(Text, Text), Quality> = store.Table(),
   shots: store.Table<(Text, Text), Shot, store.InMemory, ShotIndexes> = store.Table(),
+  // By id, which is in the order that they were posted.
+  notes: store.Table<(Text, Text), Note> = store.Table(),
+  threads: store.Table<Topic, Thread> = store.Table(),
 }
 
 pub State is store.Tables
@@ -73,7 +95,7 @@ pub State is saved_state.Stored {
 
   fn rules(before: State, after: State, edit tx: Tx) {
     // A new table won't compile until it's listed here.
-    State { productions, crew, qualities, shots } = after
+    State { productions, crew, qualities, shots, notes, threads } = after
 
     tx.guard_rule(
       "a production is never changed or removed",
@@ -91,6 +113,13 @@ pub State is saved_state.Stored {
       })
 
     tx.guard_rule("only a supervisor sets up a production", supervisors_set_up)
+
+    record_is_kept = notes.all_old_rows(before.notes, _ => false)
+      and threads.all_changes(before.threads, (_, was, now) => {
+        now is some(thread) and thread.continues(was else Thread())
+      })
+
+    tx.guard_rule("every note stays on record", record_is_kept)
   }
 }
 

@@ -1,13 +1,37 @@
 // These tests break each rule in `State.rules` on purpose. The routes never do, so nothing else
 // would notice if a rule were weakened.
 
-// The production "p", where Sue supervises and Ann reviews.
+// The production "p", where Sue supervises and Ann has asked for darker smoke.
 fn sample() -> State {
   var state = State {}
   state.productions.insert("p", Production { title: "Ashfall", founder: "sue" })
   state.crew.insert(("p", "sue"), Person { name: "sue", role: :supervisor, rank: 0 })
   state.crew.insert(("p", "ann"), Person { name: "ann", role: :reviewer, rank: 1 })
+  state.notes.insert(("p", "darker"), Note {
+    author: "ann",
+    rank: 1,
+    posted_at: Moment.epoch(),
+    shots: ["s1"],
+    element: "smoke",
+    quality: "brightness",
+    direction: :less,
+    text: "",
+  })
+
+  state.threads.insert(topic(), thread_of([darker()]))
   state
+}
+
+fn topic() -> Topic { ("p", "s1", "smoke", "brightness") }
+
+fn darker() -> Entry {
+  Entry { note: "darker", author: "ann", rank: 1, direction: :less, seen: 1 }
+}
+
+fn thread_of(entries: [Entry]) -> Thread {
+  var thread = Thread()
+  for entry in entries { thread.add(entry) }
+  thread
 }
 
 // Returns the name of the rule that refuses this edit of the sample, or none if it's allowed.
@@ -38,4 +62,15 @@ test "only a supervisor sets up a production" {
     sequence: "a",
     version: 1,
   })) == "only a supervisor sets up a production"
+}
+
+test "every note stays on record" {
+  rule = "every note stays on record"
+  longer = thread_of([darker(), Entry { ..darker(), note: "again" }])
+  rewritten = thread_of([Entry { ..darker(), direction: :more }])
+  expect broken_rule("ann", state => state.threads.put(topic(), longer)) is none
+  expect broken_rule("ann", state => state.threads.put(topic(), rewritten)) == rule
+  expect broken_rule("ann", state => state.threads.put(topic(), Thread())) == rule
+  expect broken_rule("ann", state => state.threads.remove(topic())) == rule
+  expect broken_rule("ann", state => state.notes.remove(("p", "darker"))) == rule
 }

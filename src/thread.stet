@@ -41,6 +41,8 @@ pub type Thread { pub readonly entries: List<Entry> = [] }
 pub Thread is store.Row
 pub Thread is Equal
 
+pub fn Thread.new() -> Thread { Thread {} }
+
 // Whether this entry has opponents, and outranks every one of them.
 fn Entry.prevails(self, entries: [Entry]) -> Bool {
   @is_open()
@@ -54,6 +56,26 @@ pub fn Thread.find(self, note: Str) -> Entry? { @entries.first_where(entry => en
 pub fn Thread.has_clash(self) -> Bool {
   @entries.any(entry => entry.pulls_against(:more))
     and @entries.any(entry => entry.pulls_against(:less))
+}
+
+// Where a note stands on one shot. One that's `held` is in a clash.
+pub type Status = live | held | overruled
+
+pub fn Thread.status_of(self, entry: Entry) -> Status {
+  match entry.outcome {
+    none => if @has_clash() { :held } else { :live }
+    some(:overruled(_)) => :overruled
+  }
+}
+
+// Whether this thread still has all of an earlier one's entries, and has rewritten none of them.
+pub fn Thread.continues(self, earlier: Thread) -> Bool {
+  earlier.entries.size <= @entries.size
+    and every i in 0..earlier.entries.size { @entries[i].continues(earlier.entries[i]) }
+}
+
+fn Entry.continues(self, was: Entry) -> Bool {
+  self == Entry { ..was, outcome: was.outcome else @outcome }
 }
 
 // The entries that belong on the artist's list.

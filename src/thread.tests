@@ -50,3 +50,10 @@ test "an author who changes sides ends the clash that their rank kept up" {
   thread = thread_of([("cy", 1, :less), ("ann", 5, :less), ("bo", 5, :more), ("ann", 5, :more)])
   expect thread.live_notes() == ["2", "3"]
 }
+
+test "a thread that has reopened an overruled note doesn't continue the old one" {
+  overruled = thread_of([("ann", 1, :less), ("dee", 9, :more)])
+  reopened = Thread { entries: [Entry { ..overruled.entries[0], outcome: none }] }
+  expect overruled.continues(reopened)
+  expect not reopened.entries[0].continues(overruled.entries[0])
+}

@@ -1,0 +1,57 @@
+// The routes for posting notes and reading the record.
+import json { Json }
+import server/http { Created, Reply, Request, Response, SignedIn }
+import server/verbs { Verbs }
+import ./note_view { NoteView }
+import ./paging { Listing, Paging }
+import ./state { Comment, database, Name, Remark }
+import ./thread { Version }
+
+pub fn add_routes(edit router: http.Router<Text>) {
+  router.write("POST /productions/:production/notes", post)
+  router.read("GET /productions/:production/notes", list)
+  router.read("GET /productions/:production/notes/:id", show)
+}
+
+data NewNote is Json {
+  shot: Name,
+  version: Version?,
+  element: Name,
+  quality: Name,
+  direction: Name,
+  text: Comment = "",
+}
+
+fn post(caller: SignedIn<Text>, request: Request, production: Str, new: NewNote) -> Response {
+  database.write(request, caller, (state, tx) => {
+    viewer = state.writer(tx, production)
+    remark = Remark {
+      element: new.element,
+      quality: new.quality,
+      direction: new.direction,
+      text: new.text,
+    }
+
+    id = state.post_note(edit tx, viewer, new.shot, new.version, remark)
+    Created(note_view.of_note(state, viewer, id)).respond()
+  })
+}
+
+fn list(
+  caller: SignedIn<Text>,
+  request: Request,
+  production: Str,
+  paging: Paging,
+) -> Listing<NoteView> {
+  database.read(request, state => {
+    viewer = state.viewer(caller, production)
+    page = state.newest_notes(viewer)
+      .page(paging.from, paging.limit, ((_, id), _) => { note_view.of_note(state, viewer, id) })
+
+    Listing { items: page.items, next: page.next }
+  })
+}
+
+fn show(caller: SignedIn<Text>, request: Request, production: Str, id: Str) -> NoteView {
+  database.read(request, state => note_view.of_note(state, state.viewer(caller, production), id))
+}

@@ -1,0 +1,88 @@
+// Posting notes, and what then becomes of them.
+part of state
+
+// What a reviewer asks for, in the production's words.
+pub data Remark { element: Name, quality: Name, direction: Name, text: Comment }
+
+// Returns the new note's id. `seen` is the version that it's about, or none for the latest.
+pub fn State.post_note(
+  edit self,
+  edit tx: Tx,
+  viewer: Viewer,
+  shot_name: Name,
+  seen: Version?,
+  remark: Remark,
+) -> Text {
+  viewer.permit(:review)
+  quotas.check(:notes, @notes.count_under(viewer.production))
+  direction = @direction_of(viewer, remark)
+  shot = @shots.get((viewer.production, shot_name))
+    else fail error.bad_request("There's no such shot.", code: "unknown_shot")
+  error.check(
+    shot.artists.has(remark.element),
+    "The shot has no such element.",
+    code: "unknown_element",
+  )
+  version = seen else shot.version
+  error.check(version <= shot.version, "The shot has no such version.", code: "unknown_version")
+
+  id = tx.new_id()
+  note = Note {
+    author: viewer.id,
+    rank: viewer.person.rank,
+    posted_at: tx.now,
+    shots: [shot_name],
+    element: remark.element,
+    quality: remark.quality,
+    direction,
+    text: remark.text,
+  }
+
+  @notes.insert((viewer.production, id), note)
+  entry = Entry { note: id, author: note.author, rank: note.rank, direction, seen: version }
+  @add_entry(note.topic(viewer.production, shot_name), entry)
+  id
+}
+
+fn State.direction_of(self, viewer: Viewer, remark: Remark) -> Direction {
+  quality = @qualities.get((viewer.production, remark.quality))
+    else fail error.bad_request("There's no such quality.", code: "unknown_quality")
+  if remark.direction == quality.more { return :more }
+  if remark.direction == quality.less { return :less }
+  fail error.bad_request("Use one of the quality's two words.", code: "unknown_direction")
+}
+
+fn State.add_entry(edit self, topic: Topic, entry: Entry) {
+  require entry.is_open()
+
+  if not @threads.has(topic) { quotas.check(:threads, @threads.count_under(topic.0)) }
+  var thread = @threads.get(topic) else Thread()
+  quotas.check(:notes_in_thread, thread.entries.size)
+  thread.add(entry)
+  @threads.put(topic, thread)
+}
+
+pub fn State.note(self, viewer: Viewer, id: Str) -> Note {
+  error.found(@notes.get((viewer.production, id)))
+}
+
+pub fn State.newest_notes(self, viewer: Viewer) -> store.Iter<(Text, Text), Note> {
+  from self
+  claim not result.has_started
+
+  @notes.all().under(viewer.production).reversed()
+}
+
+// The thread that a note joined on one of the shots that it covers.
+pub fn State.thread_of(self, viewer: Viewer, note: Note, shot: Str) -> Thread {
+  @threads.get(note.topic(viewer.production, shot)) else panic("a note has a thread on each shot")
+}
+
+// The production's word for a direction of a quality that a note has named.
+pub fn State.word_for(self, viewer: Viewer, quality: Str, direction: Direction) -> Text {
+  words = @qualities.get((viewer.production, quality)) else panic("a quality is never removed")
+  match direction {
+    :more => words.more
+    :less => words.less
+  }
+}
