@@ -87,3 +87,11 @@ pub fn Colleague.ask(self, shot: Str, direction: Str) -> Text {
 pub fn Colleague.status_of(self, note: Str, position: Int = 0) -> Text {
   @get("/notes/{note}").text_at("shots.{position}.status")
 }
+
+// An artist's list, as lines such as "s1 darker".
+pub fn Colleague.todo(self, artist: Str) -> List<Text> {
+  list = @get("/lists/{artist}")
+  List.filled_by(list.int_at("items.size"), i => {
+    "{list.text_at("items.{i}.shot")} {list.text_at("items.{i}.direction")}"
+  })
+}

@@ -10,6 +10,7 @@ import server/http
 import server/members
 import server/saved_state
 import ./accounts
+import ./lists
 import ./notes
 import ./productions
 import ./shots
@@ -20,6 +21,7 @@ fn add_routes(edit router: http.Router<Text>) {
   productions.add_routes(edit router)
   shots.add_routes(edit router)
   notes.add_routes(edit router)
+  lists.add_routes(edit router)
   router.health("/healthz", () => true)
 }
 

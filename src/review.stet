@@ -78,6 +78,18 @@ pub fn State.thread_of(self, viewer: Viewer, note: Note, shot: Str) -> Thread {
   @threads.get(note.topic(viewer.production, shot)) else panic("a note has a thread on each shot")
 }
 
+pub fn State.live_threads(self, viewer: Viewer) -> Threads {
+  from self
+  claim not result.has_started
+
+  @threads.all_with_key(it => it.live, viewer.production)
+}
+
+pub fn State.is_artist_of(self, viewer: Viewer, account: Str, topic: Topic) -> Bool {
+  @shots.read((viewer.production, topic.1), shot => shot.artists.get(topic.2) == account)
+    else panic("a shot is never removed")
+}
+
 // The production's word for a direction of a quality that a note has named.
 pub fn State.word_for(self, viewer: Viewer, quality: Str, direction: Direction) -> Text {
   words = @qualities.get((viewer.production, quality)) else panic("a quality is never removed")

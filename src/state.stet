@@ -73,6 +73,17 @@ pub type Topic = (Text, Text, Text, Text)
 
 fn Note.topic(self, production: Str, shot: Str) -> Topic { (production, shot, @element, @quality) }
 
+// Each of these is by production.
+data ThreadIndexes { live: store.Index<Text> }
+
+ThreadIndexes is store.Indexes<Topic, Thread> {
+  fn add_keys(edit self, topic: Topic, thread: Thread) {
+    if not thread.live().is_empty() { @live.add(topic.0) }
+  }
+}
+
+pub type Threads = store.Iter<Topic, Thread, store.InMemory, store.ByIndex<Topic>>
+
 // Every key begins with a production's id.
 pub type State {
   productions: store.Table<Text, Production, store.InMemory, ProductionIndexes> = store.Table(),
@@ -83,7 +94,7 @@ pub type State {
   shots: store.Table<(Text, Text), Shot, store.InMemory, ShotIndexes> = store.Table(),
   // By id, which is in the order that they were posted.
   notes: store.Table<(Text, Text), Note> = store.Table(),
-  threads: store.Table<Topic, Thread> = store.Table(),
+  threads: store.Table<Topic, Thread, store.InMemory, ThreadIndexes> = store.Table(),
 }
 
 pub State is store.Tables

@@ -1,0 +1,67 @@
+// The routes that say what needs attention.
+import error
+import json { Json }
+import server/http { Request, SignedIn }
+import server/verbs { Verbs }
+import ./paging { Listing, Paging }
+import ./state { database, State, Topic, Viewer }
+import ./thread { Entry, Thread }
+
+pub fn add_routes(edit router: http.Router<Text>) {
+  router.read("GET /productions/:production/lists/:artist", artist_list)
+}
+
+// One reviewer's part in an item.
+data Voice is Json { id: Text, author: Text, rank: Int, version: Int, text: Text }
+
+// Notes that agree, merged into one request. The highest rank comes first.
+data Ask is Json { direction: Text, notes: List<Voice> }
+
+fn merge(state: State, viewer: Viewer, quality: Str, entries: [Entry]) -> Ask {
+  proved require not entries.is_empty()
+  proved require every entry in entries { entry.direction == entries[0].direction }
+
+  notes = entries.sorted_by(entry => -entry.rank).map(entry => Voice {
+    id: entry.note,
+    author: state.name_of(viewer, entry.author),
+    rank: entry.rank,
+    version: entry.seen,
+    text: state.note(viewer, entry.note).text,
+  })
+
+  Ask { direction: state.word_for(viewer, quality, entries[0].direction), notes }
+}
+
+data Item is Json { shot: Text, element: Text, quality: Text, direction: Text, notes: List<Voice> }
+
+// Returns none if the thread has nothing for its artist to do.
+fn item_for(state: State, viewer: Viewer, topic: Topic, thread: Thread) -> Item? {
+  (_, shot, element, quality) = topic
+  live = thread.live()
+  if live.is_empty() { return none }
+  Ask { direction, notes } = merge(state, viewer, quality, live)
+  Item { shot, element, quality, direction, notes }
+}
+
+fn artist_list(
+  caller: SignedIn<Text>,
+  request: Request,
+  production: Str,
+  artist: Str,
+  paging: Paging,
+) -> Listing<Item> {
+  accounts = database.members()
+  database.read(request, state => {
+    viewer = state.viewer(caller, production)
+    (artist_id, _) = error.found(state.person_named(viewer, accounts, artist))
+    page = state.live_threads(viewer).page(paging.from, paging.limit, (topic, thread) => {
+      if state.is_artist_of(viewer, artist_id, topic) {
+        item_for(state, viewer, topic, thread)
+      } else {
+        none
+      }
+    })
+
+    Listing { items: page.items, next: page.next }
+  })
+}

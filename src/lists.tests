@@ -1,0 +1,51 @@
+import tasks
+import server/scenarios
+import ./helpers { note_on, studio, with_server }
+
+with scenarios
+
+test "agreeing notes are one item, with the highest rank first" {
+  with_server(() => {
+    team = studio()
+    _ = team.ann.ask("s1", "darker")
+    _ = team.dee.post("/notes", note_on("s1", "darker").replace("}", `,"text":"Like soot"}`))
+    list = team.art.get("/lists/art")
+    expect list.int_at("items.size") == 1
+    expect list.text_at("items.0.direction") == "darker"
+    expect list.text_at("items.0.notes.0.text") == "Like soot"
+    expect list.text_at("items.0.notes.1.author") == "ann"
+  })
+}
+
+test "a clash is kept off the list, and holds up no other shot or quality" {
+  with_server(() => {
+    team = studio()
+    _ = team.ann.ask("s1", "darker")
+    _ = team.bo.ask("s1", "lighter")
+    _ = team.bo.ask("s2", "lighter")
+    _ = team.bo.post("/notes", note_on("s1", "thicker").replace("brightness", "density"))
+    expect team.art.todo("art") == ["s1 thicker", "s2 lighter"]
+  })
+}
+
+test "an item follows its element to a new artist" {
+  with_server(() => {
+    team = studio()
+    zed = team.sue.hire("zed", "artist")
+    _ = team.ann.ask("s1", "darker")
+    _ = team.ann.ask("s2", "darker")
+    expect team.sue.put("/shots/s1/elements/smoke", `{"artist":"zed"}`).status() == 200
+    expect zed.todo("zed") == ["s1 darker"] and zed.todo("art") == ["s2 darker"]
+    expect zed.get("/lists/nobody").status() == 404
+  })
+}
+
+test "opposing notes that arrive together end the same way in any order" {
+  with_server(() => {
+    team = studio()
+    asks = [(team.ann, "darker"), (team.bo, "lighter"), (team.dee, "lighter")]
+    notes = simulate(only: [], () => tasks.map_index(3, i => asks[i].0.ask("s1", asks[i].1)))
+    expect notes.map(note => team.art.status_of(note)) == ["overruled", "live", "live"]
+    expect team.art.todo("art") == ["s1 lighter"]
+  })
+}
