@@ -12,6 +12,7 @@ import server/saved_state
 import ./accounts
 import ./lists
 import ./notes
+import ./notices
 import ./productions
 import ./shots
 import ./state { database }
@@ -22,6 +23,7 @@ fn add_routes(edit router: http.Router<Text>) {
   shots.add_routes(edit router)
   notes.add_routes(edit router)
   lists.add_routes(edit router)
+  notices.add_routes(edit router)
   router.health("/healthz", () => true)
 }
 

@@ -30,6 +30,7 @@ fn set_up_production(name: Str) -> Customer {
   }
 
   _ = post_note(reviewer, name, "shot", "{name}1", "darker")
+  _ = post_note(reviewer, name, "shot", "{name}1", "lighter")
   expect artist.todo("{name}artist").size == 1
 
   removal = supervisor.client.new_request("DELETE", "{supervisor.base}/crew/{name}spare", "")

@@ -43,7 +43,7 @@ pub fn of_note(state: State, viewer: Viewer, id: Str) -> NoteView {
   }
 }
 
-fn of_progress(state: State, viewer: Viewer, id: Str, note: Note, shot: Str) -> ProgressView {
+pub fn of_progress(state: State, viewer: Viewer, id: Str, note: Note, shot: Str) -> ProgressView {
   thread = state.thread_of(viewer, note, shot)
   entry = thread.find(id) else panic("a note has an entry in each of its threads")
   ProgressView {

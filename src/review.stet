@@ -40,7 +40,7 @@ pub fn State.post_note(
 
   @notes.insert((viewer.production, id), note)
   entry = Entry { note: id, author: note.author, rank: note.rank, direction, seen: version }
-  @add_entry(note.topic(viewer.production, shot_name), entry)
+  @add_entry(tx, note.topic(viewer.production, shot_name), entry)
   id
 }
 
@@ -52,14 +52,41 @@ fn State.direction_of(self, viewer: Viewer, remark: Remark) -> Direction {
   fail error.bad_request("Use one of the quality's two words.", code: "unknown_direction")
 }
 
-fn State.add_entry(edit self, topic: Topic, entry: Entry) {
+fn State.add_entry(edit self, tx: Tx, topic: Topic, entry: Entry) {
   require entry.is_open()
 
   if not @threads.has(topic) { quotas.check(:threads, @threads.count_under(topic.0)) }
   var thread = @threads.get(topic) else Thread()
   quotas.check(:notes_in_thread, thread.entries.size)
   thread.add(entry)
+  @save_thread(tx, topic, thread)
+}
+
+// Every change to a thread is saved here, along with the notices that it calls for.
+fn State.save_thread(edit self, tx: Tx, topic: Topic, take thread: Thread) {
+  for entry in thread.entries {
+    if entry.is_overruled() { @tell_once(tx, topic, entry, :overruled) }
+  }
+
   @threads.put(topic, thread)
+}
+
+fn State.tell_once(edit self, tx: Tx, topic: Topic, entry: Entry, event: Event) {
+  key = notice_key(topic, entry, event)
+  if not @notices.has(key) {
+    @notices.insert(key, Notice { recipient: entry.author, event, at: tx.now })
+  }
+}
+
+// The viewer's own notices.
+pub fn State.newest_notices(
+  self,
+  viewer: Viewer,
+) -> store.Iter<NoticeKey, Notice, store.InMemory, store.ByIndex<(Text, Text, Moment)>> {
+  from self
+  claim not result.has_started
+
+  @notices.all_by(it => it.inbox).under((viewer.production, viewer.id)).reversed()
 }
 
 pub fn State.note(self, viewer: Viewer, id: Str) -> Note {

@@ -84,6 +84,26 @@ ThreadIndexes is store.Indexes<Topic, Thread> {
 
 pub type Threads = store.Iter<Topic, Thread, store.InMemory, store.ByIndex<Topic>>
 
+pub type Event = overruled
+
+// Tells an author what has happened to their note on one shot.
+pub data Notice { recipient: Text, event: Event, at: Moment }
+
+// A production, a note, a shot and the event's name.
+pub type NoticeKey = (Text, Text, Text, Text)
+
+fn notice_key(topic: Topic, entry: Entry, event: Event) -> NoticeKey {
+  (topic.0, entry.note, topic.1, event.name)
+}
+
+data NoticeIndexes { inbox: store.Index<(Text, Text, Moment)> }
+
+NoticeIndexes is store.Indexes<NoticeKey, Notice> {
+  fn add_keys(edit self, key: NoticeKey, notice: Notice) {
+    @inbox.add((key.0, notice.recipient, notice.at))
+  }
+}
+
 // Every key begins with a production's id.
 pub type State {
   productions: store.Table<Text, Production, store.InMemory, ProductionIndexes> = store.Table(),
@@ -95,6 +115,7 @@ pub type State {
   // By id, which is in the order that they were posted.
   notes: store.Table<(Text, Text), Note> = store.Table(),
   threads: store.Table<Topic, Thread, store.InMemory, ThreadIndexes> = store.Table(),
+  notices: store.Table<NoticeKey, Notice, store.InMemory, NoticeIndexes> = store.Table(),
 }
 
 pub State is store.Tables
@@ -106,7 +127,7 @@ pub State is saved_state.Stored {
 
   fn rules(before: State, after: State, edit tx: Tx) {
     // A new table won't compile until it's listed here.
-    State { productions, crew, qualities, shots, notes, threads } = after
+    State { productions, crew, qualities, shots, notes, threads, notices } = after
 
     tx.guard_rule(
       "a production is never changed or removed",
@@ -131,6 +152,16 @@ pub State is saved_state.Stored {
       })
 
     tx.guard_rule("every note stays on record", record_is_kept)
+
+    authors_are_told = notices.all_old_rows(before.notices, _ => false)
+      and threads.all_changes(before.threads, (topic, _, now) => {
+        (now else Thread()).entries.all(entry => {
+          not entry.is_overruled()
+            or notices.get(notice_key(topic, entry, :overruled))?.recipient == entry.author
+        })
+      })
+
+    tx.guard_rule("an overruled note's author is told", authors_are_told)
   }
 }
 

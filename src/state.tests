@@ -74,3 +74,17 @@ test "every note stays on record" {
   expect broken_rule("ann", state => state.threads.remove(topic())) == rule
   expect broken_rule("ann", state => state.notes.remove(("p", "darker"))) == rule
 }
+
+test "an overruled note's author is told" {
+  lighter = Entry { note: "lighter", author: "sue", rank: 9, direction: :more, seen: 1 }
+  recipient = each("ann", "sue", "")
+  broken = broken_rule("sue", state => {
+    state.threads.put(topic(), thread_of([darker(), lighter]))
+    notice = Notice { recipient, event: :overruled, at: Moment.epoch() }
+    if recipient != "" {
+      state.notices.insert(("p", "darker", "s1", "overruled"), notice)
+    }
+  })
+
+  expect broken == if recipient == "ann" { none } else { "an overruled note's author is told" }
+}

@@ -28,6 +28,8 @@ pub data Entry {
 
 pub fn Entry.is_open(self) -> Bool { @outcome is none }
 
+pub fn Entry.is_overruled(self) -> Bool { @outcome is some(:overruled(_)) }
+
 fn Entry.pulls_against(self, direction: Direction) -> Bool {
   @is_open() and @direction != direction
 }

@@ -1,0 +1,41 @@
+import server/scenarios { wait }
+import ./helpers { Colleague, note_on, studio, with_server }
+
+with scenarios
+
+test "each overruled author is told once, and nobody else is" {
+  with_server(() => {
+    team = studio()
+    early = team.ann.ask("s1", "darker")
+    _ = team.dee.ask("s1", "lighter")
+    wait(1s)
+    late = team.ann.ask("s1", "darker")
+    _ = team.dee.ask("s1", "lighter")
+
+    notices = team.ann.get("/notices")
+    expect notices.int_at("items.size") == 2
+    expect [0, 1].map(i => notices.text_at("items.{i}.note")) == [late, early]
+    expect notices.text_at("items.0.event") == "overruled"
+    expect notices.text_at("items.0.progress.overruled.by") == "dee"
+    for other in [team.dee, team.bo, team.sue] {
+      expect other.get("/notices").int_at("items.size") == 0
+    }
+  })
+}
+
+test "whatever fails, a note isn't overruled without a notice, and a retry doesn't post twice" {
+  with_server(() => {
+    team = studio()
+    darker = team.ann.ask("s1", "darker")
+    dee = Colleague { ..team.dee, client: team.dee.client.with_header("idempotency-key", "k") }
+    reply = simulate(() => dee.post("/notes", note_on("s1", "lighter")))
+
+    is_overruled = team.ann.status_of(darker) == "overruled"
+    expect is_overruled == (team.ann.get("/notices").int_at("items.size") == 1)
+    if reply.end is :status(201) { expect is_overruled }
+
+    _ = dee.ask("s1", "lighter")
+    expect team.ann.get("/notes").int_at("items.size") == 2
+    expect team.ann.get("/notices").int_at("items.size") == 1
+  })
+}
