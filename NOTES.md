@@ -28,3 +28,7 @@
 - A production always has at least one supervisor. Its founder is the first, with rank 0.
 - Qualities, shots and elements can't be renamed or removed, and a shot stays in its sequence.
 - Someone who leaves the crew keeps their elements until a supervisor hands those to someone else.
+- A clash holds every open note on both sides, whatever its rank. Numbers never break a tie.
+- An overruled note never comes back, even if what overruled it does not last. Its author may post
+  it again, which after a ruling starts a new clash.
+- A supervisor may rule on a clash that they're part of.

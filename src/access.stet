@@ -23,7 +23,7 @@ fn State.admit(self, id: Str, production: Str) -> Viewer {
 }
 
 // Everyone on the crew may read. These are the things that take more.
-type Action = set_up | review | work
+type Action = set_up | review | rule | work
 
 table may(role: Role, action: Action) -> Bool {
   :supervisor | _       => true

@@ -95,3 +95,7 @@ pub fn Colleague.todo(self, artist: Str) -> List<Text> {
     "{list.text_at("items.{i}.shot")} {list.text_at("items.{i}.direction")}"
   })
 }
+
+pub fn Colleague.uphold(self, note: Str) -> Reply {
+  @post("/notes/{note}/uphold", `{"reason":"It matches the plate"}`)
+}

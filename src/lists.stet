@@ -9,6 +9,7 @@ import ./thread { Entry, Thread }
 
 pub fn add_routes(edit router: http.Router<Text>) {
   router.read("GET /productions/:production/lists/:artist", artist_list)
+  router.read("GET /productions/:production/clashes", clashes)
 }
 
 // One reviewer's part in an item.
@@ -60,6 +61,34 @@ fn artist_list(
       } else {
         none
       }
+    })
+
+    Listing { items: page.items, next: page.next }
+  })
+}
+
+data Clash is Json { shot: Text, element: Text, quality: Text, sides: List<Ask> }
+
+fn clash_in(state: State, viewer: Viewer, topic: Topic, thread: Thread) -> Clash {
+  require thread.has_clash()
+
+  (_, shot, element, quality) = topic
+  more = merge(state, viewer, quality, thread.side(:more))
+  less = merge(state, viewer, quality, thread.side(:less))
+  Clash { shot, element, quality, sides: [more, less] }
+}
+
+// The supervisors' queue. The rest of the crew may read it too, to see what's being held.
+fn clashes(
+  caller: SignedIn<Text>,
+  request: Request,
+  production: Str,
+  paging: Paging,
+) -> Listing<Clash> {
+  database.read(request, state => {
+    viewer = state.viewer(caller, production)
+    page = state.clashing_threads(viewer).page(paging.from, paging.limit, (topic, thread) => {
+      clash_in(state, viewer, topic, thread)
     })
 
     Listing { items: page.items, next: page.next }

@@ -49,3 +49,47 @@ test "opposing notes that arrive together end the same way in any order" {
     expect team.art.todo("art") == ["s1 lighter"]
   })
 }
+
+test "a clash waits for a supervisor, whose ruling puts one side on the list" {
+  with_server(() => {
+    team = studio()
+    darker = team.ann.ask("s1", "darker")
+    lighter = team.bo.ask("s1", "lighter")
+    queue = team.sue.get("/clashes")
+    expect queue.text_at("items.0.sides.0.direction") == "lighter"
+    expect [0, 1].map(i => queue.text_at("items.0.sides.{i}.notes.0.id")) == [lighter, darker]
+    expect team.ann.status_of(darker) == "held"
+
+    for other in [team.dee, team.ann, team.art] { expect other.uphold(darker).status() == 403 }
+    expect team.sue.post("/notes/{darker}/uphold", `{"shot":"s2","reason":"x"}`).status() == 409
+    expect team.sue.uphold(darker).text_at("shots.0.status") == "live"
+    expect team.art.todo("art") == ["s1 darker"]
+    expect team.sue.get("/clashes").int_at("items.size") == 0
+    expect team.bo.get("/notices").json_at("items.0.progress.overruled")
+      == `{"cause":"ruling","by":"sue","reason":"It matches the plate"}`
+  })
+}
+
+test "a note that lost one clash can't be upheld in the next" {
+  with_server(() => {
+    team = studio()
+    darker = team.ann.ask("s1", "darker")
+    lighter = team.bo.ask("s1", "lighter")
+    expect team.sue.uphold(darker).status() == 200
+    _ = team.bo.ask("s1", "lighter")
+    expect team.sue.uphold(lighter).text_at("error") == "no_clash"
+    expect team.sue.get("/clashes").int_at("items.size") == 1
+  })
+}
+
+test "when two supervisors rule opposite ways at once, only one ruling counts" {
+  with_server(() => {
+    team = studio()
+    supervisors = [team.sue, team.sue.hire("sam", "supervisor")]
+    notes = [team.ann.ask("s1", "darker"), team.bo.ask("s1", "lighter")]
+    statuses =
+      simulate(only: [], () => tasks.map_index(2, i => supervisors[i].uphold(notes[i]).status()))
+    expect statuses.sorted() == [200, 409]
+    expect team.art.todo("art") == [if statuses[0] == 200 { "s1 darker" } else { "s1 lighter" }]
+  })
+}

@@ -33,6 +33,12 @@ fn set_up_production(name: Str) -> Customer {
   _ = post_note(reviewer, name, "shot", "{name}1", "lighter")
   expect artist.todo("{name}artist").size == 1
 
+  // One clash is ruled on, and the next is left open.
+  _ = post_note(supervisor, name, "shot", "{name}2", "darker")
+  upheld = post_note(reviewer, name, "shot", "{name}2", "lighter")
+  expect supervisor.uphold(upheld).status() == 200
+  _ = post_note(supervisor, name, "shot", "{name}2", "darker")
+
   removal = supervisor.client.new_request("DELETE", "{supervisor.base}/crew/{name}spare", "")
   Customer {
     people: [supervisor.client, reviewer.client, artist.client],

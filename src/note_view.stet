@@ -23,10 +23,10 @@ pub data ProgressView is Json {
   overruled: OverrulingView?,
 }
 
-pub type Cause = changed_mind | higher_rank
+pub type Cause = changed_mind | higher_rank | ruling
 
-// `note` is the one that won.
-pub data OverrulingView is Json { cause: Cause, by: Text, note: Text }
+// A ruling has a `reason`. Otherwise, `note` is the one that won.
+pub data OverrulingView is Json { cause: Cause, by: Text, note: Text? = none, reason: Text? = none }
 
 pub fn of_note(state: State, viewer: Viewer, id: Str) -> NoteView {
   note = state.note(viewer, id)
@@ -45,7 +45,7 @@ pub fn of_note(state: State, viewer: Viewer, id: Str) -> NoteView {
 
 pub fn of_progress(state: State, viewer: Viewer, id: Str, note: Note, shot: Str) -> ProgressView {
   thread = state.thread_of(viewer, note, shot)
-  entry = thread.find(id) else panic("a note has an entry in each of its threads")
+  entry = thread.entry_of(id)
   ProgressView {
     shot,
     version: entry.seen,
@@ -59,10 +59,28 @@ pub fn of_progress(state: State, viewer: Viewer, id: Str, note: Note, shot: Str)
 }
 
 fn of_overruling(state: State, viewer: Viewer, why: Overruling) -> OverrulingView {
-  (cause, note) = match why {
-    :by_author(winner) => (Cause.changed_mind, winner)
-    :by_rank(winner) => (Cause.higher_rank, winner)
+  match why {
+    :by_author(note) => OverrulingView {
+      cause: :changed_mind,
+      by: author_of(state, viewer, note),
+      note,
+    }
+    :by_rank(note) => OverrulingView {
+      cause: :higher_rank,
+      by: author_of(state, viewer, note),
+      note,
+    }
+    :by_ruling(id) => {
+      decision = state.decision(viewer, id)
+      OverrulingView {
+        cause: :ruling,
+        by: state.name_of(viewer, decision.by),
+        reason: decision.reason,
+      }
+    }
   }
+}
 
-  OverrulingView { cause, by: state.name_of(viewer, state.note(viewer, note).author), note }
+fn author_of(state: State, viewer: Viewer, note: Str) -> Text {
+  state.name_of(viewer, state.note(viewer, note).author)
 }

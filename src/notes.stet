@@ -1,16 +1,17 @@
-// The routes for posting notes and reading the record.
+// The routes for posting notes, deciding on them, and reading the record.
 import json { Json }
 import server/http { Created, Reply, Request, Response, SignedIn }
 import server/verbs { Verbs }
 import ./note_view { NoteView }
 import ./paging { Listing, Paging }
-import ./state { Comment, database, Name, Remark }
+import ./state { Comment, database, Name, Reason, Remark }
 import ./thread { Version }
 
 pub fn add_routes(edit router: http.Router<Text>) {
   router.write("POST /productions/:production/notes", post)
   router.read("GET /productions/:production/notes", list)
   router.read("GET /productions/:production/notes/:id", show)
+  router.write("POST /productions/:production/notes/:id/uphold", uphold)
 }
 
 data NewNote is Json {
@@ -54,4 +55,20 @@ fn list(
 
 fn show(caller: SignedIn<Text>, request: Request, production: Str, id: Str) -> NoteView {
   database.read(request, state => note_view.of_note(state, state.viewer(caller, production), id))
+}
+
+data Ruling is Json { shot: Name?, reason: Reason }
+
+fn uphold(
+  caller: SignedIn<Text>,
+  request: Request,
+  production: Str,
+  id: Str,
+  ruling: Ruling,
+) -> Response {
+  database.write(request, caller, (state, tx) => {
+    viewer = state.writer(tx, production)
+    state.uphold(edit tx, viewer, id, ruling.shot, ruling.reason)
+    http.json_of(200, note_view.of_note(state, viewer, id))
+  })
 }

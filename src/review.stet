@@ -62,6 +62,44 @@ fn State.add_entry(edit self, tx: Tx, topic: Topic, entry: Entry) {
   @save_thread(tx, topic, thread)
 }
 
+// Rules for a note's side of its clash on one shot, or else on every shot where it's held.
+pub fn State.uphold(
+  edit self,
+  edit tx: Tx,
+  viewer: Viewer,
+  id: Str,
+  only_shot: Text?,
+  reason: Reason,
+) {
+  viewer.permit(:rule)
+  note = @note(viewer, id)
+  decision = @add_decision(edit tx, viewer, reason)
+  var has_ruled = false
+  for shot in note.shots {
+    if only_shot is some(wanted) and wanted != shot { continue }
+    var thread = @thread_of(viewer, note, shot)
+    if thread.has_clash() and thread.entry_of(id).is_open() {
+      thread.uphold(note.direction, decision)
+      @save_thread(tx, note.topic(viewer.production, shot), thread)
+      has_ruled = true
+    }
+  }
+
+  if not has_ruled {
+    fail error.conflict("That note isn't in a clash there.", code: "no_clash")
+  }
+}
+
+fn State.add_decision(edit self, edit tx: Tx, viewer: Viewer, reason: Reason) -> Text {
+  id = tx.new_id()
+  @decisions.insert((viewer.production, id), Decision { by: viewer.id, reason, at: tx.now })
+  id
+}
+
+pub fn State.decision(self, viewer: Viewer, id: Str) -> Decision {
+  @decisions.get((viewer.production, id)) else panic("a decision is never removed")
+}
+
 // Every change to a thread is saved here, along with the notices that it calls for.
 fn State.save_thread(edit self, tx: Tx, topic: Topic, take thread: Thread) {
   for entry in thread.entries {
@@ -110,6 +148,13 @@ pub fn State.live_threads(self, viewer: Viewer) -> Threads {
   claim not result.has_started
 
   @threads.all_with_key(it => it.live, viewer.production)
+}
+
+pub fn State.clashing_threads(self, viewer: Viewer) -> Threads {
+  from self
+  claim not result.has_started
+
+  @threads.all_with_key(it => it.clashing, viewer.production)
 }
 
 pub fn State.is_artist_of(self, viewer: Viewer, account: Str, topic: Topic) -> Bool {

@@ -74,15 +74,22 @@ pub type Topic = (Text, Text, Text, Text)
 fn Note.topic(self, production: Str, shot: Str) -> Topic { (production, shot, @element, @quality) }
 
 // Each of these is by production.
-data ThreadIndexes { live: store.Index<Text> }
+data ThreadIndexes { live: store.Index<Text>, clashing: store.Index<Text> }
 
 ThreadIndexes is store.Indexes<Topic, Thread> {
   fn add_keys(edit self, topic: Topic, thread: Thread) {
     if not thread.live().is_empty() { @live.add(topic.0) }
+    if thread.has_clash() { @clashing.add(topic.0) }
   }
 }
 
 pub type Threads = store.Iter<Topic, Thread, store.InMemory, store.ByIndex<Topic>>
+
+pub type Reason = Text
+  where not it.is_blank() and it.char_count() <= 500, "must be 1 to 500 characters"
+
+// Who ruled on a clash, and why. The entries that it closed have its id.
+pub data Decision { by: Text, reason: Reason, at: Moment }
 
 pub type Event = overruled
 
@@ -115,6 +122,7 @@ pub type State {
   // By id, which is in the order that they were posted.
   notes: store.Table<(Text, Text), Note> = store.Table(),
   threads: store.Table<Topic, Thread, store.InMemory, ThreadIndexes> = store.Table(),
+  decisions: store.Table<(Text, Text), Decision> = store.Table(),
   notices: store.Table<NoticeKey, Notice, store.InMemory, NoticeIndexes> = store.Table(),
 }
 
@@ -127,7 +135,7 @@ pub State is saved_state.Stored {
 
   fn rules(before: State, after: State, edit tx: Tx) {
     // A new table won't compile until it's listed here.
-    State { productions, crew, qualities, shots, notes, threads, notices } = after
+    State { productions, crew, qualities, shots, notes, threads, decisions, notices } = after
 
     tx.guard_rule(
       "a production is never changed or removed",
@@ -147,6 +155,7 @@ pub State is saved_state.Stored {
     tx.guard_rule("only a supervisor sets up a production", supervisors_set_up)
 
     record_is_kept = notes.all_old_rows(before.notes, _ => false)
+      and decisions.all_old_rows(before.decisions, _ => false)
       and threads.all_changes(before.threads, (_, was, now) => {
         now is some(thread) and thread.continues(was else Thread())
       })

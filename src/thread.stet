@@ -11,8 +11,9 @@ pub type Rank = Int where 0 <= it <= 100
 pub const max_version = 99_999
 pub type Version = Int where 1 <= it <= max_version
 
-// What overruled a note: a later note by the same author, or a note of higher rank.
-pub type Overruling = by_author(Text) | by_rank(Text)
+// What overruled a note: a later note by the same author, a note of higher rank, or a supervisor's
+// decision. Each holds that note's or that decision's id.
+pub type Overruling = by_author(Text) | by_rank(Text) | by_ruling(Text)
 
 pub type Outcome = overruled(Overruling)
 
@@ -52,12 +53,22 @@ fn Entry.prevails(self, entries: [Entry]) -> Bool {
     and not entries.any(other => other.pulls_against(@direction) and other.rank >= @rank)
 }
 
-pub fn Thread.find(self, note: Str) -> Entry? { @entries.first_where(entry => entry.note == note) }
+// The entry of a note that's known to be in this thread.
+pub fn Thread.entry_of(self, note: Str) -> Entry { @entries[@position_of(note)] }
+
+fn Thread.position_of(self, note: Str) -> Size {
+  @entries.find_where(entry => entry.note == note) else panic("a note is in each of its threads")
+}
 
 // Whether open notes pull both ways. All of them are then held for a supervisor.
 pub fn Thread.has_clash(self) -> Bool {
   @entries.any(entry => entry.pulls_against(:more))
     and @entries.any(entry => entry.pulls_against(:less))
+}
+
+// The open entries that pull one way.
+pub fn Thread.side(self, direction: Direction) -> List<Entry> {
+  @entries.filter(entry => entry.is_open() and entry.direction == direction)
 }
 
 // Where a note stands on one shot. One that's `held` is in a clash.
@@ -120,6 +131,23 @@ pub fn Thread.add(edit self, take new: Entry) {
 
   @entries.push(new)
   apply_authority(edit @entries)
+}
+
+// Ends a clash by a supervisor's decision for one side.
+pub fn Thread.uphold(edit self, winner: Direction, decision: Str) {
+  proved require @has_clash()
+  claim not @has_clash()
+  claim @entries.size == (old @entries).size
+  claim every i, was in old @entries {
+    @entries[i]
+      == if was.is_open() and was.direction != winner {
+        Entry { ..was, outcome: :overruled(:by_ruling(decision)) }
+      } else {
+        was
+      }
+  }
+
+  overrule(edit @entries, winner, :by_ruling(decision))
 }
 
 // An entry is as it was, or else it has lost to an opposing note of higher rank, which is open.
