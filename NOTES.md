@@ -32,3 +32,5 @@
 - An overruled note never comes back, even if what overruled it does not last. Its author may post
   it again, which after a ruling starts a new clash.
 - A supervisor may rule on a clash that they're part of.
+- A version closes only the notes that it names. If one of them isn't live, it's refused whole.
+- A note that's done has no more authority. Any reviewer may ask for its opposite.

@@ -37,3 +37,16 @@ fn Viewer.permit(self, action: Action) {
     fail error.forbidden("Your role doesn't allow that.", code: "not_allowed")
   }
 }
+
+fn Viewer.permit_work_on(self, shot: Shot) {
+  @permit(:work)
+  if not shot.artists.any((_, artist) => artist == @id) { fail not_assigned() }
+}
+
+fn Viewer.permit_work_on_element(self, shot: Shot, element: Str) {
+  if shot.artists.get(element) != @id { fail not_assigned() }
+}
+
+fn not_assigned() -> error.Error {
+  error.forbidden("That work is assigned to someone else.", code: "not_assigned")
+}

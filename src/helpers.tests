@@ -99,3 +99,7 @@ pub fn Colleague.todo(self, artist: Str) -> List<Text> {
 pub fn Colleague.uphold(self, note: Str) -> Reply {
   @post("/notes/{note}/uphold", `{"reason":"It matches the plate"}`)
 }
+
+pub fn Colleague.submit(self, shot: Str, done: List<Text>) -> Reply {
+  @post("/shots/{shot}/versions", json.object().put("done", done).finish())
+}

@@ -29,7 +29,8 @@ fn set_up_production(name: Str) -> Customer {
     supervisor.add_shot(shot, "{name}chase", "{name}smoke", "{name}artist")
   }
 
-  _ = post_note(reviewer, name, "shot", "{name}1", "darker")
+  done = post_note(reviewer, name, "shot", "{name}1", "darker")
+  expect artist.submit("{name}1", [done]).status() == 201
   _ = post_note(reviewer, name, "shot", "{name}1", "lighter")
   expect artist.todo("{name}artist").size == 1
 

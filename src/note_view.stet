@@ -20,6 +20,7 @@ pub data ProgressView is Json {
   shot: Text,
   version: Int,
   status: Status,
+  done_in: Int?,
   overruled: OverrulingView?,
 }
 
@@ -50,6 +51,7 @@ pub fn of_progress(state: State, viewer: Viewer, id: Str, note: Note, shot: Str)
     shot,
     version: entry.seen,
     status: thread.status_of(entry),
+    done_in: entry.done_in(),
     overruled: if entry.outcome is some(:overruled(why)) {
       of_overruling(state, viewer, why)
     } else {

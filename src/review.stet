@@ -100,6 +100,35 @@ pub fn State.decision(self, viewer: Viewer, id: Str) -> Decision {
   @decisions.get((viewer.production, id)) else panic("a decision is never removed")
 }
 
+// Adds a shot's next version, which carries out the notes in `done`. Returns its number.
+pub fn State.submit_version(
+  edit self,
+  tx: Tx,
+  viewer: Viewer,
+  shot_name: Str,
+  done: Set<Text>,
+) -> Version {
+  var shot = @shot(viewer, shot_name)
+  viewer.permit_work_on(shot)
+  shot.version = Version.of(shot.version + 1)
+    else fail error.conflict("A shot's last version is 99,999.", code: "over_quota")
+  for id in done {
+    note = @note(viewer, id)
+    if not note.shots.has(shot_name) { fail not_live() }
+    viewer.permit_work_on_element(shot, note.element)
+    var thread = @thread_of(viewer, note, shot_name)
+    if not thread.mark_done(id, shot.version) { fail not_live() }
+    @save_thread(tx, note.topic(viewer.production, shot_name), thread)
+  }
+
+  @shots.put((viewer.production, shot_name), shot)
+  shot.version
+}
+
+fn not_live() -> error.Error {
+  error.conflict("One of those notes isn't live on this shot.", code: "not_live")
+}
+
 // Every change to a thread is saved here, along with the notices that it calls for.
 fn State.save_thread(edit self, tx: Tx, topic: Topic, take thread: Thread) {
   for entry in thread.entries {

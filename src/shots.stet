@@ -1,4 +1,4 @@
-// The routes for what notes can be about: shots, their elements, and qualities.
+// The routes for what notes can be about: shots, their elements and versions, and qualities.
 import json { Json }
 import server/http { Created, Reply, Request, Response, SignedIn }
 import server/verbs { Verbs }
@@ -12,6 +12,7 @@ pub fn add_routes(edit router: http.Router<Text>) {
   router.write("POST /productions/:production/shots", add_shot)
   router.read("GET /productions/:production/shots", list_shots)
   router.write("PUT /productions/:production/shots/:shot/elements/:element", assign)
+  router.write("POST /productions/:production/shots/:shot/versions", submit_version)
 }
 
 data QualityView is Json { name: Name, more: Name, less: Name }
@@ -94,5 +95,23 @@ fn assign(
     viewer = state.writer(tx, production)
     state.assign(tx, viewer, shot, element, assignment.artist)
     http.json_of(200, view_of(state, viewer, shot, state.shot(viewer, shot)))
+  })
+}
+
+// `done` names notes and not items, so that it can't close one that the artist hasn't seen.
+data Submission is Json { done: List<Text> = [] }
+data Submitted is Json { shot: Text, version: Int }
+
+fn submit_version(
+  caller: SignedIn<Text>,
+  request: Request,
+  production: Str,
+  shot: Str,
+  submission: Submission,
+) -> Response {
+  database.write(request, caller, (state, tx) => {
+    viewer = state.writer(tx, production)
+    version = state.submit_version(tx, viewer, shot, Set.of(submission.done))
+    Created(Submitted { shot, version }).respond()
   })
 }

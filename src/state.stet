@@ -148,8 +148,9 @@ pub State is saved_state.Stored {
       and qualities.all_changes(before.qualities, ((production, _), _, _) => {
         before.is_supervisor(production, tx.user_id)
       })
-      and shots.all_changes(before.shots, ((production, _), _, _) => {
+      and shots.all_changes(before.shots, ((production, _), was, now) => {
         before.is_supervisor(production, tx.user_id)
+          or (was?.sequence == now?.sequence and was?.artists == now?.artists)
       })
 
     tx.guard_rule("only a supervisor sets up a production", supervisors_set_up)

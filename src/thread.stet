@@ -15,7 +15,8 @@ pub type Version = Int where 1 <= it <= max_version
 // decision. Each holds that note's or that decision's id.
 pub type Overruling = by_author(Text) | by_rank(Text) | by_ruling(Text)
 
-pub type Outcome = overruled(Overruling)
+// `done` has the version that carried the note out.
+pub type Outcome = done(Version) | overruled(Overruling)
 
 // What one note asks of one shot. A sequence note has an entry in a thread of each of its shots.
 pub data Entry {
@@ -28,6 +29,10 @@ pub data Entry {
 }
 
 pub fn Entry.is_open(self) -> Bool { @outcome is none }
+
+pub fn Entry.done_in(self) -> Version? {
+  if @outcome is some(:done(version)) { version } else { none }
+}
 
 pub fn Entry.is_overruled(self) -> Bool { @outcome is some(:overruled(_)) }
 
@@ -72,11 +77,12 @@ pub fn Thread.side(self, direction: Direction) -> List<Entry> {
 }
 
 // Where a note stands on one shot. One that's `held` is in a clash.
-pub type Status = live | held | overruled
+pub type Status = live | held | done | overruled
 
 pub fn Thread.status_of(self, entry: Entry) -> Status {
   match entry.outcome {
     none => if @has_clash() { :held } else { :live }
+    some(:done(_)) => :done
     some(:overruled(_)) => :overruled
   }
 }
@@ -148,6 +154,22 @@ pub fn Thread.uphold(edit self, winner: Direction, decision: Str) {
   }
 
   overrule(edit @entries, winner, :by_ruling(decision))
+}
+
+// Records that a version has carried out a note. Returns false if the note isn't live.
+pub fn Thread.mark_done(edit self, note: Str, version: Version) -> Bool {
+  claim @entries.size == (old @entries).size
+  claim every i, was in old @entries {
+    @entries[i] == was
+      or (was.note == note
+        and (old self).status_of(was) == :live
+        and @entries[i] == Entry { ..was, outcome: :done(version) })
+  }
+
+  at = @position_of(note)
+  if @status_of(@entries[at]) != :live { return false }
+  @entries[at].outcome = :done(version)
+  true
 }
 
 // An entry is as it was, or else it has lost to an opposing note of higher rank, which is open.
