@@ -103,3 +103,12 @@ pub fn Colleague.uphold(self, note: Str) -> Reply {
 pub fn Colleague.submit(self, shot: Str, done: List<Text>) -> Reply {
   @post("/shots/{shot}/versions", json.object().put("done", done).finish())
 }
+
+// The same kind of note as `ask` posts, on the whole of a sequence.
+pub fn Colleague.ask_sequence(self, sequence: Str, direction: Str) -> Text {
+  @post("/notes", note_on(sequence, direction).replace(`"shot"`, `"sequence"`)).text_at("id")
+}
+
+pub fn Colleague.is_complete(self, note: Str) -> Bool {
+  @get("/notes/{note}").json_at("is_complete") == "true"
+}

@@ -27,7 +27,7 @@ fn merge(state: State, viewer: Viewer, quality: Str, entries: [Entry]) -> Ask {
     author: state.name_of(viewer, entry.author),
     rank: entry.rank,
     version: entry.seen,
-    text: state.note(viewer, entry.note).text,
+    text: state.cited_note(viewer, entry.note).text,
   })
 
   Ask { direction: state.word_for(viewer, quality, entries[0].direction), notes }

@@ -30,12 +30,12 @@ fn set_up_production(name: Str) -> Customer {
   }
 
   done = post_note(reviewer, name, "shot", "{name}1", "darker")
-  expect artist.submit("{name}1", [done]).status() == 201
+  whole = post_note(supervisor, name, "sequence", "{name}chase", "darker")
+  expect artist.submit("{name}1", [done, whole]).status() == 201
   _ = post_note(reviewer, name, "shot", "{name}1", "lighter")
-  expect artist.todo("{name}artist").size == 1
+  expect artist.todo("{name}artist").size == 2
 
   // One clash is ruled on, and the next is left open.
-  _ = post_note(supervisor, name, "shot", "{name}2", "darker")
   upheld = post_note(reviewer, name, "shot", "{name}2", "lighter")
   expect supervisor.uphold(upheld).status() == 200
   _ = post_note(supervisor, name, "shot", "{name}2", "darker")

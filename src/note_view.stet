@@ -8,10 +8,12 @@ pub data NoteView is Json {
   author: Text,
   rank: Int,
   posted_at: Moment,
+  sequence: Text?,
   element: Text,
   quality: Text,
   direction: Text,
   text: Text,
+  is_complete: Bool,
   shots: List<ProgressView>,
 }
 
@@ -30,21 +32,34 @@ pub type Cause = changed_mind | higher_rank | ruling
 pub data OverrulingView is Json { cause: Cause, by: Text, note: Text? = none, reason: Text? = none }
 
 pub fn of_note(state: State, viewer: Viewer, id: Str) -> NoteView {
-  note = state.note(viewer, id)
+  of_found_note(state, viewer, id, state.note(viewer, id))
+}
+
+fn of_found_note(state: State, viewer: Viewer, id: Str, note: Note) -> NoteView {
+  claim result.is_complete == every shot in note.shots {
+    state.thread_of(viewer, note, shot).entry_of(id).outcome is some(:done(_))
+  }
+
+  shots = note.shots.map(shot => of_progress(state, viewer, id, note, shot))
   NoteView {
     id,
     author: state.name_of(viewer, note.author),
     rank: note.rank,
     posted_at: note.posted_at,
+    sequence: note.sequence,
     element: note.element,
     quality: note.quality,
     direction: state.word_for(viewer, note.quality, note.direction),
     text: note.text,
-    shots: note.shots.map(shot => of_progress(state, viewer, id, note, shot)),
+    is_complete: shots.all(progress => progress.status == :done),
+    shots,
   }
 }
 
 pub fn of_progress(state: State, viewer: Viewer, id: Str, note: Note, shot: Str) -> ProgressView {
+  claim (result.status == :done)
+    == (state.thread_of(viewer, note, shot).entry_of(id).outcome is some(:done(_)))
+
   thread = state.thread_of(viewer, note, shot)
   entry = thread.entry_of(id)
   ProgressView {
@@ -84,5 +99,5 @@ fn of_overruling(state: State, viewer: Viewer, why: Overruling) -> OverrulingVie
 }
 
 fn author_of(state: State, viewer: Viewer, note: Str) -> Text {
-  state.name_of(viewer, state.note(viewer, note).author)
+  state.name_of(viewer, state.cited_note(viewer, note).author)
 }

@@ -1,10 +1,11 @@
 // The routes for posting notes, deciding on them, and reading the record.
+import error
 import json { Json }
 import server/http { Created, Reply, Request, Response, SignedIn }
 import server/verbs { Verbs }
 import ./note_view { NoteView }
 import ./paging { Listing, Paging }
-import ./state { Comment, database, Name, Reason, Remark }
+import ./state { Comment, database, Name, Reason, Remark, Target }
 import ./thread { Version }
 
 pub fn add_routes(edit router: http.Router<Text>) {
@@ -15,12 +16,21 @@ pub fn add_routes(edit router: http.Router<Text>) {
 }
 
 data NewNote is Json {
-  shot: Name,
+  shot: Name?,
+  sequence: Name?,
   version: Version?,
   element: Name,
   quality: Name,
   direction: Name,
   text: Comment = "",
+}
+
+fn NewNote.target(self) -> Target {
+  match (@shot, @sequence, @version) {
+    (some(shot), none, version) => :shot(shot, version)
+    (none, some(sequence), none) => :sequence(sequence)
+    else => fail error.bad_request("Name either a shot or a sequence. Only a shot takes a version.")
+  }
 }
 
 fn post(caller: SignedIn<Text>, request: Request, production: Str, new: NewNote) -> Response {
@@ -33,7 +43,7 @@ fn post(caller: SignedIn<Text>, request: Request, production: Str, new: NewNote)
       text: new.text,
     }
 
-    id = state.post_note(edit tx, viewer, new.shot, new.version, remark)
+    id = state.post_note(edit tx, viewer, new.target(), remark)
     Created(note_view.of_note(state, viewer, id)).respond()
   })
 }

@@ -56,7 +56,70 @@ test "a note has to be from a reviewer, and name things that exist" {
 test "one thread takes 100 notes" {
   with_server(() => {
     ann = studio().ann
-    for _ in 0..100 { _ = ann.ask("s1", "darker") }
-    expect ann.post("/notes", note_on("s1", "darker")).text_at("error") == "over_quota"
+    for _ in 0..100 { _ = ann.ask("s2", "darker") }
+    expect ann.post("/notes", note_on("s2", "darker")).text_at("error") == "over_quota"
+
+    // A sequence note reaches all of its shots or none.
+    on_sequence = note_on("chase", "darker").replace(`"shot"`, `"sequence"`)
+    expect ann.post("/notes", on_sequence).text_at("error") == "over_quota"
+    expect ann.todo("art") == ["s2 darker"]
+  })
+}
+
+test "a sequence note covers the shots that have its element, and is complete when all are done" {
+  with_server(() => {
+    team = studio()
+    note = team.ann.ask_sequence("chase", "darker")
+    team.sue.add_shot("s5", "chase", "smoke", "art")
+    expect team.art.todo("art") == ["s1 darker", "s2 darker"]
+    for shot in ["s1", "s2"] {
+      expect not team.ann.is_complete(note)
+      expect team.art.submit(shot, [note]).status() == 201
+    }
+
+    expect team.ann.is_complete(note)
+  })
+}
+
+test "a sequence note that's overruled on one shot stands on the others, but isn't complete" {
+  with_server(() => {
+    team = studio()
+    note = team.ann.ask_sequence("chase", "darker")
+    _ = team.dee.ask("s2", "lighter")
+    expect team.art.todo("art") == ["s1 darker", "s2 lighter"]
+    expect team.ann.get("/notices").text_at("items.0.progress.shot") == "s2"
+    expect team.art.submit("s1", [note]).status() == 201
+    expect not team.ann.is_complete(note)
+  })
+}
+
+test "a ruling is for one shot if it names one, and otherwise for every clash of the note's" {
+  with_server(() => {
+    team = studio()
+    team.sue.add_shot("s5", "chase", "smoke", "art")
+    darker = team.ann.ask_sequence("chase", "darker")
+    lighter = team.bo.ask_sequence("chase", "lighter")
+    expect team.sue.post("/notes/{lighter}/uphold", `{"shot":"s2","reason":"Backlit"}`).status()
+      == 200
+    expect team.art.todo("art") == ["s2 lighter"]
+    expect team.sue.uphold(darker).status() == 200
+    expect team.art.todo("art") == ["s1 darker", "s2 lighter", "s5 darker"]
+  })
+}
+
+test "a note names one shot or one sequence" {
+  with_server(() => {
+    ann = studio().ann
+    targets = [
+      ("", "bad_request"),
+      (`"shot":"s1","sequence":"chase",`, "bad_request"),
+      (`"sequence":"chase","version":1,`, "bad_request"),
+      (`"sequence":"opening",`, "unknown_sequence"),
+    ]
+
+    for (target, code) in targets {
+      body = note_on("s1", "darker").replace(`"shot":"s1",`, target)
+      expect ann.post("/notes", body).text_at("error") == code
+    }
   })
 }

@@ -31,7 +31,7 @@ fn list(
     viewer = state.viewer(caller, production)
     page = state.newest_notices(viewer)
       .page(paging.from, paging.limit, ((_, id, shot, _), notice) => {
-        note = state.note(viewer, id)
+        note = state.cited_note(viewer, id)
         NoticeView {
           at: notice.at,
           event: notice.event,

@@ -4,34 +4,30 @@ part of state
 // What a reviewer asks for, in the production's words.
 pub data Remark { element: Name, quality: Name, direction: Name, text: Comment }
 
-// Returns the new note's id. `seen` is the version that it's about, or none for the latest.
+// A note on one shot may be about an earlier version than the latest.
+pub type Target = shot(Name, Version?) | sequence(Name)
+
+// Returns the new note's id.
 pub fn State.post_note(
   edit self,
   edit tx: Tx,
   viewer: Viewer,
-  shot_name: Name,
-  seen: Version?,
+  target: Target,
   remark: Remark,
 ) -> Text {
   viewer.permit(:review)
   quotas.check(:notes, @notes.count_under(viewer.production))
   direction = @direction_of(viewer, remark)
-  shot = @shots.get((viewer.production, shot_name))
-    else fail error.bad_request("There's no such shot.", code: "unknown_shot")
-  error.check(
-    shot.artists.has(remark.element),
-    "The shot has no such element.",
-    code: "unknown_element",
-  )
-  version = seen else shot.version
-  error.check(version <= shot.version, "The shot has no such version.", code: "unknown_version")
+  covered = @shots_covered(viewer, target, remark.element)
+  error.check(not covered.is_empty(), "No shot there has that element.", code: "unknown_element")
 
   id = tx.new_id()
   note = Note {
     author: viewer.id,
     rank: viewer.person.rank,
     posted_at: tx.now,
-    shots: [shot_name],
+    sequence: if target is :sequence(name) { name } else { none },
+    shots: covered.map(((shot, _)) => shot),
     element: remark.element,
     quality: remark.quality,
     direction,
@@ -39,9 +35,40 @@ pub fn State.post_note(
   }
 
   @notes.insert((viewer.production, id), note)
-  entry = Entry { note: id, author: note.author, rank: note.rank, direction, seen: version }
-  @add_entry(tx, note.topic(viewer.production, shot_name), entry)
+  for (shot, seen) in covered {
+    entry = Entry { note: id, author: note.author, rank: note.rank, direction, seen }
+    @add_entry(tx, note.topic(viewer.production, shot), entry)
+  }
+
   id
+}
+
+// The target's shots that have this element, each with the version that the note is about.
+fn State.shots_covered(
+  self,
+  viewer: Viewer,
+  target: Target,
+  element: Str,
+) -> List<(Text, Version)> {
+  var covered = List<(Text, Version)>()
+  match target {
+    :shot(name, seen) => {
+      shot = @shots.get((viewer.production, name))
+        else fail error.bad_request("There's no such shot.", code: "unknown_shot")
+      version = seen else shot.version
+      error.check(version <= shot.version, "The shot has no such version.", code: "unknown_version")
+      if shot.artists.has(element) { covered.push((name, version)) }
+    }
+    :sequence(name) => {
+      shots = @shots.all_with_key(it => it.sequence, (viewer.production, name)).to_list()
+      error.check(not shots.is_empty(), "There's no such sequence.", code: "unknown_sequence")
+      for ((_, shot_name), shot) in shots {
+        if shot.artists.has(element) { covered.push((shot_name, shot.version)) }
+      }
+    }
+  }
+
+  covered
 }
 
 fn State.direction_of(self, viewer: Viewer, remark: Remark) -> Direction {
@@ -158,6 +185,11 @@ pub fn State.newest_notices(
 
 pub fn State.note(self, viewer: Viewer, id: Str) -> Note {
   error.found(@notes.get((viewer.production, id)))
+}
+
+// The note behind an id that one of the production's rows holds.
+pub fn State.cited_note(self, viewer: Viewer, id: Str) -> Note {
+  @notes.get((viewer.production, id)) else panic("a note is never removed")
 }
 
 pub fn State.newest_notes(self, viewer: Viewer) -> store.Iter<(Text, Text), Note> {

@@ -61,7 +61,8 @@ pub data Note {
   author: Text,
   rank: Rank,
   posted_at: Moment,
-  shots: List<Text>,
+  sequence: Text?,    // none for a note on one shot
+  shots: List<Text>,  // those that it covers
   element: Text,
   quality: Text,
   direction: Direction,

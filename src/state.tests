@@ -11,6 +11,7 @@ fn sample() -> State {
     author: "ann",
     rank: 1,
     posted_at: Moment.epoch(),
+    sequence: none,
     shots: ["s1"],
     element: "smoke",
     quality: "brightness",
