@@ -34,3 +34,4 @@
 - A supervisor may rule on a clash that they're part of.
 - A version closes only the notes that it names. If one of them isn't live, it's refused whole.
 - A note that's done has no more authority. Any reviewer may ask for its opposite.
+- A note on one shot can be excused too. That's how a supervisor closes one whose author has left.

@@ -38,6 +38,10 @@ fn Viewer.permit(self, action: Action) {
   }
 }
 
+fn Viewer.permit_excusing(self, note: Note) {
+  @permit(if note.author == @id { :review } else { :rule })
+}
+
 fn Viewer.permit_work_on(self, shot: Shot) {
   @permit(:work)
   if not shot.artists.any((_, artist) => artist == @id) { fail not_assigned() }

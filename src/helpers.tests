@@ -112,3 +112,7 @@ pub fn Colleague.ask_sequence(self, sequence: Str, direction: Str) -> Text {
 pub fn Colleague.is_complete(self, note: Str) -> Bool {
   @get("/notes/{note}").json_at("is_complete") == "true"
 }
+
+pub fn Colleague.excuse(self, note: Str, shot: Str) -> Reply {
+  @post("/notes/{note}/excuse", json.object().put("shot", shot).put("reason", "Cut").finish())
+}

@@ -40,6 +40,8 @@ fn set_up_production(name: Str) -> Customer {
   expect supervisor.uphold(upheld).status() == 200
   _ = post_note(supervisor, name, "shot", "{name}2", "darker")
 
+  expect supervisor.excuse(whole, "{name}2").status() == 200
+
   removal = supervisor.client.new_request("DELETE", "{supervisor.base}/crew/{name}spare", "")
   Customer {
     people: [supervisor.client, reviewer.client, artist.client],

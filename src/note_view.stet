@@ -1,7 +1,7 @@
 // How a note and its progress are shown.
 import json { Json }
 import ./state { Note, State, Viewer }
-import ./thread { Overruling, Status }
+import ./thread { Entry, Overruling, Status }
 
 pub data NoteView is Json {
   id: Text,
@@ -24,7 +24,10 @@ pub data ProgressView is Json {
   status: Status,
   done_in: Int?,
   overruled: OverrulingView?,
+  excused: ExcuseView?,
 }
+
+pub data ExcuseView is Json { by: Text, reason: Text }
 
 pub type Cause = changed_mind | higher_rank | ruling
 
@@ -37,7 +40,7 @@ pub fn of_note(state: State, viewer: Viewer, id: Str) -> NoteView {
 
 fn of_found_note(state: State, viewer: Viewer, id: Str, note: Note) -> NoteView {
   claim result.is_complete == every shot in note.shots {
-    state.thread_of(viewer, note, shot).entry_of(id).outcome is some(:done(_))
+    is_done_or_excused(state.thread_of(viewer, note, shot).entry_of(id))
   }
 
   shots = note.shots.map(shot => of_progress(state, viewer, id, note, shot))
@@ -51,14 +54,18 @@ fn of_found_note(state: State, viewer: Viewer, id: Str, note: Note) -> NoteView 
     quality: note.quality,
     direction: state.word_for(viewer, note.quality, note.direction),
     text: note.text,
-    is_complete: shots.all(progress => progress.status == :done),
+    is_complete: shots.all(progress => progress.status is :done | :excused),
     shots,
   }
 }
 
+spec fn is_done_or_excused(entry: Entry) -> Bool {
+  entry.outcome is some(:done(_)) or entry.excuse is not none
+}
+
 pub fn of_progress(state: State, viewer: Viewer, id: Str, note: Note, shot: Str) -> ProgressView {
-  claim (result.status == :done)
-    == (state.thread_of(viewer, note, shot).entry_of(id).outcome is some(:done(_)))
+  claim (result.status is :done | :excused)
+    == is_done_or_excused(state.thread_of(viewer, note, shot).entry_of(id))
 
   thread = state.thread_of(viewer, note, shot)
   entry = thread.entry_of(id)
@@ -72,6 +79,7 @@ pub fn of_progress(state: State, viewer: Viewer, id: Str, note: Note, shot: Str)
     } else {
       none
     },
+    excused: entry.excuse.map(decision => of_excuse(state, viewer, decision)),
   }
 }
 
@@ -96,6 +104,11 @@ fn of_overruling(state: State, viewer: Viewer, why: Overruling) -> OverrulingVie
       }
     }
   }
+}
+
+fn of_excuse(state: State, viewer: Viewer, id: Str) -> ExcuseView {
+  decision = state.decision(viewer, id)
+  ExcuseView { by: state.name_of(viewer, decision.by), reason: decision.reason }
 }
 
 fn author_of(state: State, viewer: Viewer, note: Str) -> Text {

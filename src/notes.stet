@@ -13,6 +13,7 @@ pub fn add_routes(edit router: http.Router<Text>) {
   router.read("GET /productions/:production/notes", list)
   router.read("GET /productions/:production/notes/:id", show)
   router.write("POST /productions/:production/notes/:id/uphold", uphold)
+  router.write("POST /productions/:production/notes/:id/excuse", excuse)
 }
 
 data NewNote is Json {
@@ -79,6 +80,22 @@ fn uphold(
   database.write(request, caller, (state, tx) => {
     viewer = state.writer(tx, production)
     state.uphold(edit tx, viewer, id, ruling.shot, ruling.reason)
+    http.json_of(200, note_view.of_note(state, viewer, id))
+  })
+}
+
+data Excuse is Json { shot: Name, reason: Reason }
+
+fn excuse(
+  caller: SignedIn<Text>,
+  request: Request,
+  production: Str,
+  id: Str,
+  given: Excuse,
+) -> Response {
+  database.write(request, caller, (state, tx) => {
+    viewer = state.writer(tx, production)
+    state.excuse(edit tx, viewer, id, given.shot, given.reason)
     http.json_of(200, note_view.of_note(state, viewer, id))
   })
 }

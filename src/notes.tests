@@ -123,3 +123,34 @@ test "a note names one shot or one sequence" {
     }
   })
 }
+
+test "an excused shot leaves the list and counts toward completion, and the author is told" {
+  with_server(() => {
+    team = studio()
+    note = team.ann.ask_sequence("chase", "darker")
+    for other in [team.art, team.dee] { expect other.excuse(note, "s1").status() == 403 }
+    expect team.sue.excuse(note, "s3").status() == 400
+    expect team.sue.excuse(note, "s1").json_at("shots.0.excused") == `{"by":"sue","reason":"Cut"}`
+    expect team.ann.get("/notices").text_at("items.0.event") == "excused"
+    expect team.art.todo("art") == ["s2 darker"] and not team.ann.is_complete(note)
+
+    expect team.art.submit("s2", [note]).status() == 201
+    expect team.ann.is_complete(note)
+    for shot in ["s1", "s2"] {
+      expect team.sue.excuse(note, shot).text_at("error") == "closed"
+    }
+  })
+}
+
+test "an author can excuse an overruled shot, and the overruling stays on record" {
+  with_server(() => {
+    team = studio()
+    note = team.ann.ask_sequence("chase", "darker")
+    _ = team.dee.ask("s2", "lighter")
+    expect team.art.submit("s1", [note]).status() == 201
+    excused = team.ann.excuse(note, "s2")
+    expect excused.json_at("is_complete") == "true"
+    expect excused.text_at("shots.1.overruled.by") == "dee"
+    expect team.ann.get("/notices").int_at("items.size") == 1
+  })
+}

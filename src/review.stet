@@ -117,6 +117,21 @@ pub fn State.uphold(
   }
 }
 
+// Lets one shot off a note, which then no longer waits for it.
+pub fn State.excuse(edit self, edit tx: Tx, viewer: Viewer, id: Str, shot: Name, reason: Reason) {
+  note = @note(viewer, id)
+  viewer.permit_excusing(note)
+  error.check(note.shots.has(shot), "The note doesn't cover that shot.", code: "unknown_shot")
+  var thread = @thread_of(viewer, note, shot)
+  if not thread.excuse(id, @add_decision(edit tx, viewer, reason)) {
+    fail error.conflict("The note is already closed on that shot.", code: "closed")
+  }
+
+  topic = note.topic(viewer.production, shot)
+  if note.author != viewer.id { @tell_once(tx, topic, thread.entry_of(id), :excused) }
+  @save_thread(tx, topic, thread)
+}
+
 fn State.add_decision(edit self, edit tx: Tx, viewer: Viewer, reason: Reason) -> Text {
   id = tx.new_id()
   @decisions.insert((viewer.production, id), Decision { by: viewer.id, reason, at: tx.now })

@@ -89,10 +89,10 @@ pub type Threads = store.Iter<Topic, Thread, store.InMemory, store.ByIndex<Topic
 pub type Reason = Text
   where not it.is_blank() and it.char_count() <= 500, "must be 1 to 500 characters"
 
-// Who ruled on a clash, and why. The entries that it closed have its id.
+// Who ruled on a clash or excused a shot, and why. The entries that it closed have its id.
 pub data Decision { by: Text, reason: Reason, at: Moment }
 
-pub type Event = overruled
+pub type Event = overruled | excused
 
 // Tells an author what has happened to their note on one shot.
 pub data Notice { recipient: Text, event: Event, at: Moment }

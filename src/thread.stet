@@ -26,9 +26,13 @@ pub data Entry {
   direction: Direction,
   seen: Version,  // the version that the author was looking at
   outcome: Outcome? = none,
+
+  // The id of the decision that excused this shot. It isn't an Outcome, because an overruling has
+  // to stay on record when its shot is excused.
+  excuse: Text? = none,
 }
 
-pub fn Entry.is_open(self) -> Bool { @outcome is none }
+pub fn Entry.is_open(self) -> Bool { @outcome is none and @excuse is none }
 
 pub fn Entry.done_in(self) -> Version? {
   if @outcome is some(:done(version)) { version } else { none }
@@ -77,9 +81,10 @@ pub fn Thread.side(self, direction: Direction) -> List<Entry> {
 }
 
 // Where a note stands on one shot. One that's `held` is in a clash.
-pub type Status = live | held | done | overruled
+pub type Status = live | held | done | overruled | excused
 
 pub fn Thread.status_of(self, entry: Entry) -> Status {
+  if entry.excuse is not none { return :excused }
   match entry.outcome {
     none => if @has_clash() { :held } else { :live }
     some(:done(_)) => :done
@@ -94,7 +99,7 @@ pub fn Thread.continues(self, earlier: Thread) -> Bool {
 }
 
 fn Entry.continues(self, was: Entry) -> Bool {
-  self == Entry { ..was, outcome: was.outcome else @outcome }
+  self == Entry { ..was, outcome: was.outcome else @outcome, excuse: was.excuse else @excuse }
 }
 
 // The entries that belong on the artist's list.
@@ -169,6 +174,23 @@ pub fn Thread.mark_done(edit self, note: Str, version: Version) -> Bool {
   at = @position_of(note)
   if @status_of(@entries[at]) != :live { return false }
   @entries[at].outcome = :done(version)
+  true
+}
+
+// Lets this shot off a note that's open or overruled. Returns false for any other.
+pub fn Thread.excuse(edit self, note: Str, decision: Str) -> Bool {
+  claim @entries.size == (old @entries).size
+  claim every i, was in old @entries {
+    stands_or_is_outranked(was, @entries[i], @entries)
+      or (was.note == note
+        and was.excuse is none
+        and @entries[i] == Entry { ..was, excuse: decision })
+  }
+
+  at = @position_of(note)
+  if @status_of(@entries[at]) is :done | :excused { return false }
+  @entries[at].excuse = decision
+  apply_authority(edit @entries)  // The note's rank may have been all that kept up a clash.
   true
 }
 

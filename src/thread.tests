@@ -57,3 +57,10 @@ test "a thread that has reopened an overruled note doesn't continue the old one"
   expect overruled.continues(reopened)
   expect not reopened.entries[0].continues(overruled.entries[0])
 }
+
+test "excusing the note that kept up a clash lets rank settle the rest" {
+  var thread = thread_of([("cy", 1, :less), ("ann", 5, :less), ("bo", 5, :more)])
+  expect thread.excuse("1", "decision")
+  expect thread.live_notes() == ["2"]
+  expect thread.outcomes() == [:overruled(:by_rank("2")), none, none]
+}
