@@ -42,6 +42,12 @@ fn Viewer.permit_excusing(self, note: Note) {
   @permit(if note.author == @id { :review } else { :rule })
 }
 
+fn Viewer.permit_withdrawing(self, note: Note) {
+  if note.author != @id {
+    fail error.forbidden("Only its author can withdraw a note.", code: "not_allowed")
+  }
+}
+
 fn Viewer.permit_work_on(self, shot: Shot) {
   @permit(:work)
   if not shot.artists.any((_, artist) => artist == @id) { fail not_assigned() }

@@ -116,3 +116,5 @@ pub fn Colleague.is_complete(self, note: Str) -> Bool {
 pub fn Colleague.excuse(self, note: Str, shot: Str) -> Reply {
   @post("/notes/{note}/excuse", json.object().put("shot", shot).put("reason", "Cut").finish())
 }
+
+pub fn Colleague.withdraw(self, note: Str) -> Reply { @post("/notes/{note}/withdraw", "") }

@@ -41,6 +41,7 @@ fn set_up_production(name: Str) -> Customer {
   _ = post_note(supervisor, name, "shot", "{name}2", "darker")
 
   expect supervisor.excuse(whole, "{name}2").status() == 200
+  expect reviewer.withdraw(post_note(reviewer, name, "shot", "{name}1", "lighter")).status() == 200
 
   removal = supervisor.client.new_request("DELETE", "{supervisor.base}/crew/{name}spare", "")
   Customer {

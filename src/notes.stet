@@ -14,6 +14,7 @@ pub fn add_routes(edit router: http.Router<Text>) {
   router.read("GET /productions/:production/notes/:id", show)
   router.write("POST /productions/:production/notes/:id/uphold", uphold)
   router.write("POST /productions/:production/notes/:id/excuse", excuse)
+  router.write("POST /productions/:production/notes/:id/withdraw", withdraw)
 }
 
 data NewNote is Json {
@@ -96,6 +97,14 @@ fn excuse(
   database.write(request, caller, (state, tx) => {
     viewer = state.writer(tx, production)
     state.excuse(edit tx, viewer, id, given.shot, given.reason)
+    http.json_of(200, note_view.of_note(state, viewer, id))
+  })
+}
+
+fn withdraw(caller: SignedIn<Text>, request: Request, production: Str, id: Str) -> Response {
+  database.write(request, caller, (state, tx) => {
+    viewer = state.writer(tx, production)
+    state.withdraw(tx, viewer, id)
     http.json_of(200, note_view.of_note(state, viewer, id))
   })
 }

@@ -132,6 +132,24 @@ pub fn State.excuse(edit self, edit tx: Tx, viewer: Viewer, id: Str, shot: Name,
   @save_thread(tx, topic, thread)
 }
 
+// Takes a note back on every shot where it's still open.
+pub fn State.withdraw(edit self, tx: Tx, viewer: Viewer, id: Str) {
+  note = @note(viewer, id)
+  viewer.permit_withdrawing(note)
+  var was_open = false
+  for shot in note.shots {
+    var thread = @thread_of(viewer, note, shot)
+    if thread.withdraw(id) {
+      @save_thread(tx, note.topic(viewer.production, shot), thread)
+      was_open = true
+    }
+  }
+
+  if not was_open {
+    fail error.conflict("The note is already closed.", code: "closed")
+  }
+}
+
 fn State.add_decision(edit self, edit tx: Tx, viewer: Viewer, reason: Reason) -> Text {
   id = tx.new_id()
   @decisions.insert((viewer.production, id), Decision { by: viewer.id, reason, at: tx.now })

@@ -16,7 +16,7 @@ pub type Version = Int where 1 <= it <= max_version
 pub type Overruling = by_author(Text) | by_rank(Text) | by_ruling(Text)
 
 // `done` has the version that carried the note out.
-pub type Outcome = done(Version) | overruled(Overruling)
+pub type Outcome = done(Version) | overruled(Overruling) | withdrawn
 
 // What one note asks of one shot. A sequence note has an entry in a thread of each of its shots.
 pub data Entry {
@@ -81,7 +81,7 @@ pub fn Thread.side(self, direction: Direction) -> List<Entry> {
 }
 
 // Where a note stands on one shot. One that's `held` is in a clash.
-pub type Status = live | held | done | overruled | excused
+pub type Status = live | held | done | overruled | withdrawn | excused
 
 pub fn Thread.status_of(self, entry: Entry) -> Status {
   if entry.excuse is not none { return :excused }
@@ -89,6 +89,7 @@ pub fn Thread.status_of(self, entry: Entry) -> Status {
     none => if @has_clash() { :held } else { :live }
     some(:done(_)) => :done
     some(:overruled(_)) => :overruled
+    some(:withdrawn) => :withdrawn
   }
 }
 
@@ -188,9 +189,26 @@ pub fn Thread.excuse(edit self, note: Str, decision: Str) -> Bool {
   }
 
   at = @position_of(note)
-  if @status_of(@entries[at]) is :done | :excused { return false }
+  if @status_of(@entries[at]) is :done | :withdrawn | :excused { return false }
   @entries[at].excuse = decision
   apply_authority(edit @entries)  // The note's rank may have been all that kept up a clash.
+  true
+}
+
+// Closes a note that its author has taken back. Returns false if it isn't open.
+pub fn Thread.withdraw(edit self, note: Str) -> Bool {
+  claim @entries.size == (old @entries).size
+  claim every i, was in old @entries {
+    stands_or_is_outranked(was, @entries[i], @entries)
+      or (was.note == note
+        and was.is_open()
+        and @entries[i] == Entry { ..was, outcome: :withdrawn })
+  }
+
+  at = @position_of(note)
+  if not @entries[at].is_open() { return false }
+  @entries[at].outcome = :withdrawn
+  apply_authority(edit @entries)
   true
 }
 
