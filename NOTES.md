@@ -10,6 +10,8 @@
 - **Does a change to the order of authority reach back?** No. A note keeps the rank that its author
   had when they posted it, even after they leave the crew.
 - **How is an author told?** By a notice that they fetch from the service. It sends no mail.
+- **Which "earlier" requests can be reversed?** Only those that a version has carried out. A note
+  against one that's still open is a clash or an overruling, and neither gives a bracket.
 - **When does a shot "keep swinging"?** From the second reversal of one quality of one element, as
   in darker, lighter, darker.
 
@@ -35,3 +37,4 @@
 - A version closes only the notes that it names. If one of them isn't live, it's refused whole.
 - A note that's done has no more authority. Any reviewer may ask for its opposite.
 - A note on one shot can be excused too. That's how a supervisor closes one whose author has left.
+- An item's bracket is that of its newest note.

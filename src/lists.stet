@@ -3,6 +3,7 @@ import error
 import json { Json }
 import server/http { Request, SignedIn }
 import server/verbs { Verbs }
+import ./note_view { BracketView }
 import ./paging { Listing, Paging }
 import ./state { database, State, Topic, Viewer }
 import ./thread { Entry, Thread }
@@ -13,7 +14,7 @@ pub fn add_routes(edit router: http.Router<Text>) {
 }
 
 // One reviewer's part in an item.
-data Voice is Json { id: Text, author: Text, rank: Int, version: Int, text: Text }
+data Voice is Json { id: Text, author: Text, rank: Int, version: Int, text: Text, reverses: Text? }
 
 // Notes that agree, merged into one request. The highest rank comes first.
 data Ask is Json { direction: Text, notes: List<Voice> }
@@ -28,20 +29,29 @@ fn merge(state: State, viewer: Viewer, quality: Str, entries: [Entry]) -> Ask {
     rank: entry.rank,
     version: entry.seen,
     text: state.cited_note(viewer, entry.note).text,
+    reverses: entry.reverses,
   })
 
   Ask { direction: state.word_for(viewer, quality, entries[0].direction), notes }
 }
 
-data Item is Json { shot: Text, element: Text, quality: Text, direction: Text, notes: List<Voice> }
+data Item is Json {
+  shot: Text,
+  element: Text,
+  quality: Text,
+  direction: Text,
+  notes: List<Voice>,
+  bracket: BracketView?,
+}
 
 // Returns none if the thread has nothing for its artist to do.
 fn item_for(state: State, viewer: Viewer, topic: Topic, thread: Thread) -> Item? {
   (_, shot, element, quality) = topic
   live = thread.live()
-  if live.is_empty() { return none }
+  newest = try live.last()
   Ask { direction, notes } = merge(state, viewer, quality, live)
-  Item { shot, element, quality, direction, notes }
+  bracket = note_view.of_bracket(state, viewer, quality, thread, newest)
+  Item { shot, element, quality, direction, notes, bracket }
 }
 
 fn artist_list(

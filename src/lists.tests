@@ -93,3 +93,36 @@ test "when two supervisors rule opposite ways at once, only one ruling counts" {
     expect team.art.todo("art") == [if statuses[0] == 200 { "s1 darker" } else { "s1 lighter" }]
   })
 }
+
+test "a reversal is pointed out to its author and to the artist, with the versions around it" {
+  with_server(() => {
+    team = studio()
+    darker = team.dee.ask("s1", "darker")
+    expect team.art.submit("s1", [darker]).status() == 201
+    reversal = team.ann.post("/notes", note_on("s1", "lighter"))
+    bracket = json
+      .object()
+      .object("earlier", json.object().put("version", 1).put("needs", "darker").put("note", darker))
+      .object(
+        "later",
+        json.object().put("version", 2).put("needs", "lighter").put("note", reversal.text_at("id")),
+      )
+      .finish()
+    expect reversal.text_at("shots.0.reverses") == darker
+    expect reversal.json_at("shots.0.bracket") == bracket
+
+    list = team.art.get("/lists/art")
+    expect list.text_at("items.0.notes.0.reverses") == darker
+    expect list.json_at("items.0.bracket") == bracket
+  })
+}
+
+test "a reversal that's about the version before the work has no bracket" {
+  with_server(() => {
+    team = studio()
+    darker = team.dee.ask("s1", "darker")
+    expect team.art.submit("s1", [darker]).status() == 201
+    late = team.ann.post("/notes", note_on("s1", "lighter").replace("}", `,"version":1}`))
+    expect late.text_at("shots.0.reverses") == darker and not late.contains("bracket")
+  })
+}

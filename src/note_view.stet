@@ -1,7 +1,8 @@
 // How a note and its progress are shown.
 import json { Json }
 import ./state { Note, State, Viewer }
-import ./thread { Entry, Overruling, Status }
+import ./swings
+import ./thread { Entry, Overruling, Status, Thread }
 
 pub data NoteView is Json {
   id: Text,
@@ -25,7 +26,15 @@ pub data ProgressView is Json {
   done_in: Int?,
   overruled: OverrulingView?,
   excused: ExcuseView?,
+  reverses: Text?,
+  bracket: BracketView?,
 }
+
+// The wanted look is between these two versions.
+pub data BracketView is Json { earlier: Verdict, later: Verdict }
+
+// A note's finding that a version had to be, say, darker.
+pub data Verdict is Json { version: Int, needs: Text, note: Text }
 
 pub data ExcuseView is Json { by: Text, reason: Text }
 
@@ -80,6 +89,30 @@ pub fn of_progress(state: State, viewer: Viewer, id: Str, note: Note, shot: Str)
       none
     },
     excused: entry.excuse.map(decision => of_excuse(state, viewer, decision)),
+    reverses: entry.reverses,
+    bracket: of_bracket(state, viewer, note.quality, thread, entry),
+  }
+}
+
+pub fn of_bracket(
+  state: State,
+  viewer: Viewer,
+  quality: Str,
+  thread: Thread,
+  later: Entry,
+) -> BracketView? {
+  earlier = try swings.other_end(thread, later)
+  BracketView {
+    earlier: of_verdict(state, viewer, quality, earlier),
+    later: of_verdict(state, viewer, quality, later),
+  }
+}
+
+fn of_verdict(state: State, viewer: Viewer, quality: Str, entry: Entry) -> Verdict {
+  Verdict {
+    version: entry.seen,
+    needs: state.word_for(viewer, quality, entry.direction),
+    note: entry.note,
   }
 }
 

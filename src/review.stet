@@ -79,13 +79,13 @@ fn State.direction_of(self, viewer: Viewer, remark: Remark) -> Direction {
   fail error.bad_request("Use one of the quality's two words.", code: "unknown_direction")
 }
 
-fn State.add_entry(edit self, tx: Tx, topic: Topic, entry: Entry) {
+fn State.add_entry(edit self, tx: Tx, topic: Topic, take entry: Entry) {
   require entry.is_open()
 
   if not @threads.has(topic) { quotas.check(:threads, @threads.count_under(topic.0)) }
   var thread = @threads.get(topic) else Thread()
   quotas.check(:notes_in_thread, thread.entries.size)
-  thread.add(entry)
+  thread.add(Entry { ..entry, reverses: swings.reversed_by(thread, entry.direction) })
   @save_thread(tx, topic, thread)
 }
 

@@ -7,6 +7,7 @@ import server/saved_state { Tx }
 import server/store
 import ./paging { Paging }
 import ./quotas
+import ./swings
 import ./thread { Direction, Entry, Rank, Thread, Version }
 
 pub type Title = Text

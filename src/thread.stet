@@ -24,7 +24,8 @@ pub data Entry {
   author: Text,
   rank: Rank,  // the author's, when they posted the note
   direction: Direction,
-  seen: Version,  // the version that the author was looking at
+  seen: Version,           // the version that the author was looking at
+  reverses: Text? = none,  // the note whose work this asked to undo, when it was posted
   outcome: Outcome? = none,
 
   // The id of the decision that excused this shot. It isn't an Outcome, because an overruling has

@@ -1,0 +1,39 @@
+// Finds requests that undo earlier work, and the versions that lie on each side of the wanted look.
+import ./thread { Direction, Entry, Thread }
+
+// The note that a new request would undo: the last to be carried out, if it went the other way.
+pub fn reversed_by(thread: Thread, direction: Direction) -> Text? {
+  last_done = try thread.entries.last_where(entry => entry.done_in() is not none)
+  if last_done.direction == direction { none } else { last_done.note }
+}
+
+// Finds the other end of a bracket. If `later` says that its version is too dark, this is the note
+// on the latest version that was found too light and then darkened. The wanted look is between
+// the versions that the two notes saw.
+pub fn other_end(thread: Thread, later: Entry) -> Entry? {
+  claim if result is some(earlier) {
+    thread.entries.has(earlier)
+      and was_overshot(earlier, later)
+      and earlier.seen < later.seen
+      and every entry in thread.entries {
+        if was_overshot(entry, later) { entry.seen <= earlier.seen }
+      }
+  } else {
+    every entry in thread.entries { not was_overshot(entry, later) }
+  }
+
+  thread.entries
+    .filter(entry => {
+      entry.direction != later.direction
+        and entry.done_in() is some(version)
+        and entry.seen < version <= later.seen
+    })
+    .max_by(entry => entry.seen)
+}
+
+// `earlier` was carried out, and `later` saw the result and asked to go back.
+spec fn was_overshot(earlier: Entry, later: Entry) -> Bool {
+  earlier.outcome is some(:done(version))
+    and earlier.seen < version <= later.seen
+    and earlier.direction != later.direction
+}

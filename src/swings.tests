@@ -1,0 +1,41 @@
+// Builds a thread in which each request is made on the latest version, and carried out in the next.
+// Each note is named after the version that it saw.
+fn carried_out(directions: [Direction]) -> Thread {
+  var thread = Thread()
+  for i, direction in directions {
+    thread.add(request(direction, i + 1))
+    expect thread.mark_done("v{i + 1}", i + 2)
+  }
+
+  thread
+}
+
+fn request(direction: Direction, seen: Int) -> Entry {
+  Entry { note: "v{seen}", author: "ann", rank: 5, direction, seen }
+}
+
+test "a request reverses the last one that was carried out, if that went the other way" {
+  expect reversed_by(Thread(), :more) is none
+  expect reversed_by(carried_out([:less, :less]), :more) == "v2"
+  expect reversed_by(carried_out([:less, :more]), :more) is none
+}
+
+test "a note that was never carried out is neither reversed nor the end of a bracket" {
+  var thread = Thread()
+  thread.add(request(:less, 1))
+  expect reversed_by(thread, :more) is none
+  expect other_end(thread, request(:more, 2)) is none
+}
+
+test "a bracket narrows with each version, from whichever side" {
+  expect other_end(carried_out([:less, :less]), request(:more, 3))?.seen == 2
+  expect other_end(carried_out([:less, :more]), request(:less, 3))?.seen == 2
+  expect other_end(carried_out([:less, :more]), request(:more, 3))?.seen == 1
+  expect other_end(carried_out([:less, :less]), request(:less, 3)) is none
+}
+
+test "a late note on an old version isn't bracketed by work that it hadn't seen" {
+  thread = carried_out([:less, :less])
+  expect other_end(thread, request(:more, 1)) is none
+  expect other_end(thread, request(:more, 2))?.seen == 1
+}
