@@ -3,14 +3,16 @@ import error
 import json { Json }
 import server/http { Request, SignedIn }
 import server/verbs { Verbs }
-import ./note_view { BracketView }
+import ./note_view { BracketView, Verdict }
 import ./paging { Listing, Paging }
 import ./state { database, State, Topic, Viewer }
+import ./swings
 import ./thread { Entry, Thread }
 
 pub fn add_routes(edit router: http.Router<Text>) {
   router.read("GET /productions/:production/lists/:artist", artist_list)
   router.read("GET /productions/:production/clashes", clashes)
+  router.read("GET /productions/:production/swings", swinging_shots)
 }
 
 // One reviewer's part in an item.
@@ -41,6 +43,7 @@ data Item is Json {
   quality: Text,
   direction: Text,
   notes: List<Voice>,
+  is_swinging: Bool,
   bracket: BracketView?,
 }
 
@@ -51,7 +54,15 @@ fn item_for(state: State, viewer: Viewer, topic: Topic, thread: Thread) -> Item?
   newest = try live.last()
   Ask { direction, notes } = merge(state, viewer, quality, live)
   bracket = note_view.of_bracket(state, viewer, quality, thread, newest)
-  Item { shot, element, quality, direction, notes, bracket }
+  Item {
+    shot,
+    element,
+    quality,
+    direction,
+    notes,
+    is_swinging: swings.is_swinging(thread),
+    bracket,
+  }
 }
 
 fn artist_list(
@@ -99,6 +110,48 @@ fn clashes(
     viewer = state.viewer(caller, production)
     page = state.clashing_threads(viewer).page(paging.from, paging.limit, (topic, thread) => {
       clash_in(state, viewer, topic, thread)
+    })
+
+    Listing { items: page.items, next: page.next }
+  })
+}
+
+// `is_open` says whether notes are still waiting, or the swinging has stopped for now.
+data Swing is Json {
+  shot: Text,
+  element: Text,
+  quality: Text,
+  reversals: Int,
+  is_open: Bool,
+  course: List<Verdict>,
+  bracket: BracketView?,
+}
+
+fn swing_in(state: State, viewer: Viewer, topic: Topic, thread: Thread) -> Swing {
+  (_, shot, element, quality) = topic
+  course = swings.course(thread)
+  newest = course.last() else panic("a thread that swings has a course")
+  Swing {
+    shot,
+    element,
+    quality,
+    reversals: swings.reversals(thread),
+    is_open: thread.entries.any(entry => entry.is_open()),
+    course: course.map(entry => note_view.of_verdict(state, viewer, quality, entry)),
+    bracket: note_view.of_bracket(state, viewer, quality, thread, newest),
+  }
+}
+
+fn swinging_shots(
+  caller: SignedIn<Text>,
+  request: Request,
+  production: Str,
+  paging: Paging,
+) -> Listing<Swing> {
+  database.read(request, state => {
+    viewer = state.viewer(caller, production)
+    page = state.swinging_threads(viewer).page(paging.from, paging.limit, (topic, thread) => {
+      swing_in(state, viewer, topic, thread)
     })
 
     Listing { items: page.items, next: page.next }

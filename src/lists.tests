@@ -126,3 +126,24 @@ test "a reversal that's about the version before the work has no bracket" {
     expect late.text_at("shots.0.reverses") == darker and not late.contains("bracket")
   })
 }
+
+test "a shot that goes darker, lighter and darker again is reported as swinging" {
+  with_server(() => {
+    team = studio()
+    expect team.art.submit("s1", [team.ann.ask("s1", "darker")]).status() == 201
+    expect team.art.submit("s1", [team.bo.ask("s1", "lighter")]).status() == 201
+    expect team.sue.get("/swings").int_at("items.size") == 0
+
+    again = team.ann.ask("s1", "darker")
+    expect team.art.get("/lists/art").json_at("items.0.is_swinging") == "true"
+    report = team.sue.get("/swings")
+    expect report.int_at("items.0.reversals") == 2 and report.json_at("items.0.is_open") == "true"
+    expect [0, 1, 2].map(i => report.text_at("items.0.course.{i}.needs"))
+      == ["darker", "lighter", "darker"]
+    expect report.int_at("items.0.bracket.earlier.version") == 2
+    expect report.int_at("items.0.bracket.later.version") == 3
+
+    expect team.art.submit("s1", [again]).status() == 201
+    expect team.sue.get("/swings").json_at("items.0.is_open") == "false"
+  })
+}

@@ -32,7 +32,9 @@ fn set_up_production(name: Str) -> Customer {
   done = post_note(reviewer, name, "shot", "{name}1", "darker")
   whole = post_note(supervisor, name, "sequence", "{name}chase", "darker")
   expect artist.submit("{name}1", [done, whole]).status() == 201
-  _ = post_note(reviewer, name, "shot", "{name}1", "lighter")
+  reversal = post_note(reviewer, name, "shot", "{name}1", "lighter")
+  expect artist.submit("{name}1", [reversal]).status() == 201
+  _ = post_note(reviewer, name, "shot", "{name}1", "darker")
   expect artist.todo("{name}artist").size == 2
 
   // One clash is ruled on, and the next is left open.
@@ -41,7 +43,7 @@ fn set_up_production(name: Str) -> Customer {
   _ = post_note(supervisor, name, "shot", "{name}2", "darker")
 
   expect supervisor.excuse(whole, "{name}2").status() == 200
-  expect reviewer.withdraw(post_note(reviewer, name, "shot", "{name}1", "lighter")).status() == 200
+  expect reviewer.withdraw(post_note(reviewer, name, "shot", "{name}1", "darker")).status() == 200
 
   removal = supervisor.client.new_request("DELETE", "{supervisor.base}/crew/{name}spare", "")
   Customer {

@@ -108,7 +108,7 @@ pub fn of_bracket(
   }
 }
 
-fn of_verdict(state: State, viewer: Viewer, quality: Str, entry: Entry) -> Verdict {
+pub fn of_verdict(state: State, viewer: Viewer, quality: Str, entry: Entry) -> Verdict {
   Verdict {
     version: entry.seen,
     needs: state.word_for(viewer, quality, entry.direction),

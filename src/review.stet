@@ -251,6 +251,13 @@ pub fn State.clashing_threads(self, viewer: Viewer) -> Threads {
   @threads.all_with_key(it => it.clashing, viewer.production)
 }
 
+pub fn State.swinging_threads(self, viewer: Viewer) -> Threads {
+  from self
+  claim not result.has_started
+
+  @threads.all_with_key(it => it.swinging, viewer.production)
+}
+
 pub fn State.is_artist_of(self, viewer: Viewer, account: Str, topic: Topic) -> Bool {
   @shots.read((viewer.production, topic.1), shot => shot.artists.get(topic.2) == account)
     else panic("a shot is never removed")

@@ -76,12 +76,17 @@ pub type Topic = (Text, Text, Text, Text)
 fn Note.topic(self, production: Str, shot: Str) -> Topic { (production, shot, @element, @quality) }
 
 // Each of these is by production.
-data ThreadIndexes { live: store.Index<Text>, clashing: store.Index<Text> }
+data ThreadIndexes {
+  live: store.Index<Text>,
+  clashing: store.Index<Text>,
+  swinging: store.Index<Text>,
+}
 
 ThreadIndexes is store.Indexes<Topic, Thread> {
   fn add_keys(edit self, topic: Topic, thread: Thread) {
     if not thread.live().is_empty() { @live.add(topic.0) }
     if thread.has_clash() { @clashing.add(topic.0) }
+    if swings.is_swinging(thread) { @swinging.add(topic.0) }
   }
 }
 

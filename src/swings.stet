@@ -7,6 +7,26 @@ pub fn reversed_by(thread: Thread, direction: Direction) -> Text? {
   if last_done.direction == direction { none } else { last_done.note }
 }
 
+// The requests that have steered the artist, oldest first: those that are done or live.
+pub fn course(thread: Thread) -> List<Entry> {
+  is_held = thread.has_clash()
+  thread.entries.filter(entry => entry.done_in() is not none or (entry.is_open() and not is_held))
+}
+
+// How often the course has changed direction. Notes that agree on a reversal count once.
+pub fn reversals(thread: Thread) -> Size {
+  steps = course(thread)
+  var count = 0
+  for i in 1..steps.size {
+    if steps[i].direction != steps[i - 1].direction { count += 1 }
+  }
+
+  count
+}
+
+// One reversal is an ordinary overshoot. A second means that the shot is going back and forth.
+pub fn is_swinging(thread: Thread) -> Bool { reversals(thread) >= 2 }
+
 // Finds the other end of a bracket. If `later` says that its version is too dark, this is the note
 // on the latest version that was found too light and then darkened. The wanted look is between
 // the versions that the two notes saw.

@@ -39,3 +39,19 @@ test "a late note on an old version isn't bracketed by work that it hadn't seen"
   expect other_end(thread, request(:more, 1)) is none
   expect other_end(thread, request(:more, 2))?.seen == 1
 }
+
+test "a thread swings from its second reversal" {
+  expect reversals(Thread()) == 0
+  expect not is_swinging(carried_out([:less, :less, :more, :more]))
+  expect is_swinging(carried_out([:less, :more, :less]))
+}
+
+test "a reversal counts while it's live, but not while it's held or once it's withdrawn" {
+  var thread = carried_out([:less, :more])
+  thread.add(request(:less, 3))
+  expect reversals(thread) == 2
+  thread.add(Entry { ..request(:more, 3), note: "rival", author: "bo" })
+  expect reversals(thread) == 1
+  expect thread.withdraw("v3")
+  expect reversals(thread) == 1
+}
