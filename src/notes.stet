@@ -9,12 +9,16 @@ import ./state { Comment, database, Name, Reason, Remark, Target }
 import ./thread { Version }
 
 pub fn add_routes(edit router: http.Router<Text>) {
-  router.write("POST /productions/:production/notes", post)
   router.read("GET /productions/:production/notes", list)
   router.read("GET /productions/:production/notes/:id", show)
-  router.write("POST /productions/:production/notes/:id/uphold", uphold)
-  router.write("POST /productions/:production/notes/:id/excuse", excuse)
-  router.write("POST /productions/:production/notes/:id/withdraw", withdraw)
+
+  // One of these may overrule 99 notes on each of 500 shots, and save a notice for every one.
+  router.with(http.Options { cpu: 2s }, group => {
+    group.write("POST /productions/:production/notes", post)
+    group.write("POST /productions/:production/notes/:id/uphold", uphold)
+    group.write("POST /productions/:production/notes/:id/excuse", excuse)
+    group.write("POST /productions/:production/notes/:id/withdraw", withdraw)
+  })
 }
 
 data NewNote is Json {

@@ -1,5 +1,6 @@
-// Checks the built server on real sockets and files. It runs in an empty folder, with the
-// program's path in PROGRAM and its address in URL.
+// Runs the largest review that the quotas allow through the built server: 100 notes of the longest
+// kind, on a sequence of 500 shots. It starts in an empty folder, with the program's path in
+// PROGRAM and its address in URL.
 import exec
 import json { Json }
 import settings
@@ -8,8 +9,10 @@ import web
 
 data Login is Json { name: Text, password: Text }
 data Joined is Json { token: Text }
-data NewProduction is Json { title: Text }
 data Saved is Json { id: Text }
+
+const shot_count = 500
+const notes_in_thread = 100
 
 // Starts the server, and waits until it says that it's ready.
 fn start() -> exec.Child {
@@ -20,13 +23,75 @@ fn start() -> exec.Child {
   server
 }
 
-fn main() {
-  url = settings.url("URL") else panic("URL isn't set")
-  var api = web.Client { site: web.site(url) }, server = start()
-  login = Login { name: "ann", password: "a long password" }
+fn join(url: Url, name: Str) -> web.Client {
+  var api = web.Client { site: web.site(url) }
+  login = Login { name, password: "a long password" }
   token = api.post_json<Joined>("/join", json.encode(login)).token
   api.auth = web.bearer_from_secret(copy token, url)
-  _ = api.post_json<Saved>("/productions", json.encode(NewProduction { title: "Ashfall" }))
+  api
+}
+
+fn put(api: web.Client, path: Url, body: Str) {
+  _ = api.request(path, web.Request { method: "PUT", body: :bytes("application/json", body) })
+}
+
+// Sue supervises and does the work, and outranks Ann. Returns the production's id.
+fn set_up(sue: web.Client) -> Text {
+  id = sue.post_json<Saved>("/productions", `{"title":"Ashfall"}`).id
+  put(sue, "/productions/{id}/crew/sue", `{"role":"supervisor","rank":9}`)
+  put(sue, "/productions/{id}/crew/ann", `{"role":"reviewer","rank":5}`)
+  quality = `{"name":"brightness","more":"lighter","less":"darker"}`
+  _ = sue.post_json<json.Tree>("/productions/{id}/qualities", quality)
+  for number in 0..shot_count {
+    name = number.zero_pad(64)
+    shot = json.object().put("name", name).put("sequence", "chase").finish()
+    _ = sue.post_json<json.Tree>("/productions/{id}/shots", shot)
+    put(sue, "/productions/{id}/shots/{name}/elements/smoke", `{"artist":"sue"}`)
+  }
+
+  id
+}
+
+fn post_note(author: web.Client, production: Str, direction: Str) {
+  note = json.object()
+    .put("sequence", "chase")
+    .put("element", "smoke")
+    .put("quality", "brightness")
+    .put("direction", direction)
+    .put("text", "🔥".repeat(2_000))
+  _ = author.post_json<Saved>("/productions/{production}/notes", note.finish())
+}
+
+data Row is Json { direction: Text }
+data Page is Json { items: List<Row>, next: Text? }
+
+// Reads every page of a list, and panics unless it has `size` items that all have `direction`.
+fn check_list(api: web.Client, path: Url, direction: Str, size: Int) {
+  var cursor = "", count = 0
+  loop {
+    page = api.get_json<Page>("{path}?limit=200&from={cursor}")
+    if page.items.any(row => row.direction != direction) { panic("an item pulls the wrong way") }
+    count += page.items.size
+    cursor = page.next else break
+  }
+
+  if count != size { panic("a list has the wrong number of items") }
+}
+
+fn main() {
+  url = settings.url("URL") else panic("URL isn't set")
+  var server = start()
+  (sue, ann) = (join(url, "sue"), join(url, "ann"))
+  production = set_up(sue)
+  for _ in 1..notes_in_thread { post_note(ann, production, "darker") }
+  check_list(sue, "/productions/{production}/lists/sue", "darker", shot_count)
+  post_note(sue, production, "lighter")
+
+  // The overruling and all of its notices are really on the disk.
+  _ = exec.stop(server, :kill, 0s)
+  server = start()
+  check_list(sue, "/productions/{production}/lists/sue", "lighter", shot_count)
+  check_list(ann, "/productions/{production}/notices", "darker", (notes_in_thread - 1) * shot_count)
 
   // On Windows, :term is a kill.
   stopped = exec.stop(server, :term, 10s)
