@@ -162,6 +162,17 @@ pub State is saved_state.Stored {
 
     tx.guard_rule("only a supervisor sets up a production", supervisors_set_up)
 
+    only_crew = notes.all_changes(before.notes, (key, _, _) => before.is_on_crew(key.0, tx.user_id))
+      and threads.all_changes(before.threads, (key, _, _) => before.is_on_crew(key.0, tx.user_id))
+      and shots.all_changes(before.shots, (key, _, _) => before.is_on_crew(key.0, tx.user_id))
+      and decisions.all_changes(
+        before.decisions,
+        (key, _, _) => before.is_on_crew(key.0, tx.user_id),
+      )
+      and notices.all_changes(before.notices, (key, _, _) => before.is_on_crew(key.0, tx.user_id))
+
+    tx.guard_rule("only its crew changes a production", only_crew)
+
     record_is_kept = notes.all_old_rows(before.notes, _ => false)
       and decisions.all_old_rows(before.decisions, _ => false)
       and threads.all_changes(before.threads, (_, was, now) => {
@@ -184,4 +195,8 @@ pub State is saved_state.Stored {
 
 fn State.is_supervisor(self, production: Str, id: Str) -> Bool {
   @crew.get((production, id))?.role == :supervisor
+}
+
+fn State.is_on_crew(self, production: Str, id: Str) -> Bool {
+  @crew.get((production, id)) is some(person) and person.role != :former
 }

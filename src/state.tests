@@ -65,6 +65,12 @@ test "only a supervisor sets up a production" {
   })) == "only a supervisor sets up a production"
 }
 
+test "only its crew changes a production" {
+  longer = thread_of([darker(), Entry { ..darker(), note: "again" }])
+  expect broken_rule(each("outsider", ""), state => state.threads.put(topic(), longer))
+    == "only its crew changes a production"
+}
+
 test "every note stays on record" {
   rule = "every note stays on record"
   longer = thread_of([darker(), Entry { ..darker(), note: "again" }])
