@@ -30,7 +30,7 @@ fn list(
   database.read(request, state => {
     viewer = state.viewer(caller, production)
     page = state.newest_notices(viewer)
-      .page(paging.from, paging.limit, ((_, id, shot, _), notice) => {
+      .page(paging.from, paging.limit, ((_, _, id, shot, _), notice) => {
         note = state.cited_note(viewer, id)
         NoticeView {
           at: notice.at,

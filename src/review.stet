@@ -102,12 +102,20 @@ pub fn State.uphold(
   note = @note(viewer, id)
   decision = @add_decision(edit tx, viewer, reason)
   var has_ruled = false
+  spec start = @threads
   for shot in note.shots {
+    invariant every topic: Topic {
+      if start.row(topic) is some(was) { @threads.row(topic) is some(now) and now.continues(was) }
+    }
+
     if only_shot is some(wanted) and wanted != shot { continue }
     var thread = @thread_of(viewer, note, shot)
     if thread.has_clash() and thread.entry_of(id).is_open() {
+      spec previous = thread
+      key = note.topic(viewer.production, shot)
       thread.uphold(note.direction, decision)
-      @save_thread(tx, note.topic(viewer.production, shot), thread)
+      proof continuing_is_transitive(start.row(key) else previous, previous, thread)
+      @save_thread(tx, key, thread)
       has_ruled = true
     }
   }
@@ -191,7 +199,11 @@ fn not_live() -> error.Error {
 
 // Every change to a thread is saved here, along with the notices that it calls for.
 fn State.save_thread(edit self, tx: Tx, topic: Topic, take thread: Thread) {
-  for entry in thread.entries {
+  for at, entry in thread.entries {
+    invariant every told in thread.entries[..at] {
+      if told.is_overruled() { @notices.has(notice_key(topic, told, :overruled)) }
+    }
+
     if entry.is_overruled() { @tell_once(tx, topic, entry, :overruled) }
   }
 
@@ -200,9 +212,7 @@ fn State.save_thread(edit self, tx: Tx, topic: Topic, take thread: Thread) {
 
 fn State.tell_once(edit self, tx: Tx, topic: Topic, entry: Entry, event: Event) {
   key = notice_key(topic, entry, event)
-  if not @notices.has(key) {
-    @notices.insert(key, Notice { recipient: entry.author, event, at: tx.now })
-  }
+  if not @notices.has(key) { @notices.insert(key, Notice { event, at: tx.now }) }
 }
 
 // The viewer's own notices.

@@ -8,7 +8,7 @@ import server/store
 import ./paging { Paging }
 import ./quotas
 import ./swings
-import ./thread { Direction, Entry, Rank, Thread, Version }
+import ./thread { continuing_is_transitive, Direction, Entry, Rank, Thread, Version }
 
 pub type Title = Text
   where not it.is_blank() and it.char_count() <= 200, "must be 1 to 200 characters"
@@ -101,21 +101,19 @@ pub data Decision { by: Text, reason: Reason, at: Moment }
 pub type Event = overruled | excused
 
 // Tells an author what has happened to their note on one shot.
-pub data Notice { recipient: Text, event: Event, at: Moment }
+pub data Notice { event: Event, at: Moment }
 
-// A production, a note, a shot and the event's name.
-pub type NoticeKey = (Text, Text, Text, Text)
+// A production, the author's account id, a note, a shot and the event's name.
+pub type NoticeKey = (Text, Text, Text, Text, Text)
 
 fn notice_key(topic: Topic, entry: Entry, event: Event) -> NoticeKey {
-  (topic.0, entry.note, topic.1, event.name)
+  (topic.0, entry.author, entry.note, topic.1, event.name)
 }
 
 data NoticeIndexes { inbox: store.Index<(Text, Text, Moment)> }
 
 NoticeIndexes is store.Indexes<NoticeKey, Notice> {
-  fn add_keys(edit self, key: NoticeKey, notice: Notice) {
-    @inbox.add((key.0, notice.recipient, notice.at))
-  }
+  fn add_keys(edit self, key: NoticeKey, notice: Notice) { @inbox.add((key.0, key.1, notice.at)) }
 }
 
 // Every key begins with a production's id.
@@ -140,14 +138,14 @@ pub const database = saved_state.Database<State>.new()
 pub State is saved_state.Stored {
   keeps_members = true
 
+  // These are proved of every route, and also tested at each change.
   fn rules(before: State, after: State, edit tx: Tx) {
     // A new table won't compile until it's listed here.
     State { productions, crew, qualities, shots, notes, threads, decisions, notices } = after
 
-    tx.guard_rule(
-      "a production is never changed or removed",
-      productions.all_old_rows(before.productions, _ => false),
-    )
+    productions_stay = productions.all_old_rows(before.productions, _ => false)
+    kept_productions = tx.keeps_rule("a production is never changed or removed", productions_stay)
+    proved require kept_productions
 
     supervisors_set_up = crew.all_changes(before.crew, ((production, _), _, _) => {
       before.is_supervisor(production, tx.user_id) or not before.productions.has(production)
@@ -160,7 +158,8 @@ pub State is saved_state.Stored {
           or (was?.sequence == now?.sequence and was?.artists == now?.artists)
       })
 
-    tx.guard_rule("only a supervisor sets up a production", supervisors_set_up)
+    kept_set_up = tx.keeps_rule("only a supervisor sets up a production", supervisors_set_up)
+    proved require kept_set_up
 
     only_crew = notes.all_changes(before.notes, (key, _, _) => before.is_on_crew(key.0, tx.user_id))
       and threads.all_changes(before.threads, (key, _, _) => before.is_on_crew(key.0, tx.user_id))
@@ -171,7 +170,8 @@ pub State is saved_state.Stored {
       )
       and notices.all_changes(before.notices, (key, _, _) => before.is_on_crew(key.0, tx.user_id))
 
-    tx.guard_rule("only its crew changes a production", only_crew)
+    kept_only_crew = tx.keeps_rule("only its crew changes a production", only_crew)
+    proved require kept_only_crew
 
     record_is_kept = notes.all_old_rows(before.notes, _ => false)
       and decisions.all_old_rows(before.decisions, _ => false)
@@ -179,17 +179,20 @@ pub State is saved_state.Stored {
         now is some(thread) and thread.continues(was else Thread())
       })
 
-    tx.guard_rule("every note stays on record", record_is_kept)
+    kept_record = tx.keeps_rule("every note stays on record", record_is_kept)
+    proved require kept_record
 
+    // This spells the key out, so that it can't share a slip with `notice_key`.
     authors_are_told = notices.all_old_rows(before.notices, _ => false)
       and threads.all_changes(before.threads, (topic, _, now) => {
         (now else Thread()).entries.all(entry => {
-          not entry.is_overruled()
-            or notices.get(notice_key(topic, entry, :overruled))?.recipient == entry.author
+          entry.outcome is not some(:overruled(_))
+            or notices.has((topic.0, entry.author, entry.note, topic.1, Event.overruled.name))
         })
       })
 
-    tx.guard_rule("an overruled note's author is told", authors_are_told)
+    kept_notices = tx.keeps_rule("an overruled note's author is told", authors_are_told)
+    proved require kept_notices
   }
 }
 

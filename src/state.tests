@@ -87,9 +87,9 @@ test "an overruled note's author is told" {
   recipient = each("ann", "sue", "")
   broken = broken_rule("sue", state => {
     state.threads.put(topic(), thread_of([darker(), lighter]))
-    notice = Notice { recipient, event: :overruled, at: Moment.epoch() }
+    notice = Notice { event: :overruled, at: Moment.epoch() }
     if recipient != "" {
-      state.notices.insert(("p", "darker", "s1", "overruled"), notice)
+      state.notices.insert(("p", recipient, "darker", "s1", "overruled"), notice)
     }
   })
 

@@ -100,6 +100,10 @@ pub fn Thread.continues(self, earlier: Thread) -> Bool {
     and every i in 0..earlier.entries.size { @entries[i].continues(earlier.entries[i]) }
 }
 
+pub proof fn continuing_is_transitive(first: Thread, second: Thread, third: Thread) {
+  claim if second.continues(first) and third.continues(second) { third.continues(first) }
+}
+
 fn Entry.continues(self, was: Entry) -> Bool {
   self == Entry { ..was, outcome: was.outcome else @outcome, excuse: was.excuse else @excuse }
 }
@@ -150,6 +154,7 @@ pub fn Thread.add(edit self, take new: Entry) {
 pub fn Thread.uphold(edit self, winner: Direction, decision: Str) {
   proved require @has_clash()
   claim not @has_clash()
+  claim @continues(old self)
   claim @entries.size == (old @entries).size
   claim every i, was in old @entries {
     @entries[i]
