@@ -54,16 +54,21 @@ fn post(caller: SignedIn<Text>, request: Request, production: Str, new: NewNote)
   })
 }
 
+data Filter is http.Query { shot: Name? }
+
 fn list(
   caller: SignedIn<Text>,
   request: Request,
   production: Str,
+  filter: Filter,
   paging: Paging,
 ) -> Listing<NoteView> {
   database.read(request, state => {
     viewer = state.viewer(caller, production)
-    page = state.newest_notes(viewer)
-      .page(paging.from, paging.limit, ((_, id), _) => { note_view.of_note(state, viewer, id) })
+    page = state.newest_notes(viewer).page<NoteView>(paging.from, paging.limit, ((_, id), note) => {
+      if filter.shot is some(shot) and not note.shots.has(shot) { return none }
+      note_view.of_note(state, viewer, id)
+    })
 
     Listing { items: page.items, next: page.next }
   })

@@ -182,3 +182,16 @@ test "an author is told when a withdrawal leaves their note outranked" {
     expect team.sue.get("/notices").text_at("items.0.progress.overruled.by") == "bo"
   })
 }
+
+test "one shot's record has its own notes and its sequence's, newest first" {
+  with_server(() => {
+    ann = studio().ann
+    on_sequence = ann.ask_sequence("chase", "darker")
+    _ = ann.ask("s2", "darker")
+    on_shot = ann.ask("s1", "darker")
+    first = ann.get("/notes?shot=s1&limit=1")
+    rest = ann.get("/notes?shot=s1&from={first.text_at("next")}")
+    expect first.text_at("items.0.id") == on_shot
+    expect rest.int_at("items.size") == 1 and rest.text_at("items.0.id") == on_sequence
+  })
+}
