@@ -244,6 +244,8 @@ pub fn State.newest_notes(self, viewer: Viewer) -> store.Iter<(Text, Text), Note
 
 // The thread that a note joined on one of the shots that it covers.
 pub fn State.thread_of(self, viewer: Viewer, note: Note, shot: Str) -> Thread {
+  claim @threads.row((viewer.production, shot, note.element, note.quality)) == result
+
   @threads.get(note.topic(viewer.production, shot)) else panic("a note has a thread on each shot")
 }
 

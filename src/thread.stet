@@ -64,7 +64,11 @@ fn Entry.prevails(self, entries: [Entry]) -> Bool {
 }
 
 // The entry of a note that's known to be in this thread.
-pub fn Thread.entry_of(self, note: Str) -> Entry { @entries[@position_of(note)] }
+pub fn Thread.entry_of(self, note: Str) -> Entry {
+  claim result.note == note and @entries.has(result)
+
+  @entries[@position_of(note)]
+}
 
 fn Thread.position_of(self, note: Str) -> Size {
   @entries.find_where(entry => entry.note == note) else panic("a note is in each of its threads")
