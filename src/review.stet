@@ -102,11 +102,9 @@ pub fn State.uphold(
   note = @note(viewer, id)
   decision = @add_decision(edit tx, viewer, reason)
   var has_ruled = false
-  spec start = @threads
+  spec start = self
   for shot in note.shots {
-    invariant every topic: Topic {
-      if start.row(topic) is some(was) { @threads.row(topic) is some(now) and now.continues(was) }
-    }
+    invariant keeps_record(start, self)
 
     if only_shot is some(wanted) and wanted != shot { continue }
     var thread = @thread_of(viewer, note, shot)
@@ -114,7 +112,7 @@ pub fn State.uphold(
       spec previous = thread
       key = note.topic(viewer.production, shot)
       thread.uphold(note.direction, decision)
-      proof continuing_is_transitive(start.row(key) else previous, previous, thread)
+      proof continuing_is_transitive(start.threads.row(key) else previous, previous, thread)
       @save_thread(tx, key, thread)
       has_ruled = true
     }
@@ -145,16 +143,30 @@ pub fn State.withdraw(edit self, tx: Tx, viewer: Viewer, id: Str) {
   note = @note(viewer, id)
   viewer.permit_withdrawing(note)
   var was_open = false
+  spec start = self
   for shot in note.shots {
+    invariant keeps_record(start, self)
+
     var thread = @thread_of(viewer, note, shot)
+    spec previous = thread
     if thread.withdraw(id) {
-      @save_thread(tx, note.topic(viewer.production, shot), thread)
+      key = note.topic(viewer.production, shot)
+      proof continuing_is_transitive(start.threads.row(key) else previous, previous, thread)
+      @save_thread(tx, key, thread)
       was_open = true
     }
   }
 
   if not was_open {
     fail error.conflict("The note is already closed.", code: "closed")
+  }
+}
+
+spec fn keeps_record(before: State, after: State) -> Bool {
+  every topic: Topic {
+    if before.threads.row(topic) is some(was) {
+      after.threads.row(topic) is some(now) and now.continues(was)
+    }
   }
 }
 

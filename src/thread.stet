@@ -207,6 +207,7 @@ pub fn Thread.excuse(edit self, note: Str, decision: Str) -> Bool {
 
 // Closes a note that its author has taken back. Returns false if it isn't open.
 pub fn Thread.withdraw(edit self, note: Str) -> Bool {
+  claim @continues(old self)
   claim @entries.size == (old @entries).size
   claim every i, was in old @entries {
     stands_or_is_outranked(was, @entries[i], @entries)
