@@ -17,6 +17,11 @@ pub fn Colleague.post(self, path: Str, body: Str) -> Reply { @client.post("{@bas
 pub fn Colleague.put(self, path: Str, body: Str) -> Reply { @client.put("{@base}{path}", body) }
 pub fn Colleague.delete(self, path: Str) -> Reply { @client.delete("{@base}{path}") }
 
+// The same person, who sends this idempotency key with each write.
+pub fn Colleague.with_key(self, key: Str) -> Colleague {
+  Colleague { ..self, client: @client.with_header("idempotency-key", key) }
+}
+
 // Signs someone up, and has them start a production.
 pub fn founder(name: Str) -> Colleague {
   client = sign_up(name)

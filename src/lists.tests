@@ -1,6 +1,6 @@
 import tasks
 import server/scenarios
-import ./helpers { note_on, studio, with_server }
+import ./helpers { Colleague, note_on, studio, with_server }
 
 with scenarios
 
@@ -145,5 +145,55 @@ test "a shot that goes darker, lighter and darker again is reported as swinging"
 
     expect team.art.submit("s1", [again]).status() == 201
     expect team.sue.get("/swings").json_at("items.0.is_open") == "false"
+  })
+}
+
+test "a sequence note is about each shot's latest version, and its brackets say so" {
+  with_server(() => {
+    team = studio()
+    expect team.art.submit("s1", [team.ann.ask("s1", "darker")]).int_at("version") == 2
+    lighter = team.bo.ask_sequence("chase", "lighter")
+    note = team.bo.get("/notes/{lighter}")
+    expect [0, 1].map(i => note.int_at("shots.{i}.version")) == [2, 1]
+    expect team.art.first_bracket() == (1, 2)
+
+    expect team.art.submit("s1", [lighter]).int_at("version") == 3
+    _ = team.ann.ask("s1", "darker")
+    expect team.art.first_bracket() == (2, 3)
+  })
+}
+
+// The versions that bracket the first item on Art's list.
+fn Colleague.first_bracket(self) -> (Int, Int) {
+  list = @get("/lists/art")
+  (list.int_at("items.0.bracket.earlier.version"), list.int_at("items.0.bracket.later.version"))
+}
+
+test "an item's bracket is that of its newest note, whatever their ranks and versions" {
+  with_server(() => {
+    team = studio()
+    expect team.art.submit("s1", [team.ann.ask("s1", "darker")]).int_at("version") == 2
+    _ = team.dee.ask("s1", "lighter")
+    expect team.art.submit("s1", []).int_at("version") == 3
+    _ = team.bo.ask("s1", "lighter")
+    expect team.art.first_bracket() == (1, 3)
+
+    late = note_on("s1", "lighter").replace("}", `,"version":2}`)
+    expect team.ann.post("/notes", late).status() == 201
+    expect team.art.first_bracket() == (1, 2)
+  })
+}
+
+test "a swing is open while its notes are held in a clash" {
+  with_server(() => {
+    team = studio()
+    for direction in ["darker", "lighter", "darker"] {
+      expect team.art.submit("s1", [team.ann.ask("s1", direction)]).status() == 201
+    }
+
+    _ = team.ann.ask("s1", "darker")
+    expect team.bo.status_of(team.bo.ask("s1", "lighter")) == "held"
+    report = team.sue.get("/swings")
+    expect report.json_at("items.0.is_open") == "true" and report.int_at("items.0.reversals") == 2
   })
 }

@@ -195,3 +195,14 @@ test "one shot's record has its own notes and its sequence's, newest first" {
     expect rest.int_at("items.size") == 1 and rest.text_at("items.0.id") == on_sequence
   })
 }
+
+test "an author who has become an artist can withdraw their note, but not excuse a shot" {
+  with_server(() => {
+    team = studio()
+    note = team.ann.ask("s1", "darker")
+    expect team.sue.put("/crew/ann", `{"role":"artist"}`).status() == 200
+    expect team.ann.excuse(note, "s1").text_at("error") == "not_allowed"
+    expect team.ann.status_of(note) == "live"
+    expect team.ann.withdraw(note).text_at("shots.0.status") == "withdrawn"
+  })
+}

@@ -1,5 +1,5 @@
 import server/scenarios { wait }
-import ./helpers { Colleague, note_on, studio, with_server }
+import ./helpers { note_on, studio, with_server }
 
 with scenarios
 
@@ -27,7 +27,7 @@ test "whatever fails, a note isn't overruled without a notice, and a retry doesn
   with_server(() => {
     team = studio()
     darker = team.ann.ask("s1", "darker")
-    dee = Colleague { ..team.dee, client: team.dee.client.with_header("idempotency-key", "k") }
+    dee = team.dee.with_key("k")
     reply = simulate(() => dee.post("/notes", note_on("s1", "lighter")))
 
     is_overruled = team.ann.status_of(darker) == "overruled"

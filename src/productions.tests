@@ -1,6 +1,6 @@
 import tasks
-import server/scenarios { anonymous }
-import ./helpers { founder, sign_up, with_server }
+import server/scenarios { anonymous, kill, start }
+import ./helpers { founder, note_on, sign_up, studio, with_server }
 
 with scenarios
 
@@ -61,5 +61,37 @@ test "when both supervisors step down at once, one has to stay" {
     })
 
     expect statuses.sorted() == [204, 409]
+  })
+}
+
+test "someone who is taken off the crew can't get a reply again by repeating its key" {
+  with_server(() => {
+    team = studio()
+    ann = team.ann.with_key("k")
+    note = ann.ask("s1", "darker")
+    expect ann.ask("s1", "darker") == note
+    expect team.sue.delete("/crew/ann").status() == 204
+    if each(false, true) {
+      kill()
+      start([])
+    }
+
+    repeat = ann.post("/notes", note_on("s1", "darker"))
+    expect repeat.text_at("error") == "already_done" and not repeat.contains(note)
+    expect team.sue.get("/notes").int_at("items.size") == 1
+  })
+}
+
+test "a note that races its author's removal is saved or refused, and never sent again" {
+  with_server(() => {
+    team = studio()
+    (ann, body) = (team.ann.with_key("k"), note_on("s1", "darker"))
+    statuses = simulate(only: [], () => tasks.map_index(2, i => {
+      if i == 0 { ann.post("/notes", body).status() } else { team.sue.delete("/crew/ann").status() }
+    }))
+
+    was_saved = team.sue.get("/notes").int_at("items.size") == 1
+    expect statuses == [if was_saved { 201 } else { 404 }, 204]
+    expect ann.post("/notes", body).status() == if was_saved { 409 } else { 404 }
   })
 }
