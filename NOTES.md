@@ -40,4 +40,5 @@
 - An author who has become an artist can still withdraw their note, but can't excuse a shot from it.
 - Once someone is taken off a crew, a repeat of any of their earlier writes gets 409 `already_done`
   in place of the first reply. That includes their writes to other productions.
+- A note `reverses` the one that was carried out last, or the newest of those that one version did.
 - An item's bracket is that of its newest note.

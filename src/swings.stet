@@ -3,8 +3,27 @@ import ./thread { Direction, Entry, Thread }
 
 // The note that a new request would undo: the last to be carried out, if it went the other way.
 pub fn reversed_by(thread: Thread, direction: Direction) -> Text? {
-  last_done = try thread.entries.last_where(entry => entry.done_in() is not none)
+  claim if result is some(note) {
+    any entry in thread.entries {
+      entry.note == note and entry.direction != direction and is_latest_work(thread, entry)
+    }
+  } else {
+    thread.entries.all(entry => entry.outcome is not some(:done(_)))
+      or any entry in thread.entries {
+        entry.direction == direction and is_latest_work(thread, entry)
+      }
+  }
+
+  // Notes can be carried out in any order. Of those in one version, this takes the newest.
+  latest = try thread.entries.filter_map(entry => entry.done_in()).max()
+  last_done = try thread.entries.last_where(entry => entry.done_in() == latest)
   if last_done.direction == direction { none } else { last_done.note }
+}
+
+spec fn is_latest_work(thread: Thread, entry: Entry) -> Bool {
+  entry.outcome is some(:done(version)) and every other in thread.entries {
+    if other.outcome is some(:done(other_version)) { other_version <= version }
+  }
 }
 
 // The requests that have steered the artist, oldest first: those that are done or live.

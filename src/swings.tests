@@ -20,6 +20,17 @@ test "a request reverses the last one that was carried out, if that went the oth
   expect reversed_by(carried_out([:less, :more]), :more) is none
 }
 
+test "notes that are carried out of order are reversed by when they were done, not posted" {
+  var thread = Thread()
+  for note in ["first", "second", "third"] { thread.add(Entry { ..request(:less, 1), note }) }
+  expect thread.mark_done("third", 2) and thread.mark_done("first", 3)
+  expect reversed_by(thread, :more) == "first"
+
+  // Of those that one version carried out, it's the newest.
+  expect thread.mark_done("second", 3)
+  expect reversed_by(thread, :more) == "second"
+}
+
 test "a note that was never carried out is neither reversed nor the end of a bracket" {
   var thread = Thread()
   thread.add(request(:less, 1))
