@@ -1,38 +1,86 @@
 // Runs generated reviews on the server and on a plain list, and compares the two after each step.
 // The model is written from SPEC.md and NOTES.md, and uses none of the server's code.
 import json { Json }
-import server/scenarios { kill, start }
+import server/scenarios { Reply, kill, start }
 import ./helpers { Colleague, Studio, studio, with_server }
 import ./replies { Bracket, Excuse, Overruling, Progress, Verdict, Voice }
 
 with scenarios
 
-table Reviewer | rank: Int {
-  sue          | 0
-  ann          | 5
-  bo           | 5
-  dee          | 9
+type Person = sue | ann | bo | dee | art
+type Role = supervisor | reviewer | artist | former
+
+data Seat { role: Role, rank: Int }
+
+// With few ranks, many notes tie.
+table Rank | number: Int {
+  low      | 0
+  middle   | 5
+  high     | 9
 }
 
-type Shot = s1 | s2
-type Way = lighter | darker
+type Sequence = chase | finale
+
+table Shot | sequence: Sequence {
+  s1       | :chase
+  s2       | :chase
+  s3       | :chase
+  s4       | :finale
+}
+
+// These are in the order that the server lists them.
+type Element = fire | smoke
+type Way = more | less
+
+table Quality | more: Str | less: Str {
+  brightness  | "lighter" | "darker"
+  density     | "thicker" | "thinner"
+}
+
+// What notes can disagree about.
+data Spot { shot: Shot, element: Element, quality: Quality }
+
+fn all_spots() -> List<Spot> {
+  Shot.all.flat_map(shot => Element.all.flat_map(element => {
+    Quality.all.map(quality => Spot { shot, element, quality })
+  }))
+}
+
+fn Quality.word(self, way: Way) -> Str {
+  if way == :more { @more } else { @less }
+}
 
 // How many notes back from the newest a step's note is, or how many versions back a note looks.
 type Age = Int where 0 <= it <= 3
 
+type Target = shot(Shot, Age?) | sequence(Sequence)
+
+// A step that names nobody is taken by someone whose job it is.
 type Step =
-  | post(Reviewer, Shot, Way, Age?)
-  | post_on_sequence(Reviewer, Way)
-  | do_list(Shot)
-  | do_note(Age, Shot)
-  | uphold(Age, Shot?)
-  | excuse(Age, Shot)
-  | withdraw(Age)
+  | post(Person, Target, Element, Quality, Way)
+  | do_list(Person?, Shot, Element)
+  | do_note(Person?, Age, Shot)
+  | uphold(Person?, Age, Shot?)
+  | excuse(Person?, Age, Shot)
+  | withdraw(Person?, Age)
+  | seat(Person?, Person, Role, Rank)
+  | assign(Person?, Shot, Element, Person)
   | crash
 
 type Steps = List<Step> where it.size <= 24
 
-data Note { id: Text, author: Reviewer, way: Way, sequence: Text?, text: Text }
+data Note {
+  id: Text,
+  author: Person,
+  rank: Int,
+  sequence: Text?,
+  element: Element,
+  quality: Quality,
+  way: Way,
+  text: Text,
+}
+
+fn Note.word(self) -> Str { @quality.word(@way) }
 
 // One note on one shot.
 data Wish {
@@ -46,30 +94,59 @@ data Wish {
   excused: Excuse? = none,
 }
 
+fn Wish.spot(self) -> Spot {
+  Spot { shot: @shot, element: @note.element, quality: @note.quality }
+}
+
 fn Wish.is_waiting(self) -> Bool {
   @done_in is none and @overruled is none and not @is_withdrawn and @excused is none
 }
 
 data Model {
+  seats: List<Seat>,                      // by person
+  artists: Map<(Shot, Element), Person>,  // the elements that exist
   notes: List<Note> = [],
   wishes: List<Wish> = [],
   work: List<Wish> = [],                // what has been done, in the order that it was done
-  versions: List<Int> = [1, 1],         // by shot
+  versions: List<Int> = [1, 1, 1, 1],   // by shot
   told: List<(Text, Shot, Text)> = [],  // a note, a shot and an event
+}
+
+// This is how `studio` leaves a production.
+fn Model.new() -> Model {
+  var artists = Map<(Shot, Element), Person>()
+  for shot in Shot.all {
+    artists[(shot, if shot == :s3 { :fire } else { :smoke })] = :art
+  }
+
+  seats = [(Role.supervisor, 0), (:reviewer, 5), (:reviewer, 5), (:reviewer, 9), (:artist, 0)]
+  Model { seats: seats.map(((role, rank)) => Seat { role, rank }), artists }
 }
 
 // The rules
 
-fn Model.waiting(self, shot: Shot, way: Way) -> List<Wish> {
-  @wishes.filter(wish => wish.is_waiting() and wish.shot == shot and wish.note.way == way)
+fn Model.role(self, person: Person) -> Role { @seats[Int(person)].role }
+
+fn Model.supervisor(self) -> Person {
+  Person.all.first_where(person => @role(person) == :supervisor) else panic("one has to stay")
 }
 
-fn Model.is_clash(self, shot: Shot) -> Bool {
-  Way.all.all(way => not @waiting(shot, way).is_empty())
+// The status that refuses someone who is neither a supervisor nor in the `other` role.
+fn Model.refusal(self, person: Person, other: Role = :supervisor) -> Int? {
+  role = @role(person)
+  if role == :former { 404 } else if role == :supervisor or role == other { none } else { 403 }
 }
 
-fn Model.live(self, shot: Shot) -> List<Wish> {
-  @wishes.filter(wish => wish.shot == shot and @status(wish) == "live")
+fn Model.waiting(self, spot: Spot, way: Way) -> List<Wish> {
+  @wishes.filter(wish => wish.is_waiting() and wish.spot() == spot and wish.note.way == way)
+}
+
+fn Model.is_clash(self, spot: Spot) -> Bool {
+  Way.all.all(way => not @waiting(spot, way).is_empty())
+}
+
+fn Model.live(self, spot: Spot) -> List<Wish> {
+  @wishes.filter(wish => wish.spot() == spot and @status(wish) == "live")
 }
 
 fn Model.status(self, wish: Wish) -> Text {
@@ -77,13 +154,13 @@ fn Model.status(self, wish: Wish) -> Text {
   if wish.done_in is not none { return "done" }
   if wish.overruled is not none { return "overruled" }
   if wish.is_withdrawn { return "withdrawn" }
-  if @is_clash(wish.shot) { "held" } else { "live" }
+  if @is_clash(wish.spot()) { "held" } else { "live" }
 }
 
 fn Model.overrule_rivals(edit self, winner: Wish, why: Overruling, only_own: Bool = false) {
   for edit wish in @wishes {
     if only_own and wish.note.author != winner.note.author { continue }
-    if wish.is_waiting() and wish.shot == winner.shot and wish.note.way != winner.note.way {
+    if wish.is_waiting() and wish.spot() == winner.spot() and wish.note.way != winner.note.way {
       wish.overruled = why
       @told.push((wish.note.id, wish.shot, "overruled"))
     }
@@ -91,10 +168,10 @@ fn Model.overrule_rivals(edit self, winner: Wish, why: Overruling, only_own: Boo
 }
 
 fn Model.apply_ranks(edit self) {
-  for shot in Shot.all {
-    leaders = Way.all.filter_map(way => copy @waiting(shot, way).max_by(it => it.note.author.rank))
-    [loser, winner] = leaders.sorted_by(wish => wish.note.author.rank) else continue
-    if winner.note.author.rank > loser.note.author.rank {
+  for spot in all_spots() {
+    leaders = Way.all.filter_map(way => copy @waiting(spot, way).max_by(it => it.note.rank))
+    [loser, winner] = leaders.sorted_by(wish => wish.note.rank) else continue
+    if winner.note.rank > loser.note.rank {
       by = winner.note.author.name
       @overrule_rivals(winner, Overruling { cause: "higher_rank", by, note: winner.note.id })
     }
@@ -102,12 +179,9 @@ fn Model.apply_ranks(edit self) {
 }
 
 fn Model.add_wish(edit self, note: Note, shot: Shot, seen: Int) {
-  var reverses: Text? = none
-  if @work.last_where(done => done.shot == shot) is some(last) and last.note.way != note.way {
-    reverses = last.note.id
-  }
-
-  wish = Wish { note, shot, seen, reverses }
+  var wish = Wish { note, shot, seen, reverses: none }
+  last_done = @work.last_where(done => done.spot() == wish.spot())
+  if last_done is some(done) and done.note.way != note.way { wish.reverses = done.note.id }
   why = Overruling { cause: "changed_mind", by: note.author.name, note: note.id }
   @overrule_rivals(wish, why, only_own: true)
   @wishes.push(wish)
@@ -115,7 +189,7 @@ fn Model.add_wish(edit self, note: Note, shot: Shot, seen: Int) {
 
 fn Model.bracket(self, later: Wish) -> Bracket? {
   overshot = @wishes.filter(wish => {
-    wish.shot == later.shot
+    wish.spot() == later.spot()
       and wish.note.way != later.note.way
       and wish.done_in is some(version)
       and version <= later.seen
@@ -125,53 +199,88 @@ fn Model.bracket(self, later: Wish) -> Bracket? {
   Bracket { earlier: earlier.verdict(), later: later.verdict() }
 }
 
-fn Model.reversals(self, shot: Shot) -> Int {
-  var ways = (@work.filter(done => done.shot == shot) + @live(shot)).map(wish => wish.note.way)
+fn Model.reversals(self, spot: Spot) -> Int {
+  var ways = (@work.filter(done => done.spot() == spot) + @live(spot)).map(wish => wish.note.way)
   ways.dedup()
   max(ways.size - 1, 0)
 }
 
 // The steps
 
-fn client_of(team: Studio, reviewer: Reviewer) -> Colleague {
-  [team.sue, team.ann, team.bo, team.dee][Int(reviewer)]
+fn client_of(team: Studio, person: Person) -> Colleague {
+  [team.sue, team.ann, team.bo, team.dee, team.art][Int(person)]
+}
+
+// Expects the refusal, if there is one, and otherwise `success`. Returns whether it succeeded.
+fn is_accepted(reply: Reply, refusal: Int?, success: Int = 200) -> Bool {
+  expect reply.status() == (refusal else success)
+  refusal is none
+}
+
+fn unless(is_fine: Bool, status: Int) -> Int? {
+  if is_fine { none } else { status }
 }
 
 data NewNote is Json {
   shot: Text? = none,
   sequence: Text? = none,
   version: Int? = none,
-  element: Text = "smoke",
-  quality: Text = "brightness",
+  element: Element,
+  quality: Text,
   direction: Text,
   text: Text,
 }
 
-// With no shot, the note is on the whole sequence.
-fn Model.post(edit self, team: Studio, author: Reviewer, only: Shot?, way: Way, age: Age?) {
-  var new = NewNote { direction: way.name, text: "Note {@notes.size}" }
-  if only is some(shot) {
-    new.shot = shot.name
-    new.version = age.map(back => max(@versions[Int(shot)] - back, 1))
-  } else {
-    new.sequence = "chase"
+fn Model.post(
+  edit self,
+  team: Studio,
+  author: Person,
+  target: Target,
+  element: Element,
+  quality: Quality,
+  way: Way,
+) {
+  text = "Note {@notes.size}"
+  var new = NewNote { element, quality: quality.name, direction: quality.word(way), text }
+  var shots = Shot.all.filter(shot => @artists.has((shot, element)))
+  match target {
+    :shot(only, age) => {
+      new.shot = only.name
+      new.version = age.map(back => max(@versions[Int(only)] - back, 1))
+      shots.retain(shot => shot == only)
+    }
+    :sequence(sequence) => {
+      new.sequence = sequence.name
+      shots.retain(shot => shot.sequence == sequence)
+    }
   }
 
-  id = client_of(team, author).post("/notes", json.encode(new)).text_at("id")
-  note = Note { id, author, way, sequence: new.sequence, text: new.text }
+  reply = client_of(team, author).post("/notes", json.encode(new))
+  refusal = @refusal(author, :reviewer) else unless(not shots.is_empty(), 400)
+  if not is_accepted(reply, refusal, 201) { return }
+  (id, rank) = (reply.text_at("id"), @seats[Int(author)].rank)
+  note = Note { id, author, rank, sequence: new.sequence, element, quality, way, text }
   @notes.push(note)
-  for shot in Shot.all.filter(shot => only is none or only == shot) {
-    @add_wish(note, shot, new.version else @versions[Int(shot)])
-  }
+  for shot in shots { @add_wish(note, shot, new.version else @versions[Int(shot)]) }
 }
 
-fn Model.submit(edit self, team: Studio, shot: Shot, notes: List<Text>) {
-  is_allowed = notes.all(note => @live(shot).any(wish => wish.note.id == note))
-  expect team.art.submit(shot.name, notes).status() == if is_allowed { 201 } else { 409 }
-  if not is_allowed { return }
+// The notes are all about `element`.
+fn Model.submit(edit self, team: Studio, by: Person?, shot: Shot, element: Element, notes: [Note]) {
+  artist = by else @artists.get((shot, element)) else Person.art
+  wishes = @wishes.filter(wish => wish.shot == shot and notes.has(wish.note))
+  refusal = @refusal(artist, :artist)
+    else unless(Element.all.any(it => @artists.get((shot, it)) == artist), 403)
+    else unless(wishes.size == notes.size, 409)
+    else unless(notes.is_empty() or @artists.get((shot, element)) == artist, 403)
+    else unless(wishes.all(wish => @status(wish) == "live"), 409)
+
+  // The order in which an artist names the notes doesn't matter.
+  reply = client_of(team, artist).submit(shot.name, notes.reversed().map(note => note.id))
+  if not is_accepted(reply, refusal, 201) { return }
   @versions[Int(shot)] += 1
+  expect reply.int_at("version") == @versions[Int(shot)]
   for edit wish in @wishes {
-    if wish.shot == shot and notes.has(wish.note.id) {
+    if wish.shot == shot and notes.has(wish.note) {
       wish.done_in = @versions[Int(shot)]
       @work.push(wish)
     }
@@ -180,37 +289,61 @@ fn Model.submit(edit self, team: Studio, shot: Shot, notes: List<Text>) {
 
 data Decision is Json { shot: Text?, reason: Text }
 
-fn Model.uphold(edit self, team: Studio, note: Note, only: Shot?) {
+fn Model.uphold(edit self, team: Studio, by: Person, note: Note, only: Shot?) {
   ruling = Decision { shot: only.map(shot => Text(shot.name)), reason: "For {note.text}" }
   held = @wishes.filter(wish => {
     wish.note == note and @status(wish) == "held" and (only is none or only == wish.shot)
   })
 
-  status = team.sue.post("/notes/{note.id}/uphold", json.encode(ruling)).status()
-  expect status == if held.is_empty() { 409 } else { 200 }
+  reply = client_of(team, by).post("/notes/{note.id}/uphold", json.encode(ruling))
+  if not is_accepted(reply, @refusal(by) else unless(not held.is_empty(), 409)) { return }
   for winner in held {
-    @overrule_rivals(winner, Overruling { cause: "ruling", by: "sue", reason: ruling.reason })
+    @overrule_rivals(winner, Overruling { cause: "ruling", by: by.name, reason: ruling.reason })
   }
 }
 
-fn Model.excuse(edit self, team: Studio, note: Note, shot: Shot) {
-  status = client_of(team, note.author).excuse(note.id, shot.name).status()
-  if @wishes.find_where(wish => wish.note == note and wish.shot == shot) is some(at) {
-    is_allowed = ["live", "held", "overruled"].has(@status(@wishes[at]))
-    expect status == if is_allowed { 200 } else { 409 }
-    if is_allowed {
-      @wishes[at].excused = Excuse { by: note.author.name, reason: "Cut" }
-    }
-  } else {
-    expect status == 400
+fn Model.excuse(edit self, team: Studio, by: Person, note: Note, shot: Shot) {
+  wish = copy @wishes.first_where(it => it.note == note and it.shot == shot)
+  refusal = @refusal(by, if by == note.author { :reviewer } else { :supervisor })
+    else unless(wish is not none, 400)
+    else unless(wish is some(it) and ["live", "held", "overruled"].has(@status(it)), 409)
+  if not is_accepted(client_of(team, by).excuse(note.id, shot.name), refusal) { return }
+  if by != note.author { @told.push((note.id, shot, "excused")) }
+  for edit other in @wishes {
+    if wish == other { other.excused = Excuse { by: by.name, reason: "Cut" } }
   }
 }
 
-fn Model.withdraw(edit self, team: Studio, note: Note) {
-  is_open = @wishes.any(wish => wish.note == note and wish.is_waiting())
-  expect client_of(team, note.author).withdraw(note.id).status() == if is_open { 200 } else { 409 }
+fn Model.withdraw(edit self, team: Studio, by: Person, note: Note) {
+  refusal = unless(@role(by) != :former, 404)
+    else unless(by == note.author, 403)
+    else unless(@wishes.any(wish => wish.note == note and wish.is_waiting()), 409)
+  if not is_accepted(client_of(team, by).withdraw(note.id), refusal) { return }
   for edit wish in @wishes {
     if wish.note == note and wish.is_waiting() { wish.is_withdrawn = true }
+  }
+}
+
+Seat is Json
+
+fn Model.seat(edit self, team: Studio, by: Person, person: Person, seat: Seat) {
+  has_other = Person.all.any(other => other != person and @role(other) == :supervisor)
+  refusal = @refusal(by) else unless(seat.role == :supervisor or has_other, 409)
+  (client, path) = (client_of(team, by), "/crew/{person.name}")
+  is_seated = if seat.role == :former {
+    is_accepted(client.delete(path), refusal, 204)
+  } else {
+    is_accepted(client.put(path, json.encode(seat)), refusal)
+  }
+
+  if is_seated { @seats[Int(person)] = seat }
+}
+
+fn Model.assign(edit self, team: Studio, by: Person, shot: Shot, element: Element, artist: Person) {
+  body = json.object().put("artist", artist.name).finish()
+  reply = client_of(team, by).put("/shots/{shot.name}/elements/{element.name}", body)
+  if is_accepted(reply, @refusal(by) else unless(@role(artist) is :artist | :supervisor, 400)) {
+    @artists[(shot, element)] = artist
   }
 }
 
@@ -218,13 +351,30 @@ fn Model.note_aged(self, age: Age) -> Note? { @notes.get(@notes.size - 1 - age) 
 
 fn Model.take_step(edit self, team: Studio, step: Step) {
   match step {
-    :post(author, shot, way, age) => @post(team, author, shot, way, age)
-    :post_on_sequence(author, way) => @post(team, author, none, way, none)
-    :do_list(shot) => @submit(team, shot, @live(shot).map(wish => wish.note.id))
-    :do_note(age, shot) => @submit(team, shot, [@note_aged(age)?.id else return])
-    :uphold(age, shot) => @uphold(team, @note_aged(age) else return, shot)
-    :excuse(age, shot) => @excuse(team, @note_aged(age) else return, shot)
-    :withdraw(age) => @withdraw(team, @note_aged(age) else return)
+    :post(author, target, element, quality, way) =>
+      @post(team, author, target, element, quality, way)
+    :do_list(by, shot, element) => {
+      live = Quality.all.flat_map(quality => @live(Spot { shot, element, quality }))
+      @submit(team, by, shot, element, live.map(wish => wish.note))
+    }
+    :do_note(by, age, shot) => {
+      note = @note_aged(age) else return
+      @submit(team, by, shot, note.element, [note])
+    }
+    :uphold(by, age, shot) =>
+      @uphold(team, by else @supervisor(), @note_aged(age) else return, shot)
+    :excuse(by, age, shot) => {
+      note = @note_aged(age) else return
+      @excuse(team, by else note.author, note, shot)
+    }
+    :withdraw(by, age) => {
+      note = @note_aged(age) else return
+      @withdraw(team, by else note.author, note)
+    }
+    :seat(by, person, role, rank) =>
+      @seat(team, by else @supervisor(), person, Seat { role, rank: rank.number })
+    :assign(by, shot, element, artist) =>
+      @assign(team, by else @supervisor(), shot, element, artist)
     :crash => {
       kill()
       start([])
@@ -235,14 +385,14 @@ fn Model.take_step(edit self, team: Studio, step: Step) {
 // What the server should show
 
 fn Wish.verdict(self) -> Verdict {
-  Verdict { version: @seen, needs: @note.way.name, note: @note.id }
+  Verdict { version: @seen, needs: @note.word(), note: @note.id }
 }
 
 fn voices(wishes: [Wish]) -> List<Voice> {
-  wishes.sorted_by(wish => -wish.note.author.rank).map(wish => Voice {
+  wishes.sorted_by(wish => -wish.note.rank).map(wish => Voice {
     id: wish.note.id,
     author: wish.note.author.name,
-    rank: wish.note.author.rank,
+    rank: wish.note.rank,
     version: wish.seen,
     text: wish.note.text,
     reverses: wish.reverses,
@@ -267,62 +417,70 @@ fn Model.record(self, note: Note) -> replies.Note {
   replies.Note {
     id: note.id,
     author: note.author.name,
-    rank: note.author.rank,
+    rank: note.rank,
     sequence: note.sequence,
-    element: "smoke",
-    quality: "brightness",
-    direction: note.way.name,
+    element: note.element.name,
+    quality: note.quality.name,
+    direction: note.word(),
     text: note.text,
     is_complete: wishes.all(wish => wish.done_in is not none or wish.excused is not none),
     shots: wishes.map(wish => @progress(wish)),
   }
 }
 
-fn Model.item(self, shot: Shot) -> replies.Item? {
-  live = @live(shot)
+fn Model.item(self, spot: Spot) -> replies.Item? {
+  live = @live(spot)
   newest = try live.last()
   replies.Item {
-    shot: shot.name,
-    element: "smoke",
-    quality: "brightness",
-    direction: newest.note.way.name,
+    shot: spot.shot.name,
+    element: spot.element.name,
+    quality: spot.quality.name,
+    direction: newest.note.word(),
     notes: voices(live),
-    is_swinging: @reversals(shot) >= 2,
+    is_swinging: @reversals(spot) >= 2,
     bracket: @bracket(newest),
   }
 }
 
-fn Model.clash(self, shot: Shot) -> replies.Clash? {
-  if not @is_clash(shot) { return none }
-  sides =
-    Way.all.map(way => replies.Side { direction: way.name, notes: voices(@waiting(shot, way)) })
-  replies.Clash { shot: shot.name, element: "smoke", quality: "brightness", sides }
+fn Model.clash(self, spot: Spot) -> replies.Clash? {
+  if not @is_clash(spot) { return none }
+  sides = Way.all.map(way => replies.Side {
+    direction: spot.quality.word(way),
+    notes: voices(@waiting(spot, way)),
+  })
+
+  replies.Clash {
+    shot: spot.shot.name,
+    element: spot.element.name,
+    quality: spot.quality.name,
+    sides,
+  }
 }
 
-fn Model.swing(self, shot: Shot) -> replies.Swing? {
-  if @reversals(shot) < 2 { return none }
-  course = @wishes.filter(wish => wish.shot == shot and ["done", "live"].has(@status(wish)))
+fn Model.swing(self, spot: Spot) -> replies.Swing? {
+  if @reversals(spot) < 2 { return none }
+  course = @wishes.filter(wish => wish.spot() == spot and ["done", "live"].has(@status(wish)))
   replies.Swing {
-    shot: shot.name,
-    element: "smoke",
-    quality: "brightness",
-    reversals: @reversals(shot),
-    is_open: Way.all.any(way => not @waiting(shot, way).is_empty()),
+    shot: spot.shot.name,
+    element: spot.element.name,
+    quality: spot.quality.name,
+    reversals: @reversals(spot),
+    is_open: Way.all.any(way => not @waiting(spot, way).is_empty()),
     course: course.map(wish => wish.verdict()),
     bracket: @bracket(course[course.size - 1]),
   }
 }
 
-fn Model.notices(self, author: Reviewer) -> List<replies.Notice> {
+fn Model.notices(self, author: Person) -> List<replies.Notice> {
   @told.filter_map(((note, shot, event)) => {
     wish = try @wishes.first_where(it => it.note.id == note and it.shot == shot)
     if wish.note.author != author { return none }
     replies.Notice {
       event,
       note,
-      element: "smoke",
-      quality: "brightness",
-      direction: wish.note.way.name,
+      element: wish.note.element.name,
+      quality: wish.note.quality.name,
+      direction: wish.note.word(),
       progress: @progress(wish),
     }
   })
@@ -344,13 +502,21 @@ fn by_note(notices: [replies.Notice]) -> List<replies.Notice> {
 }
 
 fn Model.compare(self, team: Studio) {
-  expect read_all<replies.Note>(team.art, "/notes") == @notes.reversed().map(note => @record(note))
-  expect read_all<replies.Item>(team.art, "/lists/art") == Shot.all.filter_map(it => @item(it))
-  expect read_all<replies.Clash>(team.sue, "/clashes") == Shot.all.filter_map(it => @clash(it))
-  expect read_all<replies.Swing>(team.sue, "/swings") == Shot.all.filter_map(it => @swing(it))
-  for author in Reviewer.all {
-    expect by_note(read_all<replies.Notice>(client_of(team, author), "/notices"))
-      == by_note(@notices(author))
+  (reader, spots) = (client_of(team, @supervisor()), all_spots())
+  expect read_all<replies.Note>(reader, "/notes") == @notes.reversed().map(note => @record(note))
+  expect read_all<replies.Clash>(reader, "/clashes") == spots.filter_map(spot => @clash(spot))
+  expect read_all<replies.Swing>(reader, "/swings") == spots.filter_map(spot => @swing(spot))
+  for person in Person.all {
+    theirs = spots.filter(spot => @artists.get((spot.shot, spot.element)) == person)
+    expect read_all<replies.Item>(reader, "/lists/{person.name}")
+      == theirs.filter_map(spot => @item(spot))
+
+    client = client_of(team, person)
+    if @role(person) == :former {
+      expect client.get("/notices").status() == 404
+    } else {
+      expect by_note(read_all<replies.Notice>(client, "/notices")) == by_note(@notices(person))
+    }
   }
 }
 
@@ -358,7 +524,7 @@ test "the server agrees with a plain list of wishes" (steps: Steps) {
   set_time_limit(120s)
   with_server(() => {
     team = studio()
-    var model = Model {}
+    var model = Model()
     for step in steps {
       model.take_step(team, step)
       model.apply_ranks()
