@@ -1,6 +1,7 @@
 // Runs generated reviews on the server and on a plain list, and compares the two after each step.
 // The model is written from SPEC.md and NOTES.md, and uses none of the server's code.
 import json { Json }
+import random
 import server/scenarios { Reply, kill, start }
 import ./helpers { Colleague, Studio, studio, with_server }
 import ./replies { Bracket, Excuse, Overruling, Progress, Verdict, Voice }
@@ -520,8 +521,7 @@ fn Model.compare(self, team: Studio) {
   }
 }
 
-test "the server agrees with a plain list of wishes" (steps: Steps) {
-  set_time_limit(120s)
+fn compare_review(steps: [Step]) {
   with_server(() => {
     team = studio()
     var model = Model()
@@ -531,4 +531,48 @@ test "the server agrees with a plain list of wishes" (steps: Steps) {
       model.compare(team)
     }
   })
+}
+
+test "the server agrees with a plain list of wishes" (steps: Steps) {
+  set_time_limit(120s)
+  compare_review(steps)
+}
+
+// Generated steps spread over so many spots that a shot seldom swings or gets a bracket. These
+// dwell on the brightness of s1's smoke, and are mostly ones that will be accepted.
+fn likely_step(edit rng: random.Rng) -> Step {
+  anyone = any_of(edit rng, Person.all)
+  by = mostly<Person?>(edit rng, none, [anyone])
+  shot = mostly(edit rng, Shot.s1, Shot.all)
+  element = mostly(edit rng, Element.smoke, Element.all)
+  quality = mostly(edit rng, Quality.brightness, Quality.all)
+  author = mostly(edit rng, any_of(edit rng, [Person.ann, :bo]), Person.all)
+  way = any_of(edit rng, Way.all)
+  age = any_of<Age>(edit rng, [0, 0, 1, 2])
+  match rng.below(24) {
+    0..=4 => :post(author, :shot(shot, none), element, quality, way)
+    5..=6 => :post(author, :shot(shot, age), element, quality, way)
+    7..=9 => :post(author, :sequence(shot.sequence), element, quality, way)
+    10..=13 => :do_list(by, shot, element)
+    14..=15 => :do_note(by, age, shot)
+    16..=17 => :uphold(by, age, mostly<Shot?>(edit rng, none, [shot]))
+    18..=19 => :excuse(by, age, shot)
+    20 => :withdraw(by, age)
+    21..=22 => :seat(by, anyone, any_of(edit rng, Role.all), any_of(edit rng, Rank.all))
+    else => :assign(by, shot, any_of(edit rng, Element.all), anyone)
+  }
+}
+
+fn any_of<T: Copy + Owned>(edit rng: random.Rng, choices: [T]) -> T {
+  choices[rng.below(choices.size)]
+}
+
+fn mostly<T: Copy + Owned>(edit rng: random.Rng, usual: T, others: [T]) -> T {
+  if rng.below(4) == 0 { any_of(edit rng, others) } else { usual }
+}
+
+test "the server agrees with the list through a long review of one shot" (seed: u64) {
+  set_time_limit(5m)
+  var rng = random.new(seed)
+  compare_review(List.filled_by(50, _ => likely_step(edit rng)))
 }
