@@ -33,7 +33,11 @@ pub data Entry {
   excuse: Text? = none,
 }
 
-pub fn Entry.is_open(self) -> Bool { @outcome is none and @excuse is none }
+pub fn Entry.is_open(self) -> Bool {
+  claim result == (self is Entry { outcome: none, excuse: none, .. })
+
+  @outcome is none and @excuse is none
+}
 
 pub fn Entry.done_in(self) -> Version? {
   if @outcome is some(:done(version)) { version } else { none }
@@ -76,6 +80,10 @@ fn Thread.position_of(self, note: Str) -> Size {
 
 // Whether open notes pull both ways. All of them are then held for a supervisor.
 pub fn Thread.has_clash(self) -> Bool {
+  claim result == any a in @entries {
+    any b in @entries { a.is_open() and b.is_open() and a.direction != b.direction }
+  }
+
   @entries.any(entry => entry.pulls_against(:more))
     and @entries.any(entry => entry.pulls_against(:less))
 }
@@ -89,6 +97,9 @@ pub fn Thread.side(self, direction: Direction) -> List<Entry> {
 pub type Status = live | held | done | overruled | withdrawn | excused
 
 pub fn Thread.status_of(self, entry: Entry) -> Status {
+  claim (result == :live) == (entry.is_open() and not @has_clash())
+  claim (result == :held) == (entry.is_open() and @has_clash())
+
   if entry.excuse is not none { return :excused }
   match entry.outcome {
     none => if @has_clash() { :held } else { :live }
@@ -128,6 +139,20 @@ pub fn Thread.live(self) -> List<Entry> {
   }
 
   if @has_clash() { [] } else { @entries.filter(entry => entry.is_open()) }
+}
+
+// A supervisor is only troubled with a clash between equals: whatever the rank of an open note in
+// one, the other side has an open note that's at least as high.
+pub proof fn clashes_are_between_equals(thread: Thread) {
+  claim if thread.has_clash() {
+    every entry in thread.entries {
+      if entry.is_open() {
+        any rival in thread.entries {
+          rival.is_open() and rival.direction != entry.direction and rival.rank >= entry.rank
+        }
+      }
+    }
+  }
 }
 
 // Adds a new note's entry, and applies the order of authority.
@@ -174,6 +199,8 @@ pub fn Thread.uphold(edit self, winner: Direction, decision: Str) {
 
 // Records that a version has carried out a note. Returns false if the note isn't live.
 pub fn Thread.mark_done(edit self, note: Str, version: Version) -> Bool {
+  claim result == ((old self).entry_of(note).is_open() and not (old self).has_clash())
+  claim if result { @entry_of(note).outcome == :done(version) } else { self == old self }
   claim @entries.size == (old @entries).size
   claim every i, was in old @entries {
     @entries[i] == was
@@ -190,6 +217,10 @@ pub fn Thread.mark_done(edit self, note: Str, version: Version) -> Bool {
 
 // Lets this shot off a note that's open or overruled. Returns false for any other.
 pub fn Thread.excuse(edit self, note: Str, decision: Str) -> Bool {
+  claim result
+    == ((old self).entry_of(note)
+      is Entry { outcome: none | some(:overruled(_)), excuse: none, .. })
+  claim if result { @entry_of(note).excuse == decision } else { self == old self }
   claim @entries.size == (old @entries).size
   claim every i, was in old @entries {
     stands_or_is_outranked(was, @entries[i], @entries)
@@ -207,6 +238,8 @@ pub fn Thread.excuse(edit self, note: Str, decision: Str) -> Bool {
 
 // Closes a note that its author has taken back. Returns false if it isn't open.
 pub fn Thread.withdraw(edit self, note: Str) -> Bool {
+  claim result == (old self).entry_of(note).is_open()
+  claim if result { @entry_of(note).outcome == :withdrawn } else { self == old self }
   claim @continues(old self)
   claim @entries.size == (old @entries).size
   claim every i, was in old @entries {
