@@ -1,5 +1,5 @@
 // The stored data, and the rules that every change has to follow.
-part access, review, setup
+part access, review, rules, setup
 
 import error
 import server/http
@@ -193,6 +193,16 @@ pub State is saved_state.Stored {
 
     kept_notices = tx.keeps_rule("an overruled note's author is told", authors_are_told)
     proved require kept_notices
+
+    notes_are_signed = notes.all_changes(before.notes, (key, _, now) => {
+      now is some(note) and before.may_sign(key.0, tx.user_id, note)
+    })
+      and threads.all_changes(before.threads, (topic, _, now) => {
+        gains_are_faithful(before, after, topic, now else Thread())
+      })
+
+    kept_signed = tx.keeps_rule("a note counts with its author's own rank", notes_are_signed)
+    proved require kept_signed
   }
 }
 

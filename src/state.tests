@@ -1,26 +1,46 @@
 // These tests break each rule in `State.rules` on purpose. The routes never do, so nothing else
 // would notice if a rule were weakened.
 
-// The production "p", where Sue supervises and Ann has asked for darker smoke.
+// The production "p", where Sue supervises, and Ann has asked Art for darker smoke in s1. Bo is
+// Ann's equal, and Dee outranks both.
 fn sample() -> State {
   var state = State {}
   state.productions.insert("p", Production { title: "Ashfall", founder: "sue" })
-  state.crew.insert(("p", "sue"), Person { name: "sue", role: :supervisor, rank: 0 })
-  state.crew.insert(("p", "ann"), Person { name: "ann", role: :reviewer, rank: 1 })
-  state.notes.insert(("p", "darker"), Note {
-    author: "ann",
-    rank: 1,
+  crew = [
+    ("sue", Role.supervisor, 0),
+    ("ann", :reviewer, 1),
+    ("bo", :reviewer, 1),
+    ("dee", :reviewer, 9),
+    ("art", :artist, 0),
+  ]
+
+  for (name, role, rank) in crew { state.crew.insert(("p", name), Person { name, role, rank }) }
+  artists: Map<Text, Text> = Map.of_pairs([("smoke", "art")])
+  state.shots.insert(("p", "s1"), Shot { sequence: "chase", version: 2, artists })
+  state.record(darker())
+  state
+}
+
+fn note_for(entry: Entry) -> Note {
+  Note {
+    author: entry.author,
+    rank: entry.rank,
     posted_at: Moment.epoch(),
     sequence: none,
     shots: ["s1"],
     element: "smoke",
     quality: "brightness",
-    direction: :less,
+    direction: entry.direction,
     text: "",
-  })
+  }
+}
 
-  state.threads.insert(topic(), thread_of([darker()]))
-  state
+// Stores a note on s1 with its entry, and checks nothing.
+fn State.record(edit self, entry: Entry, note: Note? = none) {
+  @notes.insert(("p", entry.note), note else note_for(entry))
+  var thread = @threads.get(topic()) else Thread()
+  thread.add(entry)
+  @threads.put(topic(), thread)
 }
 
 fn topic() -> Topic { ("p", "s1", "smoke", "brightness") }
@@ -73,9 +93,8 @@ test "only its crew changes a production" {
 
 test "every note stays on record" {
   rule = "every note stays on record"
-  longer = thread_of([darker(), Entry { ..darker(), note: "again" }])
   rewritten = thread_of([Entry { ..darker(), direction: :more }])
-  expect broken_rule("ann", state => state.threads.put(topic(), longer)) is none
+  expect broken_rule("ann", state => state.record(Entry { ..darker(), note: "again" })) is none
   expect broken_rule("ann", state => state.threads.put(topic(), rewritten)) == rule
   expect broken_rule("ann", state => state.threads.put(topic(), Thread())) == rule
   expect broken_rule("ann", state => state.threads.remove(topic())) == rule
@@ -83,10 +102,10 @@ test "every note stays on record" {
 }
 
 test "an overruled note's author is told" {
-  lighter = Entry { note: "lighter", author: "sue", rank: 9, direction: :more, seen: 1 }
+  lighter = Entry { note: "lighter", author: "dee", rank: 9, direction: :more, seen: 1 }
   recipient = each("ann", "sue", "")
-  broken = broken_rule("sue", state => {
-    state.threads.put(topic(), thread_of([darker(), lighter]))
+  broken = broken_rule("dee", state => {
+    state.record(lighter)
     notice = Notice { event: :overruled, at: Moment.epoch() }
     if recipient != "" {
       state.notices.insert(("p", recipient, "darker", "s1", "overruled"), notice)
@@ -94,4 +113,38 @@ test "an overruled note's author is told" {
   })
 
   expect broken == if recipient == "ann" { none } else { "an overruled note's author is told" }
+}
+
+test "a note counts with its author's own rank" {
+  rule = "a note counts with its author's own rank"
+  fair = Entry { ..darker(), note: "again", author: "bo" }
+  expect broken_rule("bo", state => state.record(fair)) is none
+  expect broken_rule("ann", state => state.record(fair)) == rule
+  expect broken_rule("bo", state => state.record(Entry { ..fair, rank: each(0, 9) })) == rule
+  expect broken_rule("art", state => state.record(Entry { ..fair, author: "art", rank: 0 })) == rule
+}
+
+test "a thread only gains an entry that says what its new note does" {
+  rule = "a note counts with its author's own rank"
+  entry = Entry { ..darker(), note: "again", author: "bo" }
+  note = note_for(entry)
+  for forged in [Entry { ..entry, rank: 9 }, Entry { ..entry, author: "dee" }] {
+    expect broken_rule("bo", state => state.record(forged, note)) == rule
+  }
+
+  others = [
+    Note { ..note, direction: :more },
+    Note { ..note, shots: ["s2"] },
+    Note { ..note, element: "fire" },
+    Note { ..note, quality: "density" },
+  ]
+
+  for other in others {
+    expect broken_rule("bo", state => state.record(entry, other)) == rule
+  }
+
+  for second in [entry, darker()] {
+    expect broken_rule("bo", state => state.threads.put(topic(), thread_of([darker(), second])))
+      == rule
+  }
 }
