@@ -35,9 +35,14 @@ pub fn State.post_note(
   }
 
   @notes.insert((viewer.production, id), note)
+
+  // Each thread is read as it was before the loop, so that the rules' proofs can see that it takes
+  // just one step. The copy shares its rows.
+  start = copy self
   for (shot, seen) in covered {
+    topic = note.topic(viewer.production, shot)
     entry = Entry { note: id, author: note.author, rank: note.rank, direction, seen }
-    @add_entry(tx, note.topic(viewer.production, shot), entry)
+    @add_entry(tx, topic, start.threads.get(topic) else Thread(), entry)
   }
 
   id
@@ -79,11 +84,10 @@ fn State.direction_of(self, viewer: Viewer, remark: Remark) -> Direction {
   fail error.bad_request("Use one of the quality's two words.", code: "unknown_direction")
 }
 
-fn State.add_entry(edit self, tx: Tx, topic: Topic, take entry: Entry) {
+fn State.add_entry(edit self, tx: Tx, topic: Topic, take thread: Thread, take entry: Entry) {
   require entry.is_open()
 
   if not @threads.has(topic) { quotas.check(:threads, @threads.count_under(topic.0)) }
-  var thread = @threads.get(topic) else Thread()
   quotas.check(:notes_in_thread, thread.entries.size)
   thread.add(Entry { ..entry, reverses: swings.reversed_by(thread, entry.direction) })
   @save_thread(tx, topic, thread)
@@ -102,18 +106,13 @@ pub fn State.uphold(
   note = @note(viewer, id)
   decision = @add_decision(edit tx, viewer, reason)
   var has_ruled = false
-  spec start = self
+  start = copy self  // as in `post_note`
   for shot in note.shots {
-    invariant keeps_record(start, self)
-
     if only_shot is some(wanted) and wanted != shot { continue }
-    var thread = @thread_of(viewer, note, shot)
+    var thread = start.thread_of(viewer, note, shot)
     if thread.has_clash() and thread.entry_of(id).is_open() {
-      spec previous = thread
-      key = note.topic(viewer.production, shot)
       thread.uphold(note.direction, decision)
-      proof continuing_is_transitive(start.threads.row(key) else previous, previous, thread)
-      @save_thread(tx, key, thread)
+      @save_thread(tx, note.topic(viewer.production, shot), thread)
       has_ruled = true
     }
   }
@@ -143,30 +142,17 @@ pub fn State.withdraw(edit self, tx: Tx, viewer: Viewer, id: Str) {
   note = @note(viewer, id)
   viewer.permit_withdrawing(note)
   var was_open = false
-  spec start = self
+  start = copy self  // as in `post_note`
   for shot in note.shots {
-    invariant keeps_record(start, self)
-
-    var thread = @thread_of(viewer, note, shot)
-    spec previous = thread
+    var thread = start.thread_of(viewer, note, shot)
     if thread.withdraw(id) {
-      key = note.topic(viewer.production, shot)
-      proof continuing_is_transitive(start.threads.row(key) else previous, previous, thread)
-      @save_thread(tx, key, thread)
+      @save_thread(tx, note.topic(viewer.production, shot), thread)
       was_open = true
     }
   }
 
   if not was_open {
     fail error.conflict("The note is already closed.", code: "closed")
-  }
-}
-
-spec fn keeps_record(before: State, after: State) -> Bool {
-  every topic: Topic {
-    if before.threads.row(topic) is some(was) {
-      after.threads.row(topic) is some(now) and now.continues(was)
-    }
   }
 }
 

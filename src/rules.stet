@@ -1,5 +1,5 @@
-// The longer conditions in `State.rules`. They call nothing that the routes decide with, so that a
-// slip there can't be in a rule too.
+// The longer conditions in `State.rules`. Of the helpers that the routes decide with, they call
+// only those whose claims say what they return, so that a slip in one can't be in a rule too.
 part of state
 
 // Whether `user` may post this note in their own name and with their own rank.
@@ -28,4 +28,32 @@ fn says_the_same(note: Note, topic: Topic, entry: Entry) -> Bool {
     and note.shots.has(topic.1)
     and note.element == topic.2
     and note.quality == topic.3
+}
+
+// Whether each entry that this change overrules has lost in one of the ways that rule 2 allows.
+fn overrulings_are_fair(
+  before: State,
+  after: State,
+  user: Str,
+  topic: Topic,
+  now: [Entry],
+) -> Bool {
+  was = before.threads.get(topic) else Thread()
+  may_rule = was.has_clash() and before.is_supervisor(topic.0, user)
+  every i, loser in now {
+    was.entries.get(i)?.outcome is not none or match loser.outcome {
+      some(:overruled(:by_rank(id))) => any j, winner in now {
+        winner.rank > loser.rank
+          and winner.direction != loser.direction
+          and winner.note == id
+          and (j >= was.entries.size or was.entries[j].is_open())
+      }
+      some(:overruled(:by_author(id))) => loser.author == user and any j, winner in now {
+        j >= was.entries.size and winner.direction != loser.direction and winner.note == id
+      }
+      some(:overruled(:by_ruling(id))) =>
+        may_rule and after.decisions.get((topic.0, id))?.by == user
+      none | some(:done(_) | :withdrawn) => true
+    }
+  }
 }

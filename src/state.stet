@@ -8,7 +8,7 @@ import server/store
 import ./paging { Paging }
 import ./quotas
 import ./swings
-import ./thread { continuing_is_transitive, Direction, Entry, Rank, Thread, Version }
+import ./thread { Direction, Entry, Rank, Thread, Version }
 
 pub type Title = Text
   where not it.is_blank() and it.char_count() <= 200, "must be 1 to 200 characters"
@@ -203,6 +203,14 @@ pub State is saved_state.Stored {
 
     kept_signed = tx.keeps_rule("a note counts with its author's own rank", notes_are_signed)
     proved require kept_signed
+
+    fairly_overruled = threads.all_changes(before.threads, (topic, _, now) => {
+      overrulings_are_fair(before, after, tx.user_id, topic, (now else Thread()).entries)
+    })
+
+    kept_fair =
+      tx.keeps_rule("only rank, a supervisor or its author overrules a note", fairly_overruled)
+    proved require kept_fair
   }
 }
 

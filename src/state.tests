@@ -1,5 +1,6 @@
 // These tests break each rule in `State.rules` on purpose. The routes never do, so nothing else
 // would notice if a rule were weakened.
+import ./thread { Overruling }
 
 // The production "p", where Sue supervises, and Ann has asked Art for darker smoke in s1. Bo is
 // Ann's equal, and Dee outranks both.
@@ -57,7 +58,10 @@ fn thread_of(entries: [Entry]) -> Thread {
 
 // Returns the name of the rule that refuses this edit of the sample, or none if it's allowed.
 fn broken_rule(user_id: Str, make_edit: fn(edit State)) -> Text? {
-  before = sample()
+  broken_from(sample(), user_id, make_edit)
+}
+
+fn broken_from(before: State, user_id: Str, make_edit: fn(edit State)) -> Text? {
   var after = copy before, tx = saved_state.fake_tx(user_id, Moment.epoch())
   make_edit(edit after)
   saved_state.run_rules(before, after, edit tx)
@@ -102,10 +106,9 @@ test "every note stays on record" {
 }
 
 test "an overruled note's author is told" {
-  lighter = Entry { note: "lighter", author: "dee", rank: 9, direction: :more, seen: 1 }
   recipient = each("ann", "sue", "")
   broken = broken_rule("dee", state => {
-    state.record(lighter)
+    state.record(lighter("dee", 9))
     notice = Notice { event: :overruled, at: Moment.epoch() }
     if recipient != "" {
       state.notices.insert(("p", recipient, "darker", "s1", "overruled"), notice)
@@ -147,4 +150,79 @@ test "a thread only gains an entry that says what its new note does" {
     expect broken_rule("bo", state => state.threads.put(topic(), thread_of([darker(), second])))
       == rule
   }
+}
+
+fn lighter(author: Text, rank: Rank) -> Entry {
+  Entry { note: "lighter", author, rank, direction: :more, seen: 1 }
+}
+
+// The sample, once Bo has opposed Ann.
+fn clash() -> State {
+  var state = sample()
+  state.record(lighter("bo", 1))
+  state
+}
+
+// Stores the decision "d", which is said to be by `name`.
+fn State.decide(edit self, name: Text) {
+  @decisions.insert(("p", "d"), Decision { by: name, reason: "Why not", at: Moment.epoch() })
+}
+
+// Stores a change to the thread, with the notices that it calls for.
+fn State.change_thread(edit self, change: fn(edit Thread)) {
+  var thread = @threads.get(topic()) else Thread()
+  change(edit thread)
+  @save_thread(saved_state.fake_tx("", Moment.epoch()), topic(), thread)
+}
+
+test "a ruling is a supervisor's, and is recorded in their name" {
+  (user, named) = (each("sue", "dee", "bo"), each("sue", "dee", ""))
+  broken = broken_from(clash(), user, state => {
+    if named != "" { state.decide(named) }
+    state.change_thread(thread => thread.uphold(:more, "d"))
+  })
+
+  is_fair = user == "sue" and named == "sue"
+  expect broken
+    == if is_fair { none } else { "only rank, a supervisor or its author overrules a note" }
+}
+
+// A Thread can't be made to overrule unfairly, so these give the rule its entries directly.
+fn is_fair(before: State, user: Str, why: Overruling, others: [Entry]) -> Bool {
+  var after = copy before
+  after.decide(user)
+  loser = Entry { ..darker(), outcome: :overruled(why) }
+  overrulings_are_fair(before, after, user, topic(), [loser] + others)
+}
+
+test "a ruling needs a clash" {
+  expect is_fair(clash(), "sue", :by_ruling("d"), [lighter("bo", 1)])
+  expect not is_fair(sample(), "sue", :by_ruling("d"), [])
+}
+
+test "the note that wins by rank is higher, opposed, and wasn't closed already" {
+  winner = lighter("dee", 9)
+  expect is_fair(sample(), "dee", :by_rank("lighter"), [winner])
+  for other in [
+    lighter("bo", 1),
+    Entry { ..winner, direction: :less },
+    Entry { ..winner, note: "x" },
+  ] {
+    expect not is_fair(sample(), "dee", :by_rank("lighter"), [other])
+  }
+
+  var before = sample()
+  before.threads.put(topic(), thread_of([Entry { ..darker(), rank: 9 }, winner]))
+  expect is_fair(before, "dee", :by_rank("lighter"), [winner])
+  before.change_thread(thread => { expect thread.withdraw("lighter") })
+  expect not is_fair(before, "dee", :by_rank("lighter"), [winner])
+}
+
+test "a change of mind is a new, opposing note by the same author" {
+  own = lighter("ann", 1)
+  expect is_fair(sample(), "ann", :by_author("lighter"), [own])
+  expect not is_fair(sample(), "bo", :by_author("lighter"), [lighter("bo", 1)])
+  expect not is_fair(sample(), "ann", :by_author("lighter"), [Entry { ..own, direction: :less }])
+  expect not is_fair(sample(), "ann", :by_author("other"), [own])
+  expect not is_fair(clash(), "ann", :by_author("lighter"), [lighter("bo", 1)])
 }

@@ -115,10 +115,6 @@ pub fn Thread.continues(self, earlier: Thread) -> Bool {
     and every i in 0..earlier.entries.size { @entries[i].continues(earlier.entries[i]) }
 }
 
-pub proof fn continuing_is_transitive(first: Thread, second: Thread, third: Thread) {
-  claim if second.continues(first) and third.continues(second) { third.continues(first) }
-}
-
 fn Entry.continues(self, was: Entry) -> Bool {
   self == Entry { ..was, outcome: was.outcome else @outcome, excuse: was.excuse else @excuse }
 }
