@@ -178,7 +178,19 @@ pub fn State.submit_version(
   viewer.permit_work_on(shot)
   shot.version = Version.of(shot.version + 1)
     else fail error.conflict("A shot's last version is 99,999.", code: "over_quota")
+  spec start = self
   for id in done {
+    // Several of the notes may be in one thread.
+    invariant every topic: Topic {
+      identical(@threads.row(topic), start.threads.row(topic))
+        or (topic.0 == viewer.production
+          and topic.1 == shot_name
+          and shot.artists.get(topic.2) == viewer.id
+          and start.threads.row(topic) is some(was)
+          and @threads.row(topic) is some(now)
+          and only_carries_out(was, now, shot.version))
+    }
+
     note = @note(viewer, id)
     if not note.shots.has(shot_name) { fail not_live() }
     viewer.permit_work_on_element(shot, note.element)
@@ -189,6 +201,13 @@ pub fn State.submit_version(
 
   @shots.put((viewer.production, shot_name), shot)
   shot.version
+}
+
+spec fn only_carries_out(was: Thread, now: Thread, version: Version) -> Bool {
+  not was.has_clash() and now.entries.size == was.entries.size and every i, entry in was.entries {
+    now.entries[i] == entry
+      or (entry.is_open() and now.entries[i] == Entry { ..entry, outcome: :done(version) })
+  }
 }
 
 fn not_live() -> error.Error {

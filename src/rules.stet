@@ -57,3 +57,48 @@ fn overrulings_are_fair(
     }
   }
 }
+
+// Whether each entry that this change marks done was live, and was carried out by its element's
+// artist in the shot's next version.
+fn work_is_real(before: State, after: State, user: Str, topic: Topic, now: [Entry]) -> Bool {
+  was = before.threads.get(topic) else Thread()
+  every i, entry in now {
+    was.entries.get(i)?.outcome is not none or match entry.outcome {
+      some(:done(version)) => i < was.entries.size
+        and was.status_of(was.entries[i]) == :live
+        and before.crew.get((topic.0, user))?.role is some(:artist | :supervisor)
+        and before.shots.get((topic.0, topic.1)) is some(shot)
+        and shot.artists.get(topic.2) == user
+        and version == shot.version + 1
+        and after.shots.get((topic.0, topic.1))?.version == version
+      else => true
+    }
+  }
+}
+
+// Whether each entry that this change withdraws or excuses was `user`'s to let go.
+fn releases_are_allowed(
+  before: State,
+  after: State,
+  user: Str,
+  topic: Topic,
+  now: [Entry],
+) -> Bool {
+  was = before.threads.get(topic) else Thread()
+  role = before.crew.get((topic.0, user))?.role
+  every i, entry in now {
+    (entry.outcome != :withdrawn
+        or was.entries.get(i)?.outcome is not none
+        or before.is_author(topic.0, user, entry))
+      and (was.entries.get(i)?.excuse is not none or match entry.excuse {
+        some(id) => after.decisions.get((topic.0, id))?.by == user
+          and (role == :supervisor
+            or (role == :reviewer and before.is_author(topic.0, user, entry)))
+        none => true
+      })
+  }
+}
+
+fn State.is_author(self, production: Str, user: Str, entry: Entry) -> Bool {
+  @notes.get((production, entry.note))?.author == user
+}

@@ -211,6 +211,21 @@ pub State is saved_state.Stored {
     kept_fair =
       tx.keeps_rule("only rank, a supervisor or its author overrules a note", fairly_overruled)
     proved require kept_fair
+
+    really_done = threads.all_changes(before.threads, (topic, _, now) => {
+      work_is_real(before, after, tx.user_id, topic, (now else Thread()).entries)
+    })
+
+    kept_done = tx.keeps_rule("only its artist's next version carries out a live note", really_done)
+    proved require kept_done
+
+    rightly_released = threads.all_changes(before.threads, (topic, _, now) => {
+      releases_are_allowed(before, after, tx.user_id, topic, (now else Thread()).entries)
+    })
+
+    kept_released =
+      tx.keeps_rule("only its author or a supervisor lets a note go", rightly_released)
+    proved require kept_released
   }
 }
 

@@ -226,3 +226,53 @@ test "a change of mind is a new, opposing note by the same author" {
   expect not is_fair(sample(), "ann", :by_author("other"), [own])
   expect not is_fair(clash(), "ann", :by_author("lighter"), [lighter("bo", 1)])
 }
+
+// Marks Ann's note done in `done_in`, and moves s1 on to `version`.
+fn State.carry_out(edit self, done_in: Version, version: Version) {
+  @change_thread(thread => { expect thread.mark_done("darker", done_in) })
+  expect @shots.update(("p", "s1"), shot => { shot.version = version })
+}
+
+test "only its artist's next version carries out a live note" {
+  rule = "only its artist's next version carries out a live note"
+  expect broken_rule("art", state => state.carry_out(3, 3)) is none
+  expect broken_rule(each("sue", "ann"), state => state.carry_out(3, 3)) == rule
+  for (done_in, version) in [(2, 2), (3, 2), (2, 3), (4, 4)] {
+    expect broken_rule("art", state => state.carry_out(done_in, version)) == rule
+  }
+
+  var moved = sample()
+  moved.crew.put(("p", "art"), Person { name: "art", role: :reviewer, rank: 0 })
+  expect broken_from(moved, "art", state => state.carry_out(3, 3)) == rule
+
+  // A Thread won't mark a held note done, so the rule is given one directly.
+  var after = sample()
+  after.carry_out(3, 3)
+  done = [Entry { ..darker(), outcome: :done(3) }]
+  expect work_is_real(sample(), after, "art", topic(), done)
+  expect not work_is_real(clash(), after, "art", topic(), done)
+}
+
+test "only its author withdraws a note" {
+  user = each("ann", "sue", "dee")
+  broken = broken_rule(user, state => {
+    state.change_thread(thread => { expect thread.withdraw("darker") })
+  })
+
+  expect broken
+    == if user == "ann" { none } else { "only its author or a supervisor lets a note go" }
+}
+
+test "only its author or a supervisor excuses a shot, in their own name" {
+  (user, named) = (each("ann", "sue", "dee", "art"), each("ann", "sue", "dee", "art"))
+  var before = sample()
+  role = each(Role.reviewer, :artist)
+  before.crew.put(("p", "ann"), Person { name: "ann", role, rank: 1 })
+  broken = broken_from(before, user, state => {
+    state.decide(named)
+    state.change_thread(thread => { expect thread.excuse("darker", "d") })
+  })
+
+  is_allowed = user == named and (user == "sue" or (user == "ann" and role == :reviewer))
+  expect broken == if is_allowed { none } else { "only its author or a supervisor lets a note go" }
+}
