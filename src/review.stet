@@ -39,7 +39,14 @@ pub fn State.post_note(
   // Each thread is read as it was before the loop, so that the rules' proofs can see that it takes
   // just one step. The copy shares its rows.
   start = copy self
-  for (shot, seen) in covered {
+  for at, (shot, seen) in covered {
+    invariant every i in 0..at {
+      @threads.row(note.topic(viewer.production, covered[i].0)) is some(thread)
+        and thread.entries.last() is some(last)
+        and last.note == id
+        and last.seen == covered[i].1
+    }
+
     topic = note.topic(viewer.production, shot)
     entry = Entry { note: id, author: note.author, rank: note.rank, direction, seen }
     @add_entry(tx, topic, start.threads.get(topic) else Thread(), entry)
@@ -55,6 +62,26 @@ fn State.shots_covered(
   target: Target,
   element: Str,
 ) -> List<(Text, Version)> {
+  claim if succeeds {
+    every (name, seen) in result {
+      @shots.row((viewer.production, name)) is some(shot)
+        and is_covered(target, element, name, shot)
+        and seen <= shot.version
+        and seen == if target is :shot(_, some(given)) { given } else { shot.version }
+    }
+  }
+
+  claim if succeeds {
+    every name: Text {
+      if @shots.row((viewer.production, name)) is some(shot)
+          and is_covered(target, element, name, shot) {
+        result.any(((found, _)) => found == name)
+      }
+    }
+  }
+
+  claim if succeeds and target is :shot(_, _) { result.size <= 1 }
+
   var covered = List<(Text, Version)>()
   match target {
     :shot(name, seen) => {
@@ -74,6 +101,13 @@ fn State.shots_covered(
   }
 
   covered
+}
+
+spec fn is_covered(target: Target, element: Str, name: Str, shot: Shot) -> Bool {
+  shot.artists.has(element) and match target {
+    :shot(wanted, _) => name == wanted
+    :sequence(wanted) => shot.sequence == wanted
+  }
 }
 
 fn State.direction_of(self, viewer: Viewer, remark: Remark) -> Direction {

@@ -102,3 +102,27 @@ fn releases_are_allowed(
 fn State.is_author(self, production: Str, user: Str, entry: Entry) -> Bool {
   @notes.get((production, entry.note))?.author == user
 }
+
+// Whether a new note has an entry on each shot that it lists, about a version that exists. A
+// sequence note has to list just its sequence's shots that have its element, each at its latest
+// version.
+fn covers_its_shots(before: State, after: State, production: Str, id: Str, note: Note) -> Bool {
+  not note.shots.is_empty()
+    and note.shots.all(name => {
+      before.shots.get((production, name)) is some(shot)
+        and shot.artists.has(note.element)
+        and (note.sequence is none or note.sequence == shot.sequence)
+        and after.threads.get((production, name, note.element, note.quality)) is some(thread)
+        and thread.entries.last() is some(entry)
+        and entry.note == id
+        and entry.seen <= shot.version
+        and (note.sequence is none or entry.seen == shot.version)
+    })
+    and match note.sequence {
+      none => note.shots.size == 1
+      some(sequence) => before.shots
+        .all_with_key(it => it.sequence, (production, sequence))
+        .to_list()
+        .all((((_, name), shot)) => not shot.artists.has(note.element) or note.shots.has(name))
+    }
+}

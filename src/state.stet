@@ -226,6 +226,22 @@ pub State is saved_state.Stored {
     kept_released =
       tx.keeps_rule("only its author or a supervisor lets a note go", rightly_released)
     proved require kept_released
+
+    shots_are_covered = notes.all_changes(before.notes, ((production, id), _, now) => {
+      now is some(note) and covers_its_shots(before, after, production, id, note)
+    })
+
+    kept_covered = tx.keeps_rule("a note reaches each shot that it covers", shots_are_covered)
+    proved require kept_covered
+
+    // Otherwise a bracket's version could come to mean another picture.
+    versions_count_up = shots.all_changes(before.shots, (_, was, now) => match (was, now) {
+      (some(earlier), some(shot)) => earlier.version <= shot.version <= earlier.version + 1
+      (_, _) => now is not none
+    })
+
+    kept_versions = tx.keeps_rule("a shot stays, and its versions only count up", versions_count_up)
+    proved require kept_versions
   }
 }
 

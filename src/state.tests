@@ -276,3 +276,55 @@ test "only its author or a supervisor excuses a shot, in their own name" {
   is_allowed = user == named and (user == "sue" or (user == "ann" and role == :reviewer))
   expect broken == if is_allowed { none } else { "only its author or a supervisor lets a note go" }
 }
+
+test "a note reaches each shot that it covers" {
+  rule = "a note reaches each shot that it covers"
+  entry = Entry { ..darker(), note: "again", seen: 2 }
+  on_shot = note_for(entry)
+  on_sequence = Note { ..on_shot, sequence: "chase" }
+  expect broken_rule("ann", state => state.record(entry, each(on_shot, on_sequence))) is none
+  expect broken_rule("ann", state => state.notes.insert(("p", "again"), on_shot)) == rule
+  expect broken_rule("ann", state => state.record(entry, Note { ..on_shot, sequence: "finale" }))
+    == rule
+  expect broken_rule("ann", state => state.record(entry, Note { ..on_shot, shots: ["s1", "s1"] }))
+    == rule
+
+  // It would be complete at once.
+  empty = Note { ..on_shot, sequence: "finale", shots: [] }
+  expect broken_rule("ann", state => state.notes.insert(("p", "again"), empty)) == rule
+}
+
+test "a sequence note lists just the shots that have its element" {
+  rule = "a note reaches each shot that it covers"
+  entry = Entry { ..darker(), note: "again", seen: 2 }
+  note = Note { ..note_for(entry), sequence: "chase" }
+  (name, element) = (each("s1", "s2"), each("smoke", "fire"))
+  var before = sample()
+  artists: Map<Text, Text> = Map.of_pairs([(element, "art")])
+  before.shots.put(("p", name), Shot { sequence: "chase", version: 2, artists })
+  is_right = (name == "s1") == (element == "smoke")
+  expect broken_from(before, "ann", state => state.record(entry, note))
+    == if is_right { none } else { rule }
+}
+
+test "a note is about a version that exists, and a sequence note about the latest" {
+  rule = "a note reaches each shot that it covers"
+  entry = Entry { ..darker(), note: "again", seen: 1 }
+  expect broken_rule("ann", state => state.record(entry)) is none
+  expect broken_rule("ann", state => state.record(Entry { ..entry, seen: 3 })) == rule
+  expect broken_rule("ann", state => state.record(entry, Note {
+    ..note_for(entry),
+    sequence: "chase",
+  })) == rule
+}
+
+test "a shot stays, and its versions only count up" {
+  rule = "a shot stays, and its versions only count up"
+  version: Version = each(1, 2, 3, 4)
+  broken = broken_rule("sue", state => {
+    expect state.shots.update(("p", "s1"), shot => { shot.version = version })
+  })
+
+  expect broken == if version is 2 | 3 { none } else { rule }
+  expect broken_rule("sue", state => state.shots.remove(("p", "s1"))) == rule
+}
