@@ -142,6 +142,14 @@ pub fn State.uphold(
   var has_ruled = false
   start = copy self  // as in `post_note`
   for shot in note.shots {
+    invariant every topic: Topic {
+      identical(@threads.row(topic), start.threads.row(topic))
+        or (topic.0 == viewer.production
+          and start.threads.row(topic) is some(was)
+          and @threads.row(topic) is some(now)
+          and only_rules_on(was, now, decision))
+    }
+
     if only_shot is some(wanted) and wanted != shot { continue }
     var thread = start.thread_of(viewer, note, shot)
     if thread.has_clash() and thread.entry_of(id).is_open() {
@@ -153,6 +161,14 @@ pub fn State.uphold(
 
   if not has_ruled {
     fail error.conflict("That note isn't in a clash there.", code: "no_clash")
+  }
+}
+
+spec fn only_rules_on(was: Thread, now: Thread, decision: Str) -> Bool {
+  was.has_clash() and now.entries.size == was.entries.size and every i, entry in was.entries {
+    now.entries[i] == entry
+      or (entry.is_open()
+        and now.entries[i] == Entry { ..entry, outcome: :overruled(:by_ruling(decision)) })
   }
 }
 

@@ -2,6 +2,23 @@
 // only those whose claims say what they return, so that a slip in one can't be in a rule too.
 part of state
 
+// Whether no thread was removed, and `rule` holds of each changed one as it was and as it's now.
+// This copies no thread, as `was else Thread()` would.
+inline fn all_thread_changes(
+  before: State,
+  after: State,
+  rule: fn(Topic, Thread, Thread) -> Bool,
+) -> Bool {
+  after.threads.all_changes(before.threads, (topic, was, now) => {
+    now is some(thread)
+      and if was is some(earlier) {
+        rule(topic, earlier, thread)
+      } else {
+        rule(topic, Thread(), thread)
+      }
+  })
+}
+
 // Whether `user` may post this note in their own name and with their own rank.
 fn State.may_sign(self, production: Str, user: Str, note: Note) -> Bool {
   note.author == user
@@ -11,13 +28,12 @@ fn State.may_sign(self, production: Str, user: Str, note: Note) -> Bool {
 }
 
 // Whether each entry that a thread has gained is of a new note, and asks just what that note does.
-fn gains_are_faithful(before: State, after: State, topic: Topic, thread: Thread) -> Bool {
-  old_size = before.threads.get(topic)?.entries.size else 0
-  every i, entry in thread.entries {
-    i < old_size
+fn gains_are_faithful(before: State, after: State, topic: Topic, was: Thread, now: Thread) -> Bool {
+  every i, entry in now.entries {
+    i < was.entries.size
       or (not before.notes.has((topic.0, entry.note))
-        and after.notes.get((topic.0, entry.note)) is some(note)
-        and says_the_same(note, topic, entry))
+        and after.notes.read((topic.0, entry.note), note => says_the_same(note, topic, entry))
+          == true)
   }
 }
 
@@ -36,9 +52,9 @@ fn overrulings_are_fair(
   after: State,
   user: Str,
   topic: Topic,
+  was: Thread,
   now: [Entry],
 ) -> Bool {
-  was = before.threads.get(topic) else Thread()
   may_rule = was.has_clash() and before.is_supervisor(topic.0, user)
   every i, loser in now {
     was.entries.get(i)?.outcome is not none or match loser.outcome {
@@ -60,8 +76,14 @@ fn overrulings_are_fair(
 
 // Whether each entry that this change marks done was live, and was carried out by its element's
 // artist in the shot's next version.
-fn work_is_real(before: State, after: State, user: Str, topic: Topic, now: [Entry]) -> Bool {
-  was = before.threads.get(topic) else Thread()
+fn work_is_real(
+  before: State,
+  after: State,
+  user: Str,
+  topic: Topic,
+  was: Thread,
+  now: [Entry],
+) -> Bool {
   every i, entry in now {
     was.entries.get(i)?.outcome is not none or match entry.outcome {
       some(:done(version)) => i < was.entries.size
@@ -82,9 +104,9 @@ fn releases_are_allowed(
   after: State,
   user: Str,
   topic: Topic,
+  was: Thread,
   now: [Entry],
 ) -> Bool {
-  was = before.threads.get(topic) else Thread()
   role = before.crew.get((topic.0, user))?.role
   every i, entry in now {
     (entry.outcome != :withdrawn
@@ -100,7 +122,7 @@ fn releases_are_allowed(
 }
 
 fn State.is_author(self, production: Str, user: Str, entry: Entry) -> Bool {
-  @notes.get((production, entry.note))?.author == user
+  @notes.read((production, entry.note), note => note.author == user) == true
 }
 
 // Whether a new note has an entry on each shot that it lists, about a version that exists. A

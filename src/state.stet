@@ -175,17 +175,15 @@ pub State is saved_state.Stored {
 
     record_is_kept = notes.all_old_rows(before.notes, _ => false)
       and decisions.all_old_rows(before.decisions, _ => false)
-      and threads.all_changes(before.threads, (_, was, now) => {
-        now is some(thread) and thread.continues(was else Thread())
-      })
+      and all_thread_changes(before, after, (_, was, now) => now.continues(was))
 
     kept_record = tx.keeps_rule("every note stays on record", record_is_kept)
     proved require kept_record
 
     // This spells the key out, so that it can't share a slip with `notice_key`.
     authors_are_told = notices.all_old_rows(before.notices, _ => false)
-      and threads.all_changes(before.threads, (topic, _, now) => {
-        (now else Thread()).entries.all(entry => {
+      and all_thread_changes(before, after, (topic, _, now) => {
+        now.entries.all(entry => {
           entry.outcome is not some(:overruled(_))
             or notices.has((topic.0, entry.author, entry.note, topic.1, Event.overruled.name))
         })
@@ -194,33 +192,42 @@ pub State is saved_state.Stored {
     kept_notices = tx.keeps_rule("an overruled note's author is told", authors_are_told)
     proved require kept_notices
 
+    // Each pass over the threads copies every one that has changed. So the next four rules share
+    // one, and only make their own to find out which of them is broken.
+    all_hold = all_thread_changes(before, after, (topic, was, now) => {
+      gains_are_faithful(before, after, topic, was, now)
+        and overrulings_are_fair(before, after, tx.user_id, topic, was, now.entries)
+        and work_is_real(before, after, tx.user_id, topic, was, now.entries)
+        and releases_are_allowed(before, after, tx.user_id, topic, was, now.entries)
+    })
+
     notes_are_signed = notes.all_changes(before.notes, (key, _, now) => {
       now is some(note) and before.may_sign(key.0, tx.user_id, note)
     })
-      and threads.all_changes(before.threads, (topic, _, now) => {
-        gains_are_faithful(before, after, topic, now else Thread())
-      })
+      and (all_hold or all_thread_changes(before, after, (topic, was, now) => {
+        gains_are_faithful(before, after, topic, was, now)
+      }))
 
     kept_signed = tx.keeps_rule("a note counts with its author's own rank", notes_are_signed)
     proved require kept_signed
 
-    fairly_overruled = threads.all_changes(before.threads, (topic, _, now) => {
-      overrulings_are_fair(before, after, tx.user_id, topic, (now else Thread()).entries)
+    fairly_overruled = all_hold or all_thread_changes(before, after, (topic, was, now) => {
+      overrulings_are_fair(before, after, tx.user_id, topic, was, now.entries)
     })
 
     kept_fair =
       tx.keeps_rule("only rank, a supervisor or its author overrules a note", fairly_overruled)
     proved require kept_fair
 
-    really_done = threads.all_changes(before.threads, (topic, _, now) => {
-      work_is_real(before, after, tx.user_id, topic, (now else Thread()).entries)
+    really_done = all_hold or all_thread_changes(before, after, (topic, was, now) => {
+      work_is_real(before, after, tx.user_id, topic, was, now.entries)
     })
 
     kept_done = tx.keeps_rule("only its artist's next version carries out a live note", really_done)
     proved require kept_done
 
-    rightly_released = threads.all_changes(before.threads, (topic, _, now) => {
-      releases_are_allowed(before, after, tx.user_id, topic, (now else Thread()).entries)
+    rightly_released = all_hold or all_thread_changes(before, after, (topic, was, now) => {
+      releases_are_allowed(before, after, tx.user_id, topic, was, now.entries)
     })
 
     kept_released =

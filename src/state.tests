@@ -36,10 +36,12 @@ fn note_for(entry: Entry) -> Note {
   }
 }
 
+fn State.thread(self) -> Thread { @threads.get(topic()) else Thread() }
+
 // Stores a note on s1 with its entry, and checks nothing.
 fn State.record(edit self, entry: Entry, note: Note? = none) {
   @notes.insert(("p", entry.note), note else note_for(entry))
-  var thread = @threads.get(topic()) else Thread()
+  var thread = @thread()
   thread.add(entry)
   @threads.put(topic(), thread)
 }
@@ -170,7 +172,7 @@ fn State.decide(edit self, name: Text) {
 
 // Stores a change to the thread, with the notices that it calls for.
 fn State.change_thread(edit self, change: fn(edit Thread)) {
-  var thread = @threads.get(topic()) else Thread()
+  var thread = @thread()
   change(edit thread)
   @save_thread(saved_state.fake_tx("", Moment.epoch()), topic(), thread)
 }
@@ -192,7 +194,7 @@ fn is_fair(before: State, user: Str, why: Overruling, others: [Entry]) -> Bool {
   var after = copy before
   after.decide(user)
   loser = Entry { ..darker(), outcome: :overruled(why) }
-  overrulings_are_fair(before, after, user, topic(), [loser] + others)
+  overrulings_are_fair(before, after, user, topic(), before.thread(), [loser] + others)
 }
 
 test "a ruling needs a clash" {
@@ -249,8 +251,8 @@ test "only its artist's next version carries out a live note" {
   var after = sample()
   after.carry_out(3, 3)
   done = [Entry { ..darker(), outcome: :done(3) }]
-  expect work_is_real(sample(), after, "art", topic(), done)
-  expect not work_is_real(clash(), after, "art", topic(), done)
+  expect work_is_real(sample(), after, "art", topic(), sample().thread(), done)
+  expect not work_is_real(clash(), after, "art", topic(), clash().thread(), done)
 }
 
 test "only its author withdraws a note" {
