@@ -24,6 +24,8 @@ data Ask is Json { direction: Text, notes: List<Voice> }
 fn merge(state: State, viewer: Viewer, quality: Str, entries: [Entry]) -> Ask {
   proved require not entries.is_empty()
   proved require every entry in entries { entry.direction == entries[0].direction }
+  claim result.direction == state.word_for(viewer, quality, entries[0].direction)
+  claim voices_just(result.notes, entries)
 
   notes = entries.sorted_by(entry => -entry.rank).map(entry => Voice {
     id: entry.note,
@@ -35,6 +37,12 @@ fn merge(state: State, viewer: Viewer, quality: Str, entries: [Entry]) -> Ask {
   })
 
   Ask { direction: state.word_for(viewer, quality, entries[0].direction), notes }
+}
+
+spec fn voices_just(voices: [Voice], entries: [Entry]) -> Bool {
+  voices.size == entries.size
+    and every voice in voices { entries.any(entry => entry.note == voice.id) }
+    and every entry in entries { voices.any(voice => voice.id == entry.note) }
 }
 
 data Item is Json {
@@ -49,6 +57,25 @@ data Item is Json {
 
 // Returns none if the thread has nothing for its artist to do.
 fn item_for(state: State, viewer: Viewer, topic: Topic, thread: Thread) -> Item? {
+  claim (result is none) == thread.live().is_empty()
+  claim if result is some(item) {
+    (item.shot, item.element, item.quality) == (topic.1, topic.2, topic.3)
+      and voices_just(item.notes, thread.live())
+  }
+
+  // Nobody who is still waiting has asked for the opposite of what the artist is told.
+  claim if result is some(item) {
+    every entry in thread.entries {
+      if entry.is_open() {
+        item.direction == state.word_for(viewer, topic.3, entry.direction)
+      }
+    }
+  }
+
+  claim if result is some(item) and thread.live().last() is some(entry) {
+    item.bracket == note_view.of_bracket(state, viewer, topic.3, thread, entry)
+  }
+
   (_, shot, element, quality) = topic
   live = thread.live()
   newest = try live.last()
@@ -128,6 +155,10 @@ data Swing is Json {
 }
 
 fn swing_in(state: State, viewer: Viewer, topic: Topic, thread: Thread) -> Swing {
+  claim result.is_open == (thread.has_clash() or not thread.live().is_empty())
+  claim swings.course(thread).last() is some(entry)
+    and result.bracket == note_view.of_bracket(state, viewer, topic.3, thread, entry)
+
   (_, shot, element, quality) = topic
   course = swings.course(thread)
   newest = course.last() else panic("a thread that swings has a course")

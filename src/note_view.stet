@@ -75,6 +75,13 @@ spec fn is_done_or_excused(entry: Entry) -> Bool {
 pub fn of_progress(state: State, viewer: Viewer, id: Str, note: Note, shot: Str) -> ProgressView {
   claim (result.status is :done | :excused)
     == is_done_or_excused(state.thread_of(viewer, note, shot).entry_of(id))
+  claim result.bracket == of_bracket(
+    state,
+    viewer,
+    note.quality,
+    state.thread_of(viewer, note, shot),
+    state.thread_of(viewer, note, shot).entry_of(id),
+  )
 
   thread = state.thread_of(viewer, note, shot)
   entry = thread.entry_of(id)
@@ -101,6 +108,15 @@ pub fn of_bracket(
   thread: Thread,
   later: Entry,
 ) -> BracketView? {
+  claim (result is none) == (swings.other_end(thread, later) is none)
+  claim if result is some(bracket) {
+    bracket.earlier.version < bracket.later.version
+      and bracket.later == of_verdict(state, viewer, quality, later)
+      and swings.other_end(thread, later) is some(entry)
+      and entry.direction != later.direction
+      and bracket.earlier == of_verdict(state, viewer, quality, entry)
+  }
+
   earlier = try swings.other_end(thread, later)
   BracketView {
     earlier: of_verdict(state, viewer, quality, earlier),
@@ -109,6 +125,9 @@ pub fn of_bracket(
 }
 
 pub fn of_verdict(state: State, viewer: Viewer, quality: Str, entry: Entry) -> Verdict {
+  claim result.note == entry.note and result.version == entry.seen
+  claim result.needs == state.word_for(viewer, quality, entry.direction)
+
   Verdict {
     version: entry.seen,
     needs: state.word_for(viewer, quality, entry.direction),

@@ -111,6 +111,10 @@ spec fn is_covered(target: Target, element: Str, name: Str, shot: Shot) -> Bool 
 }
 
 fn State.direction_of(self, viewer: Viewer, remark: Remark) -> Direction {
+  claim if succeeds {
+    @word_for(viewer, remark.quality, result) == remark.direction
+  }
+
   quality = @qualities.get((viewer.production, remark.quality))
     else fail error.bad_request("There's no such quality.", code: "unknown_quality")
   if remark.direction == quality.more { return :more }
@@ -344,6 +348,9 @@ pub fn State.is_artist_of(self, viewer: Viewer, account: Str, topic: Topic) -> B
 
 // The production's word for a direction of a quality that a note has named.
 pub fn State.word_for(self, viewer: Viewer, quality: Str, direction: Direction) -> Text {
+  claim @qualities.row((viewer.production, quality)) is some(named)
+    and result == if direction == :more { named.more } else { named.less }
+
   words = @qualities.get((viewer.production, quality)) else panic("a quality is never removed")
   match direction {
     :more => words.more
