@@ -2,7 +2,8 @@
 import json
 import server/access_test { Customer }
 import server/request_search
-import server/scenarios
+import server/scenarios { Reply }
+import server/two_worlds
 import ./helpers { Colleague, founder, with_server }
 
 with scenarios
@@ -63,4 +64,38 @@ test "each route keeps productions apart" {
 
 test "no sequence of requests breaks a rule" (seed: request_search.Seed) {
   request_search.run(with_server, seed, set_up_production)
+}
+
+// Every word and id in the scene is tried in each input of each route, so it has few of them.
+fn set_up_smallest(supervisor: Colleague, name: Str) {
+  expect supervisor.post("/qualities", `{"name":"x","more":"x","less":"y"}`).status() == 201
+  supervisor.add_shot("x", "x", "x", name)
+}
+
+fn Colleague.ask_for(self, direction: Str) -> Reply {
+  note = `{"sequence":"x","element":"x","quality":"x","direction":"WAY"}`
+  @post("/notes", note.replace("WAY", direction))
+}
+
+// Rex's production uses the same names as Sue's, so a lookup that forgot the production would show.
+test "an outsider can't tell what a crew has been asked for, even if they were once on it" {
+  set_time_limit(5m)
+  was_on_crew = each(false, true)
+  two_worlds.run(with_server, worlds => {
+    (sue, rex) = (founder("sue"), founder("rex"))
+    set_up_smallest(sue, "sue")
+    set_up_smallest(rex, "rex")
+    expect rex.put("/crew/sue", `{"role":"supervisor"}`).status() == 200
+    expect Colleague { ..rex, client: sue.client }.ask_for("y").status() == 201
+    expect rex.uphold(rex.ask_for("x").text_at("id")).status() == 200
+    if was_on_crew {
+      expect sue.put("/crew/rex", `{"role":"supervisor"}`).status() == 200
+      expect sue.delete("/crew/rex").status() == 204
+    }
+
+    _ = worlds.secretly(owner: sue.client, outsiders: [rex.client], () => {
+      expect sue.ask_for("x").status() == 201
+      sue.ask_for("y")
+    })
+  })
 }

@@ -1,5 +1,5 @@
 // The stored data, and the rules that every change has to follow.
-part access, review, rules, setup
+part access, review, rules, secrecy, setup
 
 import error
 import server/http
