@@ -9,7 +9,8 @@
   author or a supervisor excuses that shot.
 - **Does a change to the order of authority reach back?** No. A note keeps the rank that its author
   had when they posted it, even after they leave the crew.
-- **How is an author told?** By a notice that they fetch from the service. It sends no mail.
+- **How is an author told?** By a notice that they fetch from the service. It sends no mail,
+  so an author who has left the crew only sees their notices if they come back.
 - **Which "earlier" requests can be reversed?** Only those that a version has carried out. A note
   against one that's still open is a clash or an overruling, and neither gives a bracket.
 - **When does a shot "keep swinging"?** From the second reversal of one quality of one element, as

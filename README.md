@@ -82,23 +82,50 @@ qualities of elements of shots, with 100 notes on any one. Versions go up to 99,
 ## What's proved, and what's tested
 NOTES.md has the rules, and the decisions that were made where the spec is silent.
 
-Proved:
-- The notes that are merged into an item of a list all pull the same way. An open note only stops
-  being live because another open note opposes it.
-- A note is only overruled by an opposing note of higher rank, an opposing note from its own author,
-  or a ruling on a clash. No clash is left standing that rank can settle.
-- No route removes or rewrites a note, or an outcome that it has had. None overrules a note without
-  saving a notice for its author in the same change.
+Proved of every route, and also checked at every change:
+- A note is saved in its author's name, with the rank that they have then, and only if they're a
+  reviewer or a supervisor. That's the rank and the direction that count on each of its shots.
+- A note is only overruled by an opposing note of higher rank that wasn't already closed, by a new
+  opposing note from its own author, or by a supervisor's ruling on a clash, saved in their name.
+- No note, and no outcome that it has had, is removed or rewritten. None is overruled without a
+  notice for its author in the same change.
+- A sequence note covers just the shots of its sequence that have its element, each at its latest
+  version. No note is about a version that doesn't exist yet, and versions only count up.
+- A note is only done on a shot if it was live there, and its element's artist added the next
+  version. Only its author withdraws it. Only a supervisor, or its author while they're still a
+  reviewer, excuses a shot from it.
+- Nobody outside the crew changes a production. Only a supervisor changes its crew, its qualities, a
+  shot's sequence or who has its elements.
+
+Those proofs say what a change can't do. That a valid request is accepted, and saved as it was sent,
+is only tested.
+
+Proved of the notes on one quality of one element of a shot:
+- They make an item exactly when some are open and none of those oppose each other. It has just the
+  open notes, and its direction is the word for what each of them asks.
+- A clash is only left standing if the highest ranks on its two sides are equal.
+- A bracket shows the versions that two opposing notes saw, and the word for what each asked. The
+  earlier note was carried out by the version that the later one saw, or before it, and no later
+  version has such a note. If there's such a pair, the bracket is shown. An item's is that of its
+  newest note.
+- The note that another would reverse pulled the other way, and no note was carried out after it.
+  Saving that with the new note is only tested.
+- A swing is open exactly when it has notes that are live or held.
+
+Proved of other replies:
 - A note is shown as complete exactly when each of the shots that it lists is done or excused.
-- A bracket's earlier note pulled the other way, and was carried out by the version that the later
-  note saw. No later version has such a note.
-- No route lets someone outside the crew change a production, or anyone but a supervisor change its
-  crew, its qualities, a shot's sequence or who has its elements.
+- The check that admits someone to a production refuses an outsider just as if it didn't exist. One
+  note's reply doesn't depend on the notes of a production that its reader is outside.
 
-The rules about routes are also checked at every change.
+These proofs stop at the functions that make an item, a bracket or a note's reply. They take the
+store's word that rows read back as they were saved, and say nothing of a request that panics.
 
-Only tested: which shots a sequence note covers; that a note gets its author's rank; that each item,
-bracket, clash and notice is shown to the right people, once, and in the right words; who may post,
-rule, excuse, withdraw and submit; that outsiders can't read a production; spotting reversals and
-swings; and recovery from crashes. The tests compare the server with a plain model, race its
-callers, and run 100 notes on a sequence of 500 shots through the built program.
+Only tested: that each item, clash, swing and notice is shown to the right people, once; the rest of
+each reply, and its JSON; counting reversals; that no other reply tells an outsider anything, even
+if they repeat an `Idempotency-Key` from before they left; the quotas; and recovery from crashes.
+
+The tests compare whole replies with a plain model's, while the crew, its ranks and its artists
+change. They also race callers, compare what an outsider is sent with and without a production's
+notes, and run 100 notes on a sequence of 500 shots through the built program. The quotas on crew,
+qualities, a production's shots and notes, and different things noted are tested on stored rows,
+without HTTP.
