@@ -95,3 +95,16 @@ test "a note that races its author's removal is saved or refused, and never sent
     expect ann.post("/notes", body).status() == if was_saved { 409 } else { 404 }
   })
 }
+
+test "a stranger who adds someone to a crew and drops them doesn't spoil their retries" {
+  with_server(() => {
+    ann = studio().ann.with_key("k")
+    note = ann.ask("s1", "darker")
+    eve = founder("eve")
+    expect eve.put("/crew/ann", `{"role":"artist"}`).status() == 200
+    expect eve.delete("/crew/ann").status() == 204
+
+    repeat = ann.post("/notes", note_on("s1", "darker"))
+    expect repeat.status() == 201 and repeat.text_at("id") == note
+  })
+}
