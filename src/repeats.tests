@@ -1,0 +1,99 @@
+// What a write gets when it's repeated under its idempotency key, while crews change.
+import server/scenarios { Reply, kill, served_routes, start }
+import ./helpers { Colleague, founder, note_on, studio, with_server }
+
+with scenarios
+
+// A write that was accepted, and its first reply.
+data Write { route: Text, path: Text, body: Text, first: Reply }
+
+fn Colleague.send(self, route: Str, path: Str, body: Str) -> Reply {
+  @with_key("{route.replace(" ", "")}").client.call(route.cut(' ').0, "{@base}{path}", body)
+}
+
+// Has `sam`, a supervisor, use each route that changes a production.
+fn write_everything(sam: Colleague, held: Str) -> List<Write> {
+  own = sam.ask("s4", "darker")
+  requests: List<(Text, Text, Text)> = [
+    ("PUT /crew/:name", "/crew/dee", `{"role":"artist"}`),
+    ("DELETE /crew/:name", "/crew/dee", ""),
+    ("POST /qualities", "/qualities", `{"name":"size","more":"bigger","less":"smaller"}`),
+    ("POST /shots", "/shots", `{"name":"s5","sequence":"chase"}`),
+    ("PUT /shots/:shot/elements/:element", "/shots/s5/elements/smoke", `{"artist":"sam"}`),
+    ("POST /shots/:shot/versions", "/shots/s5/versions", "\{}"),
+    ("POST /notes", "/notes", note_on("s2", "darker")),
+    ("POST /notes/:id/uphold", "/notes/{held}/uphold", `{"reason":"It matches"}`),
+    ("POST /notes/:id/excuse", "/notes/{held}/excuse", `{"shot":"s1","reason":"Cut"}`),
+    ("POST /notes/:id/withdraw", "/notes/{own}/withdraw", ""),
+  ]
+
+  // A new route has to be added above.
+  served = served_routes().filter_map(((method, pattern)) => {
+    if method == "GET" { return none }
+    "{method} {try pattern.strip_prefix("/productions/:production")}"
+  })
+
+  expect served.sorted() == requests.map(request => request.0).sorted()
+  requests.map(((route, path, body)) => {
+    first = sam.send(route, path, body)
+    expect first.status() is 200 | 201 | 204
+    Write { route, path, body, first }
+  })
+}
+
+type Role = supervisor | reviewer | artist
+
+// Sam is given a role, or taken off the crew, in the production that he wrote to or in another.
+type Step = seat_here(Role?) | seat_elsewhere(Role?) | crash
+
+// Each kind of step, followed by each kind.
+fn all_pairs() -> List<Step> {
+  var steps: List<Step> = [:seat_elsewhere(none), :seat_here(none), :crash]
+  for role in Role.all { steps.append([:seat_elsewhere(role), :seat_here(role)]) }
+  var pairs = List<Step>()
+  for first in steps {
+    for second in steps { pairs.append([first, second]) }
+  }
+
+  pairs
+}
+
+fn Colleague.seat_sam(self, role: Role?) {
+  match role {
+    some(given) => {
+      expect @put("/crew/sam", "\{\"role\":\"{given.name}\"}").status() == 200
+    }
+    none => { expect @delete("/crew/sam").status() == 204 }
+  }
+}
+
+test "a repeat gets the first reply just while its sender is on that crew" {
+  with_server(() => {
+    (team, eve) = (studio(), founder("eve"))
+    sam = team.sue.hire("sam", "supervisor")
+    eve.seat_sam(:artist)
+    _ = team.bo.ask("s1", "lighter")
+    writes = write_everything(sam, team.ann.ask("s1", "darker"))
+    var is_on_crew = true
+    for step in all_pairs() {
+      match step {
+        :seat_here(role) => {
+          team.sue.seat_sam(role)
+          is_on_crew = role is not none
+        }
+        :seat_elsewhere(role) => eve.seat_sam(role)
+        :crash => {
+          kill()
+          start([])
+        }
+      }
+
+      refusal = eve.client.get("{sam.base}/crew")
+      for write in writes {
+        repeat = sam.send(write.route, write.path, write.body)
+        wanted = if is_on_crew { write.first } else { refusal }
+        expect (repeat.status(), repeat.body) == (wanted.status(), wanted.body)
+      }
+    }
+  })
+}
