@@ -39,7 +39,7 @@
 - A note that's done has no more authority. Any reviewer may ask for its opposite.
 - A note on one shot can be excused too. That's how a supervisor closes one whose author has left.
 - An author who has become an artist can still withdraw their note, but can't excuse a shot from it.
-- Once someone is taken off a crew, a repeat of any of their earlier writes gets 409 `already_done`
-  in place of the first reply. That includes their writes to other productions.
+- While someone is off a crew, a repeat of their write to that production gets 404, like any
+  outsider's request, though the write stays done.
 - A note `reverses` the one that was carried out last, or the newest of those that one version did.
 - An item's bracket is that of its newest note.

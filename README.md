@@ -71,7 +71,8 @@ On each of its shots, a note is `live`, `held` in a clash, `done`, `overruled`, 
 
 A long list is sent as `items` and `next`. Pass `next` back as `?from=`, and set the page's size
 with `?limit=`, up to 200. A refusal has an `error` code and a `message`. A write that repeats an
-`Idempotency-Key` header gets the first reply.
+`Idempotency-Key` header within a day isn't done again, and gets the first reply. If that was over
+1 MB, it gets 409 `already_done`.
 
 The names of sequences, shots, elements, qualities and directions are 1 to 64 lower-case letters,
 digits, hyphens or underscores. A title has up to 200 characters, a note 2,000 and a reason 500. An

@@ -9,8 +9,23 @@ pub fn State.viewer(self, caller: http.SignedIn<Text>, production: Str) -> Viewe
   @admit(caller.id, production)
 }
 
+// Makes a route's change to a production, as one of its crew.
+pub inline fn write_as_crew(
+  request: http.Request,
+  caller: http.SignedIn<Text>,
+  production: Str,
+  change: pure fn(edit State, edit Tx, Viewer) -> http.Response fails error.Error,
+) -> http.Response {
+  // A repeat of an idempotency key skips the change, so it's only stopped by this first check.
+  _ = database.state().viewer(caller, production)
+  database.write(request, caller, (state, tx) => {
+    viewer = state.writer(tx, production)
+    change(edit state, edit tx, viewer)
+  })
+}
+
 // The Viewer that a change is made for.
-pub fn State.writer(self, tx: Tx, production: Str) -> Viewer { @admit(tx.user_id, production) }
+fn State.writer(self, tx: Tx, production: Str) -> Viewer { @admit(tx.user_id, production) }
 
 // An outsider gets 404, as if the production didn't exist.
 fn State.admit(self, id: Str, production: Str) -> Viewer {

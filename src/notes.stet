@@ -5,7 +5,7 @@ import server/http { Created, Reply, Request, Response, SignedIn }
 import server/verbs { Verbs }
 import ./note_view { NoteView }
 import ./paging { Listing, Paging }
-import ./state { Comment, database, Name, Reason, Remark, Target }
+import ./state { Comment, database, Name, Reason, Remark, Target, write_as_crew }
 import ./thread { Version }
 
 pub fn add_routes(edit router: http.Router<Text>) {
@@ -40,8 +40,7 @@ fn NewNote.target(self) -> Target {
 }
 
 fn post(caller: SignedIn<Text>, request: Request, production: Str, new: NewNote) -> Response {
-  database.write(request, caller, (state, tx) => {
-    viewer = state.writer(tx, production)
+  write_as_crew(request, caller, production, (state, tx, viewer) => {
     remark = Remark {
       element: new.element,
       quality: new.quality,
@@ -87,8 +86,7 @@ fn uphold(
   id: Str,
   ruling: Ruling,
 ) -> Response {
-  database.write(request, caller, (state, tx) => {
-    viewer = state.writer(tx, production)
+  write_as_crew(request, caller, production, (state, tx, viewer) => {
     state.uphold(edit tx, viewer, id, ruling.shot, ruling.reason)
     http.json_of(200, note_view.of_note(state, viewer, id))
   })
@@ -103,16 +101,14 @@ fn excuse(
   id: Str,
   given: Excuse,
 ) -> Response {
-  database.write(request, caller, (state, tx) => {
-    viewer = state.writer(tx, production)
+  write_as_crew(request, caller, production, (state, tx, viewer) => {
     state.excuse(edit tx, viewer, id, given.shot, given.reason)
     http.json_of(200, note_view.of_note(state, viewer, id))
   })
 }
 
 fn withdraw(caller: SignedIn<Text>, request: Request, production: Str, id: Str) -> Response {
-  database.write(request, caller, (state, tx) => {
-    viewer = state.writer(tx, production)
+  write_as_crew(request, caller, production, (state, tx, viewer) => {
     state.withdraw(tx, viewer, id)
     http.json_of(200, note_view.of_note(state, viewer, id))
   })

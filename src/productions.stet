@@ -3,7 +3,7 @@ import json { Json }
 import server/http { Created, Reply, Request, Response, SignedIn }
 import server/verbs { Verbs }
 import ./paging { Listing, Paging }
-import ./state { database, Person, Role, Title }
+import ./state { database, Person, Role, Title, write_as_crew }
 import ./thread { Rank }
 
 pub fn add_routes(edit router: http.Router<Text>) {
@@ -59,15 +59,13 @@ fn put_person(
   name: Str,
   seat: Seat,
 ) -> Response {
-  database.write(request, caller, (state, tx) => {
-    viewer = state.writer(tx, production)
+  write_as_crew(request, caller, production, (state, tx, viewer) => {
     http.json_of(200, view_of(state.put_person(edit tx, viewer, name, seat.role, seat.rank)))
   })
 }
 
 fn remove_person(caller: SignedIn<Text>, request: Request, production: Str, name: Str) -> Response {
-  database.write(request, caller, (state, tx) => {
-    viewer = state.writer(tx, production)
+  write_as_crew(request, caller, production, (state, tx, viewer) => {
     _ = state.put_person(edit tx, viewer, name, :former, 0)
     http.empty(204)
   })

@@ -77,7 +77,7 @@ test "someone who is taken off the crew can't get a reply again by repeating its
     }
 
     repeat = ann.post("/notes", note_on("s1", "darker"))
-    expect repeat.text_at("error") == "already_done" and not repeat.contains(note)
+    expect repeat.text_at("error") == "not_found" and not repeat.contains(note)
     expect team.sue.get("/notes").int_at("items.size") == 1
   })
 }
@@ -92,7 +92,7 @@ test "a note that races its author's removal is saved or refused, and never sent
 
     was_saved = team.sue.get("/notes").int_at("items.size") == 1
     expect statuses == [if was_saved { 201 } else { 404 }, 204]
-    expect ann.post("/notes", body).status() == if was_saved { 409 } else { 404 }
+    expect ann.post("/notes", body).status() == 404
   })
 }
 

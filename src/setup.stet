@@ -51,7 +51,6 @@ pub fn State.put_person(
     fail error.conflict("A production needs a supervisor.", code: "last_supervisor")
   }
 
-  if role == :former { tx.withhold_stored_responses(account.id) }
   person
 }
 

@@ -3,7 +3,7 @@ import json { Json }
 import server/http { Created, Reply, Request, Response, SignedIn }
 import server/verbs { Verbs }
 import ./paging { Listing, Paging }
-import ./state { database, Name, Quality, Shot, State, Viewer }
+import ./state { database, Name, Quality, Shot, State, Viewer, write_as_crew }
 import ./thread { Version }
 
 pub fn add_routes(edit router: http.Router<Text>) {
@@ -24,8 +24,7 @@ fn add_quality(
   production: Str,
   new: QualityView,
 ) -> Response {
-  database.write(request, caller, (state, tx) => {
-    viewer = state.writer(tx, production)
+  write_as_crew(request, caller, production, (state, _, viewer) => {
     state.add_quality(viewer, new.name, Quality { more: new.more, less: new.less })
     Created(new).respond()
   })
@@ -58,8 +57,7 @@ fn view_of(state: State, viewer: Viewer, name: Str, shot: Shot) -> ShotView {
 data NewShot is Json { name: Name, sequence: Name, version: Version = 1 }
 
 fn add_shot(caller: SignedIn<Text>, request: Request, production: Str, new: NewShot) -> Response {
-  database.write(request, caller, (state, tx) => {
-    viewer = state.writer(tx, production)
+  write_as_crew(request, caller, production, (state, _, viewer) => {
     shot = Shot { sequence: new.sequence, version: new.version }
     state.add_shot(viewer, new.name, shot)
     Created(view_of(state, viewer, new.name, shot)).respond()
@@ -91,8 +89,7 @@ fn assign(
   element: Name,
   assignment: Assignment,
 ) -> Response {
-  database.write(request, caller, (state, tx) => {
-    viewer = state.writer(tx, production)
+  write_as_crew(request, caller, production, (state, tx, viewer) => {
     state.assign(tx, viewer, shot, element, assignment.artist)
     http.json_of(200, view_of(state, viewer, shot, state.shot(viewer, shot)))
   })
@@ -109,8 +106,7 @@ fn submit_version(
   shot: Str,
   submission: Submission,
 ) -> Response {
-  database.write(request, caller, (state, tx) => {
-    viewer = state.writer(tx, production)
+  write_as_crew(request, caller, production, (state, tx, viewer) => {
     version = state.submit_version(tx, viewer, shot, Set.of(submission.done))
     Created(Submitted { shot, version }).respond()
   })
