@@ -1,5 +1,5 @@
 import tasks
-import server/scenarios { anonymous, kill, start }
+import server/scenarios { anonymous, kill, main_host, start }
 import ./helpers { founder, note_on, sign_up, studio, with_server }
 
 with scenarios
@@ -106,5 +106,19 @@ test "a stranger who adds someone to a crew and drops them doesn't spoil their r
 
     repeat = ann.post("/notes", note_on("s1", "darker"))
     expect repeat.status() == 201 and repeat.text_at("id") == note
+  })
+}
+
+test "someone can be taken off a crew when the disk has no room for anything else" {
+  with_server(() => {
+    team = studio()
+    main_host().edit_disk(disk => { disk.free_bytes = 0 })
+    expect team.ann.post("/notes", note_on("s1", "darker")).status() == 507
+    expect team.sue.delete("/crew/ann").status() == 204
+
+    // Neither of these may use up the room that's kept for removals.
+    expect team.sue.put("/crew/ann", `{"role":"artist"}`).status() == 507
+    expect team.sue.delete("/crew/ann").status() == 507
+    expect team.ann.get("/notes").status() == 404
   })
 }
