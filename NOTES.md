@@ -29,6 +29,7 @@
 - A supervisor can add any account to the crew by its name, without being asked. That shows them
   nothing of the person's other productions.
 - A production always has at least one supervisor. Its founder is the first, with rank 0.
+- When the disk is full, writes get 507, but someone can still be taken off a crew.
 - Qualities, shots and elements can't be renamed or removed, and a shot stays in its sequence.
 - Someone who leaves the crew keeps their elements until a supervisor hands those to someone else.
 - A clash holds every open note on both sides, whatever its rank. Numbers never break a tie.

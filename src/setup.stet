@@ -45,6 +45,9 @@ pub fn State.put_person(
     quotas.check(:crew, @crew.count_under(viewer.production))
   }
 
+  // A removal keeps its row, so the store can't tell that it's one.
+  if role == :former and @is_on_crew(viewer.production, account.id) { tx.allow_when_full() }
+
   person = Person { name: account.name, role, rank }
   @crew.put(key, person)
   if not @has_supervisor(viewer.production) {
