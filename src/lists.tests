@@ -197,3 +197,22 @@ test "a swing is open while its notes are held in a clash" {
     expect report.json_at("items.0.is_open") == "true" and report.int_at("items.0.reversals") == 2
   })
 }
+
+test "a late note that agrees doesn't take the bracket off an item or a swing" {
+  with_server(() => {
+    team = studio()
+    for direction in ["darker", "lighter"] {
+      expect team.art.submit("s1", [team.ann.ask("s1", direction)]).status() == 201
+    }
+
+    _ = team.dee.ask("s1", "darker")
+    bracket = team.art.get("/lists/art").json_at("items.0.bracket")
+    expect team.art.first_bracket() == (2, 3)
+
+    late = note_on("s1", "darker").replace("}", `,"version":1}`)
+    expect not team.bo.post("/notes", late).contains("bracket")
+    for path in ["/lists/art", "/swings"] {
+      expect team.art.get(path).json_at("items.0.bracket") == bracket
+    }
+  })
+}
