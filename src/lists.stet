@@ -76,6 +76,11 @@ fn item_for(state: State, viewer: Viewer, topic: Topic, thread: Thread) -> Item?
     item.bracket == note_view.of_bracket(state, viewer, topic.3, thread, entry)
   }
 
+  // The artist is never left without a bracket that one of their notes gives.
+  claim if result is some(item) and item.bracket is none {
+    every entry in thread.live() { swings.other_end(thread, entry) is none }
+  }
+
   (_, shot, element, quality) = topic
   live = thread.live()
   newest = try live.last()
@@ -158,6 +163,9 @@ fn swing_in(state: State, viewer: Viewer, topic: Topic, thread: Thread) -> Swing
   claim result.is_open == (thread.has_clash() or not thread.live().is_empty())
   claim swings.course(thread).last() is some(entry)
     and result.bracket == note_view.of_bracket(state, viewer, topic.3, thread, entry)
+  claim if result.bracket is none {
+    every entry in swings.course(thread) { swings.other_end(thread, entry) is none }
+  }
 
   (_, shot, element, quality) = topic
   course = swings.course(thread)
