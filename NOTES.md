@@ -43,4 +43,4 @@
 - While someone is off a crew, a repeat of their write to that production gets 404, like any
   outsider's request, though the write stays done.
 - A note `reverses` the one that was carried out last, or the newest of those that one version did.
-- An item's bracket is that of its newest note.
+- An item's bracket is that of its newest note that has one, and so is a swing's.

@@ -45,6 +45,24 @@ spec fn voices_just(voices: [Voice], entries: [Entry]) -> Bool {
     and every entry in entries { voices.any(voice => voice.id == entry.note) }
 }
 
+// The bracket of the newest entry that has one. A late note on an old version may have none.
+fn newest_bracket(
+  state: State,
+  viewer: Viewer,
+  quality: Str,
+  thread: Thread,
+  entries: [Entry],
+) -> BracketView? {
+  claim (result is none) == every entry in entries { swings.other_end(thread, entry) is none }
+  claim result is none or any i, entry in entries {
+    result == note_view.of_bracket(state, viewer, quality, thread, entry)
+      and every j in i + 1..entries.size { swings.other_end(thread, entries[j]) is none }
+  }
+
+  at = try entries.find_last_where(entry => swings.other_end(thread, entry) is not none)
+  note_view.of_bracket(state, viewer, quality, thread, entries[at])
+}
+
 data Item is Json {
   shot: Text,
   element: Text,
@@ -72,8 +90,8 @@ fn item_for(state: State, viewer: Viewer, topic: Topic, thread: Thread) -> Item?
     }
   }
 
-  claim if result is some(item) and thread.live().last() is some(entry) {
-    item.bracket == note_view.of_bracket(state, viewer, topic.3, thread, entry)
+  claim if result is some(item) {
+    item.bracket == newest_bracket(state, viewer, topic.3, thread, thread.live())
   }
 
   // The artist is never left without a bracket that one of their notes gives.
@@ -83,9 +101,9 @@ fn item_for(state: State, viewer: Viewer, topic: Topic, thread: Thread) -> Item?
 
   (_, shot, element, quality) = topic
   live = thread.live()
-  newest = try live.last()
+  if live.is_empty() { return none }
   Ask { direction, notes } = merge(state, viewer, quality, live)
-  bracket = note_view.of_bracket(state, viewer, quality, thread, newest)
+  bracket = newest_bracket(state, viewer, quality, thread, live)
   Item {
     shot,
     element,
@@ -161,15 +179,13 @@ data Swing is Json {
 
 fn swing_in(state: State, viewer: Viewer, topic: Topic, thread: Thread) -> Swing {
   claim result.is_open == (thread.has_clash() or not thread.live().is_empty())
-  claim swings.course(thread).last() is some(entry)
-    and result.bracket == note_view.of_bracket(state, viewer, topic.3, thread, entry)
+  claim result.bracket == newest_bracket(state, viewer, topic.3, thread, swings.course(thread))
   claim if result.bracket is none {
     every entry in swings.course(thread) { swings.other_end(thread, entry) is none }
   }
 
   (_, shot, element, quality) = topic
   course = swings.course(thread)
-  newest = course.last() else panic("a thread that swings has a course")
   Swing {
     shot,
     element,
@@ -177,7 +193,7 @@ fn swing_in(state: State, viewer: Viewer, topic: Topic, thread: Thread) -> Swing
     reversals: swings.reversals(thread),
     is_open: thread.entries.any(entry => entry.is_open()),
     course: course.map(entry => note_view.of_verdict(state, viewer, quality, entry)),
-    bracket: note_view.of_bracket(state, viewer, quality, thread, newest),
+    bracket: newest_bracket(state, viewer, quality, thread, course),
   }
 }
 

@@ -169,7 +169,7 @@ fn Colleague.first_bracket(self) -> (Int, Int) {
   (list.int_at("items.0.bracket.earlier.version"), list.int_at("items.0.bracket.later.version"))
 }
 
-test "an item's bracket is that of its newest note, whatever their ranks and versions" {
+test "an item's bracket is the newest that its notes give, whatever their ranks and versions" {
   with_server(() => {
     team = studio()
     expect team.art.submit("s1", [team.ann.ask("s1", "darker")]).int_at("version") == 2

@@ -439,7 +439,7 @@ fn Model.item(self, spot: Spot) -> replies.Item? {
     direction: newest.note.word(),
     notes: voices(live),
     is_swinging: @reversals(spot) >= 2,
-    bracket: @bracket(newest),
+    bracket: live.filter_map(wish => @bracket(wish)).last(),
   }
 }
 
@@ -468,7 +468,7 @@ fn Model.swing(self, spot: Spot) -> replies.Swing? {
     reversals: @reversals(spot),
     is_open: Way.all.any(way => not @waiting(spot, way).is_empty()),
     course: course.map(wish => wish.verdict()),
-    bracket: @bracket(course[course.size - 1]),
+    bracket: course.filter_map(wish => @bracket(wish)).last(),
   }
 }
 

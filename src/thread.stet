@@ -126,7 +126,7 @@ pub fn Thread.live(self) -> List<Entry> {
   }
 
   claim every entry in result { entry.is_open() and @entries.has(entry) }
-  claim result.is_empty() or result.last() == @entries.last_where(entry => entry.is_open())
+  claim result.is_empty() or result == @entries.filter(entry => entry.is_open())
 
   // An open note is only kept off the list by an open note that opposes it.
   claim every entry in @entries {
