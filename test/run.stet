@@ -1,39 +1,14 @@
 // Runs the largest review that the quotas allow through the built server: 100 notes of the longest
-// kind, on a sequence of 500 shots. It starts in an empty folder, with the program's path in
-// PROGRAM and its address in URL.
+// kind, on a sequence of 500 shots.
 import exec
 import json { Json }
 import settings
 import unix
 import web
-
-data Login is Json { name: Text, password: Text }
-data Joined is Json { token: Text }
-data Saved is Json { id: Text }
+import ./client { Saved, join, put, start }
 
 const shot_count = 500
 const notes_in_thread = 100
-
-// Starts the server, and waits until it says that it's ready.
-fn start() -> exec.Child {
-  program = settings.program("PROGRAM") else panic("PROGRAM isn't set")
-  options = exec.Start { output: :pipe, error: :inherit, overrides: exec.any_environment() }
-  :started(server) = exec.start(program, options) else panic("the server didn't start")
-  if Exec.stream(server, :output)?.next() is none { panic("the server didn't start") }
-  server
-}
-
-fn join(url: Url, name: Str) -> web.Client {
-  var api = web.Client { site: web.site(url) }
-  login = Login { name, password: "a long password" }
-  token = api.post_json<Joined>("/join", json.encode(login)).token
-  api.auth = web.bearer_from_secret(copy token, url)
-  api
-}
-
-fn put(api: web.Client, path: Url, body: Str) {
-  _ = api.request(path, web.Request { method: "PUT", body: :bytes("application/json", body) })
-}
 
 // Sue supervises and does the work, and outranks Ann. Returns the production's id.
 fn set_up(sue: web.Client) -> Text {

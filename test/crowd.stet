@@ -1,0 +1,85 @@
+// Checks that a short list stays quick in a production that's crowded with other people's work. It
+// compares with a quiet production on the same server, so the machine's speed doesn't matter.
+import exec
+import json
+import settings
+import web
+import ./client { Saved, join, put, start }
+
+const shot_count = 500
+const quality_count = 100
+
+// Reading the crowd's rows takes tens or hundreds of times as long as skipping them.
+const max_slowdown = 5
+
+fn post(api: web.Client, path: Url, body: Str) { _ = api.post_json<json.Tree>(path, body) }
+
+fn add_shot(sue: web.Client, production: Str, name: Str, sequence: Str, artist: Str) {
+  shot = json.object().put("name", name).put("sequence", sequence).finish()
+  post(sue, "/productions/{production}/shots", shot)
+  assignment = json.object().put("artist", artist).finish()
+  put(sue, "/productions/{production}/shots/{name}/elements/smoke", assignment)
+}
+
+fn ask(author: web.Client, production: Str, scope: Str, target: Str, quality: Int) {
+  note = json.object()
+    .put(scope, target)
+    .put("element", "smoke")
+    .put("quality", "q{quality}")
+    .put("direction", "more")
+  post(author, "/productions/{production}/notes", note.finish())
+}
+
+// Sue has one shot, with one note. Returns the production's id.
+fn set_up(sue: web.Client) -> Text {
+  id = sue.post_json<Saved>("/productions", `{"title":"Ashfall"}`).id
+  put(sue, "/productions/{id}/crew/ann", `{"role":"supervisor"}`)
+  for quality in 0..quality_count {
+    words = json.object().put("name", "q{quality}").put("more", "more").put("less", "less")
+    post(sue, "/productions/{id}/qualities", words.finish())
+  }
+
+  add_shot(sue, id, "own", "own", "sue")
+  ask(sue, id, "shot", "own", 0)
+  id
+}
+
+// Gives Ann a list of 50,000 items.
+fn add_crowd(ann: web.Client, production: Str) {
+  for shot in 0..shot_count { add_shot(ann, production, "s{shot}", "chase", "ann") }
+  for quality in 0..quality_count { ask(ann, production, "sequence", "chase", quality) }
+}
+
+type Listing = | own_list
+
+fn address(listing: Listing, id: Str) -> Url {
+  match listing {
+    :own_list => "/productions/{id}/lists/sue"
+  }
+}
+
+// Only the quickest reads count, since other work on the machine can slow any of them.
+fn stays_quick(api: web.Client, quiet: Str, crowded: Str, listing: Listing) -> Bool {
+  var quickest: [Duration; 2] = [forever, forever]
+  for _ in 0..100 {
+    for i, production in [quiet, crowded] {
+      began = Clock.monotonic()
+      _ = api.get_json<json.Tree>(address(listing, production))
+      quickest[i] = min(quickest[i], Clock.monotonic() - began)
+    }
+  }
+
+  Console.print("{listing.name} took {quickest[0]} when quiet, and {quickest[1]} when crowded")
+  quickest[1] <= quickest[0] * max_slowdown
+}
+
+fn main() -> u8 {
+  url = settings.url("URL") else panic("URL isn't set")
+  server = start()
+  (sue, ann) = (join(url, "sue"), join(url, "ann"))
+  (quiet, crowded) = (set_up(sue), set_up(sue))
+  add_crowd(ann, crowded)
+  is_quick = stays_quick(sue, quiet, crowded, :own_list)
+  _ = exec.stop(server, :term, 10s)
+  if is_quick { 0 } else { 1 }
+}
