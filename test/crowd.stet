@@ -21,12 +21,12 @@ fn add_shot(sue: web.Client, production: Str, name: Str, sequence: Str, artist: 
   put(sue, "/productions/{production}/shots/{name}/elements/smoke", assignment)
 }
 
-fn ask(author: web.Client, production: Str, scope: Str, target: Str, quality: Int) {
+fn ask(author: web.Client, production: Str, scope: Str, target: Str, quality: Int, way: Str) {
   note = json.object()
     .put(scope, target)
     .put("element", "smoke")
     .put("quality", "q{quality}")
-    .put("direction", "more")
+    .put("direction", way)
   post(author, "/productions/{production}/notes", note.finish())
 }
 
@@ -40,21 +40,31 @@ fn set_up(sue: web.Client) -> Text {
   }
 
   add_shot(sue, id, "own", "own", "sue")
-  ask(sue, id, "shot", "own", 0)
+  ask(sue, id, "shot", "own", 0, "more")
   id
 }
 
-// Gives Ann a list of 50,000 items.
+// Gives Ann a list of 50,000 items. She changes her mind on 5,000, each with a note and a notice.
 fn add_crowd(ann: web.Client, production: Str) {
   for shot in 0..shot_count { add_shot(ann, production, "s{shot}", "chase", "ann") }
-  for quality in 0..quality_count { ask(ann, production, "sequence", "chase", quality) }
+  for quality in 0..quality_count { ask(ann, production, "sequence", "chase", quality, "more") }
+  for quality in 0..10 {
+    for shot in 0..shot_count { ask(ann, production, "shot", "s{shot}", quality, "less") }
+  }
 }
 
-type Listing = | own_list
+// Each of these has the same few items in both productions, or as many.
+type Listing = own_list | shot_record | newest_note | first_shot | clashes | swings | notices
 
 fn address(listing: Listing, id: Str) -> Url {
   match listing {
     :own_list => "/productions/{id}/lists/sue"
+    :shot_record => "/productions/{id}/notes?shot=own"
+    :newest_note => "/productions/{id}/notes?limit=1"
+    :first_shot => "/productions/{id}/shots?limit=1"
+    :clashes => "/productions/{id}/clashes"
+    :swings => "/productions/{id}/swings"
+    :notices => "/productions/{id}/notices"
   }
 }
 
@@ -69,8 +79,9 @@ fn stays_quick(api: web.Client, quiet: Str, crowded: Str, listing: Listing) -> B
     }
   }
 
+  if quickest[1] <= quickest[0] * max_slowdown { return true }
   Console.print("{listing.name} took {quickest[0]} when quiet, and {quickest[1]} when crowded")
-  quickest[1] <= quickest[0] * max_slowdown
+  false
 }
 
 fn main() -> u8 {
@@ -79,7 +90,7 @@ fn main() -> u8 {
   (sue, ann) = (join(url, "sue"), join(url, "ann"))
   (quiet, crowded) = (set_up(sue), set_up(sue))
   add_crowd(ann, crowded)
-  is_quick = stays_quick(sue, quiet, crowded, :own_list)
+  slow_count = Listing.all.count(listing => not stays_quick(sue, quiet, crowded, listing))
   _ = exec.stop(server, :term, 10s)
-  if is_quick { 0 } else { 1 }
+  if slow_count == 0 { 0 } else { 1 }
 }
