@@ -126,16 +126,24 @@ fn artist_list(
   database.read(request, state => {
     viewer = state.viewer(caller, production)
     (artist_id, _) = error.found(state.person_named(viewer, accounts, artist))
-    page = state.live_threads(viewer).page(paging.from, paging.limit, (topic, thread) => {
-      if state.is_artist_of(viewer, artist_id, topic) {
-        item_for(state, viewer, topic, thread)
-      } else {
-        none
-      }
-    })
-
-    Listing { items: page.items, next: page.next }
+    threads = state.live_threads_of(viewer, artist_id, read_cursor(paging.from), paging.limit + 1)
+    paging.page_of(
+      threads,
+      ((topic, _)) => cursor_after(topic),
+      ((topic, thread)) => {
+        item_for(state, viewer, topic, thread) else panic("a live thread has an item")
+      },
+    )
   })
+}
+
+// No name has a dot in it.
+fn cursor_after(topic: Topic) -> Text { "{topic.1}.{topic.2}.{topic.3}" }
+
+// Anything but a cursor gets the first page, as it does in the store's lists.
+fn read_cursor(cursor: Str) -> (Text, Text, Text) {
+  [shot, element, quality] = cursor.split('.').list() else return ("", "", "")
+  (shot, element, quality)
 }
 
 data Clash is Json { shot: Text, element: Text, quality: Text, sides: List<Ask> }

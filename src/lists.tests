@@ -1,6 +1,7 @@
 import tasks
 import server/scenarios
 import ./helpers { Colleague, note_on, studio, with_server }
+import ./replies
 
 with scenarios
 
@@ -214,5 +215,48 @@ test "a late note that agrees doesn't take the bracket off an item or a swing" {
     for path in ["/lists/art", "/swings"] {
       expect team.art.get(path).json_at("items.0.bracket") == bracket
     }
+  })
+}
+
+// Names that begin alike, and an element of Sue's between two of Art's, try the cursor's edges.
+test "a list has each of its items once and in order, whatever the size of its pages" {
+  with_server(() => {
+    team = studio()
+    team.sue.add_shot("s1-b", "chase", "smoke", "art")
+    var wanted = List<Text>()
+    for shot in ["s1", "s1-b", "s2"] {
+      for (element, artist) in [("ash", "art"), ("ash-2", "sue"), ("smoke", "art")] {
+        assignment = json.object().put("artist", artist).finish()
+        expect team.sue.put("/shots/{shot}/elements/{element}", assignment).status() == 200
+        for (quality, way) in [("brightness", "darker"), ("density", "thicker")] {
+          note = note_on(shot, way).replace("smoke", element).replace("brightness", quality)
+          expect team.ann.post("/notes", note).status() == 201
+          if artist == "art" { wanted.push("{shot} {element} {quality}") }
+        }
+      }
+    }
+
+    for limit in 1..=13 {
+      var found = List<Text>(), cursor = "junk"
+      loop {
+        reply = team.art.get("/lists/art?limit={limit}&from={cursor}")
+        page = json.decode<replies.Page<replies.Item>>(reply.body)
+        expect page.items.size == min(limit, wanted.size - found.size) and not page.items.is_empty()
+        found.append(page.items.map(item => "{item.shot} {item.element} {item.quality}"))
+        cursor = page.next else break
+      }
+
+      expect found == wanted
+    }
+  })
+}
+
+test "a list goes on from an item that has been done since its page was read" {
+  with_server(() => {
+    team = studio()
+    note = team.ann.ask_sequence("chase", "darker")
+    next = team.art.get("/lists/art?limit=1").text_at("next")
+    expect team.art.submit("s1", [note]).status() == 201
+    expect team.art.get("/lists/art?limit=1&from={next}").text_at("items.0.shot") == "s2"
   })
 }

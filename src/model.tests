@@ -488,10 +488,10 @@ fn Model.notices(self, author: Person) -> List<replies.Notice> {
 }
 
 // Every page of a list. The pages are small, so that a review has several.
-fn read_all<T: Json + Copy + Owned>(reader: Colleague, path: Str) -> List<T> {
+fn read_all<T: Json + Copy + Owned>(reader: Colleague, path: Str, filter: Str = "") -> List<T> {
   var items = List<T>(), cursor = ""
   loop {
-    page = json.decode<replies.Page<T>>(reader.get("{path}?limit=8&from={cursor}").body)
+    page = json.decode<replies.Page<T>>(reader.get("{path}?{filter}limit=8&from={cursor}").body)
     items.extend(page.items)
     cursor = page.next else return items
   }
@@ -507,6 +507,11 @@ fn Model.compare(self, team: Studio) {
   expect read_all<replies.Note>(reader, "/notes") == @notes.reversed().map(note => @record(note))
   expect read_all<replies.Clash>(reader, "/clashes") == spots.filter_map(spot => @clash(spot))
   expect read_all<replies.Swing>(reader, "/swings") == spots.filter_map(spot => @swing(spot))
+  for shot in Shot.all {
+    notes = @wishes.filter(wish => wish.shot == shot).reversed().map(wish => @record(wish.note))
+    expect read_all<replies.Note>(reader, "/notes", "shot={shot.name}&") == notes
+  }
+
   for person in Person.all {
     theirs = spots.filter(spot => @artists.get((spot.shot, spot.element)) == person)
     expect read_all<replies.Item>(reader, "/lists/{person.name}")

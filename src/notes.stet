@@ -64,10 +64,14 @@ fn list(
 ) -> Listing<NoteView> {
   database.read(request, state => {
     viewer = state.viewer(caller, production)
-    page = state.newest_notes(viewer).page<NoteView>(paging.from, paging.limit, ((_, id), note) => {
-      if filter.shot is some(shot) and not note.shots.has(shot) { return none }
-      note_view.of_note(state, viewer, id)
-    })
+    if filter.shot is some(shot) {
+      ids = state.notes_on(viewer, shot)
+      first = ids.find(paging.from).map(at => at + 1) else 0
+      return paging.page_of(ids[first..], id => id, id => note_view.of_note(state, viewer, id))
+    }
+
+    page = state.newest_notes(viewer)
+      .page(paging.from, paging.limit, ((_, id), _) => { note_view.of_note(state, viewer, id) })
 
     Listing { items: page.items, next: page.next }
   })

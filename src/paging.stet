@@ -1,4 +1,5 @@
 // How a long list is asked for and sent.
+import error
 import json { Json }
 import server/http
 
@@ -9,3 +10,27 @@ pub data Paging is http.Query { from: Text = "", limit: PageSize = 50 }
 
 pub data Listing<T> { items: List<T>, next: Text? }
 pub Listing<T: Json> is Json { writes_null = true }
+
+const max_page_bytes = 1 << 20
+
+// One page of a list that no single walk of the store gives. `rows` are those after the cursor, and
+// go past the end of the page if there are more. As in the store, large items end a page early.
+pub fn Paging.page_of<Row, T: Json + Owned>(
+  self,
+  rows: [Row],
+  cursor_after: fn(Row) -> Text,
+  to_item: fn(Row) -> T fails error.Error,
+) -> Listing<T> {
+  var items = List<T>(), bytes = 0
+  for at, row in rows {
+    if at == @limit or bytes >= max_page_bytes {
+      return Listing { items, next: cursor_after(rows[at - 1]) }
+    }
+
+    item = to_item(row)
+    bytes += json.encode(item).size
+    items.push(item)
+  }
+
+  Listing { items, next: none }
+}

@@ -313,6 +313,12 @@ pub fn State.newest_notes(self, viewer: Viewer) -> store.Iter<(Text, Text), Note
   @notes.all().under(viewer.production).reversed()
 }
 
+// The ids of the notes that cover a shot, newest first.
+pub fn State.notes_on(self, viewer: Viewer, shot: Str) -> List<Text> {
+  threads = @threads.all().under((viewer.production, shot)).values()
+  threads.flat_map(thread => thread.entries.map(entry => entry.note)).sorted().reversed()
+}
+
 // The thread that a note joined on one of the shots that it covers.
 pub fn State.thread_of(self, viewer: Viewer, note: Note, shot: Str) -> Thread {
   claim @threads.row((viewer.production, shot, note.element, note.quality)) == result
@@ -320,11 +326,26 @@ pub fn State.thread_of(self, viewer: Viewer, note: Note, shot: Str) -> Thread {
   @threads.get(note.topic(viewer.production, shot)) else panic("a note has a thread on each shot")
 }
 
-pub fn State.live_threads(self, viewer: Viewer) -> Threads {
-  from self
-  claim not result.has_started
+// The first `limit` of an artist's live threads that come after a shot, an element and a quality.
+// This visits only their own elements.
+pub fn State.live_threads_of(
+  self,
+  viewer: Viewer,
+  artist: Str,
+  after: (Text, Text, Text),
+  limit: Int,
+) -> List<(Topic, Thread)> {
+  var found = List<(Topic, Thread)>()
+  work = @shots.all_by(it => it.work).under((viewer.production, artist))
+  for row in work.from((viewer.production, artist, after.0, after.1)) {
+    (production, _, shot, element) = row.walk_key()
+    live = @threads.all_with_key(it => it.live, production).under((production, shot, element))
+    rest = live.after((production, after.0, after.1, after.2))
+    found.append(rest.limit(limit - found.size).to_list())
+    if found.size == limit { break }
+  }
 
-  @threads.all_with_key(it => it.live, viewer.production)
+  found
 }
 
 pub fn State.clashing_threads(self, viewer: Viewer) -> Threads {
@@ -339,11 +360,6 @@ pub fn State.swinging_threads(self, viewer: Viewer) -> Threads {
   claim not result.has_started
 
   @threads.all_with_key(it => it.swinging, viewer.production)
-}
-
-pub fn State.is_artist_of(self, viewer: Viewer, account: Str, topic: Topic) -> Bool {
-  @shots.read((viewer.production, topic.1), shot => shot.artists.get(topic.2) == account)
-    else panic("a shot is never removed")
 }
 
 // The production's word for a direction of a quality that a note has named.

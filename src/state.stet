@@ -49,10 +49,16 @@ pub data Shot {
   artists: Map<Text, Text> = Map(),  // the shot's elements, each with its artist's account id
 }
 
-pub data ShotIndexes { sequence: store.Index<(Text, Text)> }
+pub data ShotIndexes {
+  sequence: store.Index<(Text, Text)>,
+  work: store.Index<(Text, Text, Text, Text)>,  // a production, an artist, a shot and an element
+}
 
 pub ShotIndexes is store.Indexes<(Text, Text), Shot> {
-  fn add_keys(edit self, key: (Text, Text), shot: Shot) { @sequence.add((key.0, shot.sequence)) }
+  fn add_keys(edit self, key: (Text, Text), shot: Shot) {
+    @sequence.add((key.0, shot.sequence))
+    for element, artist in shot.artists { @work.add((key.0, artist, key.1, element)) }
+  }
 }
 
 pub type Comment = Text where it.char_count() <= 2_000, "must be at most 2,000 characters"
