@@ -34,6 +34,21 @@ pub fn State.post_note(
     text: remark.text,
   }
 
+  prove every i, (name, _) in covered { note.shots[i] == name }
+  prove every name: Text {
+    if @shots.row((viewer.production, name)) is some(shot)
+        and is_covered(target, note.element, name, shot) {
+      note.shots.has(name)
+    }
+  }
+
+  prove if note.sequence is some(sequence) {
+    @shots
+      .all_with_key(it => it.sequence, (viewer.production, sequence))
+      .to_list()
+      .all((((_, name), shot)) => not shot.artists.has(note.element) or note.shots.has(name))
+  }
+
   @notes.insert((viewer.production, id), note)
 
   // Each thread is read as it was before the loop, so that the rules' proofs can see that it takes
@@ -52,6 +67,7 @@ pub fn State.post_note(
     @add_entry(tx, topic, start.threads.get(topic) else Thread(), entry)
   }
 
+  prove covers_its_shots(start, self, viewer.production, id, note)
   id
 }
 
@@ -182,8 +198,15 @@ pub fn State.excuse(edit self, edit tx: Tx, viewer: Viewer, id: Str, shot: Name,
   viewer.permit_excusing(note)
   error.check(note.shots.has(shot), "The note doesn't cover that shot.", code: "unknown_shot")
   var thread = @thread_of(viewer, note, shot)
-  if not thread.excuse(id, @add_decision(edit tx, viewer, reason)) {
+  spec was = thread
+  decision = @add_decision(edit tx, viewer, reason)
+  if not thread.excuse(id, decision) {
     fail error.conflict("The note is already closed on that shot.", code: "closed")
+  }
+
+  prove every i, entry in thread.entries {
+    (entry.outcome != :withdrawn or was.entries[i].outcome is not none)
+      and (entry.excuse == was.entries[i].excuse or (entry.note == id and entry.excuse == decision))
   }
 
   topic = note.topic(viewer.production, shot)
@@ -198,6 +221,14 @@ pub fn State.withdraw(edit self, tx: Tx, viewer: Viewer, id: Str) {
   var was_open = false
   start = copy self  // as in `post_note`
   for shot in note.shots {
+    invariant every topic: Topic {
+      identical(@threads.row(topic), start.threads.row(topic))
+        or (topic.0 == viewer.production
+          and start.threads.row(topic) is some(was)
+          and @threads.row(topic) is some(now)
+          and only_withdraws(was, now, id))
+    }
+
     var thread = start.thread_of(viewer, note, shot)
     if thread.withdraw(id) {
       @save_thread(tx, note.topic(viewer.production, shot), thread)
@@ -207,6 +238,21 @@ pub fn State.withdraw(edit self, tx: Tx, viewer: Viewer, id: Str) {
 
   if not was_open {
     fail error.conflict("The note is already closed.", code: "closed")
+  }
+}
+
+spec fn only_withdraws(was: Thread, now: Thread, id: Str) -> Bool {
+  now.entries.size == was.entries.size and every i, entry in was.entries {
+    now.entries[i] == entry
+      or (entry.is_open()
+        and entry.note == id
+        and now.entries[i] == Entry { ..entry, outcome: :withdrawn })
+      or (entry.is_open() and any j, winner in now.entries {
+        was.entries[j].is_open()
+          and winner.direction != entry.direction
+          and winner.rank > entry.rank
+          and now.entries[i] == Entry { ..entry, outcome: :overruled(:by_rank(winner.note)) }
+      })
   }
 }
 

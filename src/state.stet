@@ -56,6 +56,10 @@ pub data ShotIndexes {
 
 pub ShotIndexes is store.Indexes<(Text, Text), Shot> {
   fn add_keys(edit self, key: (Text, Text), shot: Shot) {
+    claim every found: (Text, Text) {
+      @sequence.has(found) == ((old self).sequence.has(found) or found == (key.0, shot.sequence))
+    }
+
     @sequence.add((key.0, shot.sequence))
     for element, artist in shot.artists { @work.add((key.0, artist, key.1, element)) }
   }
