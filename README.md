@@ -88,8 +88,8 @@ Proved of every route, and also checked at every change:
   reviewer or a supervisor. That's the rank and the direction that count on each of its shots.
 - A note is only overruled by an opposing note of higher rank that wasn't already closed, by a new
   opposing note from its own author, or by a supervisor's ruling on a clash, saved in their name.
-- No note, and no outcome that it has had, is removed or rewritten. None is overruled without a
-  notice for its author in the same change.
+- No note, no outcome that it has had, and no quality's words are removed or rewritten. No note is
+  overruled without a notice for its author in the same change.
 - A sequence note covers just the shots of its sequence that have its element, each at its latest
   version. No note is about a version that doesn't exist yet, and versions only count up.
 - A note is only done on a shot if it was live there, and its element's artist added the next

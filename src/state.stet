@@ -183,7 +183,9 @@ pub State is saved_state.Stored {
     kept_only_crew = tx.keeps_rule("only its crew changes a production", only_crew)
     proved require kept_only_crew
 
+    // A note's direction is shown in its quality's words, so those are part of the record.
     record_is_kept = notes.all_old_rows(before.notes, _ => false)
+      and qualities.all_old_rows(before.qualities, _ => false)
       and decisions.all_old_rows(before.decisions, _ => false)
       and all_thread_changes(before, after, (_, was, now) => now.continues(was))
 

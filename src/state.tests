@@ -107,6 +107,17 @@ test "every note stays on record" {
   expect broken_rule("ann", state => state.notes.remove(("p", "darker"))) == rule
 }
 
+test "a quality keeps its words, since swapping them would turn its notes around" {
+  rule = "every note stays on record"
+  key = ("p", "brightness")
+  var before = sample()
+  before.qualities.insert(key, Quality { more: "lighter", less: "darker" })
+  swapped = Quality { more: "darker", less: "lighter" }
+  expect broken_rule("sue", state => state.qualities.put(key, swapped)) is none
+  expect broken_from(before, "sue", state => state.qualities.put(key, swapped)) == rule
+  expect broken_from(before, "sue", state => state.qualities.remove(key)) == rule
+}
+
 test "an overruled note's author is told" {
   recipient = each("ann", "sue", "")
   broken = broken_rule("dee", state => {
