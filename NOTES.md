@@ -1,6 +1,20 @@
 # Notes
 
 ## Open questions about the spec
+- **Who may sign up and start a production?** Anyone who can reach the server. The quotas don't stop
+  one account from filling its memory: about 1,000 notes on a sequence of 500 shots fill 256 MB.
+  Then nobody can post, and nothing can be removed. It could take an invitation instead.
+- **Does joining a crew take consent?** No. A stranger can put their productions in anyone's list,
+  and only a supervisor can take that person off. People could be invited, or allowed to leave.
+- **Is a ruling final?** No. The loser can post again, which takes the upheld note off the artist's
+  list until the next ruling. A ruling could stand until the next version instead.
+- **Do closed notes count toward the 100 on one quality of an element?** Yes. So one reviewer can
+  use them up for good, which also blocks every sequence note on that quality and element.
+- **Which version is a note about, if it names none?** The latest when it arrives, and a sequence
+  note can't name one. If a version lands while a reviewer is writing, a bracket can then show one
+  that they never saw. Notes could have to name their versions.
+- **Which bracket is shown when agreeing notes give several?** The newest note's, even if that's a
+  late note on an old version. It could be that of the note on the latest version.
 - **Is "one element" one shot's smoke, or all smoke?** It's one shot's. A list may ask for darker
   smoke in one shot and lighter smoke in another.
 - **Does a sequence note cover a shot that's added later?** No. It covers the sequence's shots that
@@ -14,7 +28,8 @@
 - **Which "earlier" requests can be reversed?** Only those that a version has carried out. A note
   against one that's still open is a clash or an overruling, and neither gives a bracket.
 - **When does a shot "keep swinging"?** From the second reversal of one quality of one element, as
-  in darker, lighter, darker.
+  in darker, lighter, darker. A reversal that's held in a clash doesn't count, so the shot can drop
+  off the report of swings just while a supervisor is asked to rule on it.
 
 ## Rules that must always hold
 1. My list never holds opposing live notes about the same quality of one element.
@@ -26,8 +41,8 @@
 6. Nobody outside a production's crew sees or changes it, and only its supervisors set it up.
 
 ## Other rules
-- A supervisor can add any account to the crew by its name, without being asked. That shows them
-  nothing of the person's other productions.
+- Adding someone to a crew, or taking them off it, shows and changes nothing in their other
+  productions.
 - A production always has at least one supervisor. Its founder is the first, with rank 0.
 - When the disk is full, writes get 507, but someone can still be taken off a crew.
 - Qualities, shots and elements can't be renamed or removed, and a shot stays in its sequence.

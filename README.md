@@ -122,11 +122,12 @@ These proofs stop at the functions that make an item, a bracket or a note's repl
 store's word that rows read back as they were saved, and say nothing of a request that panics.
 
 Only tested: that each item, clash, swing and notice is shown to the right people, once; the rest of
-each reply, and its JSON; counting reversals; that no other reply tells an outsider anything, even
-if they repeat an `Idempotency-Key` from before they left; the quotas; and recovery from crashes.
+each reply, and its JSON; that a ruling goes to the side that was named; that a clash holds its
+lower-ranked notes too; counting reversals; that no other reply tells an outsider anything, even if
+they repeat a write to a production that they've left; the quotas; and recovery from crashes.
 
 The tests compare whole replies with a plain model's, while the crew, its ranks and its artists
 change. They also race callers, compare what an outsider is sent with and without a production's
 notes, and run 100 notes on a sequence of 500 shots through the built program. The quotas on crew,
 qualities, a production's shots and notes, and different things noted are tested on stored rows,
-without HTTP.
+without HTTP. A script checks that a short list stays quick among 50,000 of someone else's items.
