@@ -1,35 +1,12 @@
 # Notes
 
 ## Open questions about the spec
-- **Who may sign up and start a production?** Anyone who can reach the server. The quotas don't stop
-  one account from filling its memory: about 1,000 notes on a sequence of 500 shots fill 256 MB.
-  Then nobody can post, and nothing can be removed. It could take an invitation instead.
-- **Does joining a crew take consent?** No. A stranger can put their productions in anyone's list,
-  and only a supervisor can take that person off. People could be invited, or allowed to leave.
 - **Is a ruling final?** No. The loser can post again, which takes the upheld note off the artist's
   list until the next ruling. A ruling could stand until the next version instead.
-- **Do closed notes count toward the 100 on one quality of an element?** Yes. So one reviewer can
-  use them up for good, which also blocks every sequence note on that quality and element.
-- **Which version is a note about, if it names none?** The latest when it arrives, and a sequence
-  note can't name one. If a version lands while a reviewer is writing, a bracket can then show one
-  that they never saw. Notes could have to name their versions.
 - **Which bracket is shown when agreeing notes give several?** The newest note's, even if that's a
   late note on an old version. It could be that of the note on the latest version.
-- **Is "one element" one shot's smoke, or all smoke?** It's one shot's. A list may ask for darker
-  smoke in one shot and lighter smoke in another.
-- **Does a sequence note cover a shot that's added later?** No. It covers the sequence's shots that
-  have its element when it's posted, since those are what the reviewer saw.
-- **Does an overruled shot count as excused?** No. The sequence note stays incomplete until its
-  author or a supervisor excuses that shot.
-- **Does a change to the order of authority reach back?** No. A note keeps the rank that its author
-  had when they posted it, even after they leave the crew.
-- **How is an author told?** By a notice that they fetch from the service. It sends no mail,
-  so an author who has left the crew only sees their notices if they come back.
-- **Which "earlier" requests can be reversed?** Only those that a version has carried out. A note
-  against one that's still open is a clash or an overruling, and neither gives a bracket.
-- **When does a shot "keep swinging"?** From the second reversal of one quality of one element, as
-  in darker, lighter, darker. A reversal that's held in a clash doesn't count, so the shot can drop
-  off the report of swings just while a supervisor is asked to rule on it.
+- **Does a reversal count while it's held in a clash?** No, so the shot can drop off the report of
+  swings just while a supervisor is asked to rule on it.
 
 ## Rules that must always hold
 1. My list never holds opposing live notes about the same quality of one element.
@@ -39,8 +16,32 @@
 4. A sequence note is complete only when each shot it covers is done or excused.
 5. The two versions that I'm shown as a bracket really were judged to be off in opposite directions.
 6. Nobody outside a production's crew sees or changes it, and only its supervisors set it up.
+7. With a join code set, nobody gets an account without it.
 
 ## Other rules
+The owner has decided these:
+- Joining a crew takes no consent. Any supervisor can put their production in anyone's list, and
+  only a supervisor can take that person off.
+- Closed notes count toward the 100 on one quality of an element. So one reviewer can use them up
+  for good, which also blocks every sequence note on that quality and element.
+- A note that names no version is about the latest when it arrives. A sequence note can't name one.
+- "One element" is one shot's. A list may ask for darker smoke in one shot and lighter in another.
+- A sequence note covers the sequence's shots that have its element when it's posted, and no shot
+  that's added later.
+- An overruled shot doesn't count as excused. The sequence note stays incomplete until its author
+  or a supervisor excuses that shot.
+- A change to the order of authority doesn't reach back. A note keeps the rank that its author had
+  when they posted it, even after they leave the crew.
+- An author is told by a notice that they fetch from the service. It sends no mail, so an author
+  who has left the crew only sees their notices if they come back.
+- Only a request that a version has carried out can be reversed. A note against one that's still
+  open is a clash or an overruling, and neither gives a bracket.
+- A shot keeps swinging from the second reversal of one quality of one element, as in darker,
+  lighter, darker.
+
+These fill the gaps that remain:
+- With a join code set, a sign-up's code is checked before anything else in it. One that can't be
+  read as text counts as wrong.
 - Adding someone to a crew, or taking them off it, shows and changes nothing in their other
   productions.
 - A production always has at least one supervisor. Its founder is the first, with rank 0.

@@ -69,6 +69,10 @@ version 2 needs to be lighter, so the wanted look is between them.
 On each of its shots, a note is `live`, `held` in a clash, `done`, `overruled`, `withdrawn` or
 `excused`. It also shows the note that it `reverses` there and its `bracket`, if it has them.
 
+**A note that names no version is taken to be about the latest when it arrives,** and a sequence
+note never names one. If a version lands while a reviewer is writing, a bracket can then show one
+that they never saw.
+
 A long list is sent as `items` and `next`. Pass `next` back as `?from=`, and set the page's size
 with `?limit=`, up to 200. A refusal has an `error` code and a `message`. A write that repeats an
 `Idempotency-Key` header within a day isn't done again, and gets the first reply. If that was over
