@@ -103,11 +103,15 @@ fn Wish.is_waiting(self) -> Bool {
   @done_in is none and @overruled is none and not @is_withdrawn and @excused is none
 }
 
+// A supervisor's ruling on one spot, and the notes that were held on its winning side.
+data Ruling { spot: Spot, upheld: List<Note>, why: Overruling }
+
 data Model {
   seats: List<Seat>,                      // by person
   artists: Map<(Shot, Element), Person>,  // the elements that exist
   notes: List<Note> = [],
   wishes: List<Wish> = [],
+  rulings: List<Ruling> = [],
   work: List<Wish> = [],                // what has been done, in the order that it was done
   versions: List<Int> = [1, 1, 1, 1],   // by shot
   told: List<(Text, Shot, Text)> = [],  // a note, a shot and an event
@@ -185,7 +189,20 @@ fn Model.add_wish(edit self, note: Note, shot: Shot, seen: Int) {
   if last_done is some(done) and done.note.way != note.way { wish.reverses = done.note.id }
   why = Overruling { cause: "changed_mind", by: note.author.name, note: note.id }
   @overrule_rivals(wish, why, only_own: true)
+  wish.overruled = @standing_ruling(wish)
+  if wish.overruled is not none { @told.push((note.id, shot, "overruled")) }
   @wishes.push(wish)
+}
+
+// If a new wish would start a clash, the latest ruling that upheld a live note of its rank.
+fn Model.standing_ruling(self, new: Wish) -> Overruling? {
+  live = @live(new.spot()).map(wish => wish.note)
+  leader = try live.max_by(note => note.rank)
+  if leader.way == new.note.way or leader.rank != new.note.rank { return none }
+  @rulings.last_where(ruling => {
+    ruling.spot == new.spot()
+      and ruling.upheld.any(note => live.has(note) and note.rank == new.note.rank)
+  })?.why
 }
 
 fn Model.bracket(self, later: Wish) -> Bracket? {
@@ -298,8 +315,11 @@ fn Model.uphold(edit self, team: Studio, by: Person, note: Note, only: Shot?) {
 
   reply = client_of(team, by).post("/notes/{note.id}/uphold", json.encode(ruling))
   if not is_accepted(reply, @refusal(by) else unless(not held.is_empty(), 409)) { return }
+  why = Overruling { cause: "ruling", by: by.name, reason: ruling.reason }
   for winner in held {
-    @overrule_rivals(winner, Overruling { cause: "ruling", by: by.name, reason: ruling.reason })
+    upheld = @waiting(winner.spot(), note.way).map(wish => wish.note)
+    @rulings.push(Ruling { spot: winner.spot(), upheld, why })
+    @overrule_rivals(winner, why)
   }
 }
 
