@@ -1,8 +1,6 @@
 # Notes
 
 ## Open questions about the spec
-- **Is a ruling final?** No. The loser can post again, which takes the upheld note off the artist's
-  list until the next ruling. A ruling could stand until the next version instead.
 - **Which bracket is shown when agreeing notes give several?** The newest note's, even if that's a
   late note on an old version. It could be that of the note on the latest version.
 - **Does a reversal count while it's held in a clash?** No, so the shot can drop off the report of
@@ -11,12 +9,14 @@
 ## Rules that must always hold
 1. My list never holds opposing live notes about the same quality of one element.
 2. My note is only overruled by a higher rank, a supervisor's ruling or my own change of mind. A
-   clash between equals goes to a supervisor.
+   clash between equals goes to a supervisor, unless a ruling already stands on it.
 3. An overruled note stays on record, and its author is told.
 4. A sequence note is complete only when each shot it covers is done or excused.
 5. The two versions that I'm shown as a bracket really were judged to be off in opposite directions.
 6. Nobody outside a production's crew sees or changes it, and only its supervisors set it up.
 7. With a join code set, nobody gets an account without it.
+8. While a note that a ruling upheld is live, nobody else can take it off the list by posting at
+   that note's rank.
 
 ## Other rules
 The owner has decided these:
@@ -50,7 +50,9 @@ These fill the gaps that remain:
 - Someone who leaves the crew keeps their elements until a supervisor hands those to someone else.
 - A clash holds every open note on both sides, whatever its rank. Numbers never break a tie.
 - An overruled note never comes back, even if what overruled it does not last. Its author may post
-  it again, which after a ruling starts a new clash.
+  it again.
+- A ruling that was saved before rulings began to stand upholds nothing, so its loser can start one
+  more clash.
 - A supervisor may rule on a clash that they're part of.
 - A version closes only the notes that it names. If one of them isn't live, it's refused whole.
 - A note that's done has no more authority. Any reviewer may ask for its opposite.

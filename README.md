@@ -69,6 +69,12 @@ version 2 needs to be lighter, so the wanted look is between them.
 On each of its shots, a note is `live`, `held` in a clash, `done`, `overruled`, `withdrawn` or
 `excused`. It also shows the note that it `reverses` there and its `bracket`, if it has them.
 
+A ruling upholds every note that was held on the winning side, on the shots that it settled. If a
+new note would start a clash with a live, upheld note of its own rank, the latest such ruling
+overrules it at once on that shot. It's still recorded, and its author is told. An author's change
+of mind is applied first, and different ranks settle things as usual. A ruling has no force once the
+notes that it upheld are closed, so a supervisor can undo one by excusing them.
+
 **A note that names no version is taken to be about the latest when it arrives,** and a sequence
 note never names one. If a version lands while a reviewer is writing, a bracket can then show one
 that they never saw.

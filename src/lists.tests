@@ -77,6 +77,8 @@ test "a note that lost one clash can't be upheld in the next" {
     darker = team.ann.ask("s1", "darker")
     lighter = team.bo.ask("s1", "lighter")
     expect team.sue.uphold(darker).status() == 200
+    expect team.art.submit("s1", [darker]).status() == 201
+    _ = team.ann.ask("s1", "darker")
     _ = team.bo.ask("s1", "lighter")
     expect team.sue.uphold(lighter).text_at("error") == "no_clash"
     expect team.sue.get("/clashes").int_at("items.size") == 1

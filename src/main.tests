@@ -41,7 +41,10 @@ fn set_up_production(name: Str) -> Customer {
   // One clash is ruled on, and the next is left open.
   upheld = post_note(reviewer, name, "shot", "{name}2", "lighter")
   expect supervisor.uphold(upheld).status() == 200
+  expect artist.submit("{name}2", [upheld]).status() == 201
+  _ = post_note(reviewer, name, "shot", "{name}2", "lighter")
   _ = post_note(supervisor, name, "shot", "{name}2", "darker")
+  expect supervisor.get("/clashes").int_at("items.size") == 1
 
   expect supervisor.excuse(whole, "{name}2").status() == 200
   expect reviewer.withdraw(post_note(reviewer, name, "shot", "{name}1", "darker")).status() == 200
@@ -88,6 +91,7 @@ test "an outsider can't tell what a crew has been asked for, even if they were o
     expect rex.put("/crew/sue", `{"role":"supervisor"}`).status() == 200
     expect Colleague { ..rex, client: sue.client }.ask_for("y").status() == 201
     expect rex.uphold(rex.ask_for("x").text_at("id")).status() == 200
+    expect rex.withdraw(rex.ask_for("x").text_at("id")).status() == 200
     if was_on_crew {
       expect sue.put("/crew/rex", `{"role":"supervisor"}`).status() == 200
       expect sue.delete("/crew/rex").status() == 204

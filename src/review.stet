@@ -187,6 +187,7 @@ pub fn State.uphold(
 spec fn only_rules_on(was: Thread, now: Thread, decision: Str) -> Bool {
   was.has_clash() and now.entries.size == was.entries.size and every i, entry in was.entries {
     now.entries[i] == entry
+      or (entry.is_open() and now.entries[i] == Entry { ..entry, upheld_by: decision })
       or (entry.is_open()
         and now.entries[i] == Entry { ..entry, outcome: :overruled(:by_ruling(decision)) })
   }

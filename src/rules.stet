@@ -67,8 +67,16 @@ fn overrulings_are_fair(
       some(:overruled(:by_author(id))) => loser.author == user and any j, winner in now {
         j >= was.entries.size and winner.direction != loser.direction and winner.note == id
       }
-      some(:overruled(:by_ruling(id))) =>
+      some(:overruled(:by_ruling(id))) => if i < was.entries.size {
         may_rule and after.decisions.get((topic.0, id))?.by == user
+      } else {
+        any j, winner in was.entries {
+          winner.upheld_by == id
+            and winner.rank == loser.rank
+            and winner.direction != loser.direction
+            and now.get(j)?.is_open() == true
+        }
+      }
       none | some(:done(_) | :withdrawn) => true
     }
   }

@@ -213,6 +213,36 @@ test "a ruling needs a clash" {
   expect not is_fair(sample(), "sue", :by_ruling("d"), [])
 }
 
+// The clash, once Sue has upheld Bo's note by the decision "d".
+fn ruled() -> State {
+  var state = clash()
+  state.decide("sue")
+  state.change_thread(thread => thread.uphold(:more, "d"))
+  state
+}
+
+fn is_fair_to_add(before: State, loser: Entry) -> Bool {
+  was = before.thread()
+  overrulings_are_fair(before, before, "ann", topic(), was, was.entries + [loser])
+}
+
+test "a new note only loses to the ruling that upheld an open, opposing note of its rank" {
+  loser = Entry { ..darker(), note: "again", outcome: :overruled(:by_ruling("d")) }
+  expect is_fair_to_add(ruled(), loser)
+  for other in [
+    Entry { ..loser, rank: 0 },
+    Entry { ..loser, rank: 9 },
+    Entry { ..loser, direction: :more },
+    Entry { ..loser, outcome: :overruled(:by_ruling("other")) },
+  ] {
+    expect not is_fair_to_add(ruled(), other)
+  }
+
+  var closed = ruled()
+  closed.change_thread(thread => { expect thread.withdraw("lighter") })
+  expect not is_fair_to_add(closed, loser) and not is_fair_to_add(clash(), loser)
+}
+
 test "the note that wins by rank is higher, opposed, and wasn't closed already" {
   winner = lighter("dee", 9)
   expect is_fair(sample(), "dee", :by_rank("lighter"), [winner])

@@ -27,6 +27,7 @@ pub data Entry {
   seen: Version,           // the version that the author was looking at
   reverses: Text? = none,  // the note whose work this asked to undo, when it was posted
   outcome: Outcome? = none,
+  upheld_by: Text? = none,  // the id of the latest ruling for its side
 
   // The id of the decision that excused this shot. It isn't an Outcome, because an overruling has
   // to stay on record when its shot is excused.
@@ -116,7 +117,12 @@ pub fn Thread.continues(self, earlier: Thread) -> Bool {
 }
 
 fn Entry.continues(self, was: Entry) -> Bool {
-  self == Entry { ..was, outcome: was.outcome else @outcome, excuse: was.excuse else @excuse }
+  self == Entry {
+    ..was,
+    outcome: was.outcome else @outcome,
+    upheld_by: @upheld_by else was.upheld_by,
+    excuse: was.excuse else @excuse,
+  }
 }
 
 // The entries that belong on the artist's list.
@@ -152,11 +158,12 @@ pub proof fn clashes_are_between_equals(thread: Thread) {
   }
 }
 
-// Adds a new note's entry, and applies the order of authority.
+// Adds a new note's entry, and applies any ruling that stands, and then the order of authority.
 pub fn Thread.add(edit self, take new: Entry) {
   require new.is_open()
   claim @entries.size == (old @entries).size + 1
   claim stands_or_is_outranked(new, @entries[@entries.size - 1], @entries)
+    or is_ruled_out(new, @entries[@entries.size - 1], @entries)
   claim every i, was in old @entries {
     if was.is_open() and was.author == new.author and was.direction != new.direction {
       @entries[i] == Entry { ..was, outcome: :overruled(:by_author(new.note)) }
@@ -172,11 +179,36 @@ pub fn Thread.add(edit self, take new: Entry) {
     }
   }
 
+  if standing_ruling(@entries, new) is some(ruling) { new.outcome = :overruled(:by_ruling(ruling)) }
   @entries.push(new)
   apply_authority(edit @entries)
 }
 
-// Ends a clash by a supervisor's decision for one side.
+// If a new entry would start a clash with an upheld one of its own rank, the ruling that upheld it.
+// A ruling leaves only its own side open, so all open entries that were upheld have the latest one.
+fn standing_ruling(entries: [Entry], new: Entry) -> Text? {
+  starts_clash = entries.all(entry => {
+    not entry.is_open() or (entry.direction != new.direction and entry.rank <= new.rank)
+  })
+
+  if not starts_clash { return none }
+  entries.first_where(entry => {
+    entry.is_open() and entry.rank == new.rank and entry.upheld_by is not none
+  })?.upheld_by
+}
+
+// A new entry has lost to the ruling that upheld an opposing note of its rank, which is open.
+spec fn is_ruled_out(new: Entry, now: Entry, entries: [Entry]) -> Bool {
+  any winner in entries {
+    winner.is_open()
+      and winner.direction != new.direction
+      and winner.rank == new.rank
+      and winner.upheld_by is some(ruling)
+      and now == Entry { ..new, outcome: :overruled(:by_ruling(ruling)) }
+  }
+}
+
+// Ends a clash by a supervisor's decision, which upholds every open note on one side.
 pub fn Thread.uphold(edit self, winner: Direction, decision: Str) {
   proved require @has_clash()
   claim not @has_clash()
@@ -184,14 +216,19 @@ pub fn Thread.uphold(edit self, winner: Direction, decision: Str) {
   claim @entries.size == (old @entries).size
   claim every i, was in old @entries {
     @entries[i]
-      == if was.is_open() and was.direction != winner {
-        Entry { ..was, outcome: :overruled(:by_ruling(decision)) }
-      } else {
+      == if not was.is_open() {
         was
+      } else if was.direction == winner {
+        Entry { ..was, upheld_by: decision }
+      } else {
+        Entry { ..was, outcome: :overruled(:by_ruling(decision)) }
       }
   }
 
   overrule(edit @entries, winner, :by_ruling(decision))
+  for edit entry in @entries {
+    if entry.is_open() { entry.upheld_by = decision }
+  }
 }
 
 // Records that a version has carried out a note. Returns false if the note isn't live.

@@ -51,6 +51,27 @@ test "an author who changes sides ends the clash that their rank kept up" {
   expect thread.live_notes() == ["2", "3"]
 }
 
+// Bo's note is upheld over Ann's. Then Dee backs it, and clashes with Eve at a higher rank.
+fn upheld_in_higher_clash() -> Thread {
+  var thread = thread_of([("ann", 5, :less), ("bo", 5, :more)])
+  thread.uphold(:more, "ruling")
+  thread.add(Entry { note: "2", author: "dee", rank: 9, direction: :more, seen: 1 })
+  thread.add(Entry { note: "3", author: "eve", rank: 9, direction: :less, seen: 1 })
+  thread
+}
+
+test "a ruling doesn't overrule a note that joins a clash of a higher rank" {
+  var thread = upheld_in_higher_clash()
+  thread.add(Entry { note: "4", author: "ann", rank: 5, direction: :less, seen: 1 })
+  expect thread.status_of(thread.entry_of("4")) == :held
+}
+
+test "a ruling doesn't overrule a change of mind that lets a higher rank win" {
+  var thread = upheld_in_higher_clash()
+  thread.add(Entry { note: "4", author: "dee", rank: 5, direction: :less, seen: 1 })
+  expect thread.live_notes() == ["3", "4"]
+}
+
 test "a thread that has reopened an overruled note doesn't continue the old one" {
   overruled = thread_of([("ann", 1, :less), ("dee", 9, :more)])
   reopened = Thread { entries: [Entry { ..overruled.entries[0], outcome: none }] }
