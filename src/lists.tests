@@ -166,9 +166,9 @@ test "a sequence note is about each shot's latest version, and its brackets say 
   })
 }
 
-// The versions that bracket the first item on Art's list.
-fn Colleague.first_bracket(self) -> (Int, Int) {
-  list = @get("/lists/art")
+// The versions that bracket the first item on Art's list, or on another.
+fn Colleague.first_bracket(self, path: Str = "/lists/art") -> (Int, Int) {
+  list = @get(path)
   (list.int_at("items.0.bracket.earlier.version"), list.int_at("items.0.bracket.later.version"))
 }
 
@@ -198,6 +198,28 @@ test "a swing is open while its notes are held in a clash" {
     expect team.bo.status_of(team.bo.ask("s1", "lighter")) == "held"
     report = team.sue.get("/swings")
     expect report.json_at("items.0.is_open") == "true" and report.int_at("items.0.reversals") == 2
+  })
+}
+
+test "a swing stays listed while its reversal is held, until a ruling goes against it" {
+  is_reversal_first = each(true, false)
+  with_server(() => {
+    team = studio()
+    expect team.art.submit("s1", [team.ann.ask("s1", "darker")]).status() == 201
+    expect team.art.submit("s1", [team.bo.ask("s1", "lighter")]).status() == 201
+    if is_reversal_first { _ = team.ann.ask("s1", "darker") }
+    lighter = team.bo.ask("s1", "lighter")
+    if not is_reversal_first { _ = team.ann.ask("s1", "darker") }
+    expect team.art.todo("art").is_empty()
+
+    swings = json.decode<replies.Page<replies.Swing>>(team.sue.get("/swings").body).items
+    expect swings.map(it => (it.shot, it.reversals, it.is_open)) == [("s1", 2, true)]
+    expect swings[0].course.map(step => "{step.needs} on {step.version}")
+      == ["darker on 1", "lighter on 2", "darker on 3"]
+    expect team.sue.first_bracket("/swings") == (2, 3)
+
+    expect team.sue.uphold(lighter).status() == 200
+    expect team.sue.get("/swings").int_at("items.size") == 0
   })
 }
 
