@@ -1,6 +1,7 @@
 // Looks for harm in many long histories of one thread. These tests say what must never happen to
 // the people who use it, and know nothing of how a note is judged.
 import random
+import ./swings
 import ./thread { Direction, Entry, Thread }
 
 // Half of the notes are of the middle rank, so that many of them tie.
@@ -59,6 +60,14 @@ test "nobody else takes an upheld note off the list by posting at its rank" (see
       if is_equal and post.upheld.has(entry.note) {
         expect post.after.live().any(live => live.note == entry.note)
       }
+    }
+  }
+}
+
+test "a note that leaves a thread in a clash never lowers its count of reversals" (seed: u64) {
+  for post in many_posts(seed) {
+    if post.after.has_clash() {
+      expect swings.reversals(post.after) >= swings.reversals(post.before)
     }
   }
 }

@@ -217,8 +217,16 @@ fn Model.bracket(self, later: Wish) -> Bracket? {
   Bracket { earlier: earlier.verdict(), later: later.verdict() }
 }
 
+// What counts on /swings without being done: the live wishes, or in a clash those that go against
+// the last one that was carried out.
+fn Model.pending(self, spot: Spot) -> List<Wish> {
+  if not @is_clash(spot) { return @live(spot) }
+  last_done = @work.last_where(done => done.spot() == spot) else return []
+  @waiting(spot, if last_done.note.way == :more { :less } else { :more })
+}
+
 fn Model.reversals(self, spot: Spot) -> Int {
-  var ways = (@work.filter(done => done.spot() == spot) + @live(spot)).map(wish => wish.note.way)
+  var ways = (@work.filter(done => done.spot() == spot) + @pending(spot)).map(wish => wish.note.way)
   ways.dedup()
   max(ways.size - 1, 0)
 }
@@ -480,7 +488,11 @@ fn Model.clash(self, spot: Spot) -> replies.Clash? {
 
 fn Model.swing(self, spot: Spot) -> replies.Swing? {
   if @reversals(spot) < 2 { return none }
-  course = @wishes.filter(wish => wish.spot() == spot and ["done", "live"].has(@status(wish)))
+  pending = @pending(spot)
+  course = @wishes.filter(wish => {
+    wish.spot() == spot and (@status(wish) == "done" or pending.has(wish))
+  })
+
   replies.Swing {
     shot: spot.shot.name,
     element: spot.element.name,
