@@ -3,8 +3,6 @@
 ## Open questions about the spec
 - **Which bracket is shown when agreeing notes give several?** The newest note's, even if that's a
   late note on an old version. It could be that of the note on the latest version.
-- **Does a reversal count while it's held in a clash?** No, so the shot can drop off the report of
-  swings just while a supervisor is asked to rule on it.
 
 ## Rules that must always hold
 1. My list never holds opposing live notes about the same quality of one element.
@@ -17,6 +15,7 @@
 7. With a join code set, nobody gets an account without it.
 8. While a note that a ruling upheld is live, nobody else can take it off the list by posting at
    that note's rank.
+9. Holding a reversal in a clash never takes a shot off /swings.
 
 ## Other rules
 The owner has decided these:

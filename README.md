@@ -75,6 +75,10 @@ overrules it at once on that shot. It's still recorded, and its author is told. 
 of mind is applied first, and different ranks settle things as usual. A ruling has no force once the
 notes that it upheld are closed, so a supervisor can undo one by excusing them.
 
+A swing's `reversals`, `course` and `bracket` come from the notes that are done or live. In a clash,
+the held notes that go against the last one carried out count as if they were live, though they stay
+off the artist's list. The other side doesn't count, and if nothing was carried out, neither does.
+
 **A note that names no version is taken to be about the latest when it arrives,** and a sequence
 note never names one. If a version lands while a reviewer is writing, a bracket can then show one
 that they never saw.

@@ -197,7 +197,7 @@ test "a swing is open while its notes are held in a clash" {
     _ = team.ann.ask("s1", "darker")
     expect team.bo.status_of(team.bo.ask("s1", "lighter")) == "held"
     report = team.sue.get("/swings")
-    expect report.json_at("items.0.is_open") == "true" and report.int_at("items.0.reversals") == 2
+    expect report.json_at("items.0.is_open") == "true" and report.int_at("items.0.reversals") == 3
   })
 }
 

@@ -26,10 +26,14 @@ spec fn is_latest_work(thread: Thread, entry: Entry) -> Bool {
   }
 }
 
-// The requests that have steered the artist, oldest first: those that are done or live.
+// The requests that steer the shot, oldest first: those that are done or live, and in a clash,
+// those that would undo the latest work.
 pub fn course(thread: Thread) -> List<Entry> {
   is_held = thread.has_clash()
-  thread.entries.filter(entry => entry.done_in() is not none or (entry.is_open() and not is_held))
+  counted = Direction.all.filter(way => not is_held or reversed_by(thread, way) is not none)
+  thread.entries.filter(entry => {
+    entry.done_in() is not none or (entry.is_open() and counted.has(entry.direction))
+  })
 }
 
 // How often the course has changed direction. Notes that agree on a reversal count once.

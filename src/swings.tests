@@ -57,12 +57,19 @@ test "a thread swings from its second reversal" {
   expect is_swinging(carried_out([:less, :more, :less]))
 }
 
-test "a reversal counts while it's live, but not while it's held or once it's withdrawn" {
+test "a reversal counts while it's live or held, but not once it's withdrawn" {
   var thread = carried_out([:less, :more])
   thread.add(request(:less, 3))
   expect reversals(thread) == 2
   thread.add(Entry { ..request(:more, 3), note: "rival", author: "bo" })
-  expect reversals(thread) == 1
+  expect reversals(thread) == 2
   expect thread.withdraw("v3")
   expect reversals(thread) == 1
+}
+
+test "neither side of a clash counts if nothing has been carried out" {
+  var thread = Thread()
+  thread.add(request(:less, 1))
+  thread.add(Entry { ..request(:more, 1), note: "rival", author: "bo" })
+  expect thread.has_clash() and course(thread).is_empty()
 }
