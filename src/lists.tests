@@ -242,6 +242,24 @@ test "a late note that agrees doesn't take the bracket off an item or a swing" {
   })
 }
 
+test "a late note that agrees doesn't drag the bracket back" {
+  with_server(() => {
+    team = studio()
+    for (author, direction) in [(team.ann, "darker"), (team.bo, "lighter"), (team.ann, "darker")] {
+      expect team.art.submit("s1", [author.ask("s1", direction)]).status() == 201
+    }
+
+    lighter = team.bo.ask("s1", "lighter")
+    cy = team.sue.hire("cy", "reviewer", 5)
+    late = cy.post("/notes", note_on("s1", "lighter").replace("}", `,"version":2}`))
+    expect ["earlier", "later"].map(end => late.int_at("shots.0.bracket.{end}.version")) == [1, 2]
+    expect team.art.first_bracket() == (3, 4) and team.art.first_bracket("/swings") == (3, 4)
+
+    expect team.bo.withdraw(lighter).status() == 200
+    expect team.art.first_bracket() == (1, 2) and team.art.first_bracket("/swings") == (2, 3)
+  })
+}
+
 // Names that begin alike, and an element of Sue's between two of Art's, try the cursor's edges.
 test "a list has each of its items once and in order, whatever the size of its pages" {
   with_server(() => {
