@@ -63,6 +63,15 @@ fn newest_bracket(
   note_view.of_bracket(state, viewer, quality, thread, entries[at])
 }
 
+// Whichever of these entries has a bracket, the reader is shown one that's at least as recent.
+spec fn is_up_to_date(shown: BracketView?, thread: Thread, entries: [Entry]) -> Bool {
+  every entry in entries {
+    if swings.other_end(thread, entry) is not none {
+      shown is some(bracket) and entry.seen <= bracket.later.version
+    }
+  }
+}
+
 data Item is Json {
   shot: Text,
   element: Text,
@@ -94,10 +103,7 @@ fn item_for(state: State, viewer: Viewer, topic: Topic, thread: Thread) -> Item?
     item.bracket == newest_bracket(state, viewer, topic.3, thread, thread.live())
   }
 
-  // The artist is never left without a bracket that one of their notes gives.
-  claim if result is some(item) and item.bracket is none {
-    every entry in thread.live() { swings.other_end(thread, entry) is none }
-  }
+  claim if result is some(item) { is_up_to_date(item.bracket, thread, thread.live()) }
 
   (_, shot, element, quality) = topic
   live = thread.live()
@@ -188,9 +194,7 @@ data Swing is Json {
 fn swing_in(state: State, viewer: Viewer, topic: Topic, thread: Thread) -> Swing {
   claim result.is_open == (thread.has_clash() or not thread.live().is_empty())
   claim result.bracket == newest_bracket(state, viewer, topic.3, thread, swings.course(thread))
-  claim if result.bracket is none {
-    every entry in swings.course(thread) { swings.other_end(thread, entry) is none }
-  }
+  claim is_up_to_date(result.bracket, thread, swings.course(thread))
 
   (_, shot, element, quality) = topic
   course = swings.course(thread)

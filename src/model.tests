@@ -457,6 +457,13 @@ fn Model.record(self, note: Note) -> replies.Note {
   }
 }
 
+// That of the wish on the latest version, and the newest one's on a tie.
+fn Model.shown_bracket(self, wishes: [Wish]) -> Bracket? {
+  brackets = wishes.filter_map(wish => @bracket(wish))
+  latest = try brackets.map(bracket => bracket.later.version).max()
+  brackets.last_where(bracket => bracket.later.version == latest)
+}
+
 fn Model.item(self, spot: Spot) -> replies.Item? {
   live = @live(spot)
   newest = try live.last()
@@ -467,7 +474,7 @@ fn Model.item(self, spot: Spot) -> replies.Item? {
     direction: newest.note.word(),
     notes: voices(live),
     is_swinging: @reversals(spot) >= 2,
-    bracket: live.filter_map(wish => @bracket(wish)).last(),
+    bracket: @shown_bracket(live),
   }
 }
 
@@ -500,7 +507,7 @@ fn Model.swing(self, spot: Spot) -> replies.Swing? {
     reversals: @reversals(spot),
     is_open: Way.all.any(way => not @waiting(spot, way).is_empty()),
     course: course.map(wish => wish.verdict()),
-    bracket: course.filter_map(wish => @bracket(wish)).last(),
+    bracket: @shown_bracket(course),
   }
 }
 
