@@ -1,8 +1,7 @@
 # Notes
 
 ## Open questions about the spec
-- **Which bracket is shown when agreeing notes give several?** The newest note's, even if that's a
-  late note on an old version. It could be that of the note on the latest version.
+None.
 
 ## Rules that must always hold
 1. My list never holds opposing live notes about the same quality of one element.
@@ -60,4 +59,3 @@ These fill the gaps that remain:
 - While someone is off a crew, a repeat of their write to that production gets 404, like any
   outsider's request, though the write stays done.
 - A note `reverses` the one that was carried out last, or the newest of those that one version did.
-- An item's bracket is that of its newest note that has one, and so is a swing's.

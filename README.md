@@ -121,8 +121,9 @@ Proved of the notes on one quality of one element of a shot:
 - A clash is only left standing if the highest ranks on its two sides are equal.
 - A bracket shows the versions that two opposing notes saw, and the word for what each asked. The
   earlier note was carried out by the version that the later one saw, or before it, and no later
-  version has such a note. If there's such a pair, the bracket is shown. An item or a swing shows
-  that of its newest note that has one.
+  version has such a note. If there's such a pair, the bracket is shown. Among its notes that
+  have one, an item or a swing shows that of the note on the latest version, and the newest note's
+  on a tie.
 - The note that another would reverse pulled the other way, and no note was carried out after it.
   Saving that with the new note is only tested.
 - A swing is open exactly when it has notes that are live or held.

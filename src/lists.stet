@@ -45,8 +45,9 @@ spec fn voices_just(voices: [Voice], entries: [Entry]) -> Bool {
     and every entry in entries { voices.any(voice => voice.id == entry.note) }
 }
 
-// The bracket of the newest entry that has one. A late note on an old version may have none.
-fn newest_bracket(
+// Of the entries that have a bracket, that of the one on the latest version, or the newest of
+// those.
+fn latest_bracket(
   state: State,
   viewer: Viewer,
   quality: Str,
@@ -56,11 +57,22 @@ fn newest_bracket(
   claim (result is none) == every entry in entries { swings.other_end(thread, entry) is none }
   claim result is none or any i, entry in entries {
     result == note_view.of_bracket(state, viewer, quality, thread, entry)
-      and every j in i + 1..entries.size { swings.other_end(thread, entries[j]) is none }
+      and every j, other in entries {
+        swings.other_end(thread, other) is none
+          or other.seen < entry.seen
+          or (other.seen == entry.seen and j <= i)
+      }
   }
 
-  at = try entries.find_last_where(entry => swings.other_end(thread, entry) is not none)
-  note_view.of_bracket(state, viewer, quality, thread, entries[at])
+  // Finding a bracket reads the whole thread, so this starts with the entry that's likeliest to
+  // win.
+  var best: Size? = none
+  for at, entry in reverse entries {
+    if best is some(newer) and entries[newer].seen >= entry.seen { continue }
+    if swings.other_end(thread, entry) is not none { best = at }
+  }
+
+  note_view.of_bracket(state, viewer, quality, thread, entries[try best])
 }
 
 // Whichever of these entries has a bracket, the reader is shown one that's at least as recent.
@@ -100,7 +112,7 @@ fn item_for(state: State, viewer: Viewer, topic: Topic, thread: Thread) -> Item?
   }
 
   claim if result is some(item) {
-    item.bracket == newest_bracket(state, viewer, topic.3, thread, thread.live())
+    item.bracket == latest_bracket(state, viewer, topic.3, thread, thread.live())
   }
 
   claim if result is some(item) { is_up_to_date(item.bracket, thread, thread.live()) }
@@ -109,7 +121,7 @@ fn item_for(state: State, viewer: Viewer, topic: Topic, thread: Thread) -> Item?
   live = thread.live()
   if live.is_empty() { return none }
   Ask { direction, notes } = merge(state, viewer, quality, live)
-  bracket = newest_bracket(state, viewer, quality, thread, live)
+  bracket = latest_bracket(state, viewer, quality, thread, live)
   Item {
     shot,
     element,
@@ -193,7 +205,7 @@ data Swing is Json {
 
 fn swing_in(state: State, viewer: Viewer, topic: Topic, thread: Thread) -> Swing {
   claim result.is_open == (thread.has_clash() or not thread.live().is_empty())
-  claim result.bracket == newest_bracket(state, viewer, topic.3, thread, swings.course(thread))
+  claim result.bracket == latest_bracket(state, viewer, topic.3, thread, swings.course(thread))
   claim is_up_to_date(result.bracket, thread, swings.course(thread))
 
   (_, shot, element, quality) = topic
@@ -205,7 +217,7 @@ fn swing_in(state: State, viewer: Viewer, topic: Topic, thread: Thread) -> Swing
     reversals: swings.reversals(thread),
     is_open: thread.entries.any(entry => entry.is_open()),
     course: course.map(entry => note_view.of_verdict(state, viewer, quality, entry)),
-    bracket: newest_bracket(state, viewer, quality, thread, course),
+    bracket: latest_bracket(state, viewer, quality, thread, course),
   }
 }
 

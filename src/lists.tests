@@ -172,7 +172,7 @@ fn Colleague.first_bracket(self, path: Str = "/lists/art") -> (Int, Int) {
   (list.int_at("items.0.bracket.earlier.version"), list.int_at("items.0.bracket.later.version"))
 }
 
-test "an item's bracket is the newest that its notes give, whatever their ranks and versions" {
+test "an item's bracket is the latest version's, and the newest note's on a tie, whatever the ranks" {
   with_server(() => {
     team = studio()
     expect team.art.submit("s1", [team.ann.ask("s1", "darker")]).int_at("version") == 2
@@ -183,7 +183,10 @@ test "an item's bracket is the newest that its notes give, whatever their ranks 
 
     late = note_on("s1", "lighter").replace("}", `,"version":2}`)
     expect team.ann.post("/notes", late).status() == 201
-    expect team.art.first_bracket() == (1, 2)
+    expect team.art.first_bracket() == (1, 3)
+
+    newest = team.sue.ask("s1", "lighter")
+    expect team.art.get("/lists/art").text_at("items.0.bracket.later.note") == newest
   })
 }
 
