@@ -12,6 +12,13 @@ wanted look.
 It listens on `HOST` and `PORT` (127.0.0.1:8080), and keeps its data in the folder `DATA` (data).
 Behind a domain name, set `HOSTS` to that name.
 
+**Set `JOIN_CODE` if anyone whom you don't trust can reach the server,** and give the code to your
+crews. Without it, any stranger can sign up, fill the server's memory and stop every production.
+Someone who has an account can still do that: about 1,000 notes on a sequence of 500 shots fill
+256 MB, and then nobody can post, and nothing can be removed. The code needs at least 16 characters,
+or the service won't start. Make it random, since wrong guesses aren't limited. Setting or changing
+it doesn't affect accounts, logins or tokens.
+
 This shell session has Ann ask for darker smoke, and then Bo for lighter once that's done:
 
 ```sh
@@ -44,8 +51,9 @@ version 2 needs to be lighter, so the wanted look is between them.
 
 ## The API
 `POST /join` and `POST /login` take a `name` and a `password`, and return a bearer `token`, which
-`POST /logout` ends. `POST /productions` takes a `title`, and makes you its supervisor.
-`GET /productions` lists yours. The other routes are under `/productions/ID`:
+`POST /logout` ends. If `JOIN_CODE` is set, `POST /join` also takes that as `code`, in its form or
+its JSON, and otherwise answers 403 `bad_code`. `POST /productions` takes a `title`, and makes you
+its supervisor. `GET /productions` lists yours. The other routes are under `/productions/ID`:
 
 | Route | Who | What it does |
 |-|-|-|

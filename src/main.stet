@@ -10,6 +10,7 @@ import server/http
 import server/members
 import server/saved_state
 import ./accounts
+import ./join_code
 import ./lists
 import ./notes
 import ./notices
@@ -31,17 +32,19 @@ fn sign_in(request: http.SignInRequest) -> auth.SignIn<Text> {
   members.identify_caller(request, database.members())
 }
 
-// HOSTS lists the names that the server answers to, and DATA is the folder for its data.
+// HOSTS lists the names that the server answers to, and DATA is the folder for its data. If
+// JOIN_CODE is set, a sign-up needs it.
 fn main() {
   system.private_file_modes()  // so that this machine's other users can't read what it saves
   host = settings.host("HOST") else "127.0.0.1"
   port = settings.port("PORT") else 8080
+  code = join_code.from_settings()
 
   http_config = http.Config { max_body: 65_536, logged_params: ["production", "id"] }
 
   // Check the settings first, since opening the data may upgrade it, and that can't be undone.
   http_config.validate(host)
-  with saved_state.Store = database.open() {
+  with saved_state.Store = database.open(), settings.Given = settings.give(code) {
     // Up to four cores serve requests. They share what's provided above, and each has its own
     // copy of anything that's created inside this call (`stet doc SERVICE.cores`).
     cores.each(config.core_count(port), _ => {
