@@ -58,9 +58,7 @@ fn latest_bracket(
   claim result is none or any i, entry in entries {
     result == note_view.of_bracket(state, viewer, quality, thread, entry)
       and every j, other in entries {
-        swings.other_end(thread, other) is none
-          or other.seen < entry.seen
-          or (other.seen == entry.seen and j <= i)
+        swings.other_end(thread, other) is none or yields_to(entries, j, i)
       }
   }
 
@@ -68,11 +66,24 @@ fn latest_bracket(
   // win.
   var best: Size? = none
   for at, entry in reverse entries {
+    invariant if best is some(i) {
+      at <= i < entries.size and swings.other_end(thread, entries[i]) is not none
+    }
+
+    invariant every j in at..entries.size {
+      swings.other_end(thread, entries[j]) is none or (best is some(i) and yields_to(entries, j, i))
+    }
+
     if best is some(newer) and entries[newer].seen >= entry.seen { continue }
     if swings.other_end(thread, entry) is not none { best = at }
   }
 
   note_view.of_bracket(state, viewer, quality, thread, entries[try best])
+}
+
+// The entry at `j` is on an earlier version than the one at `i`, or on the same one and no newer.
+spec fn yields_to(entries: [Entry], j: Int, i: Int) -> Bool {
+  entries[j].seen < entries[i].seen or (entries[j].seen == entries[i].seen and j <= i)
 }
 
 // Whichever of these entries has a bracket, the reader is shown one that's at least as recent.
