@@ -109,7 +109,10 @@ Proved of every route, and also checked at every change:
 - A note is saved in its author's name, with the rank that they have then, and only if they're a
   reviewer or a supervisor. That's the rank and the direction that count on each of its shots.
 - A note is only overruled by an opposing note of higher rank that wasn't already closed, by a new
-  opposing note from its own author, or by a supervisor's ruling on a clash, saved in their name.
+  opposing note from its own author, or by a supervisor's ruling on a clash, saved in their name. A
+  new note only loses to a ruling that upheld an open, opposing note of its own rank on that shot.
+- Only a supervisor's ruling upholds a note, and only one that's held. It then stays upheld, and
+  while it's live, nobody else takes it off the list by posting at its rank.
 - No note, no outcome that it has had, and no quality's words are removed or rewritten. No note is
   overruled without a notice for its author in the same change.
 - A sequence note covers just the shots of its sequence that have its element, each at its latest
@@ -127,6 +130,7 @@ Proved of the notes on one quality of one element of a shot:
 - They make an item exactly when some are open and none of those oppose each other. It has just the
   open notes, and its direction is the word for what each of them asks.
 - A clash is only left standing if the highest ranks on its two sides are equal.
+- A ruling for one side upholds all of that side's open notes, and overrules all of the other's.
 - A bracket shows the versions that two opposing notes saw, and the word for what each asked. The
   earlier note was carried out by the version that the later one saw, or before it, and no later
   version has such a note. If there's such a pair, the bracket is shown. Among its notes that

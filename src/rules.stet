@@ -82,6 +82,39 @@ fn overrulings_are_fair(
   }
 }
 
+// Whether each entry that this change upholds was held, and is upheld by a supervisor's own ruling.
+fn upholdings_are_real(
+  before: State,
+  after: State,
+  user: Str,
+  topic: Topic,
+  was: Thread,
+  now: [Entry],
+) -> Bool {
+  may_rule = was.has_clash() and before.is_supervisor(topic.0, user)
+  every i, entry in now {
+    entry.upheld_by == was.entries.get(i)?.upheld_by
+      or (may_rule
+        and was.entries.get(i)?.is_open() == true
+        and entry.upheld_by is some(id)
+        and after.decisions.get((topic.0, id))?.by == user)
+  }
+}
+
+// Whether each upheld entry that was live still is, if this change only posts other people's notes
+// at its rank.
+fn rulings_stand(was: Thread, now: Thread) -> Bool {
+  if now.entries.size <= was.entries.size or was.has_clash() { return true }
+  posted = now.entries[was.entries.size..]
+  is_held = now.has_clash()
+  every i, entry in was.entries {
+    not entry.is_open()
+      or entry.upheld_by is none
+      or posted.any(new => new.rank != entry.rank or new.author == entry.author)
+      or (now.entries[i].is_open() and not is_held)
+  }
+}
+
 // Whether each entry that this change marks done was live, and was carried out by its element's
 // artist in the shot's next version.
 fn work_is_real(

@@ -204,11 +204,13 @@ pub State is saved_state.Stored {
     kept_notices = tx.keeps_rule("an overruled note's author is told", authors_are_told)
     proved require kept_notices
 
-    // Each pass over the threads copies every one that has changed. So the next four rules share
+    // Each pass over the threads copies every one that has changed. So the next six rules share
     // one, and only make their own to find out which of them is broken.
     all_hold = all_thread_changes(before, after, (topic, was, now) => {
       gains_are_faithful(before, after, topic, was, now)
         and overrulings_are_fair(before, after, tx.user_id, topic, was, now.entries)
+        and upholdings_are_real(before, after, tx.user_id, topic, was, now.entries)
+        and rulings_stand(was, now)
         and work_is_real(before, after, tx.user_id, topic, was, now.entries)
         and releases_are_allowed(before, after, tx.user_id, topic, was, now.entries)
     })
@@ -230,6 +232,19 @@ pub State is saved_state.Stored {
     kept_fair =
       tx.keeps_rule("only rank, a supervisor or its author overrules a note", fairly_overruled)
     proved require kept_fair
+
+    really_upheld = all_hold or all_thread_changes(before, after, (topic, was, now) => {
+      upholdings_are_real(before, after, tx.user_id, topic, was, now.entries)
+    })
+
+    kept_upheld = tx.keeps_rule("only a supervisor's ruling upholds a note", really_upheld)
+    proved require kept_upheld
+
+    upheld_stay_live =
+      all_hold or all_thread_changes(before, after, (_, was, now) => { rulings_stand(was, now) })
+
+    kept_live = tx.keeps_rule("no equal takes an upheld note off the list", upheld_stay_live)
+    proved require kept_live
 
     really_done = all_hold or all_thread_changes(before, after, (topic, was, now) => {
       work_is_real(before, after, tx.user_id, topic, was, now.entries)

@@ -243,6 +243,45 @@ test "a new note only loses to the ruling that upheld an open, opposing note of 
   expect not is_fair_to_add(closed, loser) and not is_fair_to_add(clash(), loser)
 }
 
+test "only a supervisor's ruling on a clash upholds a note" {
+  rule = "only a supervisor's ruling upholds a note"
+  forged = Entry { ..darker(), note: "again", author: "sue", rank: 0, upheld_by: "d" }
+  expect broken_from(clash(), "sue", state => {
+    state.decide("sue")
+    state.record(forged)
+  }) == rule
+
+  (user, named, is_clash) = (each("sue", "ann"), each("sue", "ann"), each(true, false))
+  before = if is_clash { clash() } else { sample() }
+  var entries = copy before.thread().entries
+  entries[entries.size - 1].upheld_by = "d"
+  broken = broken_from(before, user, state => {
+    state.decide(named)
+    state.threads.put(topic(), thread_of(entries))
+  })
+
+  expect broken == if is_clash and user == "sue" and named == "sue" { none } else { rule }
+}
+
+// A Thread won't let an equal do that, so these posts are made as if the ruling were forgotten.
+test "no equal takes an upheld note off the list" {
+  was = ruled().thread()
+  rival = Entry { ..darker(), note: "again" }
+  var now = copy was
+  now.add(rival)
+  expect rulings_stand(was, now)
+
+  var forgetful = thread_of([darker()])
+  expect forgetful.withdraw("darker")
+  forgetful.add(lighter("bo", 1))
+  (author, rank) = (each("ann", "bo"), each(1, 9))
+  forgetful.add(Entry { ..rival, author, rank })
+  expect rulings_stand(was, forgetful) == (author == "bo" or rank == 9)
+
+  // Closing the upheld note is no better than holding it.
+  if forgetful.withdraw("lighter") { expect not rulings_stand(was, forgetful) }
+}
+
 test "the note that wins by rank is higher, opposed, and wasn't closed already" {
   winner = lighter("dee", 9)
   expect is_fair(sample(), "dee", :by_rank("lighter"), [winner])

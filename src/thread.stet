@@ -172,6 +172,16 @@ pub fn Thread.add(edit self, take new: Entry) {
     }
   }
 
+  // Nobody else takes an upheld note off the list by posting at its rank.
+  claim every i, was in old @entries {
+    if (old self).status_of(was) == :live
+        and was.upheld_by is not none
+        and was.rank == new.rank
+        and was.author != new.author {
+      @status_of(@entries[i]) == :live
+    }
+  }
+
   // An author who changes their mind doesn't clash with themselves.
   for edit entry in @entries {
     if entry.author == new.author and entry.pulls_against(new.direction) {
