@@ -139,22 +139,31 @@ Proved of the notes on one quality of one element of a shot:
 - The note that another would reverse pulled the other way, and no note was carried out after it.
   Saving that with the new note is only tested.
 - A swing is open exactly when it has notes that are live or held.
+- The notes that count on a swing are just those that are done, live, or held against the last one
+  carried out. A new note that does no more than hold a live reversal leaves them as they were.
 
 Proved of other replies:
 - A note is shown as complete exactly when each of the shots that it lists is done or excused.
 - The check that admits someone to a production refuses an outsider just as if it didn't exist. One
   note's reply doesn't depend on the notes of a production that its reader is outside.
 
+Proved of signing up: no account is made until its request has passed the check of the join code,
+and the comparison in that check passes just a code with the right SHA-256 hash, if one is set. That
+it's given the setting and the request's `code`, and that no reply or log shows them, is only tested.
+
 These proofs stop at the functions that make an item, a bracket or a note's reply. They take the
 store's word that rows read back as they were saved, and say nothing of a request that panics.
 
 Only tested: that each item, clash, swing and notice is shown to the right people, once; the rest of
 each reply, and its JSON; that a ruling goes to the side that was named; that a clash holds its
-lower-ranked notes too; counting reversals; that no other reply tells an outsider anything, even if
+lower-ranked notes too; that the ruling which is cited is the latest; counting reversals, and so
+that a clash never takes a shot off /swings; that no other reply tells an outsider anything, even if
 they repeat a write to a production that they've left; the quotas; and recovery from crashes.
 
 The tests compare whole replies with a plain model's, while the crew, its ranks and its artists
-change. They also race callers, compare what an outsider is sent with and without a production's
-notes, and run 100 notes on a sequence of 500 shots through the built program. The quotas on crew,
-qualities, a production's shots and notes, and different things noted are tested on stored rows,
-without HTTP. A script checks that a short list stays quick among 50,000 of someone else's items.
+change. They search long histories of one thread for a ruling that doesn't stand, or a clash that
+hides a reversal. They also race callers, compare what an outsider is sent with and without a
+production's notes, and run 100 notes on a sequence of 500 shots through the built program. The
+quotas on crew, qualities, a production's shots and notes, and different things noted are tested on
+stored rows, without HTTP. A script checks that a short list stays quick among 50,000 of someone
+else's items.

@@ -8,3 +8,7 @@ limits src/main.stet
   may edit ($DATA or data) including $MORE_DATA
   // A change that called this would be left out of the proofs of State.rules.
   nobody may use saved_state.Tx.skip_proof
+  // These would add an account without the join code (see the claim in src/main.stet).
+  nobody may use members.sign_up, members.sign_up_and_log_in, members.add_account
+  nobody may use members.sign_up_with_identity, members.sign_up_as_guest
+  nobody may use members.add_admin_from_env, members.add_admin_from_env_with

@@ -23,6 +23,8 @@ pub fn from_settings() -> JoinCode {
 
 // Fails with 403 if a code is needed, and the request's body doesn't have it.
 pub fn JoinCode.check(self, request: http.Request) {
+  claim if succeeds { JoinCode.admits returned true }
+
   sent = account.text_if_sent(request, "code") catch _ { none }  // An unreadable code is wrong too.
   if not @admits(sent) {
     fail error.forbidden("Signing up takes the right join code.", code: "bad_code")
@@ -30,6 +32,8 @@ pub fn JoinCode.check(self, request: http.Request) {
 }
 
 fn JoinCode.admits(self, sent: Text?) -> Bool {
+  claim result == (@hash is none or (sent is some(code) and @hash == sha256.sha256(code)))
+
   wanted = @hash else return true
   sent is some(code) and sha256.constant_time_eq(sha256.sha256(code), wanted)
 }

@@ -18,6 +18,10 @@ import ./productions
 import ./shots
 import ./state { database }
 
+// No sign-up skips the join code. package.stet rules out the library's other ways to add an
+// account.
+claim before members.sign_up_by_name(request, _) { join_code.JoinCode.check(_, request) returned _ }
+
 fn add_routes(edit router: http.Router<Text>) {
   accounts.add_routes(edit router)
   productions.add_routes(edit router)

@@ -29,11 +29,42 @@ spec fn is_latest_work(thread: Thread, entry: Entry) -> Bool {
 // The requests that steer the shot, oldest first: those that are done or live, and in a clash,
 // those that would undo the latest work.
 pub fn course(thread: Thread) -> List<Entry> {
+  claim result == thread.entries.filter(entry => steers(thread, entry))
+
   is_held = thread.has_clash()
   counted = Direction.all.filter(way => not is_held or reversed_by(thread, way) is not none)
   thread.entries.filter(entry => {
     entry.done_in() is not none or (entry.is_open() and counted.has(entry.direction))
   })
+}
+
+spec fn steers(thread: Thread, entry: Entry) -> Bool {
+  entry.outcome is some(:done(_))
+    or thread.status_of(entry) == :live
+    or (thread.status_of(entry) == :held and reversed_by(thread, entry.direction) is not none)
+}
+
+// If a new note does no more than hold a live reversal, the course is just as it was. So is the
+// count of reversals, which decides whether the shot is on /swings.
+pub proof fn holding_keeps_the_course(before: Thread, after: Thread, rival: Entry) {
+  require after.entries == before.entries + [rival]
+  require not before.has_clash() and after.has_clash()
+  require reversed_by(before, rival.direction) is none
+  require any entry in before.entries { entry.done_in() is not none }
+  claim course(after) == course(before)
+
+  prove rival.is_open()
+  prove after.entries.filter_map(entry => entry.done_in())
+    == before.entries.filter_map(entry => entry.done_in())
+  prove every way: Direction { reversed_by(after, way) == reversed_by(before, way) }
+  prove not steers(after, rival)
+  prove every entry in before.entries {
+    if entry.is_open() { entry.direction != rival.direction }
+  }
+
+  prove every entry in before.entries { steers(after, entry) == steers(before, entry) }
+  prove before.entries.filter(entry => steers(after, entry))
+    == before.entries.filter(entry => steers(before, entry))
 }
 
 // How often the course has changed direction. Notes that agree on a reversal count once.
