@@ -27,14 +27,24 @@ fn set_up(sue: web.Client) -> Text {
   id
 }
 
-fn post_note(author: web.Client, production: Str, direction: Str) {
+fn post_note(author: web.Client, production: Str, direction: Str) -> Text {
   note = json.object()
     .put("sequence", "chase")
     .put("element", "smoke")
     .put("quality", "brightness")
     .put("direction", direction)
     .put("text", "🔥".repeat(2_000))
-  _ = author.post_json<Saved>("/productions/{production}/notes", note.finish())
+  author.post_json<Saved>("/productions/{production}/notes", note.finish()).id
+}
+
+// Sue is Ann's equal here, and upholds Ann's notes over her own. That leaves room for one more.
+fn set_up_ruling(sue: web.Client, ann: web.Client) -> Text {
+  id = set_up(sue)
+  put(sue, "/productions/{id}/crew/sue", `{"role":"supervisor","rank":5}`)
+  _ = post_note(sue, id, "lighter")
+  notes = List.filled_by(notes_in_thread - 2, _ => post_note(ann, id, "darker"))
+  _ = sue.post_json<Saved>("/productions/{id}/notes/{notes[0]}/uphold", `{"reason":"Sooty"}`)
+  id
 }
 
 data Row is Json { direction: Text }
@@ -58,15 +68,19 @@ fn main() {
   var server = start()
   (sue, ann) = (join(url, "sue"), join(url, "ann"))
   production = set_up(sue)
-  for _ in 1..notes_in_thread { post_note(ann, production, "darker") }
+  for _ in 1..notes_in_thread { _ = post_note(ann, production, "darker") }
   check_list(sue, "/productions/{production}/lists/sue", "darker", shot_count)
-  post_note(sue, production, "lighter")
+  _ = post_note(sue, production, "lighter")
+  ruled = set_up_ruling(sue, ann)
 
-  // The overruling and all of its notices are really on the disk.
+  // The overruling, all of its notices and the ruling are really on the disk.
   _ = exec.stop(server, :kill, 0s)
   server = start()
   check_list(sue, "/productions/{production}/lists/sue", "lighter", shot_count)
   check_list(ann, "/productions/{production}/notices", "darker", (notes_in_thread - 1) * shot_count)
+  _ = post_note(sue, ruled, "lighter")
+  check_list(sue, "/productions/{ruled}/lists/sue", "darker", shot_count)
+  check_list(sue, "/productions/{ruled}/notices", "lighter", 2 * shot_count)
 
   // On Windows, :term is a kill.
   stopped = exec.stop(server, :term, 10s)
