@@ -1,7 +1,8 @@
 # Notes
 
 ## Open questions about the spec
-None.
+- **Are wrong guesses at the join code limited?** No. They're refused before the limit on sign-ups
+  counts them, so a code that's easy to guess protects little. Each address could get a few an hour.
 
 ## Rules that must always hold
 1. My list never holds opposing live notes about the same quality of one element.

@@ -52,8 +52,8 @@ version 2 needs to be lighter, so the wanted look is between them.
 ## The API
 `POST /join` and `POST /login` take a `name` and a `password`, and return a bearer `token`, which
 `POST /logout` ends. If `JOIN_CODE` is set, `POST /join` also takes that as `code`, in its form or
-its JSON, and otherwise answers 403 `bad_code`. `POST /productions` takes a `title`, and makes you
-its supervisor. `GET /productions` lists yours. The other routes are under `/productions/ID`:
+its JSON. A missing or wrong one gets 403 `bad_code`. `POST /productions` takes a `title`, and makes
+you its supervisor. `GET /productions` lists yours. The other routes are under `/productions/ID`:
 
 | Route | Who | What it does |
 |-|-|-|
@@ -110,7 +110,7 @@ Proved of every route, and also checked at every change:
   reviewer or a supervisor. That's the rank and the direction that count on each of its shots.
 - A note is only overruled by an opposing note of higher rank that wasn't already closed, by a new
   opposing note from its own author, or by a supervisor's ruling on a clash, saved in their name. A
-  new note only loses to a ruling that upheld an open, opposing note of its own rank on that shot.
+  ruling only overrules a later note if it upheld an opposing one of that rank, which is still open.
 - Only a supervisor's ruling upholds a note, and only one that's held. It then stays upheld, and
   while it's live, nobody else takes it off the list by posting at its rank.
 - No note, no outcome that it has had, and no quality's words are removed or rewritten. No note is

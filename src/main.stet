@@ -18,8 +18,8 @@ import ./productions
 import ./shots
 import ./state { database }
 
-// No sign-up skips the join code. package.stet rules out the library's other ways to add an
-// account.
+// No sign-up skips the join code. package.stet rules out the other ways that server/members has
+// to add an account.
 claim before members.sign_up_by_name(request, _) { join_code.JoinCode.check(_, request) returned _ }
 
 fn add_routes(edit router: http.Router<Text>) {
