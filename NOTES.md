@@ -1,8 +1,12 @@
 # Notes
 
 ## Open questions about the spec
-- **Are wrong guesses at the join code limited?** No. They're refused before the limit on sign-ups
-  counts them, so a code that's easy to guess protects little. Each address could get a few an hour.
+- **Does a ruling for a lower-ranked side stand against the ranks that it overruled?** No. With
+  three sides, a supervisor can uphold one that's below the two that tied. A ruling stands "as it
+  does today", against equals only, so either loser can post again and win by rank.
+- **Does an approved swing stay listed if its second reversal was never carried out?** No. The
+  approval overrules that request, which then stops counting, as any overruled note does. A swing
+  whose two reversals were carried out stays listed.
 
 ## Rules that must always hold
 1. My list never holds opposing live notes about the same quality of one element.
@@ -16,6 +20,8 @@
 8. While a note that a ruling upheld is live, nobody else can take it off the list by posting at
    that note's rank.
 9. Holding a reversal in a clash never takes a shot off /swings.
+10. While an approval is live on a shot, no list asks for a change to that quality of that element,
+    and no version after the approved one has carried out a note on it.
 
 ## Other rules
 The owner has decided these:
@@ -37,6 +43,9 @@ The owner has decided these:
   open is a clash or an overruling, and neither gives a bracket.
 - A shot keeps swinging from the second reversal of one quality of one element, as in darker,
   lighter, darker.
+- Wrong guesses at the join code aren't limited.
+- An approval is a note, so what's said here of notes goes for it too. But it's never done, and is
+  neither complete nor incomplete.
 
 These fill the gaps that remain:
 - With a join code set, a sign-up's code is checked before anything else in it. One that can't be
@@ -47,13 +56,16 @@ These fill the gaps that remain:
 - When the disk is full, writes get 507, but someone can still be taken off a crew.
 - Qualities, shots and elements can't be renamed or removed, and a shot stays in its sequence.
 - Someone who leaves the crew keeps their elements until a supervisor hands those to someone else.
-- A clash holds every open note on both sides, whatever its rank. Numbers never break a tie.
+- A clash holds every open note on all of its sides, whatever its rank. Numbers never break a tie.
 - An overruled note never comes back, even if what overruled it does not last. Its author may post
   it again.
 - A ruling that was saved before rulings began to stand upholds nothing, so its loser can start one
   more clash.
 - A supervisor may rule on a clash that they're part of.
 - A version closes only the notes that it names. If one of them isn't live, it's refused whole.
+- A version that names an approval gets `is_approval`, whatever else it names, and even if that
+  approval is closed, or is on another shot or on someone else's element.
+- A `?shot=` that can't be a shot's name gets 400 from /approvals, as it does from /notes.
 - A note that's done has no more authority. Any reviewer may ask for its opposite.
 - A note on one shot can be excused too. That's how a supervisor closes one whose author has left.
 - An author who has become an artist can still withdraw their note, but can't excuse a shot from it.
