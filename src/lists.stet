@@ -7,7 +7,7 @@ import ./note_view { BracketView, Verdict }
 import ./paging { Listing, Paging }
 import ./state { database, State, Topic, Viewer }
 import ./swings
-import ./thread { Entry, Thread }
+import ./thread { Direction, Entry, sides, Thread }
 
 pub fn add_routes(edit router: http.Router<Text>) {
   router.read("GET /productions/:production/lists/:artist", artist_list)
@@ -18,16 +18,11 @@ pub fn add_routes(edit router: http.Router<Text>) {
 // One reviewer's part in an item.
 data Voice is Json { id: Text, author: Text, rank: Int, version: Int, text: Text, reverses: Text? }
 
-// Notes that agree, merged into one request. The highest rank comes first.
-data Ask is Json { direction: Text, notes: List<Voice> }
+// Notes that agree are listed with the highest rank first.
+fn voices_of(state: State, viewer: Viewer, entries: [Entry]) -> List<Voice> {
+  claim voices_just(result, entries)
 
-fn merge(state: State, viewer: Viewer, quality: Str, entries: [Entry]) -> Ask {
-  proved require not entries.is_empty()
-  proved require every entry in entries { entry.direction == entries[0].direction }
-  claim result.direction == state.word_for(viewer, quality, entries[0].direction)
-  claim voices_just(result.notes, entries)
-
-  notes = entries.sorted_by(entry => -entry.rank).map(entry => Voice {
+  entries.sorted_by(entry => -entry.rank).map(entry => Voice {
     id: entry.note,
     author: state.name_of(viewer, entry.author),
     rank: entry.rank,
@@ -35,8 +30,6 @@ fn merge(state: State, viewer: Viewer, quality: Str, entries: [Entry]) -> Ask {
     text: state.cited_note(viewer, entry.note).text,
     reverses: entry.reverses,
   })
-
-  Ask { direction: state.word_for(viewer, quality, entries[0].direction), notes }
 }
 
 spec fn voices_just(voices: [Voice], entries: [Entry]) -> Bool {
@@ -113,11 +106,11 @@ fn item_for(state: State, viewer: Viewer, topic: Topic, thread: Thread) -> Item?
       and voices_just(item.notes, thread.live())
   }
 
-  // Nobody who is still waiting has asked for the opposite of what the artist is told.
+  // Nobody who is still waiting has asked for anything but what the artist is told.
   claim if result is some(item) {
     every entry in thread.entries {
       if entry.is_open() {
-        item.direction == state.word_for(viewer, topic.3, entry.direction)
+        entry.direction is some(way) and item.direction == state.word_for(viewer, topic.3, way)
       }
     }
   }
@@ -131,14 +124,14 @@ fn item_for(state: State, viewer: Viewer, topic: Topic, thread: Thread) -> Item?
   (_, shot, element, quality) = topic
   live = thread.live()
   if live.is_empty() { return none }
-  Ask { direction, notes } = merge(state, viewer, quality, live)
+  direction = live[0].direction else panic("a request has a direction")
   bracket = latest_bracket(state, viewer, quality, thread, live)
   Item {
     shot,
     element,
     quality,
-    direction,
-    notes,
+    direction: state.word_for(viewer, quality, direction),
+    notes: voices_of(state, viewer, live),
     is_swinging: swings.is_swinging(thread),
     bracket,
   }
@@ -175,15 +168,40 @@ fn read_cursor(cursor: Str) -> (Text, Text, Text) {
   (shot, element, quality)
 }
 
-data Clash is Json { shot: Text, element: Text, quality: Text, sides: List<Ask> }
+// The held notes that agree with each other. Approvals have no direction.
+data Side { direction: Text?, notes: List<Voice> }
+Side is Json { writes_null = true }
+
+data Clash is Json { shot: Text, element: Text, quality: Text, sides: List<Side> }
+
+// Returns none if the thread has no open note on that side.
+fn side_in(
+  state: State,
+  viewer: Viewer,
+  quality: Str,
+  thread: Thread,
+  direction: Direction?,
+) -> Side? {
+  claim (result is none) == thread.side(direction).is_empty()
+  claim if result is some(side) {
+    side.direction == note_view.of_direction(state, viewer, quality, direction)
+      and voices_just(side.notes, thread.side(direction))
+  }
+
+  entries = thread.side(direction)
+  if entries.is_empty() { return none }
+  Side {
+    direction: note_view.of_direction(state, viewer, quality, direction),
+    notes: voices_of(state, viewer, entries),
+  }
+}
 
 fn clash_in(state: State, viewer: Viewer, topic: Topic, thread: Thread) -> Clash {
   require thread.has_clash()
 
   (_, shot, element, quality) = topic
-  more = merge(state, viewer, quality, thread.side(:more))
-  less = merge(state, viewer, quality, thread.side(:less))
-  Clash { shot, element, quality, sides: [more, less] }
+  held = sides.filter_map(direction => side_in(state, viewer, quality, thread, direction))
+  Clash { shot, element, quality, sides: held }
 }
 
 // The supervisors' queue. The rest of the crew may read it too, to see what's being held.
@@ -203,7 +221,7 @@ fn clashes(
   })
 }
 
-// `is_open` says whether notes are still waiting, or the swinging has stopped for now.
+// `is_open` says whether requests are still waiting, or the swinging has stopped for now.
 data Swing is Json {
   shot: Text,
   element: Text,
@@ -226,7 +244,7 @@ fn swing_in(state: State, viewer: Viewer, topic: Topic, thread: Thread) -> Swing
     element,
     quality,
     reversals: swings.reversals(thread),
-    is_open: thread.entries.any(entry => entry.is_open()),
+    is_open: thread.entries.any(entry => entry.is_open_request()),
     course: course.map(entry => note_view.of_verdict(state, viewer, quality, entry)),
     bracket: latest_bracket(state, viewer, quality, thread, course),
   }

@@ -2,8 +2,9 @@
 import json { Json }
 import ./state { Note, State, Viewer }
 import ./swings
-import ./thread { Entry, Overruling, Status, Thread }
+import ./thread { Direction, Entry, Overruling, Status, Thread }
 
+// A `T??` here is always sent, and is null for an approval. A `T?` that's none is left out.
 pub data NoteView is Json {
   id: Text,
   author: Text,
@@ -12,9 +13,9 @@ pub data NoteView is Json {
   sequence: Text?,
   element: Text,
   quality: Text,
-  direction: Text,
+  direction: Text??,
   text: Text,
-  is_complete: Bool,
+  is_complete: Bool??,
   shots: List<ProgressView>,
 }
 
@@ -48,11 +49,17 @@ pub fn of_note(state: State, viewer: Viewer, id: Str) -> NoteView {
 }
 
 fn of_found_note(state: State, viewer: Viewer, id: Str, note: Note) -> NoteView {
-  claim result.is_complete == every shot in note.shots {
-    is_done_or_excused(state.thread_of(viewer, note, shot).entry_of(id))
-  }
+  claim result.is_complete is some(shown)
+    and if note.direction is none {
+      shown is none
+    } else {
+      shown == every shot in note.shots {
+        is_done_or_excused(state.thread_of(viewer, note, shot).entry_of(id))
+      }
+    }
 
   shots = note.shots.map(shot => of_progress(state, viewer, id, note, shot))
+  is_complete = shots.all(progress => progress.status is :done | :excused)
   NoteView {
     id,
     author: state.name_of(viewer, note.author),
@@ -61,11 +68,22 @@ fn of_found_note(state: State, viewer: Viewer, id: Str, note: Note) -> NoteView 
     sequence: note.sequence,
     element: note.element,
     quality: note.quality,
-    direction: state.word_for(viewer, note.quality, note.direction),
+    direction: some(of_direction(state, viewer, note.quality, note.direction)),
     text: note.text,
-    is_complete: shots.all(progress => progress.status is :done | :excused),
+    is_complete: some(if note.direction is none { none } else { is_complete }),
     shots,
   }
+}
+
+// The word for what a note asks, or none for an approval.
+pub fn of_direction(state: State, viewer: Viewer, quality: Str, direction: Direction?) -> Text? {
+  claim if direction is some(way) {
+    result == state.word_for(viewer, quality, way)
+  } else {
+    result is none
+  }
+
+  state.word_for(viewer, quality, try direction)
 }
 
 spec fn is_done_or_excused(entry: Entry) -> Bool {
@@ -126,13 +144,11 @@ pub fn of_bracket(
 
 pub fn of_verdict(state: State, viewer: Viewer, quality: Str, entry: Entry) -> Verdict {
   claim result.note == entry.note and result.version == entry.seen
-  claim result.needs == state.word_for(viewer, quality, entry.direction)
+  claim entry.direction is some(way) and result.needs == state.word_for(viewer, quality, way)
 
-  Verdict {
-    version: entry.seen,
-    needs: state.word_for(viewer, quality, entry.direction),
-    note: entry.note,
-  }
+  needs =
+    of_direction(state, viewer, quality, entry.direction) else panic("a request has a direction")
+  Verdict { version: entry.seen, needs, note: entry.note }
 }
 
 fn of_overruling(state: State, viewer: Viewer, why: Overruling) -> OverrulingView {

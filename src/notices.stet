@@ -11,15 +11,17 @@ pub fn add_routes(edit router: http.Router<Text>) {
 }
 
 // `progress` is where the note stands now, on the shot that the notice is about.
-data NoticeView is Json {
+data NoticeView {
   at: Moment,
   event: Event,
   note: Text,
   element: Text,
   quality: Text,
-  direction: Text,
+  direction: Text?,
   progress: ProgressView,
 }
+
+NoticeView is Json { writes_null = true }
 
 fn list(
   caller: SignedIn<Text>,
@@ -38,7 +40,7 @@ fn list(
           note: id,
           element: note.element,
           quality: note.quality,
-          direction: state.word_for(viewer, note.quality, note.direction),
+          direction: note_view.of_direction(state, viewer, note.quality, note.direction),
           progress: note_view.of_progress(state, viewer, id, note, shot),
         }
       })

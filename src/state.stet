@@ -76,7 +76,7 @@ pub data Note {
   shots: List<Text>,  // those that it covers
   element: Text,
   quality: Text,
-  direction: Direction,
+  direction: Direction?,  // none for an approval
   text: Comment,
 }
 

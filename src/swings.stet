@@ -1,9 +1,12 @@
 // Finds requests that undo earlier work, and the versions that lie on each side of the wanted look.
-import ./thread { Direction, Entry, Thread }
+import ./thread { Direction, Entry, sides, Thread }
 
 // The note that a new request would undo: the last to be carried out, if it went the other way.
-pub fn reversed_by(thread: Thread, direction: Direction) -> Text? {
-  claim if result is some(note) {
+// An approval undoes nothing.
+pub fn reversed_by(thread: Thread, direction: Direction?) -> Text? {
+  claim if direction is none {
+    result is none
+  } else if result is some(note) {
     any entry in thread.entries {
       entry.note == note and entry.direction != direction and is_latest_work(thread, entry)
     }
@@ -13,6 +16,8 @@ pub fn reversed_by(thread: Thread, direction: Direction) -> Text? {
         entry.direction == direction and is_latest_work(thread, entry)
       }
   }
+
+  if direction is none { return none }
 
   // Notes can be carried out in any order. Of those in one version, this takes the newest.
   latest = try thread.entries.filter_map(entry => entry.done_in()).max()
@@ -32,15 +37,15 @@ pub fn course(thread: Thread) -> List<Entry> {
   claim result == thread.entries.filter(entry => steers(thread, entry))
 
   is_held = thread.has_clash()
-  counted = Direction.all.filter(way => not is_held or reversed_by(thread, way) is not none)
+  counted = sides.filter(way => not is_held or reversed_by(thread, way) is not none)
   thread.entries.filter(entry => {
-    entry.done_in() is not none or (entry.is_open() and counted.has(entry.direction))
+    entry.done_in() is not none or (entry.is_open_request() and counted.has(entry.direction))
   })
 }
 
 spec fn steers(thread: Thread, entry: Entry) -> Bool {
   entry.outcome is some(:done(_))
-    or thread.status_of(entry) == :live
+    or (thread.status_of(entry) == :live and entry.direction is not none)
     or (thread.status_of(entry) == :held and reversed_by(thread, entry.direction) is not none)
 }
 
@@ -83,7 +88,7 @@ pub fn is_swinging(thread: Thread) -> Bool { reversals(thread) >= 2 }
 
 // Finds the other end of a bracket. If `later` says that its version is too dark, this is the note
 // on the latest version that was found too light and then darkened. The wanted look is between
-// the versions that the two notes saw.
+// the versions that the two notes saw. An approval is never either end.
 pub fn other_end(thread: Thread, later: Entry) -> Entry? {
   claim if result is some(earlier) {
     thread.entries.has(earlier)
@@ -96,6 +101,7 @@ pub fn other_end(thread: Thread, later: Entry) -> Entry? {
     every entry in thread.entries { not was_overshot(entry, later) }
   }
 
+  if later.is_approval() { return none }
   thread.entries
     .filter(entry => {
       entry.direction != later.direction
@@ -109,5 +115,6 @@ pub fn other_end(thread: Thread, later: Entry) -> Entry? {
 spec fn was_overshot(earlier: Entry, later: Entry) -> Bool {
   earlier.outcome is some(:done(version))
     and earlier.seen < version <= later.seen
-    and earlier.direction != later.direction
+    and (earlier.direction, later.direction) is (some(:more), some(:less))
+      | (some(:less), some(:more))
 }

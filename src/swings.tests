@@ -73,3 +73,23 @@ test "neither side of a clash counts if nothing has been carried out" {
   thread.add(Entry { ..request(:more, 1), note: "rival", author: "bo" })
   expect thread.has_clash() and course(thread).is_empty()
 }
+
+fn approval(seen: Int) -> Entry {
+  Entry { note: "approval", author: "bo", rank: 5, direction: none, seen }
+}
+
+test "an approval reverses nothing, has no bracket, and isn't in the course" {
+  var thread = carried_out([:less, :more])
+  thread.add(approval(3))
+  expect reversed_by(thread, none) is none and other_end(thread, approval(3)) is none
+  expect course(thread).map(entry => entry.note) == ["v1", "v2"]
+}
+
+test "a request that's held against an approval counts only if it's a reversal" {
+  var thread = carried_out([:less, :more])
+  direction = each(Direction.all)
+  thread.add(approval(3))
+  thread.add(request(direction, 3))
+  expect course(thread).map(entry => entry.note)
+    == if direction == :less { ["v1", "v2", "v3"] } else { ["v1", "v2"] }
+}

@@ -1,9 +1,13 @@
 // A thread is everything that has been asked about one quality of one element of one shot, such as
-// the brightness of shot 10's smoke. This module decides which of those requests stand.
+// the brightness of shot 10's smoke. This module decides which of those notes stand.
 import server/store
 
 // Each quality has its own words for these, such as "lighter" and "darker".
 pub type Direction = more | less
+
+// A note is a request for change in one direction, or else an approval, which has none. Notes on
+// different sides oppose each other.
+pub const sides: List<Direction?> = [:more, :less, none]
 
 // A place in the order of authority. The higher rank wins.
 pub type Rank = Int where 0 <= it <= 100
@@ -22,8 +26,8 @@ pub type Outcome = done(Version) | overruled(Overruling) | withdrawn
 pub data Entry {
   note: Text,
   author: Text,
-  rank: Rank,  // the author's, when they posted the note
-  direction: Direction,
+  rank: Rank,              // the author's, when they posted the note
+  direction: Direction?,   // none for an approval
   seen: Version,           // the version that the author was looking at
   reverses: Text? = none,  // the note whose work this asked to undo, when it was posted
   outcome: Outcome? = none,
@@ -40,13 +44,26 @@ pub fn Entry.is_open(self) -> Bool {
   @outcome is none and @excuse is none
 }
 
+pub fn Entry.is_approval(self) -> Bool {
+  claim result == (@direction is none)
+
+  @direction is none
+}
+
+// Whether this is a request for change that's live or held.
+pub fn Entry.is_open_request(self) -> Bool {
+  claim result == (@is_open() and @direction is not none)
+
+  @is_open() and not @is_approval()
+}
+
 pub fn Entry.done_in(self) -> Version? {
   if @outcome is some(:done(version)) { version } else { none }
 }
 
 pub fn Entry.is_overruled(self) -> Bool { @outcome is some(:overruled(_)) }
 
-fn Entry.pulls_against(self, direction: Direction) -> Bool {
+fn Entry.pulls_against(self, direction: Direction?) -> Bool {
   @is_open() and @direction != direction
 }
 
@@ -79,18 +96,18 @@ fn Thread.position_of(self, note: Str) -> Size {
   @entries.find_where(entry => entry.note == note) else panic("a note is in each of its threads")
 }
 
-// Whether open notes pull both ways. All of them are then held for a supervisor.
+// Whether open notes are on more than one side. All of them are then held for a supervisor.
 pub fn Thread.has_clash(self) -> Bool {
   claim result == any a in @entries {
     any b in @entries { a.is_open() and b.is_open() and a.direction != b.direction }
   }
 
-  @entries.any(entry => entry.pulls_against(:more))
-    and @entries.any(entry => entry.pulls_against(:less))
+  first = @entries.first_where(entry => entry.is_open()) else return false
+  @entries.any(entry => entry.pulls_against(first.direction))
 }
 
-// The open entries that pull one way.
-pub fn Thread.side(self, direction: Direction) -> List<Entry> {
+// The open entries on one side.
+pub fn Thread.side(self, direction: Direction?) -> List<Entry> {
   @entries.filter(entry => entry.is_open() and entry.direction == direction)
 }
 
@@ -125,27 +142,27 @@ fn Entry.continues(self, was: Entry) -> Bool {
   }
 }
 
-// The entries that belong on the artist's list.
+// The live requests, which belong on the artist's list.
 pub fn Thread.live(self) -> List<Entry> {
   claim every a in result {
     every b in result { a.direction == b.direction }
   }
 
-  claim every entry in result { entry.is_open() and @entries.has(entry) }
+  claim every entry in result { entry.is_open_request() and @entries.has(entry) }
   claim result.is_empty() or result == @entries.filter(entry => entry.is_open())
 
-  // An open note is only kept off the list by an open note that opposes it.
+  // An open request is only kept off the list by an open note that opposes it.
   claim every entry in @entries {
-    if entry.is_open() and not result.has(entry) {
+    if entry.is_open_request() and not result.has(entry) {
       any other in @entries { other.is_open() and other.direction != entry.direction }
     }
   }
 
-  if @has_clash() { [] } else { @entries.filter(entry => entry.is_open()) }
+  if @has_clash() { [] } else { @entries.filter(entry => entry.is_open_request()) }
 }
 
 // A supervisor is only troubled with a clash between equals: whatever the rank of an open note in
-// one, the other side has an open note that's at least as high.
+// one, another side has an open note that's at least as high.
 pub proof fn clashes_are_between_equals(thread: Thread) {
   claim if thread.has_clash() {
     every entry in thread.entries {
@@ -219,7 +236,7 @@ spec fn is_ruled_out(new: Entry, now: Entry, entries: [Entry]) -> Bool {
 }
 
 // Ends a clash by a supervisor's decision, which upholds every open note on one side.
-pub fn Thread.uphold(edit self, winner: Direction, decision: Str) {
+pub fn Thread.uphold(edit self, winner: Direction?, decision: Str) {
   proved require @has_clash()
   claim not @has_clash()
   claim @continues(old self)
@@ -241,9 +258,9 @@ pub fn Thread.uphold(edit self, winner: Direction, decision: Str) {
   }
 }
 
-// Records that a version has carried out a note. Returns false if the note isn't live.
+// Records that a version has carried out a note. Returns false unless it's a live request.
 pub fn Thread.mark_done(edit self, note: Str, version: Version) -> Bool {
-  claim result == ((old self).entry_of(note).is_open() and not (old self).has_clash())
+  claim result == ((old self).entry_of(note).is_open_request() and not (old self).has_clash())
   claim if result { @entry_of(note).outcome == :done(version) } else { self == old self }
   claim @entries.size == (old @entries).size
   claim every i, was in old @entries {
@@ -254,7 +271,7 @@ pub fn Thread.mark_done(edit self, note: Str, version: Version) -> Bool {
   }
 
   at = @position_of(note)
-  if @status_of(@entries[at]) != :live { return false }
+  if @status_of(@entries[at]) != :live or @entries[at].is_approval() { return false }
   @entries[at].outcome = :done(version)
   true
 }
@@ -311,7 +328,7 @@ spec fn stands_or_is_outranked(was: Entry, now: Entry, entries: [Entry]) -> Bool
     })
 }
 
-// Overrules one side if the other has a note that outranks all of it.
+// If one side alone has the highest rank, it overrules the others.
 fn apply_authority(edit entries: List<Entry>) {
   claim entries.size == (old entries).size
   claim every i, was in old entries { stands_or_is_outranked(was, entries[i], entries) }
@@ -325,7 +342,7 @@ fn apply_authority(edit entries: List<Entry>) {
   }
 }
 
-fn overrule(edit entries: List<Entry>, winner: Direction, why: Overruling) {
+fn overrule(edit entries: List<Entry>, winner: Direction?, why: Overruling) {
   claim entries.size == (old entries).size
   claim every i, was in old entries {
     entries[i]

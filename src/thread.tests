@@ -1,5 +1,6 @@
-// Builds a thread from (author, rank, direction). Its notes are named "0", "1" and so on.
-fn thread_of(notes: [(Str, Int, Direction)]) -> Thread {
+// Builds a thread from (author, rank, direction), where none is an approval. Its notes are named
+// "0", "1" and so on.
+fn thread_of(notes: [(Str, Int, Direction?)]) -> Thread {
   var thread = Thread {}
   for i, (author, rank, direction) in notes {
     thread.add(Entry { note: "{i}", author, rank, direction, seen: 1 })
@@ -84,4 +85,38 @@ test "excusing the note that kept up a clash lets rank settle the rest" {
   expect thread.excuse("1", "decision")
   expect thread.live_notes() == ["2"]
   expect thread.outcomes() == [:overruled(:by_rank("2")), none, none]
+}
+
+fn Thread.statuses(self) -> List<Status> { @entries.map(entry => @status_of(entry)) }
+
+test "approvals agree with each other, and are never work" {
+  var thread = thread_of([("ann", 1, none), ("dee", 9, none)])
+  expect thread.statuses() == [:live, :live] and thread.live().is_empty()
+  expect not thread.mark_done("0", 2)
+}
+
+test "any two sides clash between equals, and otherwise the higher rank wins" {
+  (first, second) = (each(sides), each(sides))
+  if first == second { return }
+  expect thread_of([("ann", 5, first), ("bo", 5, second)]).statuses() == [:held, :held]
+  expect thread_of([("ann", 5, first), ("dee", 9, second)]).statuses() == [:overruled, :live]
+  expect thread_of([("dee", 9, first), ("ann", 5, second)]).statuses() == [:live, :overruled]
+  expect thread_of([("ann", 9, first), ("ann", 5, second)]).outcomes()
+    == [:overruled(:by_author("1")), none]
+}
+
+test "a third side of a lower rank is held, until one side alone is highest" {
+  var thread = thread_of([("ann", 5, :less), ("bo", 5, :more), ("cy", 1, none)])
+  expect thread.statuses() == [:held, :held, :held]
+  expect thread.withdraw("0")
+  expect thread.statuses() == [:withdrawn, :live, :overruled]
+}
+
+test "a ruling for a lower third side stands against its equals, but not against a higher rank" {
+  var thread = thread_of([("ann", 5, :less), ("bo", 5, :more), ("cy", 1, none)])
+  thread.uphold(none, "ruling")
+  thread.add(Entry { note: "3", author: "eve", rank: 1, direction: :less, seen: 1 })
+  expect thread.statuses() == [:overruled, :overruled, :live, :overruled]
+  thread.add(Entry { note: "4", author: "ann", rank: 5, direction: :less, seen: 1 })
+  expect thread.live_notes() == ["4"]
 }
