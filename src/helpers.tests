@@ -123,3 +123,11 @@ pub fn Colleague.excuse(self, note: Str, shot: Str) -> Reply {
 }
 
 pub fn Colleague.withdraw(self, note: Str) -> Reply { @post("/notes/{note}/withdraw", "") }
+
+// The body of an approval of the brightness of a shot's smoke.
+pub fn approval_on(shot: Str) -> Text { note_on(shot, "").replace(`,"direction":""`, "") }
+
+// Posts such an approval, and returns its id.
+pub fn Colleague.approve(self, shot: Str) -> Text {
+  @post("/approvals", approval_on(shot)).text_at("id")
+}

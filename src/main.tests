@@ -24,8 +24,11 @@ fn set_up_production(name: Str) -> Customer {
   reviewer = supervisor.hire("{name}reviewer", "reviewer")
   artist = supervisor.hire("{name}artist", "artist")
   spare = supervisor.hire("{name}spare", "supervisor")
-  words = json.object().put("name", "{name}glow").put("more", "lighter").put("less", "darker")
-  expect supervisor.post("/qualities", words.finish()).status() == 201
+  for (quality, more, less) in [("glow", "lighter", "darker"), ("size", "bigger", "smaller")] {
+    words = json.object().put("name", "{name}{quality}").put("more", more).put("less", less)
+    expect supervisor.post("/qualities", words.finish()).status() == 201
+  }
+
   for shot in ["{name}1", "{name}2"] {
     supervisor.add_shot(shot, "{name}chase", "{name}smoke", "{name}artist")
   }
@@ -48,6 +51,15 @@ fn set_up_production(name: Str) -> Customer {
 
   expect supervisor.excuse(whole, "{name}2").status() == 200
   expect reviewer.withdraw(post_note(reviewer, name, "shot", "{name}1", "darker")).status() == 200
+
+  for (scope, target) in [("shot", "{name}1"), ("sequence", "{name}chase")] {
+    approval = json.object()
+      .put(scope, target)
+      .put("element", "{name}smoke")
+      .put("quality", "{name}size")
+      .put("text", "{name}'s approval")
+    expect reviewer.post("/approvals", approval.finish()).status() == 201
+  }
 
   removal = supervisor.client.new_request("DELETE", "{supervisor.base}/crew/{name}spare", "")
   Customer {

@@ -1,4 +1,4 @@
-// The routes for posting notes, deciding on them, and reading the record.
+// The routes for posting notes and approvals, deciding on them, and reading the record.
 import error
 import json { Json }
 import server/http { Created, Reply, Request, Response, SignedIn }
@@ -15,6 +15,7 @@ pub fn add_routes(edit router: http.Router<Text>) {
   // One of these may overrule 99 notes on each of 500 shots, and save a notice for every one.
   router.with(http.Options { cpu: 2s }, group => {
     group.write("POST /productions/:production/notes", post)
+    group.write("POST /productions/:production/approvals", approve)
     group.write("POST /productions/:production/notes/:id/uphold", uphold)
     group.write("POST /productions/:production/notes/:id/excuse", excuse)
     group.write("POST /productions/:production/notes/:id/withdraw", withdraw)
@@ -31,10 +32,19 @@ data NewNote is Json {
   text: Comment = "",
 }
 
-fn NewNote.target(self) -> Target {
-  match (@shot, @sequence, @version) {
-    (some(shot), none, version) => :shot(shot, version)
-    (none, some(sequence), none) => :sequence(sequence)
+data NewApproval is Json {
+  shot: Name?,
+  sequence: Name?,
+  version: Version?,
+  element: Name,
+  quality: Name,
+  text: Comment = "",
+}
+
+fn target_of(shot: Name?, sequence: Name?, version: Version?) -> Target {
+  match (shot, sequence, version) {
+    (some(name), none, seen) => :shot(name, seen)
+    (none, some(name), none) => :sequence(name)
     else => fail error.bad_request("Name either a shot or a sequence. Only a shot takes a version.")
   }
 }
@@ -48,7 +58,20 @@ fn post(caller: SignedIn<Text>, request: Request, production: Str, new: NewNote)
       text: new.text,
     }
 
-    id = state.post_note(edit tx, viewer, new.target(), remark)
+    id = state.post_note(edit tx, viewer, target_of(new.shot, new.sequence, new.version), remark)
+    Created(note_view.of_note(state, viewer, id)).respond()
+  })
+}
+
+fn approve(
+  caller: SignedIn<Text>,
+  request: Request,
+  production: Str,
+  new: NewApproval,
+) -> Response {
+  write_as_crew(request, caller, production, (state, tx, viewer) => {
+    remark = Remark { element: new.element, quality: new.quality, direction: none, text: new.text }
+    id = state.post_note(edit tx, viewer, target_of(new.shot, new.sequence, new.version), remark)
     Created(note_view.of_note(state, viewer, id)).respond()
   })
 }

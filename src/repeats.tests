@@ -1,6 +1,6 @@
 // What a write gets when it's repeated under its idempotency key, while crews change.
 import server/scenarios { Reply, kill, served_routes, start }
-import ./helpers { Colleague, founder, note_on, studio, with_server }
+import ./helpers { Colleague, approval_on, founder, note_on, studio, with_server }
 
 with scenarios
 
@@ -22,6 +22,7 @@ fn write_everything(sam: Colleague, held: Str) -> List<Write> {
     ("PUT /shots/:shot/elements/:element", "/shots/s5/elements/smoke", `{"artist":"sam"}`),
     ("POST /shots/:shot/versions", "/shots/s5/versions", "\{}"),
     ("POST /notes", "/notes", note_on("s2", "darker")),
+    ("POST /approvals", "/approvals", approval_on("s5")),
     ("POST /notes/:id/uphold", "/notes/{held}/uphold", `{"reason":"It matches"}`),
     ("POST /notes/:id/excuse", "/notes/{held}/excuse", `{"shot":"s1","reason":"Cut"}`),
     ("POST /notes/:id/withdraw", "/notes/{own}/withdraw", ""),

@@ -1,8 +1,8 @@
 // Posting notes, and what then becomes of them.
 part of state
 
-// What a reviewer asks for, in the production's words.
-pub data Remark { element: Name, quality: Name, direction: Name, text: Comment }
+// What a reviewer asks for, in the production's words. An approval has no direction.
+pub data Remark { element: Name, quality: Name, direction: Name?, text: Comment }
 
 // A note on one shot may be about an earlier version than the latest.
 pub type Target = shot(Name, Version?) | sequence(Name)
@@ -126,15 +126,17 @@ spec fn is_covered(target: Target, element: Str, name: Str, shot: Shot) -> Bool 
   }
 }
 
-fn State.direction_of(self, viewer: Viewer, remark: Remark) -> Direction {
+fn State.direction_of(self, viewer: Viewer, remark: Remark) -> Direction? {
   claim if succeeds {
-    @word_for(viewer, remark.quality, result) == remark.direction
+    remark.direction
+      == if result is some(way) { some(@word_for(viewer, remark.quality, way)) } else { none }
   }
 
   quality = @qualities.get((viewer.production, remark.quality))
     else fail error.bad_request("There's no such quality.", code: "unknown_quality")
-  if remark.direction == quality.more { return :more }
-  if remark.direction == quality.less { return :less }
+  word = try remark.direction
+  if word == quality.more { return :more }
+  if word == quality.less { return :less }
   fail error.bad_request("Use one of the quality's two words.", code: "unknown_direction")
 }
 
@@ -277,6 +279,10 @@ pub fn State.submit_version(
 ) -> Version {
   var shot = @shot(viewer, shot_name)
   viewer.permit_work_on(shot)
+  if done.any(id => @is_approval(viewer, id)) {
+    fail error.conflict("An approval can't be carried out.", code: "is_approval")
+  }
+
   shot.version = Version.of(shot.version + 1)
     else fail error.conflict("A shot's last version is 99,999.", code: "over_quota")
   spec start = self
@@ -302,6 +308,10 @@ pub fn State.submit_version(
 
   @shots.put((viewer.production, shot_name), shot)
   shot.version
+}
+
+fn State.is_approval(self, viewer: Viewer, id: Str) -> Bool {
+  @notes.read((viewer.production, id), note => note.direction is none) == true
 }
 
 spec fn only_carries_out(was: Thread, now: Thread, version: Version) -> Bool {

@@ -1,0 +1,194 @@
+// Approving a look, and what then becomes of the notes on it.
+import json
+import tasks
+import server/scenarios { Reply, kill, start }
+import ./helpers { Colleague, Studio, approval_on, founder, note_on, studio, with_server }
+import ./replies
+
+with scenarios
+
+// Smoke also has a size here, and Cy is a third reviewer of rank 5.
+fn with_team(scene: fn(Studio, Colleague)) {
+  with_server(() => {
+    team = studio()
+    size = `{"name":"size","more":"bigger","less":"smaller"}`
+    expect team.sue.post("/qualities", size).status() == 201
+    scene(team, team.sue.hire("cy", "reviewer", 5))
+  })
+}
+
+fn Colleague.ask_bigger(self) -> Text {
+  @post("/notes", note_on("s1", "bigger").replace("brightness", "size")).text_at("id")
+}
+
+fn Colleague.approve_version(self, version: Int) -> Reply {
+  @post("/approvals", approval_on("s1").replace("}", ",\"version\":{version}}"))
+}
+
+fn Colleague.approve_chase(self) -> Reply {
+  @post("/approvals", approval_on("chase").replace(`"shot"`, `"sequence"`))
+}
+
+fn Colleague.progress(self, note: Str, position: Int = 0) -> replies.Progress {
+  json.decode<replies.Progress>(@get("/notes/{note}").json_at("shots.{position}"))
+}
+
+fn Colleague.size_of(self, list: Str) -> Int { @get(list).int_at("items.size") }
+
+// The direction of each side of the first clash, as JSON.
+fn Colleague.sides(self) -> List<Text> {
+  clashes = @get("/clashes")
+  List.filled_by(clashes.int_at("items.0.sides.size"), i => {
+    clashes.json_at("items.0.sides.{i}.direction")
+  })
+}
+
+fn refusal(reply: Reply) -> (Int, Text) { (reply.status(), reply.text_at("error")) }
+
+test "an approval outlasts new versions and a restart, and overrules lower ranks both ways" {
+  with_team((team, _) => {
+    expect team.art.submit("s1", [team.dee.ask("s1", "darker")]).int_at("version") == 2
+    approval = team.dee.post("/approvals", approval_on("s1"))
+    expect approval.status() == 201
+    expect approval.json_at("shots") == `[{"shot":"s1","version":2,"status":"live"}]`
+    expect approval.json_at("direction") == "null" and approval.json_at("is_complete") == "null"
+
+    expect team.art.submit("s1", []).int_at("version") == 3
+    kill()
+    start([])
+    expect team.art.get("/notes").json_at("items.0") == approval.body
+    why = replies.Overruling { cause: "higher_rank", by: "dee", note: approval.text_at("id") }
+    for (author, direction) in [(team.ann, "lighter"), (team.bo, "darker")] {
+      expect author.progress(author.ask("s1", direction)).overruled == why
+      expect author.size_of("/notices") == 1
+    }
+
+    _ = team.ann.ask_bigger()
+    expect team.art.todo("art") == ["s1 bigger"]
+  })
+}
+
+test "an approval loses to a higher rank, or to its author's change of mind" {
+  is_own = each(false, true)
+  with_team((team, _) => {
+    approval = team.ann.approve("s1")
+    (author, cause) = if is_own { (team.ann, "changed_mind") } else { (team.dee, "higher_rank") }
+    expect author.status_of(author.ask("s1", "darker")) == "live"
+    expect team.art.todo("art") == ["s1 darker"]
+    expect team.ann.progress(approval).overruled?.cause == cause
+    notices = team.ann.get("/notices")
+    expect notices.int_at("items.size") == 1 and notices.json_at("items.0.direction") == "null"
+  })
+}
+
+test "an approval that's excused holds nothing back, and its author is told" {
+  with_team((team, _) => {
+    expect team.sue.excuse(team.ann.approve("s1"), "s1").json_at("is_complete") == "null"
+    expect team.ann.get("/notices").text_at("items.0.event") == "excused"
+    expect team.bo.status_of(team.bo.ask("s1", "darker")) == "live"
+  })
+}
+
+// Returns Ann's darker, Bo's lighter and Cy's approval, which are all held.
+fn clash_three_ways(team: Studio, cy: Colleague) -> (Text, Text, Text) {
+  notes = [team.ann.ask("s1", "darker"), team.bo.ask("s1", "lighter"), cy.approve("s1")]
+  expect notes.all(note => cy.status_of(note) == "held")
+  expect cy.sides() == [`"lighter"`, `"darker"`, "null"]
+  (notes[0], notes[1], notes[2])
+}
+
+test "a clash shows just the sides that are held, and a ruling for an approval stands" {
+  with_team((team, cy) => {
+    (darker, lighter, approval) = clash_three_ways(team, cy)
+    expect team.ann.withdraw(darker).status() == 200
+    expect cy.sides() == [`"lighter"`, "null"]
+
+    upheld = team.sue.post("/notes/{approval}/uphold", `{"reason":"Final"}`)
+    expect upheld.text_at("shots.0.status") == "live"
+    why = replies.Overruling { cause: "ruling", by: "sue", reason: "Final" }
+    expect cy.progress(lighter).overruled == why
+    expect cy.progress(team.ann.ask("s1", "darker")).overruled == why
+  })
+}
+
+test "a higher approval ends a clash of three sides" {
+  with_team((team, cy) => {
+    (darker, lighter, approval) = clash_three_ways(team, cy)
+    higher = team.dee.approve("s1")
+    expect [darker, lighter].all(note => cy.progress(note).overruled?.cause == "higher_rank")
+    expect [approval, higher].all(note => cy.status_of(note) == "live")
+    expect cy.size_of("/clashes") == 0 and team.art.todo("art").is_empty()
+  })
+}
+
+test "an approval of a sequence is settled shot by shot" {
+  with_team((team, _) => {
+    darker = team.ann.ask("s1", "darker")
+    _ = team.dee.ask("s2", "lighter")
+    approval = team.bo.approve_chase()
+    expect approval.text_at("shots.0.status") == "held" and team.ann.status_of(darker) == "held"
+    expect approval.text_at("shots.1.overruled.cause") == "higher_rank"
+    expect team.art.todo("art") == ["s2 lighter"]
+  })
+}
+
+test "an approval of a sequence is of each shot's latest version, and completes no other note" {
+  with_team((team, _) => {
+    darker = team.ann.ask_sequence("chase", "darker")
+    expect team.art.submit("s2", [darker]).status() == 201
+    expect team.dee.approve_chase().json_at("shots")
+      == `[{"shot":"s1","version":1,"status":"live"},{"shot":"s2","version":2,"status":"live"}]`
+    expect team.ann.status_of(darker) == "overruled" and not team.ann.is_complete(darker)
+    expect team.ann.excuse(darker, "s1").json_at("is_complete") == "true"
+  })
+}
+
+test "an approval is refused where a note would be, or if it has a direction" {
+  with_team((team, _) => {
+    body = approval_on("s1")
+    expect team.art.post("/approvals", body).status() == 403
+    outsider = Colleague { ..founder("rex"), base: team.sue.base }
+    expect outsider.post("/approvals", body).status() == 404
+    expect team.ann.post("/approvals", note_on("s1", "darker")).status() == 400
+    expect team.ann.post("/notes", body).status() == 400
+    expect refusal(team.ann.approve_version(2)) == (400, "unknown_version")
+    mistakes = [
+      ("s1", "s9", "unknown_shot"),
+      ("smoke", "fire", "unknown_element"),
+      ("brightness", "darkness", "unknown_quality"),
+      (`"shot"`, `"sequence"`, "unknown_sequence"),
+      (`"shot":"s1"`, `"sequence":"chase","version":1`, "bad_request"),
+    ]
+
+    for (right, wrong, code) in mistakes {
+      expect refusal(team.ann.post("/approvals", body.replace(right, wrong))) == (400, code)
+    }
+
+    expect team.ann.size_of("/notes") == 0
+  })
+}
+
+test "a version that names an approval is refused whole" {
+  with_team((team, _) => {
+    notes = [team.ann.approve_version(1).text_at("id"), team.ann.ask_bigger()]
+    for done in [copy notes[..], notes.reversed(), ["unknown", team.ann.approve("s2")]] {
+      expect refusal(team.art.submit("s1", done)) == (409, "is_approval")
+    }
+
+    expect team.art.get("/shots").int_at("items.0.version") == 1
+    expect notes.all(note => team.art.status_of(note) == "live")
+  })
+}
+
+test "an approval and two requests that arrive together end the same way in any order" {
+  with_team((team, _) => {
+    notes = simulate(only: [], () => tasks.map_index(3, i => match i {
+      0 => team.dee.approve("s1")
+      1 => team.ann.ask("s1", "darker")
+      else => team.bo.ask("s1", "lighter")
+    }))
+
+    expect notes.map(note => team.art.status_of(note)) == ["live", "overruled", "overruled"]
+    expect team.art.todo("art").is_empty()
+  })
+}
