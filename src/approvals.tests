@@ -192,3 +192,33 @@ test "an approval and two requests that arrive together end the same way in any 
     expect team.art.todo("art").is_empty()
   })
 }
+
+test "an earlier version can be approved, unless a later one has changed that quality" {
+  with_team((team, _) => {
+    expect team.art.submit("s1", [team.ann.ask("s1", "darker")]).int_at("version") == 2
+    expect team.art.submit("s1", [team.ann.ask_bigger()]).int_at("version") == 3
+    expect team.art.submit("s2", [team.ann.ask("s2", "darker")]).status() == 201
+    _ = team.dee.ask("s1", "darker")
+
+    record = team.dee.get("/notes").body
+    expect refusal(team.dee.approve_version(1)) == (409, "changed_since")
+    expect team.dee.get("/notes").body == record and team.dee.size_of("/notices") == 0
+    expect team.dee.approve_version(2).json_at("shots")
+      == `[{"shot":"s1","version":2,"status":"live"}]`
+  })
+}
+
+test "of an approval and a version that changes its look at the same time, just one is accepted" {
+  with_team((team, _) => {
+    darker = team.ann.ask("s1", "darker")
+    (approval, version) = simulate(only: [], () => {
+      tasks.all(() => team.dee.approve_version(1), () => team.art.submit("s1", [darker]))
+    })
+
+    if approval.status() == 201 {
+      expect refusal(version) == (409, "not_live")
+    } else {
+      expect refusal(approval) == (409, "changed_since") and version.status() == 201
+    }
+  })
+}

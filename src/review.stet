@@ -145,6 +145,10 @@ fn State.add_entry(edit self, tx: Tx, topic: Topic, take thread: Thread, take en
 
   if not @threads.has(topic) { quotas.check(:threads, @threads.count_under(topic.0)) }
   quotas.check(:notes_in_thread, thread.entries.size)
+  if entry.is_approval() and thread.has_changed_since(entry.seen) {
+    fail error.conflict("A later version has changed that quality.", code: "changed_since")
+  }
+
   thread.add(Entry { ..entry, reverses: swings.reversed_by(thread, entry.direction) })
   @save_thread(tx, topic, thread)
 }

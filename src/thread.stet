@@ -72,6 +72,9 @@ pub type Thread { pub readonly entries: List<Entry> = [] }
   // No clash is left standing that the order of authority can settle.
   // allow(slow-guard): a quota keeps each thread short.
   claim every entry in @entries { not entry.prevails(@entries) }
+  // An approval is never carried out. While it's open, no later version has carried out a note.
+  // allow(slow-guard): as above.
+  claim every entry in @entries { not entry.is_broken_approval(@entries) }
 
 pub Thread is store.Row
 pub Thread is Equal
@@ -83,6 +86,20 @@ fn Entry.prevails(self, entries: [Entry]) -> Bool {
   @is_open()
     and entries.any(other => other.pulls_against(@direction))
     and not entries.any(other => other.pulls_against(@direction) and other.rank >= @rank)
+}
+
+fn Entry.is_broken_approval(self, entries: [Entry]) -> Bool {
+  @is_approval()
+    and (@done_in() is not none
+      or (@is_open()
+        and entries.any(other => other.done_in() is some(version) and version > @seen)))
+}
+
+// Whether a version after this one has carried out a note.
+pub fn Thread.has_changed_since(self, seen: Version) -> Bool {
+  claim result == any entry in @entries { entry.outcome is some(:done(version)) and version > seen }
+
+  @entries.any(entry => entry.done_in() is some(version) and version > seen)
 }
 
 // The entry of a note that's known to be in this thread.
@@ -178,6 +195,7 @@ pub proof fn clashes_are_between_equals(thread: Thread) {
 // Adds a new note's entry, and applies any ruling that stands, and then the order of authority.
 pub fn Thread.add(edit self, take new: Entry) {
   require new.is_open()
+  require not (new.is_approval() and @has_changed_since(new.seen))
   claim @entries.size == (old @entries).size + 1
   claim stands_or_is_outranked(new, @entries[@entries.size - 1], @entries)
     or is_ruled_out(new, @entries[@entries.size - 1], @entries)
