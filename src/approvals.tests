@@ -35,6 +35,12 @@ fn Colleague.progress(self, note: Str, position: Int = 0) -> replies.Progress {
 
 fn Colleague.size_of(self, list: Str) -> Int { @get(list).int_at("items.size") }
 
+// The entries of /approvals, as lines such as "s1 brightness 2".
+fn Colleague.looks(self, query: Str = "") -> List<Text> {
+  page = json.decode<replies.Page<replies.Look>>(@get("/approvals{query}").body)
+  page.items.map(look => "{look.shot} {look.quality} {look.version}")
+}
+
 // The direction of each side of the first clash, as JSON.
 fn Colleague.sides(self) -> List<Text> {
   clashes = @get("/clashes")
@@ -65,6 +71,7 @@ test "an approval outlasts new versions and a restart, and overrules lower ranks
 
     _ = team.ann.ask_bigger()
     expect team.art.todo("art") == ["s1 bigger"]
+    expect team.art.looks() == ["s1 brightness 2"] and team.art.looks("?shot=s2").is_empty()
   })
 }
 
@@ -74,7 +81,7 @@ test "an approval loses to a higher rank, or to its author's change of mind" {
     approval = team.ann.approve("s1")
     (author, cause) = if is_own { (team.ann, "changed_mind") } else { (team.dee, "higher_rank") }
     expect author.status_of(author.ask("s1", "darker")) == "live"
-    expect team.art.todo("art") == ["s1 darker"]
+    expect team.art.todo("art") == ["s1 darker"] and team.art.looks().is_empty()
     expect team.ann.progress(approval).overruled?.cause == cause
     notices = team.ann.get("/notices")
     expect notices.int_at("items.size") == 1 and notices.json_at("items.0.direction") == "null"
@@ -93,7 +100,7 @@ test "an approval that's excused holds nothing back, and its author is told" {
 fn clash_three_ways(team: Studio, cy: Colleague) -> (Text, Text, Text) {
   notes = [team.ann.ask("s1", "darker"), team.bo.ask("s1", "lighter"), cy.approve("s1")]
   expect notes.all(note => cy.status_of(note) == "held")
-  expect cy.sides() == [`"lighter"`, `"darker"`, "null"]
+  expect cy.sides() == [`"lighter"`, `"darker"`, "null"] and cy.looks().is_empty()
   (notes[0], notes[1], notes[2])
 }
 
@@ -149,6 +156,7 @@ test "an approval is refused where a note would be, or if it has a direction" {
     expect team.art.post("/approvals", body).status() == 403
     outsider = Colleague { ..founder("rex"), base: team.sue.base }
     expect outsider.post("/approvals", body).status() == 404
+    expect outsider.get("/approvals").status() == 404
     expect team.ann.post("/approvals", note_on("s1", "darker")).status() == 400
     expect team.ann.post("/notes", body).status() == 400
     expect refusal(team.ann.approve_version(2)) == (400, "unknown_version")
@@ -220,5 +228,35 @@ test "of an approval and a version that changes its look at the same time, just 
     } else {
       expect refusal(approval) == (409, "changed_since") and version.status() == 201
     }
+  })
+}
+
+test "approvals of one look are one entry, at the latest version that any of them names" {
+  with_team((team, _) => {
+    first = team.ann.approve("s1")
+    expect team.art.submit("s1", []).status() == 201
+    second = team.dee.approve("s1")
+    expect team.art.looks() == ["s1 brightness 2"]
+    expect json.decode<replies.Look>(team.art.get("/approvals").json_at("items.0")).notes == [
+      replies.Voice { id: second, author: "dee", rank: 9, version: 2, text: "", reverses: none },
+      replies.Voice { id: first, author: "ann", rank: 5, version: 1, text: "", reverses: none },
+    ]
+
+    expect team.dee.withdraw(second).status() == 200
+    expect team.art.looks() == ["s1 brightness 1"]
+  })
+}
+
+test "one shot's approvals are paged apart from those of a shot whose name begins alike" {
+  with_team((team, _) => {
+    team.sue.add_shot("s10", "chase", "smoke", "art")
+    expect team.ann.post("/approvals", approval_on("s1").replace("brightness", "size")).status()
+      == 201
+    expect team.ann.approve_chase().status() == 201
+    expect team.art.looks()
+      == ["s1 brightness 1", "s1 size 1", "s10 brightness 1", "s2 brightness 1"]
+    next = team.art.get("/approvals?shot=s1&limit=1").text_at("next")
+    expect team.art.looks("?shot=s1&from={next}") == ["s1 size 1"]
+    expect team.art.get("/approvals?shot=s9").body == `{"items":[],"next":null}`
   })
 }

@@ -1,10 +1,10 @@
-// The routes that say what needs attention.
+// The routes that say what needs attention, and what's settled.
 import error
 import json { Json }
 import server/http { Request, SignedIn }
 import server/verbs { Verbs }
 import ./note_view { BracketView, Verdict }
-import ./paging { Listing, Paging }
+import ./paging { Filter, Listing, Paging }
 import ./state { database, State, Topic, Viewer }
 import ./swings
 import ./thread { Direction, Entry, sides, Thread }
@@ -13,9 +13,10 @@ pub fn add_routes(edit router: http.Router<Text>) {
   router.read("GET /productions/:production/lists/:artist", artist_list)
   router.read("GET /productions/:production/clashes", clashes)
   router.read("GET /productions/:production/swings", swinging_shots)
+  router.read("GET /productions/:production/approvals", approvals)
 }
 
-// One reviewer's part in an item.
+// One reviewer's part in an item, a clash or an approved look.
 data Voice is Json { id: Text, author: Text, rank: Int, version: Int, text: Text, reverses: Text? }
 
 // Notes that agree are listed with the highest rank first.
@@ -261,6 +262,50 @@ fn swinging_shots(
     page = state.swinging_threads(viewer).page(paging.from, paging.limit, (topic, thread) => {
       swing_in(state, viewer, topic, thread)
     })
+
+    Listing { items: page.items, next: page.next }
+  })
+}
+
+data ApprovedLook is Json {
+  shot: Text,
+  element: Text,
+  quality: Text,
+  version: Int,
+  notes: List<Voice>,
+}
+
+// Returns none if the thread has no live approval.
+fn look_in(state: State, viewer: Viewer, topic: Topic, thread: Thread) -> ApprovedLook? {
+  claim (result is none) == thread.approvals().is_empty()
+  claim if result is some(look) {
+    (look.shot, look.element, look.quality) == (topic.1, topic.2, topic.3)
+      and look.version == thread.approved_version()
+      and voices_just(look.notes, thread.approvals())
+  }
+
+  (_, shot, element, quality) = topic
+  version = try thread.approved_version()
+  ApprovedLook {
+    shot,
+    element,
+    quality,
+    version,
+    notes: voices_of(state, viewer, thread.approvals()),
+  }
+}
+
+fn approvals(
+  caller: SignedIn<Text>,
+  request: Request,
+  production: Str,
+  filter: Filter,
+  paging: Paging,
+) -> Listing<ApprovedLook> {
+  database.read(request, state => {
+    viewer = state.viewer(caller, production)
+    page = state.approved_threads(viewer, filter.shot)
+      .page(paging.from, paging.limit, (topic, thread) => look_in(state, viewer, topic, thread))
 
     Listing { items: page.items, next: page.next }
   })

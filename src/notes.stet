@@ -4,7 +4,7 @@ import json { Json }
 import server/http { Created, Reply, Request, Response, SignedIn }
 import server/verbs { Verbs }
 import ./note_view { NoteView }
-import ./paging { Listing, Paging }
+import ./paging { Filter, Listing, Paging }
 import ./state { Comment, database, Name, Reason, Remark, Target, write_as_crew }
 import ./thread { Version }
 
@@ -75,8 +75,6 @@ fn approve(
     Created(note_view.of_note(state, viewer, id)).respond()
   })
 }
-
-data Filter is http.Query { shot: Name? }
 
 fn list(
   caller: SignedIn<Text>,

@@ -2,11 +2,15 @@
 import error
 import json { Json }
 import server/http
+import ./state { Name }
 
 pub type PageSize = Int where 1 <= it <= 200
 
 // `from` is the previous page's `next`.
 pub data Paging is http.Query { from: Text = "", limit: PageSize = 50 }
+
+// Keeps a list to one shot.
+pub data Filter is http.Query { shot: Name? }
 
 pub data Listing<T> { items: List<T>, next: Text? }
 pub Listing<T: Json> is Json { writes_null = true }

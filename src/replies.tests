@@ -66,6 +66,8 @@ pub data Swing is Json {
   bracket: Bracket?,
 }
 
+pub data Look is Json { shot: Text, element: Text, quality: Text, version: Int, notes: List<Voice> }
+
 pub data Notice is Json {
   event: Text,
   note: Text,

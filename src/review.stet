@@ -423,6 +423,15 @@ pub fn State.swinging_threads(self, viewer: Viewer) -> Threads {
   @threads.all_with_key(it => it.swinging, viewer.production)
 }
 
+// Those that have a live approval, on one shot or else on all of them.
+pub fn State.approved_threads(self, viewer: Viewer, only_shot: Text?) -> Threads {
+  from self
+  claim not result.has_started
+
+  approved = @threads.all_with_key(it => it.approved, viewer.production)
+  if only_shot is some(shot) { approved.under((viewer.production, shot)) } else { approved }
+}
+
 // The production's word for a direction of a quality that a note has named.
 pub fn State.word_for(self, viewer: Viewer, quality: Str, direction: Direction) -> Text {
   claim @qualities.row((viewer.production, quality)) is some(named)

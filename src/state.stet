@@ -90,6 +90,7 @@ data ThreadIndexes {
   live: store.Index<Text>,
   clashing: store.Index<Text>,
   swinging: store.Index<Text>,
+  approved: store.Index<Text>,
 }
 
 ThreadIndexes is store.Indexes<Topic, Thread> {
@@ -97,6 +98,7 @@ ThreadIndexes is store.Indexes<Topic, Thread> {
     if not thread.live().is_empty() { @live.add(topic.0) }
     if thread.has_clash() { @clashing.add(topic.0) }
     if swings.is_swinging(thread) { @swinging.add(topic.0) }
+    if not thread.approvals().is_empty() { @approved.add(topic.0) }
   }
 }
 

@@ -178,6 +178,24 @@ pub fn Thread.live(self) -> List<Entry> {
   if @has_clash() { [] } else { @entries.filter(entry => entry.is_open_request()) }
 }
 
+// The approvals that are live.
+pub fn Thread.approvals(self) -> List<Entry> {
+  claim result == @entries.filter(entry => entry.direction is none and @status_of(entry) == :live)
+
+  if @has_clash() { [] } else { @side(none) }
+}
+
+// The latest version that a live approval names.
+pub fn Thread.approved_version(self) -> Version? {
+  claim (result is none) == @approvals().is_empty()
+  claim if result is some(version) {
+    @approvals().any(entry => entry.seen == version)
+      and every entry in @approvals() { entry.seen <= version }
+  }
+
+  @approvals().map(entry => entry.seen).max()
+}
+
 // A supervisor is only troubled with a clash between equals: whatever the rank of an open note in
 // one, another side has an open note that's at least as high.
 pub proof fn clashes_are_between_equals(thread: Thread) {
