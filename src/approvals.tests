@@ -41,6 +41,8 @@ fn Colleague.looks(self, query: Str = "") -> List<Text> {
   page.items.map(look => "{look.shot} {look.quality} {look.version}")
 }
 
+fn Colleague.first_keep(self) -> Text { @get("/lists/art").json_at("items.0.keep") }
+
 // The direction of each side of the first clash, as JSON.
 fn Colleague.sides(self) -> List<Text> {
   clashes = @get("/clashes")
@@ -70,7 +72,7 @@ test "an approval outlasts new versions and a restart, and overrules lower ranks
     }
 
     _ = team.ann.ask_bigger()
-    expect team.art.todo("art") == ["s1 bigger"]
+    expect team.art.todo("art") == ["s1 bigger"] and team.art.first_keep() == `["brightness"]`
     expect team.art.looks() == ["s1 brightness 2"] and team.art.looks("?shot=s2").is_empty()
   })
 }
@@ -135,7 +137,7 @@ test "an approval of a sequence is settled shot by shot" {
     approval = team.bo.approve_chase()
     expect approval.text_at("shots.0.status") == "held" and team.ann.status_of(darker) == "held"
     expect approval.text_at("shots.1.overruled.cause") == "higher_rank"
-    expect team.art.todo("art") == ["s2 lighter"]
+    expect team.art.todo("art") == ["s2 lighter"] and team.art.first_keep() == "[]"
   })
 }
 
@@ -258,5 +260,77 @@ test "one shot's approvals are paged apart from those of a shot whose name begin
     next = team.art.get("/approvals?shot=s1&limit=1").text_at("next")
     expect team.art.looks("?shot=s1&from={next}") == ["s1 size 1"]
     expect team.art.get("/approvals?shot=s9").body == `{"items":[],"next":null}`
+  })
+}
+
+test "an item keeps just the live approvals of its own element and shot, in alphabetical order" {
+  with_team((team, _) => {
+    expect team.sue.put("/shots/s1/elements/smoke-2", `{"artist":"sue"}`).status() == 200
+    for other in [approval_on("s2"), approval_on("s1").replace("smoke", "smoke-2")] {
+      expect team.ann.post("/approvals", other).status() == 201
+    }
+
+    _ = team.ann.ask_bigger()
+    expect team.art.first_keep() == "[]"
+    expect team.dee.post("/approvals", approval_on("s1").replace("brightness", "density")).status()
+      == 201
+    _ = team.ann.approve("s1")
+    expect team.art.first_keep() == `["brightness","density"]`
+    expect team.bo.status_of(team.bo.ask("s1", "darker")) == "held"
+    expect team.art.first_keep() == `["density"]`
+  })
+}
+
+// Has Art carry out a note for each direction, from Ann and Bo in turn.
+fn go_back_and_forth(team: Studio, directions: [Str]) {
+  for i, direction in directions {
+    expect team.art.submit("s1", [[team.ann, team.bo][i % 2].ask("s1", direction)]).status() == 201
+  }
+}
+
+// The first swing's `reversals`, `is_open` and `approved`.
+fn Colleague.swing(self) -> List<Text> {
+  swings = @get("/swings")
+  ["reversals", "is_open", "approved"].map(field => swings.json_at("items.0.{field}"))
+}
+
+fn Colleague.swing_bracket(self) -> List<Int> {
+  swings = @get("/swings")
+  ["earlier", "later"].map(end => swings.int_at("items.0.bracket.{end}.version"))
+}
+
+test "an approval closes a swing, which stays listed" {
+  with_team((team, _) => {
+    go_back_and_forth(team, ["darker", "lighter", "darker"])
+    lighter = team.bo.ask("s1", "lighter")
+    expect team.sue.swing() == ["3", "true", "null"]
+
+    before = ["/notes", "/swings"].map(path => team.sue.get(path).body)
+    expect refusal(team.dee.approve_version(3)) == (409, "changed_since")
+    expect ["/notes", "/swings"].map(path => team.sue.get(path).body) == before
+
+    expect team.dee.approve_version(4).json_at("shots")
+      == `[{"shot":"s1","version":4,"status":"live"}]`
+    expect team.bo.status_of(lighter) == "overruled"
+    expect team.sue.swing() == ["2", "false", "4"] and team.sue.swing_bracket() == [2, 3]
+    course = json.decode<replies.Swing>(team.sue.get("/swings").json_at("items.0")).course
+    expect course.map(step => "{step.needs} on {step.version}")
+      == ["darker on 1", "lighter on 2", "darker on 3"]
+  })
+}
+
+test "a reversal that's held against an approval is a swing, and a ruling for it stands" {
+  with_team((team, cy) => {
+    go_back_and_forth(team, ["darker", "lighter"])
+    approval = team.bo.approve("s1")
+    expect cy.size_of("/swings") == 0
+    darker = team.ann.ask("s1", "darker")
+    expect [approval, darker].all(note => cy.status_of(note) == "held")
+    expect cy.swing() == ["2", "true", "null"] and cy.swing_bracket() == [2, 3]
+
+    expect team.sue.uphold(darker).status() == 200
+    why = replies.Overruling { cause: "ruling", by: "sue", reason: "It matches the plate" }
+    expect cy.progress(approval).overruled == why and cy.progress(cy.approve("s1")).overruled == why
+    expect team.art.todo("art") == ["s1 darker"]
   })
 }

@@ -97,6 +97,7 @@ data Item is Json {
   notes: List<Voice>,
   is_swinging: Bool,
   bracket: BracketView?,
+  keep: List<Text>,  // the element's qualities that are approved
 }
 
 // Returns none if the thread has nothing for its artist to do.
@@ -135,6 +136,7 @@ fn item_for(state: State, viewer: Viewer, topic: Topic, thread: Thread) -> Item?
     notes: voices_of(state, viewer, live),
     is_swinging: swings.is_swinging(thread),
     bracket,
+    keep: state.approved_qualities(viewer, shot, element),
   }
 }
 
@@ -231,6 +233,7 @@ data Swing is Json {
   is_open: Bool,
   course: List<Verdict>,
   bracket: BracketView?,
+  approved: Int??,  // always sent, and null if no approval is live
 }
 
 fn swing_in(state: State, viewer: Viewer, topic: Topic, thread: Thread) -> Swing {
@@ -248,6 +251,7 @@ fn swing_in(state: State, viewer: Viewer, topic: Topic, thread: Thread) -> Swing
     is_open: thread.entries.any(entry => entry.is_open_request()),
     course: course.map(entry => note_view.of_verdict(state, viewer, quality, entry)),
     bracket: latest_bracket(state, viewer, quality, thread, course),
+    approved: some(thread.approved_version().map(version => Int(version))),
   }
 }
 

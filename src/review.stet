@@ -432,6 +432,12 @@ pub fn State.approved_threads(self, viewer: Viewer, only_shot: Text?) -> Threads
   if only_shot is some(shot) { approved.under((viewer.production, shot)) } else { approved }
 }
 
+// The qualities of a shot's element that have a live approval, in the order of their names.
+pub fn State.approved_qualities(self, viewer: Viewer, shot: Str, element: Str) -> List<Text> {
+  approved = @threads.all_with_key(it => it.approved, viewer.production)
+  approved.under((viewer.production, shot, element)).keys().map(topic => topic.3)
+}
+
 // The production's word for a direction of a quality that a note has named.
 pub fn State.word_for(self, viewer: Viewer, quality: Str, direction: Direction) -> Text {
   claim @qualities.row((viewer.production, quality)) is some(named)
