@@ -2,15 +2,16 @@
 // the people who use it, and know nothing of how a note is judged.
 import random
 import ./swings
-import ./thread { Direction, Entry, Thread }
+import ./thread { Direction, Entry, Thread, sides }
 
-// Half of the notes are of the middle rank, so that many of them tie.
-fn any_note(edit rng: random.Rng, id: Text, latest: Int) -> Entry {
+// Half of the notes are of the middle rank, so that many of them tie. `side_count` is 2 in a
+// history that has no approvals.
+fn any_note(edit rng: random.Rng, id: Text, latest: Int, side_count: Int) -> Entry {
   Entry {
     note: id,
     author: ["ann", "bo", "cy", "dee"][rng.below(4)],
     rank: [1, 5, 5, 9][rng.below(4)],
-    direction: Direction.all[rng.below(2)],
+    direction: sides[rng.below(side_count)],
     seen: max(latest - [0, 0, 0, 1, 2][rng.below(5)], 1),
   }
 }
@@ -19,12 +20,13 @@ fn any_note(edit rng: random.Rng, id: Text, latest: Int) -> Entry {
 data Post { before: Thread, new: Entry, after: Thread, upheld: Set<Text> }
 
 // Posts, rules on, carries out and closes notes at random. Returns the posts.
-fn play(edit rng: random.Rng) -> List<Post> {
+fn play(edit rng: random.Rng, side_count: Int) -> List<Post> {
   var thread = Thread(), upheld = Set<Text>(), version = 1, posts = List<Post>()
   for step in 0..40 {
     open = thread.entries.filter(entry => entry.is_open())
     if open.is_empty() or rng.below(2) == 0 {
-      (before, new) = (copy thread, any_note(edit rng, "note {step}", version))
+      (before, new) = (copy thread, any_note(edit rng, "note {step}", version, side_count))
+      if new.is_approval() and thread.has_changed_since(new.seen) { continue }
       thread.add(new)
       posts.push(Post { before, new, after: thread, upheld })
       continue
@@ -40,7 +42,7 @@ fn play(edit rng: random.Rng) -> List<Post> {
       }
       else => {
         version += 1
-        expect thread.mark_done(chosen.note, version)
+        expect thread.mark_done(chosen.note, version) == not chosen.is_approval()
       }
     }
   }
@@ -48,26 +50,52 @@ fn play(edit rng: random.Rng) -> List<Post> {
   posts
 }
 
+fn live_notes(thread: Thread) -> List<Entry> { thread.live() + thread.approvals() }
+
 fn many_posts(seed: u64) -> List<Post> {
   var rng = random.new(seed)
-  List.filled_by(20, _ => play(edit rng)).flat_map(posts => posts)
+  List.filled_by(40, i => play(edit rng, 2 + i % 2)).flat_map(posts => posts)
 }
 
 test "nobody else takes an upheld note off the list by posting at its rank" (seed: u64) {
   for post in many_posts(seed) {
-    for entry in post.before.live() {
+    for entry in live_notes(post.before) {
       is_equal = post.new.rank == entry.rank and post.new.author != entry.author
       if is_equal and post.upheld.has(entry.note) {
-        expect post.after.live().any(live => live.note == entry.note)
+        expect live_notes(post.after).any(live => live.note == entry.note)
       }
     }
   }
 }
 
+// Whether the author has changed their mind about a request that nobody else was making, and left
+// the other direction in a clash with an approval. Their request is then overruled, and not held.
+fn gives_up_a_request(post: Post) -> Bool {
+  not post.after.side(none).is_empty() and Direction.all.any(way => {
+    asking = post.before.side(way)
+    way != post.new.direction
+      and not asking.is_empty()
+      and asking.all(entry => entry.author == post.new.author)
+  })
+}
+
 test "a note that leaves a thread in a clash never lowers its count of reversals" (seed: u64) {
   for post in many_posts(seed) {
-    if post.after.has_clash() {
+    if post.after.has_clash() and not gives_up_a_request(post) {
       expect swings.reversals(post.after) >= swings.reversals(post.before)
+    }
+  }
+}
+
+test "a look that's approved has no work asked for or done on it since" (seed: u64) {
+  for post in many_posts(seed) {
+    for thread in [post.before, post.after] {
+      for approval in thread.approvals() {
+        expect thread.live().is_empty()
+        expect thread.entries
+          .filter_map(entry => entry.done_in())
+          .all(done => done <= approval.seen)
+      }
     }
   }
 }

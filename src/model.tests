@@ -31,7 +31,7 @@ table Shot | sequence: Sequence {
 
 // These are in the order that the server lists them.
 type Element = fire | smoke
-type Way = more | less
+type Way = more | less | approve
 
 table Quality | more: Str | less: Str {
   brightness  | "lighter" | "darker"
@@ -47,8 +47,12 @@ fn all_spots() -> List<Spot> {
   }))
 }
 
-fn Quality.word(self, way: Way) -> Str {
-  if way == :more { @more } else { @less }
+fn Quality.word(self, way: Way) -> Text? {
+  match way {
+    :more => Text(@more)
+    :less => Text(@less)
+    :approve => none
+  }
 }
 
 // How many notes back from the newest a step's note is, or how many versions back a note looks.
@@ -81,7 +85,9 @@ data Note {
   text: Text,
 }
 
-fn Note.word(self) -> Str { @quality.word(@way) }
+fn Note.word(self) -> Text? { @quality.word(@way) }
+fn Note.request(self) -> Text { @word() else panic("an approval asks for nothing") }
+fn Note.is_request(self) -> Bool { @way != :approve }
 
 // One note on one shot.
 data Wish {
@@ -147,11 +153,19 @@ fn Model.waiting(self, spot: Spot, way: Way) -> List<Wish> {
 }
 
 fn Model.is_clash(self, spot: Spot) -> Bool {
-  Way.all.all(way => not @waiting(spot, way).is_empty())
+  Way.all.count(way => not @waiting(spot, way).is_empty()) >= 2
 }
 
 fn Model.live(self, spot: Spot) -> List<Wish> {
   @wishes.filter(wish => wish.spot() == spot and @status(wish) == "live")
+}
+
+fn Model.to_do(self, spot: Spot) -> List<Wish> {
+  @live(spot).filter(wish => wish.note.is_request())
+}
+
+fn Model.approved(self, spot: Spot) -> Int? {
+  @live(spot).filter(wish => not wish.note.is_request()).map(wish => wish.seen).max()
 }
 
 fn Model.status(self, wish: Wish) -> Text {
@@ -175,8 +189,8 @@ fn Model.overrule_rivals(edit self, winner: Wish, why: Overruling, only_own: Boo
 fn Model.apply_ranks(edit self) {
   for spot in all_spots() {
     leaders = Way.all.filter_map(way => copy @waiting(spot, way).max_by(it => it.note.rank))
-    [loser, winner] = leaders.sorted_by(wish => wish.note.rank) else continue
-    if winner.note.rank > loser.note.rank {
+    [winner, second, ..] = leaders.sorted_by(wish => -wish.note.rank) else continue
+    if winner.note.rank > second.note.rank {
       by = winner.note.author.name
       @overrule_rivals(winner, Overruling { cause: "higher_rank", by, note: winner.note.id })
     }
@@ -186,7 +200,10 @@ fn Model.apply_ranks(edit self) {
 fn Model.add_wish(edit self, note: Note, shot: Shot, seen: Int) {
   var wish = Wish { note, shot, seen, reverses: none }
   last_done = @work.last_where(done => done.spot() == wish.spot())
-  if last_done is some(done) and done.note.way != note.way { wish.reverses = done.note.id }
+  if note.is_request() and last_done is some(done) and done.note.way != note.way {
+    wish.reverses = done.note.id
+  }
+
   why = Overruling { cause: "changed_mind", by: note.author.name, note: note.id }
   @overrule_rivals(wish, why, only_own: true)
   wish.overruled = @standing_ruling(wish)
@@ -206,6 +223,7 @@ fn Model.standing_ruling(self, new: Wish) -> Overruling? {
 }
 
 fn Model.bracket(self, later: Wish) -> Bracket? {
+  if not later.note.is_request() { return none }
   overshot = @wishes.filter(wish => {
     wish.spot() == later.spot()
       and wish.note.way != later.note.way
@@ -217,10 +235,10 @@ fn Model.bracket(self, later: Wish) -> Bracket? {
   Bracket { earlier: earlier.verdict(), later: later.verdict() }
 }
 
-// What counts on /swings without being done: the live wishes, or in a clash those that go against
+// What counts on /swings without being done: the live requests, or in a clash those that go against
 // the last one that was carried out.
 fn Model.pending(self, spot: Spot) -> List<Wish> {
-  if not @is_clash(spot) { return @live(spot) }
+  if not @is_clash(spot) { return @to_do(spot) }
   last_done = @work.last_where(done => done.spot() == spot) else return []
   @waiting(spot, if last_done.note.way == :more { :less } else { :more })
 }
@@ -253,7 +271,7 @@ data NewNote is Json {
   version: Int? = none,
   element: Element,
   quality: Text,
-  direction: Text,
+  direction: Text?,
   text: Text,
 }
 
@@ -281,8 +299,16 @@ fn Model.post(
     }
   }
 
-  reply = client_of(team, author).post("/notes", json.encode(new))
-  refusal = @refusal(author, :reviewer) else unless(not shots.is_empty(), 400)
+  path = if way == :approve { "/approvals" } else { "/notes" }
+  reply = client_of(team, author).post(path, json.encode(new))
+  has_changed = new.version is some(seen) and @work.any(done => {
+    shots.any(shot => done.spot() == Spot { shot, element, quality })
+      and (done.done_in else 0) > seen
+  })
+
+  refusal = @refusal(author, :reviewer)
+    else unless(not shots.is_empty(), 400)
+    else unless(way != :approve or not has_changed, 409)
   if not is_accepted(reply, refusal, 201) { return }
   (id, rank) = (reply.text_at("id"), @seats[Int(author)].rank)
   note = Note { id, author, rank, sequence: new.sequence, element, quality, way, text }
@@ -296,6 +322,7 @@ fn Model.submit(edit self, team: Studio, by: Person?, shot: Shot, element: Eleme
   wishes = @wishes.filter(wish => wish.shot == shot and notes.has(wish.note))
   refusal = @refusal(artist, :artist)
     else unless(Element.all.any(it => @artists.get((shot, it)) == artist), 403)
+    else unless(notes.all(note => note.is_request()), 409)
     else unless(wishes.size == notes.size, 409)
     else unless(notes.is_empty() or @artists.get((shot, element)) == artist, 403)
     else unless(wishes.all(wish => @status(wish) == "live"), 409)
@@ -383,7 +410,7 @@ fn Model.take_step(edit self, team: Studio, step: Step) {
     :post(author, target, element, quality, way) =>
       @post(team, author, target, element, quality, way)
     :do_list(by, shot, element) => {
-      live = Quality.all.flat_map(quality => @live(Spot { shot, element, quality }))
+      live = Quality.all.flat_map(quality => @to_do(Spot { shot, element, quality }))
       @submit(team, by, shot, element, live.map(wish => wish.note))
     }
     :do_note(by, age, shot) => {
@@ -414,7 +441,7 @@ fn Model.take_step(edit self, team: Studio, step: Step) {
 // What the server should show
 
 fn Wish.verdict(self) -> Verdict {
-  Verdict { version: @seen, needs: @note.word(), note: @note.id }
+  Verdict { version: @seen, needs: @note.request(), note: @note.id }
 }
 
 fn voices(wishes: [Wish]) -> List<Voice> {
@@ -443,6 +470,7 @@ fn Model.progress(self, wish: Wish) -> Progress {
 
 fn Model.record(self, note: Note) -> replies.Note {
   wishes = @wishes.filter(wish => wish.note == note)
+  is_complete = wishes.all(wish => wish.done_in is not none or wish.excused is not none)
   replies.Note {
     id: note.id,
     author: note.author.name,
@@ -452,7 +480,7 @@ fn Model.record(self, note: Note) -> replies.Note {
     quality: note.quality.name,
     direction: note.word(),
     text: note.text,
-    is_complete: wishes.all(wish => wish.done_in is not none or wish.excused is not none),
+    is_complete: if note.is_request() { is_complete } else { none },
     shots: wishes.map(wish => @progress(wish)),
   }
 }
@@ -465,16 +493,28 @@ fn Model.shown_bracket(self, wishes: [Wish]) -> Bracket? {
 }
 
 fn Model.item(self, spot: Spot) -> replies.Item? {
-  live = @live(spot)
+  live = @to_do(spot)
   newest = try live.last()
+  kept = Quality.all.filter(quality => @approved(Spot { ..spot, quality }) is not none)
   replies.Item {
     shot: spot.shot.name,
     element: spot.element.name,
     quality: spot.quality.name,
-    direction: newest.note.word(),
+    direction: newest.note.request(),
     notes: voices(live),
     is_swinging: @reversals(spot) >= 2,
     bracket: @shown_bracket(live),
+    keep: kept.map(quality => Text(quality.name)).sorted(),
+  }
+}
+
+fn Model.look(self, spot: Spot) -> replies.Look? {
+  replies.Look {
+    shot: spot.shot.name,
+    element: spot.element.name,
+    quality: spot.quality.name,
+    version: try @approved(spot),
+    notes: voices(@live(spot)),
   }
 }
 
@@ -489,7 +529,7 @@ fn Model.clash(self, spot: Spot) -> replies.Clash? {
     shot: spot.shot.name,
     element: spot.element.name,
     quality: spot.quality.name,
-    sides,
+    sides: sides.filter(side => not side.notes.is_empty()),
   }
 }
 
@@ -505,9 +545,10 @@ fn Model.swing(self, spot: Spot) -> replies.Swing? {
     element: spot.element.name,
     quality: spot.quality.name,
     reversals: @reversals(spot),
-    is_open: Way.all.any(way => not @waiting(spot, way).is_empty()),
+    is_open: [Way.more, :less].any(way => not @waiting(spot, way).is_empty()),
     course: course.map(wish => wish.verdict()),
     bracket: @shown_bracket(course),
+    approved: @approved(spot),
   }
 }
 
@@ -546,7 +587,11 @@ fn Model.compare(self, team: Studio) {
   expect read_all<replies.Note>(reader, "/notes") == @notes.reversed().map(note => @record(note))
   expect read_all<replies.Clash>(reader, "/clashes") == spots.filter_map(spot => @clash(spot))
   expect read_all<replies.Swing>(reader, "/swings") == spots.filter_map(spot => @swing(spot))
+  looks = spots.filter_map(spot => @look(spot))
+  expect read_all<replies.Look>(reader, "/approvals") == looks
   for shot in Shot.all {
+    expect read_all<replies.Look>(reader, "/approvals", "shot={shot.name}&")
+      == looks.filter(look => look.shot == shot.name)
     notes = @wishes.filter(wish => wish.shot == shot).reversed().map(wish => @record(wish.note))
     expect read_all<replies.Note>(reader, "/notes", "shot={shot.name}&") == notes
   }
@@ -591,7 +636,7 @@ fn likely_step(edit rng: random.Rng) -> Step {
   element = mostly(edit rng, Element.smoke, Element.all)
   quality = mostly(edit rng, Quality.brightness, Quality.all)
   author = mostly(edit rng, any_of(edit rng, [Person.ann, :bo]), Person.all)
-  way = any_of(edit rng, Way.all)
+  way = any_of(edit rng, [Way.more, :less, :more, :less, :approve])
   age = any_of<Age>(edit rng, [0, 0, 1, 2])
   match rng.below(24) {
     0..=4 => :post(author, :shot(shot, none), element, quality, way)

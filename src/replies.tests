@@ -28,9 +28,9 @@ pub data Note is Json {
   sequence: Text?,
   element: Text,
   quality: Text,
-  direction: Text,
+  direction: Text?,
   text: Text,
-  is_complete: Bool,
+  is_complete: Bool?,
   shots: List<Progress>,
 }
 
@@ -51,9 +51,10 @@ pub data Item is Json {
   notes: List<Voice>,
   is_swinging: Bool,
   bracket: Bracket?,
+  keep: List<Text>,
 }
 
-pub data Side is Json { direction: Text, notes: List<Voice> }
+pub data Side is Json { direction: Text?, notes: List<Voice> }
 pub data Clash is Json { shot: Text, element: Text, quality: Text, sides: List<Side> }
 
 pub data Swing is Json {
@@ -64,6 +65,7 @@ pub data Swing is Json {
   is_open: Bool,
   course: List<Verdict>,
   bracket: Bracket?,
+  approved: Int?,
 }
 
 pub data Look is Json { shot: Text, element: Text, quality: Text, version: Int, notes: List<Voice> }
@@ -73,6 +75,6 @@ pub data Notice is Json {
   note: Text,
   element: Text,
   quality: Text,
-  direction: Text,
+  direction: Text?,
   progress: Progress,
 }

@@ -93,3 +93,12 @@ test "a request that's held against an approval counts only if it's a reversal" 
   expect course(thread).map(entry => entry.note)
     == if direction == :less { ["v1", "v2", "v3"] } else { ["v1", "v2"] }
 }
+
+test "a reversal stops counting when its author approves instead, even if the clash goes on" {
+  var thread = carried_out([:less, :more])
+  thread.add(request(:less, 3))
+  thread.add(Entry { ..request(:more, 3), note: "rival", author: "bo" })
+  expect reversals(thread) == 2
+  thread.add(Entry { ..approval(3), author: "ann" })
+  expect thread.has_clash() and thread.entry_of("v3").is_overruled() and reversals(thread) == 1
+}
