@@ -54,7 +54,15 @@ fn add_crowd(ann: web.Client, production: Str) {
 }
 
 // Each of these has the same few items in both productions, or as many.
-type Listing = own_list | shot_record | newest_note | first_shot | clashes | swings | notices
+type Listing =
+  | own_list
+  | shot_record
+  | newest_note
+  | first_shot
+  | clashes
+  | swings
+  | approvals
+  | notices
 
 fn address(listing: Listing, id: Str) -> Url {
   match listing {
@@ -64,6 +72,7 @@ fn address(listing: Listing, id: Str) -> Url {
     :first_shot => "/productions/{id}/shots?limit=1"
     :clashes => "/productions/{id}/clashes"
     :swings => "/productions/{id}/swings"
+    :approvals => "/productions/{id}/approvals"
     :notices => "/productions/{id}/notices"
   }
 }
