@@ -41,26 +41,21 @@ data NewApproval is Json {
   text: Comment = "",
 }
 
-fn target_of(shot: Name?, sequence: Name?, version: Version?) -> Target {
-  match (shot, sequence, version) {
-    (some(name), none, seen) => :shot(name, seen)
-    (none, some(name), none) => :sequence(name)
+// Where a request says that its note goes.
+data Address { shot: Name?, sequence: Name?, version: Version? }
+
+fn Address.target(self) -> Target {
+  match (@shot, @sequence, @version) {
+    (some(shot), none, version) => :shot(shot, version)
+    (none, some(sequence), none) => :sequence(sequence)
     else => fail error.bad_request("Name either a shot or a sequence. Only a shot takes a version.")
   }
 }
 
 fn post(caller: SignedIn<Text>, request: Request, production: Str, new: NewNote) -> Response {
-  write_as_crew(request, caller, production, (state, tx, viewer) => {
-    remark = Remark {
-      element: new.element,
-      quality: new.quality,
-      direction: new.direction,
-      text: new.text,
-    }
-
-    id = state.post_note(edit tx, viewer, target_of(new.shot, new.sequence, new.version), remark)
-    Created(note_view.of_note(state, viewer, id)).respond()
-  })
+  NewNote { shot, sequence, version, element, quality, direction, text } = new
+  remark = Remark { element, quality, direction, text }
+  save(caller, request, production, Address { shot, sequence, version }, remark)
 }
 
 fn approve(
@@ -69,9 +64,20 @@ fn approve(
   production: Str,
   new: NewApproval,
 ) -> Response {
+  NewApproval { shot, sequence, version, element, quality, text } = new
+  remark = Remark { element, quality, direction: none, text }
+  save(caller, request, production, Address { shot, sequence, version }, remark)
+}
+
+fn save(
+  caller: SignedIn<Text>,
+  request: Request,
+  production: Str,
+  address: Address,
+  remark: Remark,
+) -> Response {
   write_as_crew(request, caller, production, (state, tx, viewer) => {
-    remark = Remark { element: new.element, quality: new.quality, direction: none, text: new.text }
-    id = state.post_note(edit tx, viewer, target_of(new.shot, new.sequence, new.version), remark)
+    id = state.post_note(edit tx, viewer, address.target(), remark)
     Created(note_view.of_note(state, viewer, id)).respond()
   })
 }

@@ -62,6 +62,13 @@ pub fn State.post_note(
         and last.seen == covered[i].1
     }
 
+    invariant every topic: Topic {
+      identical(@threads.row(topic), start.threads.row(topic))
+        or (topic.0 == viewer.production
+          and @threads.row(topic) is some(now)
+          and only_adds(start.threads.row(topic) else Thread(), now, id, note, topic))
+    }
+
     topic = note.topic(viewer.production, shot)
     entry = Entry { note: id, author: note.author, rank: note.rank, direction, seen }
     @add_entry(tx, topic, start.threads.get(topic) else Thread(), entry)
@@ -69,6 +76,19 @@ pub fn State.post_note(
 
   prove covers_its_shots(start, self, viewer.production, id, note)
   id
+}
+
+spec fn only_adds(was: Thread, now: Thread, id: Str, note: Note, topic: Topic) -> Bool {
+  now.entries.size == was.entries.size + 1
+    and now.continues(was)
+    and now.entries[was.entries.size].note == id
+    and says_the_same(note, topic, now.entries[was.entries.size])
+    and rulings_stand(was, now)
+    and every i, entry in now.entries {
+      entry.upheld_by == was.entries.get(i)?.upheld_by
+        and entry.excuse == was.entries.get(i)?.excuse
+        and (entry.outcome == was.entries.get(i)?.outcome or entry.is_overruled())
+    }
 }
 
 // The target's shots that have this element, each with the version that the note is about.

@@ -55,18 +55,17 @@ pub proof fn holding_keeps_the_course(before: Thread, after: Thread, rival: Entr
   require after.entries == before.entries + [rival]
   require not before.has_clash() and after.has_clash()
   require reversed_by(before, rival.direction) is none
-  require any entry in before.entries { entry.done_in() is not none }
+  require every entry in before.entries {
+    if entry.is_open_request() { reversed_by(before, entry.direction) is not none }
+  }
+
   claim course(after) == course(before)
 
   prove rival.is_open()
   prove after.entries.filter_map(entry => entry.done_in())
     == before.entries.filter_map(entry => entry.done_in())
-  prove every way: Direction { reversed_by(after, way) == reversed_by(before, way) }
+  prove every way: Direction? { reversed_by(after, way) == reversed_by(before, way) }
   prove not steers(after, rival)
-  prove every entry in before.entries {
-    if entry.is_open() { entry.direction != rival.direction }
-  }
-
   prove every entry in before.entries { steers(after, entry) == steers(before, entry) }
   prove before.entries.filter(entry => steers(after, entry))
     == before.entries.filter(entry => steers(before, entry))
