@@ -240,6 +240,10 @@ fn swing_in(state: State, viewer: Viewer, topic: Topic, thread: Thread) -> Swing
   claim result.is_open == (thread.has_clash() or not thread.live().is_empty())
   claim result.bracket == latest_bracket(state, viewer, topic.3, thread, swings.course(thread))
   claim is_up_to_date(result.bracket, thread, swings.course(thread))
+  claim result.approved is some(shown) and match thread.approved_version() {
+    some(version) => shown == version and not result.is_open
+    none => shown is none
+  }
 
   (_, shot, element, quality) = topic
   course = swings.course(thread)

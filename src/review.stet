@@ -74,10 +74,41 @@ pub fn State.post_note(
     @add_entry(tx, topic, start.threads.get(topic) else Thread(), entry)
   }
 
-  prove covers_its_shots(start, self, viewer.production, id, note)
+  // These put it as the rules do, which keeps their proofs short.
+  prove covers_its_shots(old self, self, viewer.production, id, note)
+  prove every topic: Topic {
+    identical(@threads.row(topic), (old @threads).row(topic))
+      or (@threads.row(topic) is some(now)
+        and follows_rules(
+          old self,
+          self,
+          viewer.id,
+          topic,
+          (old @threads).row(topic) else Thread(),
+          now,
+        ))
+  }
+
   id
 }
 
+spec fn follows_rules(
+  before: State,
+  after: State,
+  user: Str,
+  topic: Topic,
+  was: Thread,
+  now: Thread,
+) -> Bool {
+  gains_are_faithful(before, after, topic, was, now)
+    and overrulings_are_fair(before, after, user, topic, was, now.entries)
+    and upholdings_are_real(before, after, user, topic, was, now.entries)
+    and rulings_stand(was, now)
+    and work_is_real(before, after, user, topic, was, now.entries)
+    and releases_are_allowed(before, after, user, topic, was, now.entries)
+}
+
+// A thread has gained this note's entry. Nothing else has changed, except by an overruling.
 spec fn only_adds(was: Thread, now: Thread, id: Str, note: Note, topic: Topic) -> Bool {
   now.entries.size == was.entries.size + 1
     and now.continues(was)

@@ -44,11 +44,7 @@ pub fn Entry.is_open(self) -> Bool {
   @outcome is none and @excuse is none
 }
 
-pub fn Entry.is_approval(self) -> Bool {
-  claim result == (@direction is none)
-
-  @direction is none
-}
+pub fn Entry.is_approval(self) -> Bool { @direction is none }
 
 // Whether this is a request for change that's live or held.
 pub fn Entry.is_open_request(self) -> Bool {
@@ -194,6 +190,26 @@ pub fn Thread.approved_version(self) -> Version? {
   }
 
   @approvals().map(entry => entry.seen).max()
+}
+
+// A look that's approved stays: nobody is asked to change it, and no later version has.
+pub proof fn approved_looks_stay(thread: Thread) {
+  claim every approval in thread.entries {
+    if approval.direction is none and thread.status_of(approval) == :live {
+      thread.live().is_empty() and every entry in thread.entries {
+        if entry.outcome is some(:done(version)) { version <= approval.seen }
+      }
+    }
+  }
+}
+
+// An approval is never work, whether it's asked for or done.
+pub proof fn approvals_are_never_work(thread: Thread) {
+  claim every entry in thread.entries {
+    if entry.direction is none {
+      not thread.live().has(entry) and entry.outcome is not some(:done(_))
+    }
+  }
 }
 
 // A supervisor is only troubled with a clash between equals: whatever the rank of an open note in
