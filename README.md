@@ -3,7 +3,7 @@
 An HTTP service that merges several reviewers' notes into each effects artist's list. It combines
 notes that agree, settles opposing ones by the production's order of authority, and sends ties to a
 supervisor. It also spots notes that undo earlier work, and shows which two versions bracket the
-wanted look.
+wanted look. A reviewer can approve a look, so that it stays.
 
 ## Running it
     stet build
@@ -19,7 +19,8 @@ Someone who has an account can still do that: about 1,000 notes on a sequence of
 or the service won't start. Make it random, since wrong guesses aren't limited. Setting or changing
 it doesn't affect accounts, logins or tokens.
 
-This shell session has Ann ask for darker smoke, and then Bo for lighter once that's done:
+This shell session has Ann ask for darker smoke, and then Bo for lighter once that's done. Ann
+also approves the smoke's size:
 
 ```sh
 field() { python3 -c "import json, sys; print(json.load(sys.stdin)['$1'])"; }
@@ -36,6 +37,7 @@ call $SUE PUT $P/crew/ann '{"role":"reviewer","rank":5}'
 call $SUE PUT $P/crew/bo '{"role":"reviewer","rank":5}'
 call $SUE PUT $P/crew/art '{"role":"artist"}'
 call $SUE POST $P/qualities '{"name":"brightness","more":"lighter","less":"darker"}'
+call $SUE POST $P/qualities '{"name":"size","more":"bigger","less":"smaller"}'
 call $SUE POST $P/shots '{"name":"s10","sequence":"chase"}'
 call $SUE PUT $P/shots/s10/elements/smoke '{"artist":"art"}'
 
@@ -43,11 +45,12 @@ SMOKE='"element":"smoke","quality":"brightness"'
 NOTE=$(call $ANN POST $P/notes '{"sequence":"chase",'$SMOKE',"direction":"darker"}' | field id)
 call $ART POST $P/shots/s10/versions '{"done":["'$NOTE'"]}'
 call $BO POST $P/notes '{"shot":"s10",'$SMOKE',"direction":"lighter","text":"Too sooty"}'
+call $ANN POST $P/approvals '{"shot":"s10","element":"smoke","quality":"size"}'
 call $ART GET $P/lists/art
 ```
 
 Art's list then has one item, `lighter`. Its `bracket` says that version 1 needs to be darker and
-version 2 needs to be lighter, so the wanted look is between them.
+version 2 needs to be lighter, so the wanted look is between them. Its `keep` is `["size"]`.
 
 ## The API
 `POST /join` and `POST /login` take a `name` and a `password`, and return a bearer `token`, which
@@ -64,18 +67,29 @@ you its supervisor. `GET /productions` lists yours. The other routes are under `
 | `PUT /shots/SHOT/elements/ELEMENT` | supervisor | Adds or reassigns an element. Its `artist` may be a supervisor |
 | `GET /crew`, `/qualities`, `/shots` | crew | Lists those |
 | `POST /notes` | reviewer, supervisor | Takes a `shot` or a `sequence`, an `element`, a `quality`, a `direction` and an optional `text`. A shot's `version` is its latest unless you give one |
+| `POST /approvals` | reviewer, supervisor | Takes the same, without a `direction`, and says that the quality is right in that version |
 | `GET /notes`, `/notes?shot=SHOT`, `/notes/ID` | crew | The record, newest first |
 | `POST /notes/ID/uphold` | supervisor | Rules for this note's side, with a `reason`, on one `shot` or else wherever it's held |
 | `POST /notes/ID/excuse` | author, supervisor | Lets a `shot` off the note, with a `reason` |
 | `POST /notes/ID/withdraw` | author | Takes the note back wherever it's live or held |
 | `POST /shots/SHOT/versions` | the shot's artists | Adds the next version. `done` lists the ids of the notes that it carries out |
-| `GET /lists/NAME` | crew | An artist's list, with one item for each quality of each element |
-| `GET /clashes` | crew | What's waiting for a supervisor |
+| `GET /lists/NAME` | crew | An artist's list, with one item for each quality of each element. An item's `keep` names that element's qualities that have a live approval on its shot |
+| `GET /clashes` | crew | What's waiting for a supervisor, with the `sides` that are held, in the order more, less, approvals |
+| `GET /approvals`, `/approvals?shot=SHOT` | crew | Each quality of an element that has live approvals, with those `notes`, and the latest `version` that they name |
 | `GET /swings` | crew | What has reversed twice or more |
 | `GET /notices` | crew | Your own notes that were overruled, or that someone else excused, newest first |
 
 On each of its shots, a note is `live`, `held` in a clash, `done`, `overruled`, `withdrawn` or
 `excused`. It also shows the note that it `reverses` there and its `bracket`, if it has them.
+
+An approval is a note whose `direction` and `is_complete` are null. It opposes both directions and
+agrees with other approvals, so there can be three sides. If one side alone has the highest rank, it
+overrules the others, and otherwise every open note is held. New versions don't end an approval, and
+one whose `done` names it gets 409 `is_approval`. An earlier version can be approved, unless a later
+one has carried out a note on that quality of that element, which gets 409 `changed_since`.
+
+**The service can't see a change that an artist makes without a note.** An approval stays live
+through such a version, even if the look has changed.
 
 A ruling upholds every note that was held on the winning side, on the shots that it settled. If a
 new note would start a clash with a live, upheld note of its own rank, the latest such ruling
@@ -83,9 +97,11 @@ overrules it at once on that shot. It's still recorded, and its author is told. 
 of mind is applied first, and different ranks settle things as usual. A ruling has no force once the
 notes that it upheld are closed, so a supervisor can undo one by excusing them.
 
-A swing's `reversals`, `course` and `bracket` come from the notes that are done or live. In a clash,
-the held notes that go against the last one carried out count as if they were live, though they stay
-off the artist's list. The other side doesn't count, and if nothing was carried out, neither does.
+A swing's `reversals`, `course` and `bracket` come from the requests that are done or live, and
+never from an approval. In a clash, the held requests that go against the last one carried out count
+as if they were live, though they stay off the artist's list. The others don't count, and if nothing
+was carried out, none do. A swing `is_open` while a request is live or held. Its `approved` is the
+`version` that /approvals gives for it, or else null.
 
 **A note that names no version is taken to be about the latest when it arrives,** and a sequence
 note never names one. If a version lands while a reviewer is writing, a bracket can then show one
@@ -127,23 +143,29 @@ Those proofs say what a change can't do. That a valid request is accepted, and s
 is only tested.
 
 Proved of the notes on one quality of one element of a shot:
-- They make an item exactly when some are open and none of those oppose each other. It has just the
-  open notes, and its direction is the word for what each of them asks.
-- A clash is only left standing if the highest ranks on its two sides are equal.
-- A ruling for one side upholds all of that side's open notes, and overrules all of the other's.
-- A bracket shows the versions that two opposing notes saw, and the word for what each asked. The
+- They make an item exactly when some requests are open and no open note opposes them. It has just
+  the open notes, and its direction is the word for what each of them asks.
+- While an approval is live, they make no item, and none of them was carried out by a version after
+  the approved one. An approval is never in an item, and is never carried out.
+- They make an entry for /approvals exactly when some approvals are live. It has just those, and the
+  latest version that they name. A swing shows that version too, and is then closed.
+- A clash is only left standing if two of its sides share the highest rank.
+- A ruling for one side upholds all of that side's open notes, and overrules all of the others'.
+- A bracket shows the versions that two opposing requests saw, and the word for what each asked. The
   earlier note was carried out by the version that the later one saw, or before it, and no later
   version has such a note. If there's such a pair, the bracket is shown. Among its notes that
   have one, an item or a swing shows that of the note on the latest version, and the newest note's
   on a tie.
 - The note that another would reverse pulled the other way, and no note was carried out after it.
-  Saving that with the new note is only tested.
-- A swing is open exactly when it has notes that are live or held.
-- The notes that count on a swing are just those that are done, live, or held against the last one
-  carried out. A new note that does no more than hold a live reversal leaves them as they were.
+  An approval would reverse none. Saving that with the new note is only tested.
+- A swing is open exactly when it has requests that are live or held.
+- The notes that count on a swing are just the requests that are done, live, or held against the
+  last one carried out. A new note that does no more than hold a live reversal leaves them as they
+  were.
 
 Proved of other replies:
-- A note is shown as complete exactly when each of the shots that it lists is done or excused.
+- A request is shown as complete exactly when each of the shots that it lists is done or excused. An
+  approval is shown as neither complete nor incomplete.
 - The check that admits someone to a production refuses an outsider just as if it didn't exist. One
   note's reply doesn't depend on the notes of a production that its reader is outside.
 
@@ -154,16 +176,17 @@ it's given the setting and the request's `code`, and that no reply or log shows 
 These proofs stop at the functions that make an item, a bracket or a note's reply. They take the
 store's word that rows read back as they were saved, and say nothing of a request that panics.
 
-Only tested: that each item, clash, swing and notice is shown to the right people, once; the rest of
-each reply, and its JSON; that a ruling goes to the side that was named; that a clash holds its
-lower-ranked notes too; that the ruling which is cited is the latest; counting reversals, and so
-that a clash never takes a shot off /swings; that no other reply tells an outsider anything, even if
-they repeat a write to a production that they've left; the quotas; and recovery from crashes.
+Only tested: that each item, clash, swing, approval and notice is shown to the right people, once;
+an item's `keep`; the rest of each reply, and its JSON; that a ruling goes to the side that was
+named; that a clash holds its lower-ranked notes too; that the ruling which is cited is the latest;
+which approvals and versions get `changed_since` and `is_approval`; counting reversals, and so that
+a clash never takes a shot off /swings; that no other reply tells an outsider anything, even if they
+repeat a write to a production that they've left; the quotas; and recovery from crashes.
 
 The tests compare whole replies with a plain model's, while the crew, its ranks and its artists
-change. They search long histories of one thread for a ruling that doesn't stand, or a clash that
-hides a reversal. They also race callers, compare what an outsider is sent with and without a
-production's notes, and run 100 notes on a sequence of 500 shots through the built program. The
-quotas on crew, qualities, a production's shots and notes, and different things noted are tested on
-stored rows, without HTTP. A script checks that a short list stays quick among 50,000 of someone
-else's items.
+change. They search long histories of one thread for a ruling that doesn't stand, a clash that hides
+a reversal, or work on an approved look. They also race callers, compare what an outsider is sent
+with and without a production's notes, and run 100 notes on a sequence of 500 shots through the
+built program, with a request or an approval as the last. The quotas on crew, qualities, a
+production's shots and notes, and different things noted are tested on stored rows, without HTTP. A
+script checks that a short list stays quick among 50,000 of someone else's items.
