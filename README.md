@@ -84,9 +84,9 @@ On each of its shots, a note is `live`, `held` in a clash, `done`, `overruled`, 
 
 An approval is a note whose `direction` and `is_complete` are null. It opposes both directions and
 agrees with other approvals, so there can be three sides. If one side alone has the highest rank, it
-overrules the others, and otherwise every open note is held. New versions don't end an approval, and
-one whose `done` names it gets 409 `is_approval`. An earlier version can be approved, unless a later
-one has carried out a note on that quality of that element, which gets 409 `changed_since`.
+overrules the others, and otherwise every open note is held. New versions don't end an approval. A
+version whose `done` names one gets 409 `is_approval`. An earlier version can be approved, unless a
+later one has carried out a note on that quality of that element, which gets 409 `changed_since`.
 
 **The service can't see a change that an artist makes without a note.** An approval stays live
 through such a version, even if the look has changed.
