@@ -1,12 +1,11 @@
 # Notes
 
 ## Open questions about the spec
-- **Does a ruling for a lower-ranked side stand against the ranks that it overruled?** No. With
-  three sides, a supervisor can uphold one that's below the two that tied. A ruling stands "as it
-  does today", against equals only, so either loser can post again and win by rank.
-- **Does an approved swing stay listed if its second reversal was never carried out?** No. The
-  approval overrules that request, which then stops counting, as any overruled note does. A swing
-  whose two reversals were carried out stays listed.
+- **Can work on an overruled request be recorded while that look has an approval?** No, it gets 409
+  `not_live` while any approval of that quality of the shot's element is live or held. The ticket
+  only lists opposing requests as a bar, but the work would break rule 10: at once if the approval
+  is live, and as soon as it wins if it's held. Rule 11 rules out ending the approval instead. So
+  that work goes unrecorded, unless the approval is first withdrawn, excused or overruled.
 
 ## Rules that must always hold
 1. My list never holds opposing live notes about the same quality of one element.
@@ -22,6 +21,9 @@
 9. Holding a reversal in a clash never takes a shot off /swings.
 10. While an approval is live on a shot, no list asks for a change to that quality of that element,
     and no version after the approved one has carried out a note on it.
+11. Recording work on an overruled request never changes the status of a note that the version
+    doesn't name.
+12. No version carries out opposing requests on one quality of one element.
 
 ## Other rules
 The owner has decided these:
@@ -46,6 +48,10 @@ The owner has decided these:
 - Wrong guesses at the join code aren't limited.
 - An approval is a note, so what's said here of notes goes for it too. But it's never done, and is
   neither complete nor incomplete.
+- With three sides, a supervisor can uphold one that ranks below the two that tied. That ruling only
+  stands against its equals, so either loser can post again and win by rank.
+- If a swing's second reversal was never carried out, an approval that overrules it takes the shot
+  off /swings. A swing whose two reversals were carried out stays listed.
 
 These fill the gaps that remain:
 - With a join code set, a sign-up's code is checked before anything else in it. One that can't be
@@ -57,12 +63,14 @@ These fill the gaps that remain:
 - Qualities, shots and elements can't be renamed or removed, and a shot stays in its sequence.
 - Someone who leaves the crew keeps their elements until a supervisor hands those to someone else.
 - A clash holds every open note on all of its sides, whatever its rank. Numbers never break a tie.
-- An overruled note never comes back, even if what overruled it does not last. Its author may post
-  it again.
+- An overruled note never comes back to a list, even if what overruled it does not last. Its author
+  may post it again.
+- Withdrawing a sequence note leaves it overruled wherever it was, so a version can still name it
+  there.
 - A ruling that was saved before rulings began to stand upholds nothing, so its loser can start one
   more clash.
 - A supervisor may rule on a clash that they're part of.
-- A version closes only the notes that it names. If one of them isn't live, it's refused whole.
+- A version closes only the notes that it names. If it can't carry one out, it's refused whole.
 - A version that names an approval gets `is_approval`, whatever else it names, and even if that
   approval is closed, or is on another shot or on someone else's element.
 - A `?shot=` that can't be a shot's name gets 400 from /approvals, as it does from /notes.
