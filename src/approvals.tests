@@ -2,7 +2,7 @@
 import json
 import tasks
 import server/scenarios { Reply, kill, start }
-import ./helpers { Colleague, Studio, approval_on, founder, note_on, studio, with_server }
+import ./helpers { Colleague, Studio, approval_on, founder, note_on, refusal, studio, with_server }
 import ./replies
 
 with scenarios
@@ -11,14 +11,9 @@ with scenarios
 fn with_team(scene: fn(Studio, Colleague)) {
   with_server(() => {
     team = studio()
-    size = `{"name":"size","more":"bigger","less":"smaller"}`
-    expect team.sue.post("/qualities", size).status() == 201
+    team.sue.add_size()
     scene(team, team.sue.hire("cy", "reviewer", 5))
   })
-}
-
-fn Colleague.ask_bigger(self) -> Text {
-  @post("/notes", note_on("s1", "bigger").replace("brightness", "size")).text_at("id")
 }
 
 fn Colleague.approve_version(self, version: Int) -> Reply {
@@ -28,12 +23,6 @@ fn Colleague.approve_version(self, version: Int) -> Reply {
 fn Colleague.approve_chase(self) -> Reply {
   @post("/approvals", approval_on("chase").replace(`"shot"`, `"sequence"`))
 }
-
-fn Colleague.progress(self, note: Str, position: Int = 0) -> replies.Progress {
-  json.decode<replies.Progress>(@get("/notes/{note}").json_at("shots.{position}"))
-}
-
-fn Colleague.size_of(self, list: Str) -> Int { @get(list).int_at("items.size") }
 
 // The entries of /approvals, as lines such as "s1 brightness 2".
 fn Colleague.looks(self, query: Str = "") -> List<Text> {
@@ -50,8 +39,6 @@ fn Colleague.sides(self) -> List<Text> {
     clashes.json_at("items.0.sides.{i}.direction")
   })
 }
-
-fn refusal(reply: Reply) -> (Int, Text) { (reply.status(), reply.text_at("error")) }
 
 test "an approval outlasts new versions and a restart, and overrules lower ranks both ways" {
   with_team((team, _) => {

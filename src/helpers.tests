@@ -2,6 +2,7 @@
 import json
 import server/scenarios { Reply, TestClient, anonymous, as_user }
 import ./main
+import ./replies
 
 pub fn with_server(scene: fn()) { scenarios.run(main.main, scene) }
 
@@ -131,3 +132,20 @@ pub fn approval_on(shot: Str) -> Text { note_on(shot, "").replace(`,"direction":
 pub fn Colleague.approve(self, shot: Str) -> Text {
   @post("/approvals", approval_on(shot)).text_at("id")
 }
+
+// Adds a third quality, which `ask_bigger` is about.
+pub fn Colleague.add_size(self) {
+  expect @post("/qualities", `{"name":"size","more":"bigger","less":"smaller"}`).status() == 201
+}
+
+pub fn Colleague.ask_bigger(self) -> Text {
+  @post("/notes", note_on("s1", "bigger").replace("brightness", "size")).text_at("id")
+}
+
+pub fn Colleague.progress(self, note: Str, position: Int = 0) -> replies.Progress {
+  json.decode<replies.Progress>(@get("/notes/{note}").json_at("shots.{position}"))
+}
+
+pub fn Colleague.size_of(self, list: Str) -> Int { @get(list).int_at("items.size") }
+
+pub fn refusal(reply: Reply) -> (Int, Text) { (reply.status(), reply.text_at("error")) }

@@ -15,8 +15,6 @@ fn Colleague.cause_of(self, note: Str) -> Text {
   @get("/notes/{note}").text_at("shots.0.overruled.cause")
 }
 
-fn Colleague.size_of(self, list: Str) -> Int { @get(list).int_at("items.size") }
-
 // Sue rules for Bo's lighter smoke in s1, over Ann's darker. Returns Bo's note.
 fn rule_for_bo(team: Studio) -> Text {
   _ = team.ann.ask("s1", "darker")
