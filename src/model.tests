@@ -222,6 +222,22 @@ fn Model.standing_ruling(self, new: Wish) -> Overruling? {
   })?.why
 }
 
+// Whether a version whose `done` has all of `named` may carry out this one of them.
+fn Model.may_name(self, wish: Wish, named: [Wish]) -> Bool {
+  if @status(wish) != "overruled" { return @status(wish) == "live" }
+  if not @waiting(wish.spot(), :approve).is_empty() { return false }
+  earlier = @notes[..@notes.find(wish.note) else panic("a wish has a note")]
+  opposing = @wishes.filter(other => {
+    other.spot() == wish.spot() and other.note.is_request() and other.note.way != wish.note.way
+  })
+
+  not opposing.any(other => {
+    (earlier.has(other.note) and other.is_waiting())
+      or named.has(other)
+      or (other.done_in is some(version) and version > wish.seen)
+  })
+}
+
 fn Model.bracket(self, later: Wish) -> Bracket? {
   if not later.note.is_request() { return none }
   overshot = @wishes.filter(wish => {
@@ -325,7 +341,7 @@ fn Model.submit(edit self, team: Studio, by: Person?, shot: Shot, element: Eleme
     else unless(notes.all(note => note.is_request()), 409)
     else unless(wishes.size == notes.size, 409)
     else unless(notes.is_empty() or @artists.get((shot, element)) == artist, 403)
-    else unless(wishes.all(wish => @status(wish) == "live"), 409)
+    else unless(wishes.all(wish => @may_name(wish, wishes)), 409)
 
   // The order in which an artist names the notes doesn't matter.
   reply = client_of(team, artist).submit(shot.name, notes.reversed().map(note => note.id))

@@ -108,11 +108,7 @@ pub fn of_progress(state: State, viewer: Viewer, id: Str, note: Note, shot: Str)
     version: entry.seen,
     status: thread.status_of(entry),
     done_in: entry.done_in(),
-    overruled: if entry.outcome is some(:overruled(why)) {
-      of_overruling(state, viewer, why)
-    } else {
-      none
-    },
+    overruled: entry.overruling().map(why => of_overruling(state, viewer, why)),
     excused: entry.excuse.map(decision => of_excuse(state, viewer, decision)),
     reverses: entry.reverses,
     bracket: of_bracket(state, viewer, note.quality, thread, entry),

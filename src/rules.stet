@@ -41,6 +41,7 @@ fn says_the_same(note: Note, topic: Topic, entry: Entry) -> Bool {
   entry.author == note.author
     and entry.rank == note.rank
     and entry.direction == note.direction
+    and entry.done_despite is none
     and note.shots.has(topic.1)
     and note.element == topic.2
     and note.quality == topic.3
@@ -115,8 +116,8 @@ fn rulings_stand(was: Thread, now: Thread) -> Bool {
   }
 }
 
-// Whether each entry that this change marks done was live, and was carried out by its element's
-// artist in the shot's next version.
+// Whether each entry that this change marks done was live, or overruled with nothing in its way,
+// and was carried out by its element's artist in the shot's next version.
 fn work_is_real(
   before: State,
   after: State,
@@ -126,15 +127,29 @@ fn work_is_real(
   now: [Entry],
 ) -> Bool {
   every i, entry in now {
-    was.entries.get(i)?.outcome is not none or match entry.outcome {
+    was.entries.get(i)?.outcome is some(:done(_)) or match entry.outcome {
       some(:done(version)) => i < was.entries.size
-        and was.status_of(was.entries[i]) == :live
+        and (was.status_of(was.entries[i]) == :live or is_overruled_but_free(was.entries, i))
         and before.crew.get((topic.0, user))?.role is some(:artist | :supervisor)
         and before.shots.get((topic.0, topic.1)) is some(shot)
         and shot.artists.get(topic.2) == user
         and version == shot.version + 1
         and after.shots.get((topic.0, topic.1))?.version == version
       else => true
+    }
+  }
+}
+
+// Whether an entry is overruled, no note that opposes it is open from before it, and none has been
+// carried out since the version that it's about.
+fn is_overruled_but_free(entries: [Entry], at: Size) -> Bool {
+  require at < entries.size
+
+  entry = entries[at]
+  entry is Entry { outcome: some(:overruled(_)), excuse: none, .. } and every i, other in entries {
+    other.direction == entry.direction or match other.outcome {
+      some(:done(version)) => version <= entry.seen
+      else => i > at or not other.is_open()
     }
   }
 }

@@ -68,7 +68,7 @@ test "a version closes the notes that it names, and no others" {
   })
 }
 
-test "a version that names a note which isn't live there saves nothing" {
+test "a version that names a note which it can't carry out saves nothing" {
   with_server(() => {
     team = studio()
     live = team.ann.post("/notes", note_on("s1", "thicker").replace("brightness", "density"))
@@ -81,7 +81,8 @@ test "a version that names a note which isn't live there saves nothing" {
     }
 
     expect team.sue.uphold(rival).status() == 200
-    expect team.art.submit("s1", [live, held]).text_at("error") == "not_live"
+    overruled_at_once = team.ann.ask("s1", "darker")
+    expect team.art.submit("s1", [live, overruled_at_once]).text_at("error") == "not_live"
     expect team.art.status_of(live) == "live"
     expect team.art.get("/shots").int_at("items.0.version") == 1
   })

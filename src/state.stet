@@ -252,7 +252,7 @@ pub State is saved_state.Stored {
       work_is_real(before, after, tx.user_id, topic, was, now.entries)
     })
 
-    kept_done = tx.keeps_rule("only its artist's next version carries out a live note", really_done)
+    kept_done = tx.keeps_rule("only its artist's next version carries out a note", really_done)
     proved require kept_done
 
     rightly_released = all_hold or all_thread_changes(before, after, (topic, was, now) => {

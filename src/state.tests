@@ -144,7 +144,11 @@ test "a thread only gains an entry that says what its new note does" {
   rule = "a note counts with its author's own rank"
   entry = Entry { ..darker(), note: "again", author: "bo" }
   note = note_for(entry)
-  for forged in [Entry { ..entry, rank: 9 }, Entry { ..entry, author: "dee" }] {
+  for forged in [
+    Entry { ..entry, rank: 9 },
+    Entry { ..entry, author: "dee" },
+    Entry { ..entry, done_despite: :by_rank("darker") },
+  ] {
     expect broken_rule("bo", state => state.record(forged, note)) == rule
   }
 
@@ -315,8 +319,8 @@ fn State.carry_out(edit self, done_in: Version, version: Version) {
   expect @shots.update(("p", "s1"), shot => { shot.version = version })
 }
 
-test "only its artist's next version carries out a live note" {
-  rule = "only its artist's next version carries out a live note"
+test "only its artist's next version carries out a note" {
+  rule = "only its artist's next version carries out a note"
   expect broken_rule("art", state => state.carry_out(3, 3)) is none
   expect broken_rule(each("sue", "ann"), state => state.carry_out(3, 3)) == rule
   for (done_in, version) in [(2, 2), (3, 2), (2, 3), (4, 4)] {
@@ -333,6 +337,27 @@ test "only its artist's next version carries out a live note" {
   done = [Entry { ..darker(), outcome: :done(3) }]
   expect work_is_real(sample(), after, "art", topic(), sample().thread(), done)
   expect not work_is_real(clash(), after, "art", topic(), clash().thread(), done)
+}
+
+test "only its artist carries out an overruled note, and only if nothing is in its way" {
+  expect broken_from(ruled(), "art", state => state.carry_out(3, 3)) is none
+  expect broken_from(ruled(), each("sue", "ann"), state => state.carry_out(3, 3))
+    == "only its artist's next version carries out a note"
+
+  var excused = ruled(), undone = ruled(), late = ruled()
+  excused.change_thread(thread => { expect thread.excuse("darker", "d") })
+  undone.change_thread(thread => { expect thread.mark_done("lighter", 2) })
+  late.record(Entry { ..darker(), note: "again" })
+  expect is_real_work(late, 0)
+  expect not is_real_work(late, 2) and not is_real_work(excused, 0) and not is_real_work(undone, 0)
+}
+
+// Gives the rule the entry at `at` as done in version 3, whether or not a Thread would allow that.
+fn is_real_work(before: State, at: Size) -> Bool {
+  var after = copy before, entries = copy before.thread().entries
+  expect after.shots.update(("p", "s1"), shot => { shot.version = 3 })
+  entries[at].outcome = :done(3)
+  work_is_real(before, after, "art", topic(), before.thread(), entries)
 }
 
 test "only its author withdraws a note" {

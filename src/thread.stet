@@ -36,6 +36,9 @@ pub data Entry {
   // The id of the decision that excused this shot. It isn't an Outcome, because an overruling has
   // to stay on record when its shot is excused.
   excuse: Text? = none,
+
+  // What had overruled the note, if a version then carried it out anyway.
+  done_despite: Overruling? = none,
 }
 
 pub fn Entry.is_open(self) -> Bool {
@@ -58,6 +61,11 @@ pub fn Entry.done_in(self) -> Version? {
 }
 
 pub fn Entry.is_overruled(self) -> Bool { @outcome is some(:overruled(_)) }
+
+// What overruled the note, even if it has since been carried out.
+pub fn Entry.overruling(self) -> Overruling? {
+  if @outcome is some(:overruled(why)) { why } else { @done_despite }
+}
 
 fn Entry.pulls_against(self, direction: Direction?) -> Bool {
   @is_open() and @direction != direction
@@ -140,13 +148,18 @@ pub fn Thread.status_of(self, entry: Entry) -> Status {
   }
 }
 
-// Whether this thread still has all of an earlier one's entries, and has rewritten none of them.
+// Whether this thread still has all of an earlier one's entries, and has rewritten none of them. An
+// outcome can only change from overruled to done, and what overruled the note is then kept.
 pub fn Thread.continues(self, earlier: Thread) -> Bool {
   earlier.entries.size <= @entries.size
     and every i in 0..earlier.entries.size { @entries[i].continues(earlier.entries[i]) }
 }
 
 fn Entry.continues(self, was: Entry) -> Bool {
+  if was.outcome is some(:overruled(why)) and @outcome is some(:done(_)) {
+    return self == Entry { ..was, outcome: @outcome, done_despite: why }
+  }
+
   self == Entry {
     ..was,
     outcome: was.outcome else @outcome,
@@ -310,22 +323,47 @@ pub fn Thread.uphold(edit self, winner: Direction?, decision: Str) {
   }
 }
 
-// Records that a version has carried out a note. Returns false unless it's a live request.
+// Records that a version has carried out a note. Returns false if it can't.
 pub fn Thread.mark_done(edit self, note: Str, version: Version) -> Bool {
-  claim result == ((old self).entry_of(note).is_open_request() and not (old self).has_clash())
+  claim result == (old self).can_carry_out((old self).position_of(note), version)
   claim if result { @entry_of(note).outcome == :done(version) } else { self == old self }
   claim @entries.size == (old @entries).size
   claim every i, was in old @entries {
     @entries[i] == was
       or (was.note == note
-        and (old self).status_of(was) == :live
-        and @entries[i] == Entry { ..was, outcome: :done(version) })
+        and (old self).status_of(was) is :live | :overruled
+        and @entries[i] == Entry { ..was, outcome: :done(version), done_despite: was.overruling() })
   }
 
   at = @position_of(note)
-  if @status_of(@entries[at]) != :live or @entries[at].is_approval() { return false }
-  @entries[at].outcome = :done(version)
+  if not @can_carry_out(at, version) { return false }
+  edit entry = @entries[at]
+  entry.done_despite = entry.overruling()
+  entry.outcome = :done(version)
   true
+}
+
+// The thread may already have some of this version's work. Of two opposing requests in one version,
+// this refuses whichever comes second.
+fn Thread.can_carry_out(self, at: Size, version: Version) -> Bool {
+  require at < @entries.size
+
+  entry = @entries[at]
+  opposing_work = @entries.filter_map(other => if other.direction != entry.direction {
+    other.done_in()
+  } else {
+    none
+  })
+
+  if entry.is_approval() or opposing_work.has(version) { return false }
+  match @status_of(entry) {
+    :live => true
+    // A held approval counts too, since it may become live.
+    :overruled => not @entries.any(other => other.is_open() and other.is_approval())
+      and not @entries[..at].any(earlier => earlier.pulls_against(entry.direction))
+      and opposing_work.all(done_in => done_in <= entry.seen)
+    :held | :done | :withdrawn | :excused => false
+  }
 }
 
 // Lets this shot off a note that's open or overruled. Returns false for any other.

@@ -80,6 +80,19 @@ test "a thread that has reopened an overruled note doesn't continue the old one"
   expect not reopened.entries[0].continues(overruled.entries[0])
 }
 
+test "an overruled note only continues as one that's done if it keeps what overruled it" {
+  was = thread_of([("ann", 1, :less), ("dee", 9, :more)]).entry_of("0")
+  done = Entry { ..was, outcome: :done(2), done_despite: :by_rank("1") }
+  expect done.continues(was) and not was.continues(done)
+  for rewritten in [
+    Entry { ..done, done_despite: none },
+    Entry { ..done, done_despite: :by_author("1") },
+    Entry { ..done, outcome: :withdrawn },
+  ] {
+    expect not rewritten.continues(was) and not rewritten.continues(done)
+  }
+}
+
 test "excusing the note that kept up a clash lets rank settle the rest" {
   var thread = thread_of([("cy", 1, :less), ("ann", 5, :less), ("bo", 5, :more)])
   expect thread.excuse("1", "decision")
