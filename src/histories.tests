@@ -19,16 +19,41 @@ fn any_note(edit rng: random.Rng, id: Text, latest: Int, side_count: Int) -> Ent
 // A note's arrival, with the notes that were on the winning side of a ruling before it.
 data Post { before: Thread, new: Entry, after: Thread, upheld: Set<Text> }
 
-// Posts, rules on, carries out and closes notes at random. Returns the posts.
-fn play(edit rng: random.Rng, side_count: Int) -> List<Post> {
-  var thread = Thread(), upheld = Set<Text>(), version = 1, posts = List<Post>()
+// An artist's try at a version. `after` is none if it was refused.
+data Submission { before: Thread, version: Int, done: List<Text>, after: Thread? }
+
+data History { posts: List<Post> = [], submissions: List<Submission> = [] }
+
+fn after_version(take thread: Thread, version: Int, done: [Text]) -> Thread? {
+  for note in done {
+    if not thread.mark_done(note, version) { return none }
+  }
+
+  thread
+}
+
+// Names some of the latest notes, whatever has become of them.
+fn any_submission(edit rng: random.Rng, before: Thread, version: Int) -> Submission {
+  done = before.entries.last_items(5).map(entry => entry.note).filter(_ => rng.below(3) == 0)
+  Submission { before, version, done, after: after_version(before, version, done) }
+}
+
+// Posts, rules on, carries out and closes notes at random.
+fn play(edit rng: random.Rng, side_count: Int) -> History {
+  var thread = Thread(), upheld = Set<Text>(), version = 1, history = History {}
   for step in 0..40 {
+    if rng.below(3) == 0 {
+      submission = any_submission(edit rng, thread, version + 1)
+      if submission.after is some(after) { (thread, version) = (after, submission.version) }
+      history.submissions.push(submission)
+    }
+
     open = thread.entries.filter(entry => entry.is_open())
     if open.is_empty() or rng.below(2) == 0 {
       (before, new) = (copy thread, any_note(edit rng, "note {step}", version, side_count))
       if new.is_approval() and thread.has_changed_since(new.seen) { continue }
       thread.add(new)
-      posts.push(Post { before, new, after: thread, upheld })
+      history.posts.push(Post { before, new, after: thread, upheld })
       continue
     }
 
@@ -47,14 +72,20 @@ fn play(edit rng: random.Rng, side_count: Int) -> List<Post> {
     }
   }
 
-  posts
+  history
 }
 
 fn live_notes(thread: Thread) -> List<Entry> { thread.live() + thread.approvals() }
 
-fn many_posts(seed: u64) -> List<Post> {
+fn many_histories(seed: u64) -> List<History> {
   var rng = random.new(seed)
-  List.filled_by(40, i => play(edit rng, 2 + i % 2)).flat_map(posts => posts)
+  List.filled_by(40, i => play(edit rng, 2 + i % 2))
+}
+
+fn many_posts(seed: u64) -> List<Post> { many_histories(seed).flat_map(history => history.posts) }
+
+fn many_submissions(seed: u64) -> List<Submission> {
+  many_histories(seed).flat_map(history => history.submissions)
 }
 
 test "nobody else takes an upheld note off the list by posting at its rank" (seed: u64) {
@@ -95,6 +126,39 @@ test "a look that's approved has no work asked for or done on it since" (seed: u
         expect thread.entries
           .filter_map(entry => entry.done_in())
           .all(done => done <= approval.seen)
+      }
+    }
+  }
+}
+
+test "the order in which a version names its notes decides nothing" (seed: u64) {
+  for tried in many_submissions(seed) {
+    expect after_version(tried.before, tried.version, tried.done.reversed()) == tried.after
+  }
+}
+
+test "a version changes no other note's status, and erases no overruling" (seed: u64) {
+  for tried in many_submissions(seed) {
+    after = tried.after else continue
+    for was in tried.before.entries {
+      now = after.entry_of(was.note)
+      expect now.overruling() == was.overruling()
+      expect after.status_of(now)
+        == if tried.done.has(was.note) { :done } else { tried.before.status_of(was) }
+    }
+  }
+}
+
+// The course is in the order of posting, so it would otherwise show turns that the shot never took.
+test "opposing requests in the course are carried out in its order, and never together" (
+  seed: u64,
+) {
+  for tried in many_submissions(seed) {
+    course = swings.course(tried.after else continue)
+    for at, later in course {
+      for earlier in course[..at].filter(entry => entry.direction != later.direction) {
+        expect earlier.done_in() is some(version)
+          and version < (later.done_in() else tried.version + 1)
       }
     }
   }

@@ -65,6 +65,7 @@ type Step =
   | post(Person, Target, Element, Quality, Way)
   | do_list(Person?, Shot, Element)
   | do_note(Person?, Age, Shot)
+  | do_overruled(Person?, Shot, Element, with_list: Bool)
   | uphold(Person?, Age, Shot?)
   | excuse(Person?, Age, Shot)
   | withdraw(Person?, Age)
@@ -433,6 +434,18 @@ fn Model.take_step(edit self, team: Studio, step: Step) {
       note = @note_aged(age) else return
       @submit(team, by, shot, note.element, [note])
     }
+    :do_overruled(by, shot, element, with_list) => {
+      requests = @wishes.filter(wish => {
+        wish.shot == shot and wish.note.element == element and wish.note.is_request()
+      })
+
+      overruled = requests.filter(wish => @status(wish) == "overruled")
+      named = requests.filter(wish => {
+        overruled.last_items(2).has(wish) or (with_list and @status(wish) == "live")
+      })
+
+      @submit(team, by, shot, element, named.map(wish => wish.note))
+    }
     :uphold(by, age, shot) =>
       @uphold(team, by else @supervisor(), @note_aged(age) else return, shot)
     :excuse(by, age, shot) => {
@@ -654,7 +667,7 @@ fn likely_step(edit rng: random.Rng) -> Step {
   author = mostly(edit rng, any_of(edit rng, [Person.ann, :bo]), Person.all)
   way = any_of(edit rng, [Way.more, :less, :more, :less, :approve])
   age = any_of<Age>(edit rng, [0, 0, 1, 2])
-  match rng.below(24) {
+  match rng.below(27) {
     0..=4 => :post(author, :shot(shot, none), element, quality, way)
     5..=6 => :post(author, :shot(shot, age), element, quality, way)
     7..=9 => :post(author, :sequence(shot.sequence), element, quality, way)
@@ -664,6 +677,7 @@ fn likely_step(edit rng: random.Rng) -> Step {
     18..=19 => :excuse(by, age, shot)
     20 => :withdraw(by, age)
     21..=22 => :seat(by, anyone, any_of(edit rng, Role.all), any_of(edit rng, Rank.all))
+    23..=25 => :do_overruled(by, shot, element, rng.below(3) == 0)
     else => :assign(by, shot, any_of(edit rng, Element.all), anyone)
   }
 }
