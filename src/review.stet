@@ -269,7 +269,13 @@ pub fn State.excuse(edit self, edit tx: Tx, viewer: Viewer, id: Str, shot: Name,
 
   topic = note.topic(viewer.production, shot)
   if note.author != viewer.id { @tell_once(tx, topic, thread.entry_of(id), :excused) }
+  spec now = thread
   @save_thread(tx, topic, thread)
+
+  // This puts it as the rules do, as in `post_note`.
+  prove if (old @crew).row((viewer.production, viewer.id)) == viewer.person {
+    follows_rules(old self, self, viewer.id, topic, was, now)
+  }
 }
 
 // Takes a note back on every shot where it's still open.
@@ -332,6 +338,18 @@ pub fn State.submit_version(
   shot_name: Str,
   done: Set<Text>,
 ) -> Version {
+  // A note that the version doesn't name keeps its status, on every shot.
+  claim every topic: Topic {
+    if (old @threads).row(topic) is some(was) {
+      @threads.row(topic) is some(now)
+        and now.entries.size == was.entries.size
+        and every i, entry in was.entries {
+          done.has(entry.note)
+            or (now.entries[i] == entry and now.status_of(entry) == was.status_of(entry))
+        }
+    }
+  }
+
   var shot = @shot(viewer, shot_name)
   viewer.permit_work_on(shot)
   if done.any(id => @is_approval(viewer, id)) {
@@ -350,15 +368,24 @@ pub fn State.submit_version(
           and shot.artists.get(topic.2) == viewer.id
           and start.threads.row(topic) is some(was)
           and @threads.row(topic) is some(now)
-          and only_carries_out(was, now, shot.version))
+          and only_carries_out(was, now, done, shot.version))
     }
 
     note = @note(viewer, id)
     if not note.shots.has(shot_name) { fail not_live() }
     viewer.permit_work_on_element(shot, note.element)
     var thread = @thread_of(viewer, note, shot_name)
+    spec partway = thread
     if not thread.mark_done(id, shot.version) { fail not_live() }
-    @save_thread(tx, note.topic(viewer.production, shot_name), thread)
+    topic = note.topic(viewer.production, shot_name)
+    proof carries_out_one_more(
+      start.threads.row(topic) else Thread(),
+      partway,
+      thread,
+      done,
+      shot.version,
+    )
+    @save_thread(tx, topic, thread)
   }
 
   @shots.put((viewer.production, shot_name), shot)
@@ -369,11 +396,37 @@ fn State.is_approval(self, viewer: Viewer, id: Str) -> Bool {
   @notes.read((viewer.production, id), note => note.direction is none) == true
 }
 
-spec fn only_carries_out(was: Thread, now: Thread, version: Version) -> Bool {
-  not was.has_clash() and now.entries.size == was.entries.size and every i, entry in was.entries {
+spec fn only_carries_out(was: Thread, now: Thread, done: Set<Text>, version: Version) -> Bool {
+  now.entries.size == was.entries.size
+    and now.has_clash() == was.has_clash()
+    and every i, entry in was.entries {
+      now.entries[i] == entry
+        or (done.has(entry.note)
+          and (was.status_of(entry) == :live or is_overruled_but_free(was.entries, i))
+          and now.entries[i]
+            == Entry { ..entry, outcome: :done(version), done_despite: entry.overruling() })
+    }
+}
+
+// A version's notes are marked one by one, but the rules judge each by the thread before any were.
+proof fn carries_out_one_more(
+  was: Thread,
+  partway: Thread,
+  now: Thread,
+  done: Set<Text>,
+  version: Version,
+) {
+  require only_carries_out(was, partway, done, version)
+  require now.entries.size == partway.entries.size and now.has_clash() == partway.has_clash()
+  require every i, entry in partway.entries {
     now.entries[i] == entry
-      or (entry.is_open() and now.entries[i] == Entry { ..entry, outcome: :done(version) })
+      or (done.has(entry.note)
+        and may_be_named(partway, i, version)
+        and now.entries[i]
+          == Entry { ..entry, outcome: :done(version), done_despite: entry.overruling() })
   }
+
+  claim only_carries_out(was, now, done, version)
 }
 
 fn not_live() -> error.Error {

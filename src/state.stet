@@ -8,7 +8,7 @@ import server/store
 import ./paging { Paging }
 import ./quotas
 import ./swings
-import ./thread { Direction, Entry, Rank, Thread, Version }
+import ./thread { Direction, Entry, may_be_named, Rank, Thread, Version }
 
 pub type Title = Text
   where not it.is_blank() and it.char_count() <= 200, "must be 1 to 200 characters"

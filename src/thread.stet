@@ -79,6 +79,9 @@ pub type Thread { pub readonly entries: List<Entry> = [] }
   // An approval is never carried out. While it's open, no later version has carried out a note.
   // allow(slow-guard): as above.
   claim every entry in @entries { not entry.is_broken_approval(@entries) }
+  // No version carries out opposing requests.
+  // allow(slow-guard): as above.
+  claim every entry in @entries { not entry.is_done_with_opposite(@entries) }
 
 pub Thread is store.Row
 pub Thread is Equal
@@ -97,6 +100,11 @@ fn Entry.is_broken_approval(self, entries: [Entry]) -> Bool {
     and (@done_in() is not none
       or (@is_open()
         and entries.any(other => other.done_in() is some(version) and version > @seen)))
+}
+
+fn Entry.is_done_with_opposite(self, entries: [Entry]) -> Bool {
+  @done_in() is some(version)
+    and entries.any(other => other.direction != @direction and other.done_in() == version)
 }
 
 // Whether a version after this one has carried out a note.
@@ -225,6 +233,15 @@ pub proof fn approvals_are_never_work(thread: Thread) {
   }
 }
 
+// Whatever one version has carried out, it all pulls the same way.
+pub proof fn versions_pull_one_way(thread: Thread, version: Version) {
+  claim every a in thread.entries {
+    every b in thread.entries {
+      if a.outcome == :done(version) and b.outcome == :done(version) { a.direction == b.direction }
+    }
+  }
+}
+
 // A supervisor is only troubled with a clash between equals: whatever the rank of an open note in
 // one, another side has an open note that's at least as high.
 pub proof fn clashes_are_between_equals(thread: Thread) {
@@ -325,13 +342,14 @@ pub fn Thread.uphold(edit self, winner: Direction?, decision: Str) {
 
 // Records that a version has carried out a note. Returns false if it can't.
 pub fn Thread.mark_done(edit self, note: Str, version: Version) -> Bool {
-  claim result == (old self).can_carry_out((old self).position_of(note), version)
+  claim result == may_be_named(old self, (old self).position_of(note), version)
   claim if result { @entry_of(note).outcome == :done(version) } else { self == old self }
+  claim @has_clash() == (old self).has_clash()
   claim @entries.size == (old @entries).size
   claim every i, was in old @entries {
     @entries[i] == was
       or (was.note == note
-        and (old self).status_of(was) is :live | :overruled
+        and may_be_named(old self, i, version)
         and @entries[i] == Entry { ..was, outcome: :done(version), done_despite: was.overruling() })
   }
 
@@ -347,6 +365,7 @@ pub fn Thread.mark_done(edit self, note: Str, version: Version) -> Bool {
 // this refuses whichever comes second.
 fn Thread.can_carry_out(self, at: Size, version: Version) -> Bool {
   require at < @entries.size
+  claim result == may_be_named(self, at, version)
 
   entry = @entries[at]
   opposing_work = @entries.filter_map(other => if other.direction != entry.direction {
@@ -364,6 +383,21 @@ fn Thread.can_carry_out(self, at: Size, version: Version) -> Bool {
       and opposing_work.all(done_in => done_in <= entry.seen)
     :held | :done | :withdrawn | :excused => false
   }
+}
+
+// The entry at `at` is a request that's live or overruled, and no opposing note is in its way.
+pub spec fn may_be_named(thread: Thread, at: Int, version: Version) -> Bool {
+  thread.entries.get(at) is some(entry)
+    and entry.direction is not none
+    and thread.status_of(entry) is :live | :overruled
+    and every i, other in thread.entries {
+      other.direction == entry.direction
+        or if other.outcome is some(:done(done_in)) {
+          done_in != version and (entry.is_open() or done_in <= entry.seen)
+        } else {
+          not other.is_open() or (i > at and other.direction is not none)
+        }
+    }
 }
 
 // Lets this shot off a note that's open or overruled. Returns false for any other.
