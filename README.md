@@ -72,7 +72,7 @@ you its supervisor. `GET /productions` lists yours. The other routes are under `
 | `POST /notes/ID/uphold` | supervisor | Rules for this note's side, with a `reason`, on one `shot` or else wherever it's held |
 | `POST /notes/ID/excuse` | author, supervisor | Lets a `shot` off the note, with a `reason` |
 | `POST /notes/ID/withdraw` | author | Takes the note back wherever it's live or held |
-| `POST /shots/SHOT/versions` | the shot's artists | Adds the next version. `done` lists the ids of the notes that it carries out |
+| `POST /shots/SHOT/versions` | the shot's artists | Adds the next version. `done` lists the ids of the live or overruled requests that it carries out |
 | `GET /lists/NAME` | crew | An artist's list, with one item for each quality of each element. An item's `keep` names that element's qualities that have a live approval on its shot |
 | `GET /clashes` | crew | What's waiting for a supervisor, with the `sides` that are held, in the order more, less, approvals |
 | `GET /approvals`, `/approvals?shot=SHOT` | crew | Each quality of an element that has live approvals, with those `notes`, and the latest `version` that they name |
@@ -81,6 +81,19 @@ you its supervisor. `GET /productions` lists yours. The other routes are under `
 
 On each of its shots, a note is `live`, `held` in a clash, `done`, `overruled`, `withdrawn` or
 `excused`. It also shows the note that it `reverses` there and its `bracket`, if it has them.
+
+A version can name a request that's overruled on its shot, whatever the cause, so that work which
+was already under way goes on record. The request becomes `done` there, and still shows its
+`overruled` details. Its author keeps their notice, nobody gets a new one, and no other note changes
+its status. It then counts like any other work in `is_complete`, brackets, swings and the `reverses`
+of notes posted afterward. The version gets 409 `not_live`, and saves nothing, if on that quality of
+the shot's element:
+- an opposing request that was posted before the overruled one is still live or held;
+- an opposing request is in the same `done`, in either order;
+- an opposing request was carried out by a version after the one that the overruled one is about; or
+- an approval is live or held, since an approved look has to stay.
+
+Naming a request that's held, withdrawn, excused or already done gets `not_live` too.
 
 An approval is a note whose `direction` and `is_complete` are null. It opposes both directions and
 agrees with other approvals, so there can be three sides. If one side alone has the highest rank, it
@@ -101,7 +114,7 @@ A swing's `reversals`, `course` and `bracket` come from the requests that are do
 never from an approval. In a clash, the held requests that go against the last one carried out count
 as if they were live, though they stay off the artist's list. The others don't count, and if nothing
 was carried out, none do. A swing `is_open` while a request is live or held. Its `approved` is the
-`version` that /approvals gives for it, or else null.
+`version` that /approvals gives for it, or else null. Its `course` is in the order of posting.
 
 **A note that names no version is taken to be about the latest when it arrives,** and a sequence
 note never names one. If a version lands while a reviewer is writing, a bracket can then show one
@@ -129,20 +142,29 @@ Proved of every route, and also checked at every change:
   ruling only overrules a later note if it upheld an opposing one of that rank, which is still open.
 - Only a supervisor's ruling upholds a note, and only one that's held. It then stays upheld, and
   while it's live, nobody else takes it off the list by posting at its rank.
-- No note, no outcome that it has had, and no quality's words are removed or rewritten. No note is
+- No note, no outcome that it has had, no notice and no quality's words are removed or rewritten,
+  except that an overruled note can become done. It then keeps what overruled it. No note is
   overruled without a notice for its author in the same change.
 - A sequence note covers just the shots of its sequence that have its element, each at its latest
   version. No note is about a version that doesn't exist yet, and versions only count up.
-- A note is only done on a shot if it was live there, and its element's artist added the next
-  version. Only its author withdraws it. Only a supervisor, or its author while they're still a
-  reviewer, excuses a shot from it.
+- A note is only done on a shot if it was live or overruled there, and its element's artist added
+  the next version. If it was overruled, no opposing note from before it was open, and no opposing
+  note had been carried out since the version that it's about.
+- Only its author withdraws a note. Only a supervisor, or its author while they're still a reviewer,
+  excuses a shot from it.
 - Nobody outside the crew changes a production. Only a supervisor changes its crew, its qualities, a
   shot's sequence or who has its elements.
 
 Those proofs say what a change can't do. That a valid request is accepted, and saved as it was sent,
 is only tested.
 
+Proved of adding a version: each note that it doesn't name keeps its status, on every shot.
+
 Proved of the notes on one quality of one element of a shot:
+- No version has carried out two of them that oppose each other.
+- One can be marked done exactly when it's a live request whose opposite that version hasn't carried
+  out, or an overruled one that none of the four bars above stops. That's proved of one note at a
+  time. That the order of a whole `done` doesn't matter is only tested.
 - They make an item exactly when some requests are open and no open note opposes them. It has just
   the open notes, and its direction is the word for what each of them asks.
 - While an approval is live, they make no item, and none of them was carried out by a version after
@@ -179,14 +201,16 @@ store's word that rows read back as they were saved, and say nothing of a reques
 Only tested: that each item, clash, swing, approval and notice is shown to the right people, once;
 an item's `keep`; the rest of each reply, and its JSON; that a ruling goes to the side that was
 named; that a clash holds its lower-ranked notes too; that the ruling which is cited is the latest;
-which approvals and versions get `changed_since` and `is_approval`; counting reversals, and so that
-a clash never takes a shot off /swings; that no other reply tells an outsider anything, even if they
-repeat a write to a production that they've left; the quotas; and recovery from crashes.
+which approvals and versions get `changed_since` and `is_approval`; that a version gives nobody a
+notice; counting reversals, and so that a clash never takes a shot off /swings; that no other reply
+tells an outsider anything, even if they repeat a write to a production that they've left; the
+quotas; and recovery from crashes.
 
 The tests compare whole replies with a plain model's, while the crew, its ranks and its artists
 change. They search long histories of one thread for a ruling that doesn't stand, a clash that hides
-a reversal, or work on an approved look. They also race callers, compare what an outsider is sent
-with and without a production's notes, and run 100 notes on a sequence of 500 shots through the
-built program, with a request or an approval as the last. The quotas on crew, qualities, a
-production's shots and notes, and different things noted are tested on stored rows, without HTTP. A
-script checks that a short list stays quick among 50,000 of someone else's items.
+a reversal, work on an approved look, or a course that turns where the work didn't. They also race
+callers, compare what an outsider is sent with and without a production's notes, and run 100 notes
+on a sequence of 500 shots through the built program, with a request or an approval as the last. The
+quotas on crew, qualities, a production's shots and notes, and different things noted are tested on
+stored rows, without HTTP. A script checks that a short list stays quick among 50,000 of someone
+else's items. Another adds a version that names as many overruled requests as a body can hold.
