@@ -132,21 +132,24 @@ shots in a sequence, 50 elements in a shot and 100,000 notes. Those can be about
 qualities of elements of shots, with 100 notes on any one. Versions go up to 99,999.
 
 ## What's proved, and what's tested
-NOTES.md has the rules, and the decisions that were made where the spec is silent.
+NOTES.md has the rules, and the decisions that were made where the spec is silent. Below, a note is
+*open* if it's live or held.
 
 Proved of every route, and also checked at every change:
 - A note is saved in its author's name, with the rank that they have then, and only if they're a
   reviewer or a supervisor. That's the rank and the direction that count on each of its shots.
-- A note is only overruled by an opposing note of higher rank that wasn't already closed, by a new
-  opposing note from its own author, or by a supervisor's ruling on a clash, saved in their name. A
-  ruling only overrules a later note if it upheld an opposing one of that rank, which is still open.
+- Only three things overrule a note: an opposing note of higher rank that's new or open, a new
+  opposing note from its own author, or a supervisor's ruling on a clash, saved in their name.
+- A ruling only overrules a later note if it upheld an opposing one of that rank, which is still
+  open.
 - Only a supervisor's ruling upholds a note, and only one that's held. It then stays upheld, and
   while it's live, nobody else takes it off the list by posting at its rank.
-- No note, no outcome that it has had, no notice and no quality's words are removed or rewritten,
-  except that an overruled note can become done. It then keeps what overruled it. No note is
-  overruled without a notice for its author in the same change.
-- A sequence note covers just the shots of its sequence that have its element, each at its latest
-  version. No note is about a version that doesn't exist yet, and versions only count up.
+- Notes, their outcomes, notices and a quality's words are never removed or rewritten. The one
+  exception is that an overruled note can become done, and it then keeps what overruled it.
+- When a note is overruled, a notice for its author is saved in the same change.
+- When a sequence note is posted, it covers just the shots of its sequence that have its element,
+  each at its latest version. It doesn't cover a shot that's added later.
+- No note is about a version that doesn't exist yet, and versions only count up.
 - A note is only done on a shot if it was live or overruled there, and its element's artist added
   the next version. If it was overruled, no opposing note from before it was open, and no opposing
   note had been carried out since the version that it's about.
@@ -156,55 +159,62 @@ Proved of every route, and also checked at every change:
   shot's sequence or who has its elements.
 
 Those proofs say what a change can't do. That a valid request is accepted, and saved as it was sent,
-is only tested.
+is only tested. So it isn't proved that a supervisor can always take someone off the crew, or that a
+version marks every note that it names as done.
 
 Proved of adding a version: each note that it doesn't name keeps its status, on every shot.
 
 Proved of the notes on one quality of one element of a shot:
 - No version has carried out two of them that oppose each other.
-- One can be marked done exactly when it's a live request whose opposite that version hasn't carried
-  out, or an overruled one that none of the four bars above stops. That's proved of one note at a
-  time. That the order of a whole `done` doesn't matter is only tested.
-- They make an item exactly when some requests are open and no open note opposes them. It has just
-  the open notes, and its direction is the word for what each of them asks.
+- A version can carry out a live request, unless it also carries out the opposite. It can carry out
+  an overruled one, except in the four cases that get `not_live` under "The API". It can carry out
+  nothing else. That's proved of one note at a time.
+- They make an item for the artist's list exactly when some requests are open and no open note
+  opposes them. It has just the open notes, and its direction is the word for what each one asks.
 - While an approval is live, they make no item, and none of them was carried out by a version after
   the approved one. An approval is never in an item, and is never carried out.
 - They make an entry for /approvals exactly when some approvals are live. It has just those, and the
   latest version that they name. A swing shows that version too, and is then closed.
 - A clash is only left standing if two of its sides share the highest rank.
 - A ruling for one side upholds all of that side's open notes, and overrules all of the others'.
-- A bracket shows the versions that two opposing requests saw, and the word for what each asked. The
-  earlier note was carried out by the version that the later one saw, or before it, and no later
-  version has such a note. If there's such a pair, the bracket is shown. Among its notes that
-  have one, an item or a swing shows that of the note on the latest version, and the newest note's
-  on a tie.
-- The note that another would reverse pulled the other way, and no note was carried out after it.
-  An approval would reverse none. Saving that with the new note is only tested.
+- A request has a bracket exactly when an opposing request was carried out in the version that it's
+  about, or in an earlier one. The bracket shows the versions that those two are about, and the word
+  for what each asked. If several opposing requests fit, it takes the one about the latest version.
+  That request may have been overruled before it was carried out, even by its own author.
+- If any of its notes has a bracket, an item or a swing shows one. It's from the note about the
+  latest version, or the newest note on a tie.
+- The note that a new request `reverses` pulled the other way, and no note was carried out after it.
+  An approval reverses none. Finding that note is proved, and saving it is only tested.
 - A swing is open exactly when it has requests that are live or held.
 - The notes that count on a swing are just the requests that are done, live, or held against the
-  last one carried out. A new note that does no more than hold a live reversal leaves them as they
-  were.
+  last one carried out. If a new note puts a live reversal in a clash, and overrules nothing, the
+  same notes still count.
 
 Proved of other replies:
-- A request is shown as complete exactly when each of the shots that it lists is done or excused. An
+- A request is shown as complete exactly when each shot that it covers is done or excused. An
   approval is shown as neither complete nor incomplete.
 - The check that admits someone to a production refuses an outsider just as if it didn't exist. One
   note's reply doesn't depend on the notes of a production that its reader is outside.
 
-Proved of signing up: no account is made until its request has passed the check of the join code,
-and the comparison in that check passes just a code with the right SHA-256 hash, if one is set. That
-it's given the setting and the request's `code`, and that no reply or log shows them, is only tested.
+Proved of signing up: no account is made until the join code has been checked. If a code is set, the
+check passes just one with the same SHA-256 hash. That it compares `JOIN_CODE` with the request's
+`code`, and that no reply or log shows either, is only tested.
 
-These proofs stop at the functions that make an item, a bracket or a note's reply. They take the
-store's word that rows read back as they were saved, and say nothing of a request that panics.
+These proofs stop at the functions that make an item, a bracket or a note's `is_complete`. They take
+the store's word that rows read back as they were saved, and say nothing of a request that panics.
 
-Only tested: that each item, clash, swing, approval and notice is shown to the right people, once;
-an item's `keep`; the rest of each reply, and its JSON; that a ruling goes to the side that was
-named; that a clash holds its lower-ranked notes too; that the ruling which is cited is the latest;
-which approvals and versions get `changed_since` and `is_approval`; that a version gives nobody a
-notice; counting reversals, and so that a clash never takes a shot off /swings; that no other reply
-tells an outsider anything, even if they repeat a write to a production that they've left; the
-quotas; and recovery from crashes.
+Only tested:
+- That each item, clash, swing, approval and notice is shown to the right people, once.
+- An item's `keep`, the rest of each reply, and its JSON. That includes which shots a note's reply
+  lists, and telling an overruled note from a withdrawn one.
+- That a ruling goes to the side that was named, and that the ruling which is cited is the latest.
+- That a clash holds its lower-ranked notes too.
+- Which approvals and versions get `changed_since` and `is_approval`.
+- That the order of `done` doesn't matter, and that a version gives nobody a notice.
+- Counting reversals, and so that a clash never takes a shot off /swings.
+- That no other reply tells an outsider anything, even if they repeat a write to a production that
+  they've left.
+- The quotas, and recovery from crashes.
 
 The tests compare whole replies with a plain model's, while the crew, its ranks and its artists
 change. They search long histories of one thread for a ruling that doesn't stand, a clash that hides
