@@ -64,3 +64,71 @@ All of it was through the built program.
   version that names 1,872 overruled requests. That version was the slowest request timed, at 0.2 s.
 
 A full disk wasn't tried.
+
+## 2027-01-09, second review, at f49238b
+This looked where the first one didn't. It found no lost data and no wrong list. The bug with email
+addresses is still there, and matters more than these three small ones. People are as in TICKET.md's
+cases.
+
+### Bug: after the clock is set back, a new notice is listed below older ones
+Dee overrules Ann on one shot. The machine's clock is set back an hour, and Dee overrules her on
+another. README.md says that `GET /notices` is newest first, so the second shot's notice should come
+first. The first shot's did, with or without a restart, while `GET /notes` kept the right order. An
+author who reads down to the last notice that they saw never learns of the new one. This was seen in
+a scene, with `move_clock(-1h)`.
+
+### Bug: an empty `?shot=` lists every shot
+Ann approves a look on s10, and one on s20. `GET /approvals?shot=` should get 400, as NOTES.md says
+of a `?shot=` that can't be a shot's name. It got 200 with both looks, and `GET /notes?shot=` got
+both notes. So a script whose variable is unset is given other shots' approvals. `?shot=S10` does
+get 400.
+
+### Bug: a repeated sign-up doesn't get its first reply
+Send `POST /join` twice, with the same body and `Idempotency-Key`. README.md says that a repeated
+write isn't done again, and gets the first reply. The second got 409 `taken`, so someone whose reply
+was lost is told that their own name is taken. A repeated `/login` made a second token, and a
+repeated `/logout` got 401. If that's wanted, README.md should leave these three routes out.
+
+### Gaps for the owner to decide
+- **Withdrawing from one shot withdraws from all of them.** Ann sends `{"shot":"s10"}` to `withdraw`
+  a sequence note, as she would to `excuse` or `uphold`. She gets 200, and it's withdrawn on s20
+  too, for good. Other routes refuse a field that they don't know. Likewise, `uphold?shot=s10`
+  ignores the query, and rules on every shot where the note is held.
+- **A note on an old version can undo the search for a look.** Version 2 carries out Ann's darker,
+  and Bo asks for lighter. Dee, catching up, posts darker on version 1. That overrules Bo, so Art is
+  told to go darker again and loses the bracket, though Dee hasn't seen version 2. If version 3 had
+  already carried out Bo's note, her note puts the shot on /swings.
+- **An approval can land on a version that its author never saw.** If version 2 arrives just before
+  Dee's approval of the sequence, she approves version 2, and overrules Bo's note on it. README.md's
+  warning about this race names only brackets.
+- **A promotion can cost someone their authority.** `PUT /crew/dee` with `{"role":"supervisor"}`
+  takes her rank from 9 to the default of 0, and Ann then overrules her.
+- **With memory full, some reads fail too.** With 256 MB and 1,333 short sequence notes,
+  `GET /notes?shot=s1` got 503. With 128 MB and long notes, so did the first page of Art's list,
+  even after a restart, though `?limit=1` worked. README.md only warns that nobody can post.
+- **Tokens end without warning, and passwords never change.** A token ends 30 days after its login,
+  and 24 more logins ended one too, since an account keeps 20. README.md names only `/logout`. No
+  route changes or resets a password, so a sole supervisor who forgets theirs leaves nobody to rule.
+- **Names can look alike.** `ѕue`, with a Cyrillic first letter, can sign up beside `sue`.
+
+README.md or NOTES.md already gives these, and each behaves as it says:
+- Dee's approval of a sequence goes on overruling everyone below rank 9 after she leaves the crew.
+  Sue can't withdraw it, and has to excuse one shot at a time.
+- Sue upholds a third side of rank 1, and Ann, who lost, posts again and wins by rank.
+- An approval takes a shot off /swings if its second reversal wasn't carried out. It stays live
+  through a version that names no note.
+- A reviewer can't take themselves off a crew.
+
+### What was tried, and found right
+- A full disk, a failing sync and a power cut, in scenes, and writes that really failed, under a
+  limit on the size of the built program's files. Nothing that had been acknowledged was lost. A
+  retried note was saved once, and logins and removals worked while the reserve could be written.
+- A kill and a restart with memory full, and an idempotency key after 23 hours and after 25.
+- Every paged list at five page sizes, in 12 random productions whose names are prefixes of each
+  other, with elements changing hands. Lists, `keep`, clashes, approvals and notices all matched the
+  record. Finishing items or ruling on clashes between pages skipped nothing.
+- About 40 odd account names, through sign-up and each crew route, and odd bodies, keys and queries.
+- 96 notes that go back and forth, each carried out on 500 shots, and a three-sided clash of 100
+  notes on those shots, with the longest names. The slowest request timed alone was that clash's
+  ruling, at 0.45 s.
+- 200 readers of that record at once, and 110 sequence notes racing for a thread's 100 places.
