@@ -79,6 +79,14 @@ test "a code that can't be read is wrong, and is refused before the rest of the 
   })
 }
 
+test "a name with an @ is only refused once the code has passed" with scenarios {
+  with_server(() => {
+    restart_with(right_code)
+    expect is_refused(enter("/join", "eve@studio.com", wrong_code))
+    expect enter("/join", "eve@studio.com", right_code).status() == 400
+  })
+}
+
 test "a repeat of a sign-up needs the code too" with scenarios {
   with_server(() => {
     restart_with(right_code)

@@ -1,0 +1,100 @@
+// Which names can sign up, and that a crew can manage everyone who has.
+import json
+import server/saved_state
+import server/scenarios { Reply, anonymous, as_user, kill, start }
+import ./helpers { Colleague, founder, refusal, with_server }
+import ./main
+
+with scenarios
+
+// Sends a name and a password to /join or /login.
+fn enter(path: Str, name: Str) -> Reply {
+  anonymous().post(path, json.object().put("name", name).put("password", "ash and smoke").finish())
+}
+
+fn either_build() -> u8 {
+  if Env.get("BUILD") != "old" { return main.main() }
+  serve_old_sign_up() catch _ { return 1 }
+  0
+}
+
+// Stands in for an earlier release, whose sign-up took names with an @.
+fn serve_old_sign_up() {
+  with saved_state.Store = database.open() {
+    http.serve(
+      "127.0.0.1",
+      scenarios.port,
+      http.Config {},
+      request => members.identify_caller(request, database.members()),
+      http.coded_errors,
+      add_old_sign_up,
+      store: database.upkeep(),
+    )
+  }
+}
+
+fn add_old_sign_up(edit router: http.Router<Text>) {
+  router.with(members.slow, group => {
+    group.write("POST /join", (_: Anyone<NoLimit>, request: Request) => {
+      members.sign_up_by_name(request, database)
+    })
+  })
+}
+
+// Runs a scene on data from an earlier release. It's given those of the names that got an account.
+fn with_old_accounts(names: [Str], scene: fn([Str])) {
+  scenarios.run(either_build, settings: ["BUILD=old"], () => {
+    accepted = names.filter(name => enter("/join", name).status() == 200)
+    kill()
+    start(["BUILD=new"])
+    scene(accepted)
+  })
+}
+
+// Logs someone in, and has them start a production with the shot s1, which Sue supervises too.
+fn found_with_sue(name: Str) -> Colleague {
+  client = as_user("founder").with_login(enter("/login", name))
+  id = client.post("/productions", `{"title":"Ashfall"}`).text_at("id")
+  owner = Colleague { client, base: "/productions/{id}" }
+  expect owner.post("/shots", `{"name":"s1","sequence":"chase"}`).status() == 201
+  expect owner.put("/crew/sue", `{"role":"supervisor"}`).status() == 200
+  owner
+}
+
+test "a name with an @ can't sign up" {
+  with_server(() => {
+    for name in ["eve@studio.com", "cy@home", "@cy"] {
+      form = "name={name.percent_encode()}&password=ash+and+smoke"
+      for reply in [enter("/join", name), anonymous().post("/join", form, :form)] {
+        expect reply.status() == 400 and reply.text_at("error") == "bad_name"
+      }
+
+      expect enter("/login", name).status() == 401
+    }
+
+    sue = founder("sue")
+    for name in ["a.b", "a b", "Zoë"] {
+      expect enter("/join", name).status() == 200
+      expect sue.put("/crew/{name.percent_encode()}", `{"role":"artist"}`).text_at("name") == name
+    }
+  })
+}
+
+test "an account that's named by an email address can be managed where it's on the crew" {
+  with_old_accounts(["eve@studio.com"], _ => {
+    elsewhere = founder("sue")
+    eve = found_with_sue("eve@studio.com")
+    sue = Colleague { ..eve, client: elsewhere.client }
+    expect eve.put("/crew/eve@studio.com", `{"role":"supervisor","rank":9}`).status() == 200
+    expect sue.put("/shots/s1/elements/smoke", `{"artist":"eve@studio.com"}`).status() == 200
+    expect sue.todo("Eve@Studio.com").is_empty()
+    expect sue.delete("/crew/eve@studio.com").status() == 204
+
+    kill()
+    start([])
+    expect sue.get("/crew").body == `{"crew":[{"name":"sue","role":"supervisor","rank":0}]}`
+    expect eve.get("/crew").status() == 404
+    expect elsewhere.put("/crew/eve@studio.com", `{"role":"artist"}`).status() == 404
+    expect refusal(enter("/join", "eve@studio.com")) == (400, "bad_name")
+  })
+}
