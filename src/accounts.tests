@@ -1,8 +1,9 @@
 // Which names can sign up, and that a crew can manage everyone who has.
 import json
+import random
 import server/saved_state
 import server/scenarios { Reply, anonymous, as_user, kill, start }
-import ./helpers { Colleague, founder, refusal, with_server }
+import ./helpers { Colleague, founder, refusal, sign_up, with_server }
 import ./main
 
 with scenarios
@@ -42,7 +43,7 @@ fn add_old_sign_up(edit router: http.Router<Text>) {
 }
 
 // Runs a scene on data from an earlier release. It's given those of the names that got an account.
-fn with_old_accounts(names: [Str], scene: fn([Str])) {
+fn with_old_accounts(names: [Text], scene: fn([Text])) {
   scenarios.run(either_build, settings: ["BUILD=old"], () => {
     accepted = names.filter(name => enter("/join", name).status() == 200)
     kill()
@@ -96,5 +97,53 @@ test "an account that's named by an email address can be managed where it's on t
     expect eve.get("/crew").status() == 404
     expect elsewhere.put("/crew/eve@studio.com", `{"role":"artist"}`).status() == 404
     expect refusal(enter("/join", "eve@studio.com")) == (400, "bad_name")
+  })
+}
+
+// What's special in a path, in an address, or when names are compared.
+const awkward_pieces: List<Text> = [
+  "e", "E", "@", "@x.com", ".", " ", "/", "\\", "%", "%40", "?", "#", ";", "+", "ë", "İ", "ß", "李",
+]
+
+fn awkward_name(edit rng: random.Rng) -> Text {
+  List.filled_by(1 + rng.below(4), _ => awkward_pieces[rng.below(awkward_pieces.size)]).join("")
+}
+
+// Sue manages `name` by each route that takes one, and can't leave once she's the last supervisor.
+fn expect_manageable(sue: Colleague, name: Str) {
+  (seat, list) = ("/crew/{name.percent_encode()}", "/lists/{name.percent_encode()}")
+  assignment = json.object().put("artist", name).finish()
+  expect sue.delete(seat).status() == 204
+  expect sue.get("/crew").int_at("crew.size") == 1 and sue.get(list).status() == 200
+  expect refusal(sue.delete("/crew/sue")) == (409, "last_supervisor")
+
+  expect sue.put(seat, `{"role":"artist"}`).text_at("name") == name
+  expect sue.put("/shots/s1/elements/smoke", assignment).text_at("elements.0.artist") == name
+  expect sue.get(list).status() == 200 and sue.delete(seat).status() == 204
+}
+
+test "a supervisor can manage anyone whom /crew lists, whatever their name" (seed: u64) {
+  set_time_limit(120s)
+  var rng = random.new(seed)
+  with_old_accounts(List.filled_by(6, _ => awkward_name(edit rng)), names => {
+    client = sign_up("sue")
+    for name in names {
+      sue = Colleague { ..found_with_sue(name), client }
+      listed = [0, 1].map(i => sue.get("/crew").text_at("crew.{i}.name"))
+      for other in listed.filter(it => it != "sue") { expect_manageable(sue, other) }
+    }
+  })
+}
+
+test "whoever can sign up can be added to a crew, whatever their name" (seed: u64) {
+  set_time_limit(120s)
+  var rng = random.new(seed)
+  with_server(() => {
+    sue = founder("sue")
+    for _ in 0..6 {
+      name = awkward_name(edit rng)
+      if enter("/join", name).status() != 200 { continue }
+      expect sue.put("/crew/{name.percent_encode()}", `{"role":"artist"}`).status() == 200
+    }
   })
 }
