@@ -24,6 +24,7 @@
 11. Recording work on an overruled request never changes the status of a note that the version
     doesn't name.
 12. No version carries out opposing requests on one quality of one element.
+13. A supervisor can take anyone whom /crew lists off the crew, except its last supervisor.
 
 ## Other rules
 The owner has decided these:

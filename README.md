@@ -55,8 +55,13 @@ version 2 needs to be lighter, so the wanted look is between them. Its `keep` is
 ## The API
 `POST /join` and `POST /login` take a `name` and a `password`, and return a bearer `token`, which
 `POST /logout` ends. If `JOIN_CODE` is set, `POST /join` also takes that as `code`, in its form or
-its JSON. A missing or wrong one gets 403 `bad_code`. `POST /productions` takes a `title`, and makes
-you its supervisor. `GET /productions` lists yours. The other routes are under `/productions/ID`:
+its JSON. A missing or wrong one gets 403 `bad_code`. After that, a name with an `@` gets 400
+`bad_name`, since the service can't tell whose an email address is. An account that already has such
+a name still logs in, and is found by it wherever it is or was on the crew. One that's named by an
+address can't be added to any other crew.
+
+`POST /productions` takes a `title`, and makes you its supervisor. `GET /productions` lists yours.
+The other routes are under `/productions/ID`:
 
 | Route | Who | What it does |
 |-|-|-|
@@ -214,6 +219,7 @@ Only tested:
 - Counting reversals, and so that a clash never takes a shot off /swings.
 - That no other reply tells an outsider anything, even if they repeat a write to a production that
   they've left.
+- That a supervisor can take anyone but the last supervisor off the crew, whatever their name.
 - The quotas, and recovery from crashes.
 
 The tests compare whole replies with a plain model's, while the crew, its ranks and its artists

@@ -1,5 +1,7 @@
 // Signing up and logging in. An account is never removed, since its notes stay on record.
+import error
 import settings
+import server/account
 import server/http { Anyone, NoLimit, Request, Response, SignedIn }
 import server/members
 import server/verbs { Verbs }
@@ -20,6 +22,10 @@ pub fn add_routes(edit router: http.Router<Text>) {
 fn join(_: Anyone<NoLimit>, request: Request) -> Response {
   // This comes first, or the sign-up's 409 would tell a stranger which names are taken.
   settings.Given<JoinCode>.get().check(request)
+
+  // The service sends no mail, so it couldn't tell whose an email address is.
+  name = account.text_in(request, "name")
+  error.check(not name.has('@'), "A name can't have an @ in it.", code: "bad_name")
   members.sign_up_by_name(request, database)
 }
 

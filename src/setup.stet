@@ -38,7 +38,7 @@ pub fn State.put_person(
   rank: Rank,
 ) -> Person {
   viewer.permit(:set_up)
-  account = error.found(tx.members.by_name(name))
+  account = error.found(@account_named(viewer, tx.members, name))
   key = (viewer.production, account.id)
   if not @crew.has(key) {
     if role == :former { fail error.not_found() }
@@ -66,6 +66,19 @@ pub fn State.name_of(self, viewer: Viewer, id: Str) -> Text {
   @crew.get((viewer.production, id))?.name else panic("a crew's rows are never removed")
 }
 
+// Older accounts may be named by an email address, which a stranger could have typed. So one of
+// those is only found where it is or was on the crew.
+fn State.account_named(
+  self,
+  viewer: Viewer,
+  accounts: members.Members,
+  name: Str,
+) -> members.Member? {
+  account = try accounts.any_by_name(name)
+  if account.unconfirmed and not @crew.has((viewer.production, account.id)) { return none }
+  account
+}
+
 // Finds someone who is or was on the crew, and returns their account id too.
 pub fn State.person_named(
   self,
@@ -73,7 +86,7 @@ pub fn State.person_named(
   accounts: members.Members,
   name: Str,
 ) -> (Text, Person)? {
-  account = try accounts.by_name(name)
+  account = try @account_named(viewer, accounts, name)
   person = try @crew.get((viewer.production, account.id))
   (account.id, person)
 }
