@@ -1,5 +1,5 @@
 // A write that names one shot never changes where a note stands on another.
-import server/scenarios
+import server/scenarios { fill_in_path, served_routes }
 import ./helpers { Colleague, studio, with_server }
 
 with scenarios
@@ -36,5 +36,46 @@ test "a ruling takes its shot from the body, and refuses one in the query" {
 
     expect team.sue.post(path, `{"shot":"s1","reason":"Sooty"}`).status() == 200
     expect team.sue.statuses(darker) == ["live", "held"]
+  })
+}
+
+// What each route's body holds, apart from its shot.
+fn other_fields(note: Str) -> List<Text> {
+  look = `"element":"smoke","quality":"brightness"`
+  ["", `"reason":"Cut"`, look, look + `,"direction":"lighter"`, "\"done\":[\"{note}\"]"]
+}
+
+// Each way to send `fields` to a route while naming s1, as a path and a body.
+fn naming_s1(path: Str, fields: Str) -> List<(Text, Text)> {
+  with_shot = if fields == "" { Text(`"shot":"s1"`) } else { `"shot":"s1",` + fields }
+  var ways: List<(Text, Text)> = [(path, "\{{with_shot}}"), ("{path}?shot=s1", "\{{fields}}")]
+  if path.contains("/shots/s1/") { ways.push((path, "\{{fields}}")) }
+  ways
+}
+
+// Sue wrote the note, supervises and does the work, so no route refuses her for who she is.
+test "no write that names s1, in its path, its query or its body, moves a note on s2" {
+  is_held = each(true, false)
+  with_server(() => {
+    team = studio()
+    sue = team.sue
+    expect sue.put("/crew/sue", `{"role":"supervisor","rank":5}`).status() == 200
+    for shot in ["s1", "s2"] {
+      expect sue.put("/shots/{shot}/elements/smoke", `{"artist":"sue"}`).status() == 200
+    }
+
+    note = sue.ask_sequence("chase", "darker")
+    if is_held { _ = team.bo.ask_sequence("chase", "lighter") }
+    (before, notes) = (sue.progress(note, 1), sue.size_of("/notes?shot=s2"))
+    for (method, pattern) in served_routes() {
+      route = pattern.strip_prefix("/productions/:production") else continue
+      if method == "GET" { continue }
+      for path in fill_in_path(route, ["s1", note]) {
+        for (target, body) in other_fields(note).flat_map(fields => naming_s1(path, fields)) {
+          _ = sue.client.call(method, "{sue.base}{target}", body)
+          expect sue.progress(note, 1) == before and sue.size_of("/notes?shot=s2") == notes
+        }
+      }
+    }
   })
 }

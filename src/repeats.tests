@@ -1,5 +1,6 @@
-// What a write gets when it's repeated under its idempotency key, while crews change.
-import server/scenarios { Reply, kill, served_routes, start }
+// What every write gets when it has a query, or is repeated under its idempotency key while crews
+// change.
+import server/scenarios { Reply, kill, served_routes, start, stored_rows }
 import ./helpers { Colleague, approval_on, founder, note_on, studio, with_server }
 
 with scenarios
@@ -11,8 +12,8 @@ fn Colleague.send(self, route: Str, path: Str, body: Str) -> Reply {
   @with_key("{route.replace(" ", "")}").client.call(route.cut(' ').0, "{@base}{path}", body)
 }
 
-// Has `sam`, a supervisor, use each route that changes a production.
-fn write_everything(sam: Colleague, held: Str) -> List<Write> {
+// A route, a path and a body for each way that `sam`, a supervisor, can change a production.
+fn every_write(sam: Colleague, held: Str) -> List<(Text, Text, Text)> {
   own = sam.ask("s4", "darker")
   requests: List<(Text, Text, Text)> = [
     ("PUT /crew/:name", "/crew/dee", `{"role":"artist"}`),
@@ -35,10 +36,36 @@ fn write_everything(sam: Colleague, held: Str) -> List<Write> {
   })
 
   expect served.sorted() == requests.map(request => request.0).sorted()
-  requests.map(((route, path, body)) => {
+  requests
+}
+
+fn write_everything(sam: Colleague, held: Str) -> List<Write> {
+  every_write(sam, held).map(((route, path, body)) => {
     first = sam.send(route, path, body)
     expect first.status() is 200 | 201 | 204
     Write { route, path, body, first }
+  })
+}
+
+test "every write under /productions refuses a query, and saves nothing" {
+  no_query = each("", "?")
+  with_server(() => {
+    team = studio()
+    sam = team.sue.hire("sam", "supervisor")
+    _ = team.bo.ask("s1", "lighter")
+    var writes = every_write(sam, team.ann.ask("s1", "darker"))
+      .map(((route, path, body)) => { (Text(route.cut(' ').0), "{sam.base}{path}", body) })
+
+    writes.push(("POST", "/productions", `{"title":"Ashfall"}`))
+    for (method, path, body) in writes {
+      before = stored_rows()
+      for query in ["shot=s1", "shot=", "shot", "dry_run=1", "=", "&"] {
+        expect sam.client.call(method, "{path}?{query}", body).status() == 400
+      }
+
+      expect stored_rows() == before
+      expect sam.client.call(method, path + no_query, body).status() is 200 | 201 | 204
+    }
   })
 }
 
