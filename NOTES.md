@@ -25,6 +25,7 @@
     doesn't name.
 12. No version carries out opposing requests on one quality of one element.
 13. A supervisor can take anyone whom /crew lists off the crew, except its last supervisor.
+14. A write that names one shot never changes where a note stands on another.
 
 ## Other rules
 The owner has decided these:
@@ -75,6 +76,8 @@ These fill the gaps that remain:
 - A version that names an approval gets `is_approval`, whatever else it names, and even if that
   approval is closed, or is on another shot or on someone else's element.
 - A `?shot=` that can't be a shot's name gets 400 from /approvals, as it does from /notes.
+- A write's query is refused before the crew is checked, as a bad body is. A `?` with nothing after
+  it isn't a query.
 - A note that's done has no more authority. Any reviewer may ask for its opposite.
 - A note on one shot can be excused too. That's how a supervisor closes one whose author has left.
 - An author who has become an artist can still withdraw their note, but can't excuse a shot from it.

@@ -76,7 +76,7 @@ The other routes are under `/productions/ID`:
 | `GET /notes`, `/notes?shot=SHOT`, `/notes/ID` | crew | The record, newest first |
 | `POST /notes/ID/uphold` | supervisor | Rules for this note's side, with a `reason`, on one `shot` or else wherever it's held |
 | `POST /notes/ID/excuse` | author, supervisor | Lets a `shot` off the note, with a `reason` |
-| `POST /notes/ID/withdraw` | author | Takes the note back wherever it's live or held |
+| `POST /notes/ID/withdraw` | author | Takes the note back wherever it's live or held. Any body but an empty one or `{}` gets 400 |
 | `POST /shots/SHOT/versions` | the shot's artists | Adds the next version. `done` lists the ids of the live or overruled requests that it carries out |
 | `GET /lists/NAME` | crew | An artist's list, with one item for each quality of each element. An item's `keep` names that element's qualities that have a live approval on its shot |
 | `GET /clashes` | crew | What's waiting for a supervisor, with the `sides` that are held, in the order more, less, approvals |
@@ -126,7 +126,9 @@ note never names one. If a version lands while a reviewer is writing, a bracket 
 that they never saw.
 
 A long list is sent as `items` and `next`. Pass `next` back as `?from=`, and set the page's size
-with `?limit=`, up to 200. A refusal has an `error` code and a `message`. A write that repeats an
+with `?limit=`, up to 200. A refusal has an `error` code and a `message`.
+
+A write to `/productions`, or to a route under it, gets 400 if it has a query. One that repeats an
 `Idempotency-Key` header within a day isn't done again, and gets the first reply. If that was over
 1 MB, it gets 409 `already_done`.
 
@@ -220,6 +222,7 @@ Only tested:
 - That no other reply tells an outsider anything, even if they repeat a write to a production that
   they've left.
 - That a supervisor can take anyone but the last supervisor off the crew, whatever their name.
+- That a write which names one shot leaves the notes on the others alone, and refuses a query.
 - The quotas, and recovery from crashes.
 
 The tests compare whole replies with a plain model's, while the crew, its ranks and its artists

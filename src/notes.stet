@@ -7,6 +7,7 @@ import ./note_view { NoteView }
 import ./paging { Filter, Listing, Paging }
 import ./state { Comment, database, Name, Reason, Remark, Target, write_as_crew }
 import ./thread { Version }
+import ./unread
 
 pub fn add_routes(edit router: http.Router<Text>) {
   router.read("GET /productions/:production/notes", list)
@@ -138,7 +139,14 @@ fn excuse(
   })
 }
 
-fn withdraw(caller: SignedIn<Text>, request: Request, production: Str, id: Str) -> Response {
+fn withdraw(
+  caller: SignedIn<Text>,
+  request: Request,
+  production: Str,
+  id: Str,
+  body: http.Body,
+) -> Response {
+  unread.refuse_fields(body)
   write_as_crew(request, caller, production, (state, tx, viewer) => {
     state.withdraw(tx, viewer, id)
     http.json_of(200, note_view.of_note(state, viewer, id))

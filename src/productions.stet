@@ -5,6 +5,7 @@ import server/verbs { Verbs }
 import ./paging { Listing, Paging }
 import ./state { database, Person, Role, Title, write_as_crew }
 import ./thread { Rank }
+import ./unread
 
 pub fn add_routes(edit router: http.Router<Text>) {
   router.write("POST /productions", create)
@@ -18,6 +19,7 @@ data NewProduction is Json { title: Title }
 data ProductionView is Json { id: Text, title: Text }
 
 fn create(caller: SignedIn<Text>, request: Request, new: NewProduction) -> Response {
+  unread.refuse_query(request)
   database.write(request, caller, (state, tx) => {
     id = state.add_production(edit tx, new.title)
     Created(ProductionView { id, title: new.title }).respond()

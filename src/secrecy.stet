@@ -9,8 +9,8 @@ fn answer<T>(reply: fn() -> T fails error.Error) -> Answer<T> {
   :replied(reply() catch failure { return :refused(failure) })
 }
 
-// Every route under /productions/ID begins with `admit`. It refuses an outsider just as it would if
-// there were no productions at all.
+// Every route under /productions/ID calls `admit` before it reads a row. That refuses an outsider
+// just as it would if there were no productions at all.
 pub fn refusal_tells_nothing(state: State, user: Str, production: Str) -> ProofOnly<Bool>
     fails nothing {
   claim result

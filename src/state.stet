@@ -9,6 +9,7 @@ import ./paging { Paging }
 import ./quotas
 import ./swings
 import ./thread { Direction, Entry, may_be_named, Rank, Thread, Version }
+import ./unread
 
 pub type Title = Text
   where not it.is_blank() and it.char_count() <= 200, "must be 1 to 200 characters"
