@@ -321,11 +321,12 @@ fn Model.post(
   has_changed = new.version is some(seen) and @work.any(done => {
     shots.any(shot => done.spot() == Spot { shot, element, quality })
       and (done.done_in else 0) > seen
+      and (way == :approve or way == done.note.way)
   })
 
   refusal = @refusal(author, :reviewer)
     else unless(not shots.is_empty(), 400)
-    else unless(way != :approve or not has_changed, 409)
+    else unless(not has_changed, 409)
   if not is_accepted(reply, refusal, 201) { return }
   (id, rank) = (reply.text_at("id"), @seats[Int(author)].rank)
   note = Note { id, author, rank, sequence: new.sequence, element, quality, way, text }

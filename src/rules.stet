@@ -47,6 +47,19 @@ fn says_the_same(note: Note, topic: Topic, entry: Entry) -> Bool {
     and note.quality == topic.3
 }
 
+// Whether no entry that a thread has gained asks for what was carried out after the version that
+// it's about. Older entries may, since the work can come after them.
+fn gains_are_still_needed(was: Thread, now: Thread) -> Bool {
+  every i, new in now.entries {
+    i < was.entries.size or was.entries.all(work => {
+      work.direction != new.direction or match work.outcome {
+        some(:done(version)) => version <= new.seen
+        else => true
+      }
+    })
+  }
+}
+
 // Whether each entry that this change overrules has lost in one of the ways that rule 2 allows.
 fn overrulings_are_fair(
   before: State,

@@ -207,10 +207,11 @@ pub State is saved_state.Stored {
     kept_notices = tx.keeps_rule("an overruled note's author is told", authors_are_told)
     proved require kept_notices
 
-    // Each pass over the threads copies every one that has changed. So the next six rules share
+    // Each pass over the threads copies every one that has changed. So the next seven rules share
     // one, and only make their own to find out which of them is broken.
     all_hold = all_thread_changes(before, after, (topic, was, now) => {
       gains_are_faithful(before, after, topic, was, now)
+        and gains_are_still_needed(was, now)
         and overrulings_are_fair(before, after, tx.user_id, topic, was, now.entries)
         and upholdings_are_real(before, after, tx.user_id, topic, was, now.entries)
         and rulings_stand(was, now)
@@ -227,6 +228,12 @@ pub State is saved_state.Stored {
 
     kept_signed = tx.keeps_rule("a note counts with its author's own rank", notes_are_signed)
     proved require kept_signed
+
+    still_needed = all_hold
+      or all_thread_changes(before, after, (_, was, now) => gains_are_still_needed(was, now))
+
+    kept_needed = tx.keeps_rule("no new request asks for work that's been done", still_needed)
+    proved require kept_needed
 
     fairly_overruled = all_hold or all_thread_changes(before, after, (topic, was, now) => {
       overrulings_are_fair(before, after, tx.user_id, topic, was, now.entries)

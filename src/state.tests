@@ -360,6 +360,34 @@ fn is_real_work(before: State, at: Size) -> Bool {
   work_is_real(before, after, "art", topic(), before.thread(), entries)
 }
 
+test "no new request asks for work that's been done" {
+  var before = sample()
+  before.carry_out(2, 2)
+  (direction, seen) = (each(Direction.all), each(1, 2))
+  late = Entry { ..darker(), note: "late", direction, seen }
+  expect broken_from(before, "ann", state => state.record(late))
+    == if direction == :less and seen == 1 {
+      "no new request asks for work that's been done"
+    } else {
+      none
+    }
+}
+
+test "a saved request for work that had been done stays live, and can be carried out" {
+  var before = sample()
+  before.carry_out(2, 2)
+  before.record(Entry { ..darker(), note: "late" })
+  expect before.thread().live().map(entry => entry.note) == ["late"]
+  expect broken_from(before, "ann", state => {
+    state.record(Entry { ..darker(), note: "again", seen: 2 })
+  }) is none
+
+  expect broken_from(before, "art", state => {
+    tx = saved_state.fake_tx("art", Moment.epoch())
+    expect state.submit_version(tx, state.writer(tx, "p"), "s1", Set.of([Text("late")])) == 3
+  }) is none
+}
+
 test "only its author withdraws a note" {
   user = each("ann", "sue", "dee")
   broken = broken_rule(user, state => {
