@@ -26,6 +26,7 @@
 12. No version carries out opposing requests on one quality of one element.
 13. A supervisor can take anyone whom /crew lists off the crew, except its last supervisor.
 14. A write that names one shot never changes where a note stands on another.
+15. No new request asks for what a version after the one it's about has already carried out.
 
 ## Other rules
 The owner has decided these:

@@ -87,6 +87,10 @@ The other routes are under `/productions/ID`:
 On each of its shots, a note is `live`, `held` in a clash, `done`, `overruled`, `withdrawn` or
 `excused`. It also shows the note that it `reverses` there and its `bracket`, if it has them.
 
+A request gets 409 `changed_since`, and saves nothing, if a version after the one that it names has
+carried out a request in the same direction, on that quality of the shot's element. That includes
+work on an overruled request. Look at the later version, and post again if it still needs the change.
+
 A version can name a request that's overruled on its shot, whatever the cause, so that work which
 was already under way goes on record. The request becomes `done` there, and still shows its
 `overruled` details. Its author keeps their notice, nobody gets a new one, and no other note changes
@@ -157,6 +161,8 @@ Proved of every route, and also checked at every change:
 - When a sequence note is posted, it covers just the shots of its sequence that have its element,
   each at its latest version. It doesn't cover a shot that's added later.
 - No note is about a version that doesn't exist yet, and versions only count up.
+- No request is saved if a version after the one that it's about has already carried out one in the
+  same direction, on that quality of the shot's element.
 - A note is only done on a shot if it was live or overruled there, and its element's artist added
   the next version. If it was overruled, no opposing note from before it was open, and no opposing
   note had been carried out since the version that it's about.
@@ -216,7 +222,8 @@ Only tested:
   lists, and telling an overruled note from a withdrawn one.
 - That a ruling goes to the side that was named, and that the ruling which is cited is the latest.
 - That a clash holds its lower-ranked notes too.
-- Which approvals and versions get `changed_since` and `is_approval`.
+- Which refusals are `changed_since` and `is_approval`, and that other notes on earlier versions are
+  accepted.
 - That the order of `done` doesn't matter, and that a version gives nobody a notice.
 - Counting reversals, and so that a clash never takes a shot off /swings.
 - That no other reply tells an outsider anything, even if they repeat a write to a production that

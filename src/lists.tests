@@ -237,8 +237,8 @@ test "a late note that agrees doesn't take the bracket off an item or a swing" {
     bracket = team.art.get("/lists/art").json_at("items.0.bracket")
     expect team.art.first_bracket() == (2, 3)
 
-    late = note_on("s1", "darker").replace("}", `,"version":1}`)
-    expect not team.bo.post("/notes", late).contains("bracket")
+    late = team.bo.post("/notes", note_on("s1", "darker").replace("}", `,"version":2}`))
+    expect late.text_at("shots.0.status") == "live" and not late.contains("bracket")
     for path in ["/lists/art", "/swings"] {
       expect team.art.get(path).json_at("items.0.bracket") == bracket
     }
@@ -248,18 +248,19 @@ test "a late note that agrees doesn't take the bracket off an item or a swing" {
 test "a late note that agrees doesn't drag the bracket back" {
   with_server(() => {
     team = studio()
-    for (author, direction) in [(team.ann, "darker"), (team.bo, "lighter"), (team.ann, "darker")] {
-      expect team.art.submit("s1", [author.ask("s1", direction)]).status() == 201
-    }
+    expect team.art.submit("s1", [team.ann.ask("s1", "darker")]).status() == 201
+    expect team.art.submit("s1", [team.bo.ask("s1", "lighter")]).status() == 201
+    expect team.art.submit("s1", []).status() == 201
+    expect team.art.submit("s1", [team.ann.ask("s1", "darker")]).status() == 201
 
     lighter = team.bo.ask("s1", "lighter")
     cy = team.sue.hire("cy", "reviewer", 5)
-    late = cy.post("/notes", note_on("s1", "lighter").replace("}", `,"version":2}`))
-    expect ["earlier", "later"].map(end => late.int_at("shots.0.bracket.{end}.version")) == [1, 2]
-    expect team.art.first_bracket() == (3, 4) and team.art.first_bracket("/swings") == (3, 4)
+    late = cy.post("/notes", note_on("s1", "lighter").replace("}", `,"version":3}`))
+    expect ["earlier", "later"].map(end => late.int_at("shots.0.bracket.{end}.version")) == [1, 3]
+    expect team.art.first_bracket() == (4, 5) and team.art.first_bracket("/swings") == (4, 5)
 
     expect team.bo.withdraw(lighter).status() == 200
-    expect team.art.first_bracket() == (1, 2) and team.art.first_bracket("/swings") == (2, 3)
+    expect team.art.first_bracket() == (1, 3) and team.art.first_bracket("/swings") == (2, 4)
   })
 }
 

@@ -69,6 +69,19 @@ pub fn State.post_note(
           and only_adds(start.threads.row(topic) else Thread(), now, id, note, topic))
     }
 
+    invariant every topic: Topic {
+      identical(@threads.row(topic), start.threads.row(topic))
+        or (@threads.row(topic) is some(now)
+          and overrulings_are_fair(
+            start,
+            start,
+            viewer.id,
+            topic,
+            start.threads.row(topic) else Thread(),
+            now.entries,
+          ))
+    }
+
     topic = note.topic(viewer.production, shot)
     entry = Entry { note: id, author: note.author, rank: note.rank, direction, seen }
     @add_entry(tx, topic, start.threads.get(topic) else Thread(), entry)
@@ -114,6 +127,7 @@ spec fn only_adds(was: Thread, now: Thread, id: Str, note: Note, topic: Topic) -
     and now.continues(was)
     and now.entries[was.entries.size].note == id
     and says_the_same(note, topic, now.entries[was.entries.size])
+    and gains_are_still_needed(was, now)
     and rulings_stand(was, now)
     and every i, entry in now.entries {
       entry.upheld_by == was.entries.get(i)?.upheld_by
@@ -196,7 +210,7 @@ fn State.add_entry(edit self, tx: Tx, topic: Topic, take thread: Thread, take en
 
   if not @threads.has(topic) { quotas.check(:threads, @threads.count_under(topic.0)) }
   quotas.check(:notes_in_thread, thread.entries.size)
-  if entry.is_approval() and thread.has_changed_since(entry.seen) {
+  if thread.has_overtaken(entry) {
     fail error.conflict("A later version has changed that quality.", code: "changed_since")
   }
 

@@ -114,6 +114,21 @@ pub fn Thread.has_changed_since(self, seen: Version) -> Bool {
   @entries.any(entry => entry.done_in() is some(version) and version > seen)
 }
 
+// Whether a version that a new note's author hadn't seen has changed the look that it approves, or
+// has done what it asks.
+pub fn Thread.has_overtaken(self, new: Entry) -> Bool {
+  claim result == any work in @entries {
+    work.outcome is some(:done(version))
+      and version > new.seen
+      and (new.direction is none or new.direction == work.direction)
+  }
+
+  if new.is_approval() { return @has_changed_since(new.seen) }
+  @entries.any(work => {
+    work.direction == new.direction and work.done_in() is some(version) and version > new.seen
+  })
+}
+
 // The entry of a note that's known to be in this thread.
 pub fn Thread.entry_of(self, note: Str) -> Entry {
   claim result.note == note and @entries.has(result)
