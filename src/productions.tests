@@ -36,6 +36,23 @@ test "the crew is listed in its order of authority" {
   })
 }
 
+test "a change of role keeps a rank, and someone who is new or comes back starts at 0" {
+  with_server(() => {
+    team = studio()
+    expect team.sue.put("/crew/dee", `{"role":"supervisor"}`).int_at("rank") == 9
+    _ = team.dee.ask("s1", "lighter")
+    expect team.ann.status_of(team.ann.ask("s1", "darker")) == "overruled"
+
+    expect team.sue.put("/crew/ann", `{"role":"reviewer","rank":null}`).status() == 400
+    expect team.sue.put("/crew/ann", `{"role":"reviewer","rank":0}`).int_at("rank") == 0
+    expect team.sue.delete("/crew/bo").status() == 204
+    _ = sign_up("cy")
+    for name in ["bo", "cy"] {
+      expect team.sue.put("/crew/{name}", `{"role":"reviewer"}`).int_at("rank") == 0
+    }
+  })
+}
+
 test "only a supervisor changes the crew, and someone who is removed is shut out" {
   with_server(() => {
     sue = founder("sue")
