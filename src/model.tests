@@ -69,7 +69,7 @@ type Step =
   | uphold(Person?, Age, Shot?)
   | excuse(Person?, Age, Shot)
   | withdraw(Person?, Age)
-  | seat(Person?, Person, Role, Rank)
+  | seat(Person?, Person, Role, Rank?)
   | assign(Person?, Shot, Element, Person)
   | crash
 
@@ -398,9 +398,9 @@ fn Model.withdraw(edit self, team: Studio, by: Person, note: Note) {
   }
 }
 
-Seat is Json
+data NewSeat is Json { role: Role, rank: Int? }
 
-fn Model.seat(edit self, team: Studio, by: Person, person: Person, seat: Seat) {
+fn Model.seat(edit self, team: Studio, by: Person, person: Person, seat: NewSeat) {
   has_other = Person.all.any(other => other != person and @role(other) == :supervisor)
   refusal = @refusal(by) else unless(seat.role == :supervisor or has_other, 409)
   (client, path) = (client_of(team, by), "/crew/{person.name}")
@@ -410,7 +410,9 @@ fn Model.seat(edit self, team: Studio, by: Person, person: Person, seat: Seat) {
     is_accepted(client.put(path, json.encode(seat)), refusal)
   }
 
-  if is_seated { @seats[Int(person)] = seat }
+  if not is_seated { return }
+  kept = if @role(person) == :former { 0 } else { @seats[Int(person)].rank }
+  @seats[Int(person)] = Seat { role: seat.role, rank: seat.rank else kept }
 }
 
 fn Model.assign(edit self, team: Studio, by: Person, shot: Shot, element: Element, artist: Person) {
@@ -458,7 +460,7 @@ fn Model.take_step(edit self, team: Studio, step: Step) {
       @withdraw(team, by else note.author, note)
     }
     :seat(by, person, role, rank) =>
-      @seat(team, by else @supervisor(), person, Seat { role, rank: rank.number })
+      @seat(team, by else @supervisor(), person, NewSeat { role, rank: rank?.number })
     :assign(by, shot, element, artist) =>
       @assign(team, by else @supervisor(), shot, element, artist)
     :crash => {
@@ -597,6 +599,16 @@ fn Model.notices(self, author: Person) -> List<replies.Notice> {
   })
 }
 
+fn Model.crew(self) -> List<replies.Person> {
+  crew = Person.all.filter(person => @role(person) != :former).map(person => replies.Person {
+    name: person.name,
+    role: @role(person).name,
+    rank: @seats[Int(person)].rank,
+  })
+
+  crew.sorted_by(person => (-person.rank, person.name[..]))
+}
+
 // Every page of a list. The pages are small, so that a review has several.
 fn read_all<T: Json + Copy + Owned>(reader: Colleague, path: Str, filter: Str = "") -> List<T> {
   var items = List<T>(), cursor = ""
@@ -614,6 +626,7 @@ fn by_note(notices: [replies.Notice]) -> List<replies.Notice> {
 
 fn Model.compare(self, team: Studio) {
   (reader, spots) = (client_of(team, @supervisor()), all_spots())
+  expect json.decode<List<replies.Person>>(reader.get("/crew").json_at("crew")) == @crew()
   expect read_all<replies.Note>(reader, "/notes") == @notes.reversed().map(note => @record(note))
   expect read_all<replies.Clash>(reader, "/clashes") == spots.filter_map(spot => @clash(spot))
   expect read_all<replies.Swing>(reader, "/swings") == spots.filter_map(spot => @swing(spot))
@@ -677,7 +690,12 @@ fn likely_step(edit rng: random.Rng) -> Step {
     16..=17 => :uphold(by, age, mostly<Shot?>(edit rng, none, [shot]))
     18..=19 => :excuse(by, age, shot)
     20 => :withdraw(by, age)
-    21..=22 => :seat(by, anyone, any_of(edit rng, Role.all), any_of(edit rng, Rank.all))
+    21..=22 => :seat(
+      by,
+      anyone,
+      any_of(edit rng, Role.all),
+      any_of<Rank?>(edit rng, [none, :low, :middle, :high]),
+    )
     23..=25 => :do_overruled(by, shot, element, rng.below(3) == 0)
     else => :assign(by, shot, any_of(edit rng, Element.all), anyone)
   }

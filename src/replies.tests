@@ -5,6 +5,8 @@ import json { Json }
 pub data Page<T> { items: List<T>, next: Text? }
 pub Page<T: Json> is Json
 
+pub data Person is Json { name: Text, role: Text, rank: Int }
+
 pub data Verdict is Json { version: Int, needs: Text, note: Text }
 pub data Bracket is Json { earlier: Verdict, later: Verdict }
 pub data Overruling is Json { cause: Text, by: Text, note: Text? = none, reason: Text? = none }
