@@ -65,7 +65,7 @@ The other routes are under `/productions/ID`:
 
 | Route | Who | What it does |
 |-|-|-|
-| `PUT /crew/NAME` | supervisor | Sets a `role` (`supervisor`, `reviewer` or `artist`) and a `rank` from 0, the default, to 100. The higher rank wins |
+| `PUT /crew/NAME` | supervisor | Sets a `role` (`supervisor`, `reviewer` or `artist`) and a `rank` from 0 to 100. The higher rank wins. Without a `rank`, someone who's on the crew keeps theirs, and someone who's new or coming back gets 0 |
 | `DELETE /crew/NAME` | supervisor | Takes someone off the crew |
 | `POST /qualities` | supervisor | Adds a quality's `name`, and the words for `more` and `less` of it |
 | `POST /shots` | supervisor | Adds a shot's `name` to a `sequence`, at a `version` that's 1 by default |

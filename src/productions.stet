@@ -52,7 +52,8 @@ fn list_crew(caller: SignedIn<Text>, request: Request, production: Str) -> CrewV
 }
 
 type CurrentRole = Role where it != :former, "must be supervisor, reviewer or artist"
-data Seat is Json { role: CurrentRole, rank: Rank = 0 }
+data Seat { role: CurrentRole, rank: Rank? }
+Seat is Json { null_is_none = false }
 
 fn put_person(
   caller: SignedIn<Text>,

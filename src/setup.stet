@@ -28,14 +28,15 @@ pub fn State.current_crew(self, viewer: Viewer) -> List<Person> {
   @crew.all().under(viewer.production).values().filter(person => person.role != :former)
 }
 
-// Adds the account with this name to the crew, or changes its role and rank.
+// Adds the account with this name to the crew, or changes its role and rank. Without a rank,
+// someone who's on the crew keeps theirs, and anyone else gets 0.
 pub fn State.put_person(
   edit self,
   edit tx: Tx,
   viewer: Viewer,
   name: Str,
   role: Role,
-  rank: Rank,
+  rank: Rank?,
 ) -> Person {
   viewer.permit(:set_up)
   account = error.found(@account_named(viewer, tx.members, name))
@@ -48,7 +49,8 @@ pub fn State.put_person(
   // A removal keeps its row, so the store can't tell that it's one.
   if role == :former and @is_on_crew(viewer.production, account.id) { tx.allow_when_full() }
 
-  person = Person { name: account.name, role, rank }
+  current_rank = if @crew.get(key) is some(was) and was.role != :former { was.rank } else { 0 }
+  person = Person { name: account.name, role, rank: rank else current_rank }
   @crew.put(key, person)
   if not @has_supervisor(viewer.production) {
     fail error.conflict("A production needs a supervisor.", code: "last_supervisor")
