@@ -321,3 +321,17 @@ test "a reversal that's held against an approval is a swing, and a ruling for it
     expect team.art.todo("art") == ["s1 darker"]
   })
 }
+
+test "an empty ?shot= is refused, and doesn't list every shot" {
+  with_team((team, _) => {
+    for shot in ["s1", "s2"] { _ = team.ann.approve(shot) }
+    for list in ["/approvals", "/notes"] {
+      for query in ["?shot=", "?shot", "?shot=&limit=5", "?shot=&shot=s1"] {
+        expect team.ann.get("{list}{query}").status() == 400
+      }
+
+      expect ["", "?shot=s1", "?shot=s99"].map(query => team.ann.size_of("{list}{query}"))
+        == [2, 1, 0]
+    }
+  })
+}
