@@ -335,3 +335,25 @@ test "an empty ?shot= is refused, and doesn't list every shot" {
     }
   })
 }
+
+test "a ?shot= lists just that shot, or is refused if it can't be a name" {
+  in_names: List<Text> = ["", "s", "1", "2"]
+  pieces = in_names + ["S", "+", ",", "*", "%00"]
+  with_team((team, _) => {
+    for shot in ["s1", "s2"] { _ = team.ann.approve(shot) }
+    for first in pieces {
+      for second in pieces {
+        value = first + second
+        is_name = value != "" and in_names.has(first) and in_names.has(second)
+        for (list, field) in [("/approvals", "shot"), ("/notes", "shots.0.shot")] {
+          reply = team.ann.get("{list}?shot={value}")
+          expect reply.status() == if is_name { 200 } else { 400 }
+          if not is_name { continue }
+          shots =
+            List.filled_by(reply.int_at("items.size"), i => reply.text_at("items.{i}.{field}"))
+          expect shots == [value].filter(shot => shot == "s1" or shot == "s2")
+        }
+      }
+    }
+  })
+}
