@@ -76,7 +76,7 @@ These fill the gaps that remain:
 - A version closes only the notes that it names. If it can't carry one out, it's refused whole.
 - A version that names an approval gets `is_approval`, whatever else it names, and even if that
   approval is closed, or is on another shot or on someone else's element.
-- A `?shot=` that can't be a shot's name gets 400 from /approvals, as it does from /notes.
+- A `?shot=` that can't be a shot's name, such as an empty one, gets 400 from /approvals and /notes.
 - A write's query is refused before the crew is checked, as a bad body is. A `?` with nothing after
   it isn't a query.
 - A note that's done has no more authority. Any reviewer may ask for its opposite.

@@ -9,8 +9,9 @@ pub type PageSize = Int where 1 <= it <= 200
 // `from` is the previous page's `next`.
 pub data Paging is http.Query { from: Text = "", limit: PageSize = 50 }
 
-// Keeps a list to one shot.
-pub data Filter is http.Query { shot: Name? }
+// Keeps a list to one shot. An empty `?shot=` is refused, and isn't taken as left out.
+pub data Filter { shot: Name? }
+pub Filter is http.Query { null_is_none = false }
 
 pub data Listing<T> { items: List<T>, next: Text? }
 pub Listing<T: Json> is Json { writes_null = true }
