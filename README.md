@@ -177,6 +177,9 @@ version marks every note that it names as done.
 
 Proved of adding a version: each note that it doesn't name keeps its status, on every shot.
 
+Proved of a note, an approval, a ruling, an excuse or a version that's for one shot: every note on
+the other shots stays as it was.
+
 Proved of the notes on one quality of one element of a shot:
 - No version has carried out two of them that oppose each other.
 - A version can carry out a live request, unless it also carries out the opposite. It can carry out
@@ -229,7 +232,8 @@ Only tested:
 - That no other reply tells an outsider anything, even if they repeat a write to a production that
   they've left.
 - That a supervisor can take anyone but the last supervisor off the crew, whatever their name.
-- That a write which names one shot leaves the notes on the others alone, and refuses a query.
+- That a write acts on the shot that its request names, and refuses one that it wouldn't read, in a
+  query or in the body of a withdrawal.
 - The quotas, and recovery from crashes.
 
 The tests compare whole replies with a plain model's, while the crew, its ranks and its artists

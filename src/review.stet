@@ -15,6 +15,8 @@ pub fn State.post_note(
   target: Target,
   remark: Remark,
 ) -> Text {
+  claim if target is :shot(name, _) { only_changes_shot(old self, self, name) }
+
   viewer.permit(:review)
   quotas.check(:notes, @notes.count_under(viewer.production))
   direction = @direction_of(viewer, remark)
@@ -103,6 +105,13 @@ pub fn State.post_note(
   }
 
   id
+}
+
+// On every other shot, each note stands where it did.
+spec fn only_changes_shot(before: State, after: State, shot: Str) -> Bool {
+  every topic: Topic {
+    topic.1 == shot or identical(after.threads.row(topic), before.threads.row(topic))
+  }
 }
 
 spec fn follows_rules(
@@ -227,6 +236,8 @@ pub fn State.uphold(
   only_shot: Text?,
   reason: Reason,
 ) {
+  claim if only_shot is some(name) { only_changes_shot(old self, self, name) }
+
   viewer.permit(:rule)
   note = @note(viewer, id)
   decision = @add_decision(edit tx, viewer, reason)
@@ -266,6 +277,8 @@ spec fn only_rules_on(was: Thread, now: Thread, decision: Str) -> Bool {
 
 // Lets one shot off a note, which then no longer waits for it.
 pub fn State.excuse(edit self, edit tx: Tx, viewer: Viewer, id: Str, shot: Name, reason: Reason) {
+  claim only_changes_shot(old self, self, shot)
+
   note = @note(viewer, id)
   viewer.permit_excusing(note)
   error.check(note.shots.has(shot), "The note doesn't cover that shot.", code: "unknown_shot")
@@ -352,6 +365,8 @@ pub fn State.submit_version(
   shot_name: Str,
   done: Set<Text>,
 ) -> Version {
+  claim only_changes_shot(old self, self, shot_name)
+
   // A note that the version doesn't name keeps its status, on every shot.
   claim every topic: Topic {
     if (old @threads).row(topic) is some(was) {
