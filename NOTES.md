@@ -1,11 +1,7 @@
 # Notes
 
 ## Open questions about the spec
-- **Can work on an overruled request be recorded while that look has an approval?** No, it gets 409
-  `not_live` while any approval of that quality of the shot's element is live or held. The ticket
-  only lists opposing requests as a bar, but the work would break rule 10: at once if the approval
-  is live, and as soon as it wins if it's held. Rule 11 rules out ending the approval instead. So
-  that work goes unrecorded, unless the approval is first withdrawn, excused or overruled.
+None.
 
 ## Rules that must always hold
 1. My list never holds opposing live notes about the same quality of one element.
@@ -55,6 +51,13 @@ The owner has decided these:
   stands against its equals, so either loser can post again and win by rank.
 - If a swing's second reversal was never carried out, an approval that overrules it takes the shot
   off /swings. A swing whose two reversals were carried out stays listed.
+- Work on an overruled request gets 409 `not_live` while an approval of that look is live or held.
+  It goes unrecorded unless the approval is first withdrawn, excused or overruled.
+- A bracket can rest on a request that its author took back by changing their mind, if a version
+  carried it out anyway. The bracket doesn't show that.
+- The limits that README.md gives stay: one account can fill the memory, large reads can then fail,
+  sign-up, login and logout ignore idempotency keys, tokens end, passwords never change, notices
+  follow the machine's clock, an approval can land on an unseen version, and names can look alike.
 
 These fill the gaps that remain:
 - With a join code set, a sign-up's code is checked before anything else in it. One that can't be
@@ -73,6 +76,8 @@ These fill the gaps that remain:
 - A ruling that was saved before rulings began to stand upholds nothing, so its loser can start one
   more clash.
 - A supervisor may rule on a clash that they're part of.
+- A ruling whose `shot` is null names no shot, so it applies wherever the note is held.
+- A `rank` that's null gets 400.
 - A version closes only the notes that it names. If it can't carry one out, it's refused whole.
 - A version that names an approval gets `is_approval`, whatever else it names, and even if that
   approval is closed, or is on another shot or on someone else's element.

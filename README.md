@@ -89,7 +89,8 @@ On each of its shots, a note is `live`, `held` in a clash, `done`, `overruled`, 
 
 A request gets 409 `changed_since`, and saves nothing, if a version after the one that it names has
 carried out a request in the same direction, on that quality of the shot's element. That includes
-work on an overruled request. Look at the later version, and post again if it still needs the change.
+work on an overruled request. Look at the later version, and post again if it still needs the
+change.
 
 A version can name a request that's overruled on its shot, whatever the cause, so that work which
 was already under way goes on record. The request becomes `done` there, and still shows its
@@ -127,7 +128,8 @@ was carried out, none do. A swing `is_open` while a request is live or held. Its
 
 **A note that names no version is taken to be about the latest when it arrives,** and a sequence
 note never names one. If a version lands while a reviewer is writing, a bracket can then show one
-that they never saw.
+that they never saw. An approval that names no version may likewise land on one that its author
+never saw.
 
 A long list is sent as `items` and `next`. Pass `next` back as `?from=`, and set the page's size
 with `?limit=`, up to 200. A refusal has an `error` code and a `message`.
@@ -141,6 +143,18 @@ digits, hyphens or underscores. A title has up to 200 characters, a note 2,000 a
 account can start 100 productions. Each can have 1,000 people, 200 qualities, 10,000 shots, 500
 shots in a sequence, 50 elements in a shot and 100,000 notes. Those can be about 200,000 different
 qualities of elements of shots, with 100 notes on any one. Versions go up to 99,999.
+
+## Known limits
+- Sign-up, login and logout don't honor an `Idempotency-Key`. A repeated sign-up gets 409 `taken`, a
+  repeated login makes a second token, and a repeated logout gets 401.
+- A token ends at its logout, or 30 days after its login. An account keeps 20, so one more login
+  ends the one that was used least recently.
+- A password can't be changed or reset.
+- Notices are in the order of the machine's clock. If that's set back, a new notice can be listed
+  below older ones.
+- With memory full, large reads can get 503, including an artist's list. A smaller `?limit=` may
+  still work.
+- Different names can look alike, such as `sue` and `ѕue`, whose first letter is Cyrillic.
 
 ## What's proved, and what's tested
 NOTES.md has the rules, and the decisions that were made where the spec is silent. Below, a note is
