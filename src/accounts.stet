@@ -24,8 +24,11 @@ fn join(_: Anyone<NoLimit>, request: Request) -> Response {
   settings.Given<JoinCode>.get().check(request)
 
   // The service sends no mail, so it couldn't tell whose an email address is.
-  name = account.text_in(request, "name")
-  error.check(not name.has('@'), "A name can't have an @ in it.", code: "bad_name")
+  sent = account.text_if_sent(request, "name") catch _ { none }  // The sign-up refuses that itself.
+  if sent is some(name) and name.has('@') {
+    fail error.bad_request("A name can't have an @ in it.", code: "bad_name")
+  }
+
   members.sign_up_by_name(request, database)
 }
 

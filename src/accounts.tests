@@ -81,6 +81,15 @@ test "a name with an @ can't sign up" {
   })
 }
 
+test "a sign-up whose name is missing or unreadable gets bad_name" {
+  twice = `{"name":"eve","name":"eve@studio.com","password":"ash and smoke"}`
+  with_server(() => {
+    for body in [`{"password":"ash and smoke"}`, `{"name":5}`, "junk", twice] {
+      expect refusal(anonymous().post("/join", body)) == (400, "bad_name")
+    }
+  })
+}
+
 test "an account that's named by an email address can be managed where it's on the crew" {
   with_old_accounts(["eve@studio.com"], _ => {
     elsewhere = founder("sue")
