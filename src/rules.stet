@@ -60,7 +60,7 @@ fn gains_are_still_needed(was: Thread, now: Thread) -> Bool {
   }
 }
 
-// Whether each entry that this change overrules has lost in one of the ways that rule 2 allows.
+// Whether each entry that this change overrules has lost in a way that rule 2 of NOTES.md allows.
 fn overrulings_are_fair(
   before: State,
   after: State,
