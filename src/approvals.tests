@@ -2,7 +2,9 @@
 import json
 import tasks
 import server/scenarios { Reply, kill, start }
-import ./helpers { Colleague, Studio, approval_on, founder, note_on, refusal, studio, with_server }
+import ./helpers {
+  Colleague, Draft, Studio, approval_on, founder, note_on, refusal, studio, with_server,
+}
 import ./replies
 
 with scenarios
@@ -16,13 +18,7 @@ fn with_team(scene: fn(Studio, Colleague)) {
   })
 }
 
-fn Colleague.approve_version(self, version: Int) -> Reply {
-  @post("/approvals", approval_on("s1").replace("}", ",\"version\":{version}}"))
-}
-
-fn Colleague.approve_chase(self) -> Reply {
-  @post("/approvals", approval_on("chase").replace(`"shot"`, `"sequence"`))
-}
+fn Colleague.approve_chase(self) -> Reply { @post_note(Draft { sequence: "chase" }) }
 
 // The entries of /approvals, as lines such as "s1 brightness 2".
 fn Colleague.looks(self, query: Str = "") -> List<Text> {
@@ -43,7 +39,7 @@ fn Colleague.sides(self) -> List<Text> {
 test "an approval outlasts new versions and a restart, and overrules lower ranks both ways" {
   with_team((team, _) => {
     expect team.art.submit("s1", [team.dee.ask("s1", "darker")]).int_at("version") == 2
-    approval = team.dee.post("/approvals", approval_on("s1"))
+    approval = team.dee.post_note(approval_on("s1"))
     expect approval.status() == 201
     expect approval.json_at("shots") == `[{"shot":"s1","version":2,"status":"live"}]`
     expect approval.json_at("direction") == "null" and approval.json_at("is_complete") == "null"
@@ -141,25 +137,23 @@ test "an approval of a sequence is of each shot's latest version, and completes 
 
 test "an approval is refused where a note would be, or if it has a direction" {
   with_team((team, _) => {
-    body = approval_on("s1")
-    expect team.art.post("/approvals", body).status() == 403
+    approval = approval_on("s1")
+    expect team.art.post_note(approval).status() == 403
     outsider = Colleague { ..founder("rex"), base: team.sue.base }
-    expect outsider.post("/approvals", body).status() == 404
+    expect outsider.post_note(approval).status() == 404
     expect outsider.get("/approvals").status() == 404
-    expect team.ann.post("/approvals", note_on("s1", "darker")).status() == 400
-    expect team.ann.post("/notes", body).status() == 400
+    expect team.ann.post("/approvals", note_on("s1", "darker").body()).status() == 400
+    expect team.ann.post("/notes", approval.body()).status() == 400
     expect refusal(team.ann.approve_version(2)) == (400, "unknown_version")
     mistakes = [
-      ("s1", "s9", "unknown_shot"),
-      ("smoke", "fire", "unknown_element"),
-      ("brightness", "darkness", "unknown_quality"),
-      (`"shot"`, `"sequence"`, "unknown_sequence"),
-      (`"shot":"s1"`, `"sequence":"chase","version":1`, "bad_request"),
+      (Draft { shot: "s9" }, "unknown_shot"),
+      (Draft { shot: "s1", element: "fire" }, "unknown_element"),
+      (Draft { shot: "s1", quality: "darkness" }, "unknown_quality"),
+      (Draft { sequence: "s1" }, "unknown_sequence"),
+      (Draft { sequence: "chase", version: 1 }, "bad_request"),
     ]
 
-    for (right, wrong, code) in mistakes {
-      expect refusal(team.ann.post("/approvals", body.replace(right, wrong))) == (400, code)
-    }
+    for (draft, code) in mistakes { expect refusal(team.ann.post_note(draft)) == (400, code) }
 
     expect team.ann.size_of("/notes") == 0
   })
@@ -239,8 +233,7 @@ test "approvals of one look are one entry, at the latest version that any of the
 test "one shot's approvals are paged apart from those of a shot whose name begins alike" {
   with_team((team, _) => {
     team.sue.add_shot("s10", "chase", "smoke", "art")
-    expect team.ann.post("/approvals", approval_on("s1").replace("brightness", "size")).status()
-      == 201
+    expect team.ann.post_note(Draft { shot: "s1", quality: "size" }).status() == 201
     expect team.ann.approve_chase().status() == 201
     expect team.art.looks()
       == ["s1 brightness 1", "s1 size 1", "s10 brightness 1", "s2 brightness 1"]
@@ -253,14 +246,13 @@ test "one shot's approvals are paged apart from those of a shot whose name begin
 test "an item keeps just the live approvals of its own element and shot, in alphabetical order" {
   with_team((team, _) => {
     expect team.sue.put("/shots/s1/elements/smoke-2", `{"artist":"sue"}`).status() == 200
-    for other in [approval_on("s2"), approval_on("s1").replace("smoke", "smoke-2")] {
-      expect team.ann.post("/approvals", other).status() == 201
+    for other in [approval_on("s2"), Draft { shot: "s1", element: "smoke-2" }] {
+      expect team.ann.post_note(other).status() == 201
     }
 
     _ = team.ann.ask_bigger()
     expect team.art.first_keep() == "[]"
-    expect team.dee.post("/approvals", approval_on("s1").replace("brightness", "density")).status()
-      == 201
+    expect team.dee.post_note(Draft { shot: "s1", quality: "density" }).status() == 201
     _ = team.ann.approve("s1")
     expect team.art.first_keep() == `["brightness","density"]`
     expect team.bo.status_of(team.bo.ask("s1", "darker")) == "held"

@@ -1,5 +1,5 @@
 // Steps that the scenes share.
-import json
+import json { Json }
 import server/scenarios { Reply, TestClient, anonymous, as_user }
 import ./main
 import ./replies
@@ -26,7 +26,8 @@ pub fn Colleague.with_key(self, key: Str) -> Colleague {
 // Signs someone up, and has them start a production.
 pub fn founder(name: Str) -> Colleague {
   client = sign_up(name)
-  id = client.post("/productions", `{"title":"NAME's film"}`.replace("NAME", name)).text_at("id")
+  id = client.post("/productions", json.object().put("title", "{name}'s film").finish())
+    .text_at("id")
   Colleague { client, base: "/productions/{id}" }
 }
 
@@ -74,19 +75,50 @@ pub fn studio() -> Studio {
   }
 }
 
-// The body of a note about the brightness of a shot's smoke.
-pub fn note_on(shot: Str, direction: Str) -> Text {
-  json.object()
-    .put("shot", shot)
-    .put("element", "smoke")
-    .put("quality", "brightness")
-    .put("direction", direction)
-    .finish()
+// A request, or with no direction an approval. It's about the brightness of smoke unless it says
+// otherwise, and a field that's none isn't sent.
+pub data Draft {
+  shot: Text? = none,
+  sequence: Text? = none,
+  version: Int? = none,
+  element: Text = "smoke",
+  quality: Text = "brightness",
+  direction: Text? = none,
+  text: Text? = none,
 }
 
-// Posts such a note, and returns its id.
+pub Draft is Json
+
+pub fn Draft.body(self) -> Text { json.encode(self) }
+
+pub fn note_on(shot: Str, direction: Str) -> Draft { Draft { shot, direction } }
+pub fn approval_on(shot: Str) -> Draft { Draft { shot } }
+
+pub fn Colleague.post_note(self, draft: Draft) -> Reply {
+  @post(if draft.direction is none { "/approvals" } else { "/notes" }, draft.body())
+}
+
+// Posts a request about the brightness of a shot's smoke, and returns its id.
 pub fn Colleague.ask(self, shot: Str, direction: Str) -> Text {
-  @post("/notes", note_on(shot, direction)).text_at("id")
+  @post_note(note_on(shot, direction)).text_at("id")
+}
+
+// Such a request on s1, which names the version that it's about.
+pub fn Colleague.ask_about(self, version: Int, direction: Str) -> Reply {
+  @post_note(Draft { shot: "s1", version, direction })
+}
+
+// Like `ask`, on the whole of a sequence.
+pub fn Colleague.ask_sequence(self, sequence: Str, direction: Str) -> Text {
+  @post_note(Draft { sequence, direction }).text_at("id")
+}
+
+// Approves the brightness of a shot's smoke, and returns the approval's id.
+pub fn Colleague.approve(self, shot: Str) -> Text { @post_note(approval_on(shot)).text_at("id") }
+
+// Such an approval on s1, which names its version.
+pub fn Colleague.approve_version(self, version: Int) -> Reply {
+  @post_note(Draft { shot: "s1", version })
 }
 
 // Where a note stands on one of its shots.
@@ -110,11 +142,6 @@ pub fn Colleague.submit(self, shot: Str, done: List<Text>) -> Reply {
   @post("/shots/{shot}/versions", json.object().put("done", done).finish())
 }
 
-// The same kind of note as `ask` posts, on the whole of a sequence.
-pub fn Colleague.ask_sequence(self, sequence: Str, direction: Str) -> Text {
-  @post("/notes", note_on(sequence, direction).replace(`"shot"`, `"sequence"`)).text_at("id")
-}
-
 pub fn Colleague.is_complete(self, note: Str) -> Bool {
   @get("/notes/{note}").json_at("is_complete") == "true"
 }
@@ -125,21 +152,13 @@ pub fn Colleague.excuse(self, note: Str, shot: Str) -> Reply {
 
 pub fn Colleague.withdraw(self, note: Str) -> Reply { @post("/notes/{note}/withdraw", "") }
 
-// The body of an approval of the brightness of a shot's smoke.
-pub fn approval_on(shot: Str) -> Text { note_on(shot, "").replace(`,"direction":""`, "") }
-
-// Posts such an approval, and returns its id.
-pub fn Colleague.approve(self, shot: Str) -> Text {
-  @post("/approvals", approval_on(shot)).text_at("id")
-}
-
 // Adds a third quality, which `ask_bigger` is about.
 pub fn Colleague.add_size(self) {
   expect @post("/qualities", `{"name":"size","more":"bigger","less":"smaller"}`).status() == 201
 }
 
 pub fn Colleague.ask_bigger(self) -> Text {
-  @post("/notes", note_on("s1", "bigger").replace("brightness", "size")).text_at("id")
+  @post_note(Draft { shot: "s1", quality: "size", direction: "bigger" }).text_at("id")
 }
 
 pub fn Colleague.progress(self, note: Str, position: Int = 0) -> replies.Progress {

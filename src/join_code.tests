@@ -71,7 +71,8 @@ test "a code that can't be read is wrong, and is refused before the rest of the 
   with_server(() => {
     restart_with(right_code)
     for code in ["null", "true", "2027", "[]", `["ashfall-crew-2027"]`, `"\u0000"`] {
-      body = `{"name":"eve","password":"eve password","code":CODE}`.replace("CODE", code)
+      body =
+        json.object().put("name", "eve").put("password", "eve password").raw("code", code).finish()
       expect is_refused(anonymous().post("/join", body))
     }
 

@@ -1,15 +1,9 @@
 // Requests about a version that's no longer the latest.
 import tasks
 import server/scenarios { Reply }
-import ./helpers { Colleague, note_on, refusal, studio, with_server }
+import ./helpers { Draft, refusal, studio, with_server }
 
 with scenarios
-
-fn about(version: Int, note: Str) -> Text { note.replace("}", ",\"version\":{version}}") }
-
-fn Colleague.ask_about(self, version: Int, direction: Str) -> Reply {
-  @post("/notes", about(version, note_on("s1", direction)))
-}
 
 test "a request that a later version has carried out is refused, and saves nothing" {
   with_server(() => {
@@ -32,11 +26,11 @@ test "a request that a later version has carried out is refused, and saves nothi
 
 test "a request on an earlier version is accepted if no later one has done what it asks" {
   note = each(
-    about(2, note_on("s1", "darker")),
-    about(1, note_on("s1", "lighter")),
-    about(1, note_on("s1", "bigger").replace("brightness", "size")),
-    about(1, note_on("s1", "darker").replace("smoke", "fire")),
-    about(1, note_on("s2", "darker")),
+    Draft { shot: "s1", version: 2, direction: "darker" },
+    Draft { shot: "s1", version: 1, direction: "lighter" },
+    Draft { shot: "s1", version: 1, quality: "size", direction: "bigger" },
+    Draft { shot: "s1", version: 1, element: "fire", direction: "darker" },
+    Draft { shot: "s2", version: 1, direction: "darker" },
   )
 
   with_server(() => {
@@ -45,7 +39,7 @@ test "a request on an earlier version is accepted if no later one has done what 
     expect team.sue.put("/shots/s1/elements/fire", `{"artist":"art"}`).status() == 200
     expect team.art.submit("s1", [team.ann.ask("s1", "darker")]).int_at("version") == 2
     expect team.art.submit("s1", []).int_at("version") == 3
-    expect team.bo.post("/notes", note).status() == 201
+    expect team.bo.post_note(note).status() == 201
   })
 }
 

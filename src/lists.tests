@@ -1,6 +1,6 @@
 import tasks
 import server/scenarios
-import ./helpers { Colleague, note_on, studio, with_server }
+import ./helpers { Colleague, Draft, note_on, studio, with_server }
 import ./replies
 
 with scenarios
@@ -9,7 +9,7 @@ test "agreeing notes are one item, with the highest rank first" {
   with_server(() => {
     team = studio()
     _ = team.ann.ask("s1", "darker")
-    _ = team.dee.post("/notes", note_on("s1", "darker").replace("}", `,"text":"Like soot"}`))
+    _ = team.dee.post_note(Draft { shot: "s1", direction: "darker", text: "Like soot" })
     list = team.art.get("/lists/art")
     expect list.int_at("items.size") == 1
     expect list.text_at("items.0.direction") == "darker"
@@ -24,7 +24,7 @@ test "a clash is kept off the list, and holds up no other shot or quality" {
     _ = team.ann.ask("s1", "darker")
     _ = team.bo.ask("s1", "lighter")
     _ = team.bo.ask("s2", "lighter")
-    _ = team.bo.post("/notes", note_on("s1", "thicker").replace("brightness", "density"))
+    _ = team.bo.post_note(Draft { shot: "s1", quality: "density", direction: "thicker" })
     expect team.art.todo("art") == ["s1 thicker", "s2 lighter"]
   })
 }
@@ -102,7 +102,7 @@ test "a reversal is pointed out to its author and to the artist, with the versio
     team = studio()
     darker = team.dee.ask("s1", "darker")
     expect team.art.submit("s1", [darker]).status() == 201
-    reversal = team.ann.post("/notes", note_on("s1", "lighter"))
+    reversal = team.ann.post_note(note_on("s1", "lighter"))
     bracket = json
       .object()
       .object("earlier", json.object().put("version", 1).put("needs", "darker").put("note", darker))
@@ -125,7 +125,7 @@ test "a reversal that's about the version before the work has no bracket" {
     team = studio()
     darker = team.dee.ask("s1", "darker")
     expect team.art.submit("s1", [darker]).status() == 201
-    late = team.ann.post("/notes", note_on("s1", "lighter").replace("}", `,"version":1}`))
+    late = team.ann.ask_about(1, "lighter")
     expect late.text_at("shots.0.reverses") == darker and not late.contains("bracket")
   })
 }
@@ -181,8 +181,7 @@ test "an item's bracket is the latest version's, and the newest note's on a tie,
     _ = team.bo.ask("s1", "lighter")
     expect team.art.first_bracket() == (1, 3)
 
-    late = note_on("s1", "lighter").replace("}", `,"version":2}`)
-    expect team.ann.post("/notes", late).status() == 201
+    expect team.ann.ask_about(2, "lighter").status() == 201
     expect team.art.first_bracket() == (1, 3)
 
     newest = team.sue.ask("s1", "lighter")
@@ -237,7 +236,7 @@ test "a late note that agrees doesn't take the bracket off an item or a swing" {
     bracket = team.art.get("/lists/art").json_at("items.0.bracket")
     expect team.art.first_bracket() == (2, 3)
 
-    late = team.bo.post("/notes", note_on("s1", "darker").replace("}", `,"version":2}`))
+    late = team.bo.ask_about(2, "darker")
     expect late.text_at("shots.0.status") == "live" and not late.contains("bracket")
     for path in ["/lists/art", "/swings"] {
       expect team.art.get(path).json_at("items.0.bracket") == bracket
@@ -255,7 +254,7 @@ test "a late note that agrees doesn't drag the bracket back" {
 
     lighter = team.bo.ask("s1", "lighter")
     cy = team.sue.hire("cy", "reviewer", 5)
-    late = cy.post("/notes", note_on("s1", "lighter").replace("}", `,"version":3}`))
+    late = cy.ask_about(3, "lighter")
     expect ["earlier", "later"].map(end => late.int_at("shots.0.bracket.{end}.version")) == [1, 3]
     expect team.art.first_bracket() == (4, 5) and team.art.first_bracket("/swings") == (4, 5)
 
@@ -274,9 +273,9 @@ test "a list has each of its items once and in order, whatever the size of its p
       for (element, artist) in [("ash", "art"), ("ash-2", "sue"), ("smoke", "art")] {
         assignment = json.object().put("artist", artist).finish()
         expect team.sue.put("/shots/{shot}/elements/{element}", assignment).status() == 200
-        for (quality, way) in [("brightness", "darker"), ("density", "thicker")] {
-          note = note_on(shot, way).replace("smoke", element).replace("brightness", quality)
-          expect team.ann.post("/notes", note).status() == 201
+        for (quality, direction) in [("brightness", "darker"), ("density", "thicker")] {
+          note = Draft { shot, element, quality, direction }
+          expect team.ann.post_note(note).status() == 201
           if artist == "art" { wanted.push("{shot} {element} {quality}") }
         }
       }

@@ -4,18 +4,14 @@ import server/access_test { Customer }
 import server/request_search
 import server/scenarios { Reply }
 import server/two_worlds
-import ./helpers { Colleague, founder, with_server }
+import ./helpers { Colleague, Draft, founder, note_on, with_server }
 
 with scenarios
 
-fn post_note(author: Colleague, name: Str, scope: Str, target: Str, direction: Str) -> Text {
-  note = json.object()
-    .put(scope, target)
-    .put("element", "{name}smoke")
-    .put("quality", "{name}glow")
-    .put("direction", direction)
-    .put("text", "{name}'s note")
-  author.post("/notes", note.finish()).text_at("id")
+// Posts a note whose words are all its own production's, and returns its id.
+fn note_in(author: Colleague, name: Str, draft: Draft) -> Text {
+  own = Draft { ..draft, element: "{name}smoke", quality: "{name}glow", text: "{name}'s note" }
+  author.post_note(own).text_at("id")
 }
 
 // One production, with someone in each role.
@@ -33,32 +29,28 @@ fn set_up_production(name: Str) -> Customer {
     supervisor.add_shot(shot, "{name}chase", "{name}smoke", "{name}artist")
   }
 
-  done = post_note(reviewer, name, "shot", "{name}1", "darker")
-  whole = post_note(supervisor, name, "sequence", "{name}chase", "darker")
+  done = note_in(reviewer, name, note_on("{name}1", "darker"))
+  whole = note_in(supervisor, name, Draft { sequence: "{name}chase", direction: "darker" })
   expect artist.submit("{name}1", [done, whole]).status() == 201
-  reversal = post_note(reviewer, name, "shot", "{name}1", "lighter")
+  reversal = note_in(reviewer, name, note_on("{name}1", "lighter"))
   expect artist.submit("{name}1", [reversal]).status() == 201
-  _ = post_note(reviewer, name, "shot", "{name}1", "darker")
+  _ = note_in(reviewer, name, note_on("{name}1", "darker"))
   expect artist.todo("{name}artist").size == 2
 
   // One clash is ruled on, and the next is left open.
-  upheld = post_note(reviewer, name, "shot", "{name}2", "lighter")
+  upheld = note_in(reviewer, name, note_on("{name}2", "lighter"))
   expect supervisor.uphold(upheld).status() == 200
   expect artist.submit("{name}2", [upheld]).status() == 201
-  _ = post_note(reviewer, name, "shot", "{name}2", "lighter")
-  _ = post_note(supervisor, name, "shot", "{name}2", "darker")
+  _ = note_in(reviewer, name, note_on("{name}2", "lighter"))
+  _ = note_in(supervisor, name, note_on("{name}2", "darker"))
   expect supervisor.get("/clashes").int_at("items.size") == 1
 
   expect supervisor.excuse(whole, "{name}2").status() == 200
-  expect reviewer.withdraw(post_note(reviewer, name, "shot", "{name}1", "darker")).status() == 200
+  expect reviewer.withdraw(note_in(reviewer, name, note_on("{name}1", "darker"))).status() == 200
 
-  for (scope, target) in [("shot", "{name}1"), ("sequence", "{name}chase")] {
-    approval = json.object()
-      .put(scope, target)
-      .put("element", "{name}smoke")
-      .put("quality", "{name}size")
-      .put("text", "{name}'s approval")
-    expect reviewer.post("/approvals", approval.finish()).status() == 201
+  look = Draft { element: "{name}smoke", quality: "{name}size", text: "{name}'s approval" }
+  for approval in [Draft { ..look, shot: "{name}1" }, Draft { ..look, sequence: "{name}chase" }] {
+    expect reviewer.post_note(approval).status() == 201
   }
 
   removal = supervisor.client.new_request("DELETE", "{supervisor.base}/crew/{name}spare", "")
@@ -88,8 +80,7 @@ fn set_up_smallest(supervisor: Colleague, name: Str) {
 }
 
 fn Colleague.ask_for(self, direction: Str) -> Reply {
-  note = `{"sequence":"x","element":"x","quality":"x","direction":"WAY"}`
-  @post("/notes", note.replace("WAY", direction))
+  @post_note(Draft { sequence: "x", element: "x", quality: "x", direction })
 }
 
 // Rex's production uses the same names as Sue's, so a lookup that forgot the production would show.

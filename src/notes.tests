@@ -1,5 +1,5 @@
 import server/scenarios { kill, start }
-import ./helpers { note_on, studio, with_server }
+import ./helpers { Draft, note_on, studio, with_server }
 
 with scenarios
 
@@ -35,19 +35,17 @@ test "a note keeps the rank that it was posted with" {
 test "a note has to be from a reviewer, and name things that exist" {
   with_server(() => {
     team = studio()
-    body = note_on("s1", "darker")
-    expect team.art.post("/notes", body).status() == 403
+    note = note_on("s1", "darker")
+    expect team.art.post_note(note).status() == 403
     mistakes = [
-      ("s1", "s9", "unknown_shot"),
-      ("smoke", "fire", "unknown_element"),
-      ("brightness", "darkness", "unknown_quality"),
-      ("darker", "thicker", "unknown_direction"),
-      (`"s1"`, `"s1","version":2`, "unknown_version"),
+      (Draft { ..note, shot: "s9" }, "unknown_shot"),
+      (Draft { ..note, element: "fire" }, "unknown_element"),
+      (Draft { ..note, quality: "darkness" }, "unknown_quality"),
+      (Draft { ..note, direction: "thicker" }, "unknown_direction"),
+      (Draft { ..note, version: 2 }, "unknown_version"),
     ]
 
-    for (right, wrong, code) in mistakes {
-      expect team.ann.post("/notes", body.replace(right, wrong)).text_at("error") == code
-    }
+    for (draft, code) in mistakes { expect team.ann.post_note(draft).text_at("error") == code }
 
     expect team.ann.get("/notes").int_at("items.size") == 0
   })
@@ -57,11 +55,11 @@ test "one thread takes 100 notes" {
   with_server(() => {
     ann = studio().ann
     for _ in 0..100 { _ = ann.ask("s2", "darker") }
-    expect ann.post("/notes", note_on("s2", "darker")).text_at("error") == "over_quota"
+    expect ann.post_note(note_on("s2", "darker")).text_at("error") == "over_quota"
 
     // A sequence note reaches all of its shots or none.
-    on_sequence = note_on("chase", "darker").replace(`"shot"`, `"sequence"`)
-    expect ann.post("/notes", on_sequence).text_at("error") == "over_quota"
+    on_sequence = Draft { sequence: "chase", direction: "darker" }
+    expect ann.post_note(on_sequence).text_at("error") == "over_quota"
     expect ann.todo("art") == ["s2 darker"]
   })
 }
@@ -111,15 +109,14 @@ test "a note names one shot or one sequence" {
   with_server(() => {
     ann = studio().ann
     targets = [
-      ("", "bad_request"),
-      (`"shot":"s1","sequence":"chase",`, "bad_request"),
-      (`"sequence":"chase","version":1,`, "bad_request"),
-      (`"sequence":"opening",`, "unknown_sequence"),
+      (Draft {}, "bad_request"),
+      (Draft { shot: "s1", sequence: "chase" }, "bad_request"),
+      (Draft { sequence: "chase", version: 1 }, "bad_request"),
+      (Draft { sequence: "opening" }, "unknown_sequence"),
     ]
 
     for (target, code) in targets {
-      body = note_on("s1", "darker").replace(`"shot":"s1",`, target)
-      expect ann.post("/notes", body).text_at("error") == code
+      expect ann.post_note(Draft { ..target, direction: "darker" }).text_at("error") == code
     }
   })
 }

@@ -28,7 +28,7 @@ test "whatever fails, a note isn't overruled without a notice, and a retry doesn
     team = studio()
     darker = team.ann.ask("s1", "darker")
     dee = team.dee.with_key("k")
-    reply = simulate(() => dee.post("/notes", note_on("s1", "lighter")))
+    reply = simulate(() => dee.post_note(note_on("s1", "lighter")))
 
     is_overruled = team.ann.status_of(darker) == "overruled"
     expect is_overruled == (team.ann.get("/notices").int_at("items.size") == 1)

@@ -1,4 +1,5 @@
 // A write that names one shot never changes where a note stands on another.
+import json { Json }
 import server/scenarios { fill_in_path, served_routes }
 import ./helpers { Colleague, studio, with_server }
 
@@ -39,17 +40,32 @@ test "a ruling takes its shot from the body, and refuses one in the query" {
   })
 }
 
-// What each route's body holds, apart from its shot.
-fn other_fields(note: Str) -> List<Text> {
-  look = `"element":"smoke","quality":"brightness"`
-  ["", `"reason":"Cut"`, look, look + `,"direction":"lighter"`, "\"done\":[\"{note}\"]"]
+// Has the fields of every route's body. Those that are none aren't sent.
+data Body is Json {
+  shot: Text? = none,
+  element: Text? = none,
+  quality: Text? = none,
+  direction: Text? = none,
+  reason: Text? = none,
+  done: List<Text>? = none,
 }
 
-// Each way to send `fields` to a route while naming s1, as a path and a body.
-fn naming_s1(path: Str, fields: Str) -> List<(Text, Text)> {
-  with_shot = if fields == "" { Text(`"shot":"s1"`) } else { `"shot":"s1",` + fields }
-  var ways: List<(Text, Text)> = [(path, "\{{with_shot}}"), ("{path}?shot=s1", "\{{fields}}")]
-  if path.contains("/shots/s1/") { ways.push((path, "\{{fields}}")) }
+// What each route's body holds, apart from its shot.
+fn bodies(note: Text) -> List<Body> {
+  look = Body { element: "smoke", quality: "brightness" }
+  [
+    Body {},
+    Body { reason: "Cut" },
+    look,
+    Body { ..look, direction: "lighter" },
+    Body { done: [note] },
+  ]
+}
+
+// Each way to send `body` to a route while naming s1, as a path and a body.
+fn naming_s1(path: Str, body: Body) -> List<(Text, Body)> {
+  var ways: List<(Text, Body)> = [(path, Body { ..body, shot: "s1" }), ("{path}?shot=s1", body)]
+  if path.contains("/shots/s1/") { ways.push((path, body)) }
   ways
 }
 
@@ -71,8 +87,8 @@ test "no write that names s1, in its path, its query or its body, moves a note o
       route = pattern.strip_prefix("/productions/:production") else continue
       if method == "GET" { continue }
       for path in fill_in_path(route, ["s1", note]) {
-        for (target, body) in other_fields(note).flat_map(fields => naming_s1(path, fields)) {
-          _ = sue.client.call(method, "{sue.base}{target}", body)
+        for (target, body) in bodies(note).flat_map(rest => naming_s1(path, rest)) {
+          _ = sue.client.call(method, "{sue.base}{target}", json.encode(body))
           expect sue.progress(note, 1) == before and sue.size_of("/notes?shot=s2") == notes
         }
       }

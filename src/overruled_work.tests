@@ -2,7 +2,7 @@
 import json
 import tasks
 import server/scenarios { kill, start }
-import ./helpers { Studio, approval_on, refusal, studio, with_server }
+import ./helpers { Studio, refusal, studio, with_server }
 import ./replies
 
 with scenarios
@@ -177,8 +177,7 @@ test "an overruled request can't be named while an approval of that look is live
 
     expect team.dee.withdraw(approval).status() == 200
     expect team.art.submit("s1", [darker]).status() == 201
-    of_old_look = approval_on("s1").replace("}", `,"version":1}`)
-    expect refusal(team.dee.post("/approvals", of_old_look)) == (409, "changed_since")
+    expect refusal(team.dee.approve_version(1)) == (409, "changed_since")
   })
 }
 

@@ -93,7 +93,7 @@ test "someone who is taken off the crew can't get a reply again by repeating its
       start([])
     }
 
-    repeat = ann.post("/notes", note_on("s1", "darker"))
+    repeat = ann.post_note(note_on("s1", "darker"))
     expect repeat.text_at("error") == "not_found" and not repeat.contains(note)
     expect team.sue.get("/notes").int_at("items.size") == 1
   })
@@ -102,14 +102,14 @@ test "someone who is taken off the crew can't get a reply again by repeating its
 test "a note that races its author's removal is saved or refused, and never sent again" {
   with_server(() => {
     team = studio()
-    (ann, body) = (team.ann.with_key("k"), note_on("s1", "darker"))
+    (ann, note) = (team.ann.with_key("k"), note_on("s1", "darker"))
     statuses = simulate(only: [], () => tasks.map_index(2, i => {
-      if i == 0 { ann.post("/notes", body).status() } else { team.sue.delete("/crew/ann").status() }
+      if i == 0 { ann.post_note(note).status() } else { team.sue.delete("/crew/ann").status() }
     }))
 
     was_saved = team.sue.get("/notes").int_at("items.size") == 1
     expect statuses == [if was_saved { 201 } else { 404 }, 204]
-    expect ann.post("/notes", body).status() == 404
+    expect ann.post_note(note).status() == 404
   })
 }
 
@@ -121,7 +121,7 @@ test "a stranger who adds someone to a crew and drops them doesn't spoil their r
     expect eve.put("/crew/ann", `{"role":"artist"}`).status() == 200
     expect eve.delete("/crew/ann").status() == 204
 
-    repeat = ann.post("/notes", note_on("s1", "darker"))
+    repeat = ann.post_note(note_on("s1", "darker"))
     expect repeat.status() == 201 and repeat.text_at("id") == note
   })
 }
@@ -130,7 +130,7 @@ test "someone can be taken off a crew when the disk has no room for anything els
   with_server(() => {
     team = studio()
     main_host().edit_disk(disk => { disk.free_bytes = 0 })
-    expect team.ann.post("/notes", note_on("s1", "darker")).status() == 507
+    expect team.ann.post_note(note_on("s1", "darker")).status() == 507
     expect team.sue.delete("/crew/ann").status() == 204
 
     // Neither of these may use up the room that's kept for removals.

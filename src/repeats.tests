@@ -1,5 +1,6 @@
 // What every write gets when it has a query, or is repeated under its idempotency key while crews
 // change.
+import json
 import server/scenarios { Reply, kill, served_routes, start, stored_rows }
 import ./helpers { Colleague, approval_on, founder, note_on, studio, with_server }
 
@@ -22,8 +23,8 @@ fn every_write(sam: Colleague, held: Str) -> List<(Text, Text, Text)> {
     ("POST /shots", "/shots", `{"name":"s5","sequence":"chase"}`),
     ("PUT /shots/:shot/elements/:element", "/shots/s5/elements/smoke", `{"artist":"sam"}`),
     ("POST /shots/:shot/versions", "/shots/s5/versions", "\{}"),
-    ("POST /notes", "/notes", note_on("s2", "darker")),
-    ("POST /approvals", "/approvals", approval_on("s5")),
+    ("POST /notes", "/notes", note_on("s2", "darker").body()),
+    ("POST /approvals", "/approvals", approval_on("s5").body()),
     ("POST /notes/:id/uphold", "/notes/{held}/uphold", `{"reason":"It matches"}`),
     ("POST /notes/:id/excuse", "/notes/{held}/excuse", `{"shot":"s1","reason":"Cut"}`),
     ("POST /notes/:id/withdraw", "/notes/{own}/withdraw", ""),
@@ -89,7 +90,7 @@ fn all_pairs() -> List<Step> {
 fn Colleague.seat_sam(self, role: Role?) {
   match role {
     some(given) => {
-      expect @put("/crew/sam", "\{\"role\":\"{given.name}\"}").status() == 200
+      expect @put("/crew/sam", json.object().put("role", given.name).finish()).status() == 200
     }
     none => { expect @delete("/crew/sam").status() == 204 }
   }

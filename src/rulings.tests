@@ -26,7 +26,7 @@ fn rule_for_bo(team: Studio) -> Text {
 // Then Ann tries again, and so does her equal Cy, after a new version and a restart.
 fn defy_ruling(team: Studio, cy: Colleague) -> Text {
   lighter = rule_for_bo(team)
-  again = team.ann.post("/notes", note_on("s1", "darker"))
+  again = team.ann.post_note(note_on("s1", "darker"))
   expect again.status() == 201 and again.text_at("shots.0.status") == "overruled"
   expect again.json_at("shots.0.overruled") == by_sue
 
@@ -53,7 +53,7 @@ test "a ruling ends when the upheld note is done" {
     team = studio()
     lighter = defy_ruling(team, team.sue.hire("cy", "reviewer", 5))
     expect team.art.submit("s1", [lighter]).int_at("version") == 3
-    darker = team.ann.post("/notes", note_on("s1", "darker"))
+    darker = team.ann.post_note(note_on("s1", "darker"))
     expect darker.text_at("shots.0.status") == "live"
     expect ["earlier", "later"].map(end => darker.int_at("shots.0.bracket.{end}.version")) == [1, 3]
   })

@@ -1,5 +1,5 @@
 import server/scenarios
-import ./helpers { founder, note_on, studio, with_server }
+import ./helpers { Draft, founder, studio, with_server }
 
 with scenarios
 
@@ -48,7 +48,7 @@ test "only a supervisor sets up shots, and only for someone who can work on them
     }
 
     for name in ["ann", "outsider", "nobody"] {
-      body = `{"artist":"NAME"}`.replace("NAME", name)
+      body = json.object().put("artist", name).finish()
       expect team.sue.put("/shots/s1/elements/dust", body).text_at("error") == "not_an_artist"
     }
   })
@@ -71,7 +71,7 @@ test "a version closes the notes that it names, and no others" {
 test "a version that names a note which it can't carry out saves nothing" {
   with_server(() => {
     team = studio()
-    live = team.ann.post("/notes", note_on("s1", "thicker").replace("brightness", "density"))
+    live = team.ann.post_note(Draft { shot: "s1", quality: "density", direction: "thicker" })
       .text_at("id")
     elsewhere = team.ann.ask("s2", "darker")
     held = team.ann.ask("s1", "darker")
