@@ -3,7 +3,7 @@ import json
 import tasks
 import server/scenarios { Reply, kill, start }
 import ./helpers {
-  Colleague, Draft, Studio, approval_on, founder, note_on, refusal, studio, with_server,
+  Colleague, Draft, Studio, approval_on, founder, item_count, note_on, refusal, studio, with_server,
 }
 import ./replies
 
@@ -69,7 +69,7 @@ test "an approval loses to a higher rank, or to its author's change of mind" {
     expect team.art.todo("art") == ["s1 darker"] and team.art.looks().is_empty()
     expect team.ann.progress(approval).overruled?.cause == cause
     notices = team.ann.get("/notices")
-    expect notices.int_at("items.size") == 1 and notices.json_at("items.0.direction") == "null"
+    expect item_count(notices) == 1 and notices.json_at("items.0.direction") == "null"
   })
 }
 
@@ -273,11 +273,6 @@ fn Colleague.swing(self) -> List<Text> {
   ["reversals", "is_open", "approved"].map(field => swings.json_at("items.0.{field}"))
 }
 
-fn Colleague.swing_bracket(self) -> List<Int> {
-  swings = @get("/swings")
-  ["earlier", "later"].map(end => swings.int_at("items.0.bracket.{end}.version"))
-}
-
 test "an approval closes a swing, which stays listed" {
   with_team((team, _) => {
     go_back_and_forth(team, ["darker", "lighter", "darker"])
@@ -291,7 +286,7 @@ test "an approval closes a swing, which stays listed" {
     expect team.dee.approve_version(4).json_at("shots")
       == `[{"shot":"s1","version":4,"status":"live"}]`
     expect team.bo.status_of(lighter) == "overruled"
-    expect team.sue.swing() == ["2", "false", "4"] and team.sue.swing_bracket() == [2, 3]
+    expect team.sue.swing() == ["2", "false", "4"] and team.sue.first_bracket("/swings") == (2, 3)
     course = json.decode<replies.Swing>(team.sue.get("/swings").json_at("items.0")).course
     expect course.map(step => "{step.needs} on {step.version}")
       == ["darker on 1", "lighter on 2", "darker on 3"]
@@ -305,7 +300,7 @@ test "a reversal that's held against an approval is a swing, and a ruling for it
     expect cy.size_of("/swings") == 0
     darker = team.ann.ask("s1", "darker")
     expect [approval, darker].all(note => cy.status_of(note) == "held")
-    expect cy.swing() == ["2", "true", "null"] and cy.swing_bracket() == [2, 3]
+    expect cy.swing() == ["2", "true", "null"] and cy.first_bracket("/swings") == (2, 3)
 
     expect team.sue.uphold(darker).status() == 200
     why = replies.Overruling { cause: "ruling", by: "sue", reason: "It matches the plate" }
@@ -341,8 +336,7 @@ test "a ?shot= lists just that shot, or is refused if it can't be a name" {
           reply = team.ann.get("{list}?shot={value}")
           expect reply.status() == if is_name { 200 } else { 400 }
           if not is_name { continue }
-          shots =
-            List.filled_by(reply.int_at("items.size"), i => reply.text_at("items.{i}.{field}"))
+          shots = List.filled_by(item_count(reply), i => reply.text_at("items.{i}.{field}"))
           expect shots == [value].filter(shot => shot == "s1" or shot == "s2")
         }
       }

@@ -4,6 +4,8 @@ import server/scenarios { Reply, TestClient, anonymous, as_user }
 import ./main
 import ./replies
 
+// Setting a scene
+
 pub fn with_server(scene: fn()) { scenarios.run(main.main, scene) }
 
 pub fn sign_up(name: Str) -> TestClient {
@@ -75,6 +77,8 @@ pub fn studio() -> Studio {
   }
 }
 
+// Writing notes, and acting on them
+
 // A request, or with no direction an approval. It's about the brightness of smoke unless it says
 // otherwise, and a field that's none isn't sent.
 pub data Draft {
@@ -121,29 +125,12 @@ pub fn Colleague.approve_version(self, version: Int) -> Reply {
   @post_note(Draft { shot: "s1", version })
 }
 
-// Where a note stands on one of its shots.
-pub fn Colleague.status_of(self, note: Str, position: Int = 0) -> Text {
-  @get("/notes/{note}").text_at("shots.{position}.status")
-}
-
-// An artist's list, as lines such as "s1 darker".
-pub fn Colleague.todo(self, artist: Str) -> List<Text> {
-  list = @get("/lists/{artist}")
-  List.filled_by(list.int_at("items.size"), i => {
-    "{list.text_at("items.{i}.shot")} {list.text_at("items.{i}.direction")}"
-  })
-}
-
 pub fn Colleague.uphold(self, note: Str) -> Reply {
   @post("/notes/{note}/uphold", `{"reason":"It matches the plate"}`)
 }
 
 pub fn Colleague.submit(self, shot: Str, done: List<Text>) -> Reply {
   @post("/shots/{shot}/versions", json.object().put("done", done).finish())
-}
-
-pub fn Colleague.is_complete(self, note: Str) -> Bool {
-  @get("/notes/{note}").json_at("is_complete") == "true"
 }
 
 pub fn Colleague.excuse(self, note: Str, shot: Str) -> Reply {
@@ -161,10 +148,41 @@ pub fn Colleague.ask_bigger(self) -> Text {
   @post_note(Draft { shot: "s1", quality: "size", direction: "bigger" }).text_at("id")
 }
 
+// Reading replies
+
+pub fn refusal(reply: Reply) -> (Int, Text) { (reply.status(), reply.text_at("error")) }
+
+pub fn item_count(page: Reply) -> Int { page.int_at("items.size") }
+pub fn Colleague.size_of(self, list: Str) -> Int { item_count(@get(list)) }
+
+// Where a note stands on one of its shots.
+pub fn Colleague.status_of(self, note: Str, position: Int = 0) -> Text {
+  @get("/notes/{note}").text_at("shots.{position}.status")
+}
+
+pub fn Colleague.is_complete(self, note: Str) -> Bool {
+  @get("/notes/{note}").json_at("is_complete") == "true"
+}
+
 pub fn Colleague.progress(self, note: Str, position: Int = 0) -> replies.Progress {
   json.decode<replies.Progress>(@get("/notes/{note}").json_at("shots.{position}"))
 }
 
-pub fn Colleague.size_of(self, list: Str) -> Int { @get(list).int_at("items.size") }
+// An artist's list, as lines such as "s1 darker".
+pub fn Colleague.todo(self, artist: Str) -> List<Text> {
+  list = @get("/lists/{artist}")
+  List.filled_by(item_count(list), i => {
+    "{list.text_at("items.{i}.shot")} {list.text_at("items.{i}.direction")}"
+  })
+}
 
-pub fn refusal(reply: Reply) -> (Int, Text) { (reply.status(), reply.text_at("error")) }
+// The two versions in the bracket of one part of a reply, such as "items.0".
+pub fn bracket_at(reply: Reply, path: Str) -> (Int, Int) {
+  bracket = json.decode<replies.Bracket>(reply.json_at("{path}.bracket"))
+  (bracket.earlier.version, bracket.later.version)
+}
+
+// Those of the first item on Art's list, or on another.
+pub fn Colleague.first_bracket(self, list: Str = "/lists/art") -> (Int, Int) {
+  bracket_at(@get(list), "items.0")
+}

@@ -13,8 +13,7 @@ test "a request that a later version has carried out is refused, and saves nothi
     expect refusal(team.dee.ask_about(1, "darker")) == (409, "changed_since")
     expect team.bo.size_of("/notes") == 2 and team.bo.size_of("/notices") == 0
     expect team.art.todo("art") == ["s1 lighter"]
-    list = team.art.get("/lists/art")
-    expect ["earlier", "later"].map(end => list.int_at("items.0.bracket.{end}.version")) == [1, 2]
+    expect team.art.first_bracket() == (1, 2)
 
     expect team.art.submit("s1", [lighter]).int_at("version") == 3
     expect refusal(team.dee.ask_about(1, "darker")) == (409, "changed_since")

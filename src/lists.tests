@@ -1,6 +1,6 @@
 import tasks
 import server/scenarios
-import ./helpers { Colleague, Draft, note_on, studio, with_server }
+import ./helpers { Draft, bracket_at, item_count, note_on, studio, with_server }
 import ./replies
 
 with scenarios
@@ -11,7 +11,7 @@ test "agreeing notes are one item, with the highest rank first" {
     _ = team.ann.ask("s1", "darker")
     _ = team.dee.post_note(Draft { shot: "s1", direction: "darker", text: "Like soot" })
     list = team.art.get("/lists/art")
-    expect list.int_at("items.size") == 1
+    expect item_count(list) == 1
     expect list.text_at("items.0.direction") == "darker"
     expect list.text_at("items.0.notes.0.text") == "Like soot"
     expect list.text_at("items.0.notes.1.author") == "ann"
@@ -65,7 +65,7 @@ test "a clash waits for a supervisor, whose ruling puts one side on the list" {
     expect team.sue.post("/notes/{darker}/uphold", `{"shot":"s2","reason":"x"}`).status() == 409
     expect team.sue.uphold(darker).text_at("shots.0.status") == "live"
     expect team.art.todo("art") == ["s1 darker"]
-    expect team.sue.get("/clashes").int_at("items.size") == 0
+    expect team.sue.size_of("/clashes") == 0
     expect team.bo.get("/notices").json_at("items.0.progress.overruled")
       == `{"cause":"ruling","by":"sue","reason":"It matches the plate"}`
   })
@@ -81,7 +81,7 @@ test "a note that lost one clash can't be upheld in the next" {
     _ = team.ann.ask("s1", "darker")
     _ = team.bo.ask("s1", "lighter")
     expect team.sue.uphold(lighter).text_at("error") == "no_clash"
-    expect team.sue.get("/clashes").int_at("items.size") == 1
+    expect team.sue.size_of("/clashes") == 1
   })
 }
 
@@ -135,7 +135,7 @@ test "a shot that goes darker, lighter and darker again is reported as swinging"
     team = studio()
     expect team.art.submit("s1", [team.ann.ask("s1", "darker")]).status() == 201
     expect team.art.submit("s1", [team.bo.ask("s1", "lighter")]).status() == 201
-    expect team.sue.get("/swings").int_at("items.size") == 0
+    expect team.sue.size_of("/swings") == 0
 
     again = team.ann.ask("s1", "darker")
     expect team.art.get("/lists/art").json_at("items.0.is_swinging") == "true"
@@ -143,8 +143,7 @@ test "a shot that goes darker, lighter and darker again is reported as swinging"
     expect report.int_at("items.0.reversals") == 2 and report.json_at("items.0.is_open") == "true"
     expect [0, 1, 2].map(i => report.text_at("items.0.course.{i}.needs"))
       == ["darker", "lighter", "darker"]
-    expect report.int_at("items.0.bracket.earlier.version") == 2
-    expect report.int_at("items.0.bracket.later.version") == 3
+    expect bracket_at(report, "items.0") == (2, 3)
 
     expect team.art.submit("s1", [again]).status() == 201
     expect team.sue.get("/swings").json_at("items.0.is_open") == "false"
@@ -164,12 +163,6 @@ test "a sequence note is about each shot's latest version, and its brackets say 
     _ = team.ann.ask("s1", "darker")
     expect team.art.first_bracket() == (2, 3)
   })
-}
-
-// The versions that bracket the first item on Art's list, or on another.
-fn Colleague.first_bracket(self, path: Str = "/lists/art") -> (Int, Int) {
-  list = @get(path)
-  (list.int_at("items.0.bracket.earlier.version"), list.int_at("items.0.bracket.later.version"))
 }
 
 test "an item's bracket is the latest version's, and the newest note's on a tie, whatever the ranks" {
@@ -221,7 +214,7 @@ test "a swing stays listed while its reversal is held, until a ruling goes again
     expect team.sue.first_bracket("/swings") == (2, 3)
 
     expect team.sue.uphold(lighter).status() == 200
-    expect team.sue.get("/swings").int_at("items.size") == 0
+    expect team.sue.size_of("/swings") == 0
   })
 }
 
@@ -255,7 +248,7 @@ test "a late note that agrees doesn't drag the bracket back" {
     lighter = team.bo.ask("s1", "lighter")
     cy = team.sue.hire("cy", "reviewer", 5)
     late = cy.ask_about(3, "lighter")
-    expect ["earlier", "later"].map(end => late.int_at("shots.0.bracket.{end}.version")) == [1, 3]
+    expect bracket_at(late, "shots.0") == (1, 3)
     expect team.art.first_bracket() == (4, 5) and team.art.first_bracket("/swings") == (4, 5)
 
     expect team.bo.withdraw(lighter).status() == 200

@@ -43,7 +43,7 @@ fn set_up_production(name: Str) -> Customer {
   expect artist.submit("{name}2", [upheld]).status() == 201
   _ = note_in(reviewer, name, note_on("{name}2", "lighter"))
   _ = note_in(supervisor, name, note_on("{name}2", "darker"))
-  expect supervisor.get("/clashes").int_at("items.size") == 1
+  expect supervisor.size_of("/clashes") == 1
 
   expect supervisor.excuse(whole, "{name}2").status() == 200
   expect reviewer.withdraw(note_in(reviewer, name, note_on("{name}1", "darker"))).status() == 200

@@ -1,5 +1,5 @@
 import server/scenarios { kill, start }
-import ./helpers { Draft, note_on, studio, with_server }
+import ./helpers { Draft, item_count, note_on, studio, with_server }
 
 with scenarios
 
@@ -47,7 +47,7 @@ test "a note has to be from a reviewer, and name things that exist" {
 
     for (draft, code) in mistakes { expect team.ann.post_note(draft).text_at("error") == code }
 
-    expect team.ann.get("/notes").int_at("items.size") == 0
+    expect team.ann.size_of("/notes") == 0
   })
 }
 
@@ -148,7 +148,7 @@ test "an author can excuse an overruled shot, and the overruling stays on record
     excused = team.ann.excuse(note, "s2")
     expect excused.json_at("is_complete") == "true"
     expect excused.text_at("shots.1.overruled.by") == "dee"
-    expect team.ann.get("/notices").int_at("items.size") == 1
+    expect team.ann.size_of("/notices") == 1
   })
 }
 
@@ -189,7 +189,7 @@ test "one shot's record has its own notes and its sequence's, newest first" {
     first = ann.get("/notes?shot=s1&limit=1")
     rest = ann.get("/notes?shot=s1&from={first.text_at("next")}")
     expect first.text_at("items.0.id") == on_shot
-    expect rest.int_at("items.size") == 1 and rest.text_at("items.0.id") == on_sequence
+    expect item_count(rest) == 1 and rest.text_at("items.0.id") == on_sequence
   })
 }
 

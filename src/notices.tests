@@ -1,5 +1,5 @@
 import server/scenarios { wait }
-import ./helpers { note_on, studio, with_server }
+import ./helpers { item_count, note_on, studio, with_server }
 
 with scenarios
 
@@ -13,13 +13,11 @@ test "each overruled author is told once, and nobody else is" {
     _ = team.dee.ask("s1", "lighter")
 
     notices = team.ann.get("/notices")
-    expect notices.int_at("items.size") == 2
+    expect item_count(notices) == 2
     expect [0, 1].map(i => notices.text_at("items.{i}.note")) == [late, early]
     expect notices.text_at("items.0.event") == "overruled"
     expect notices.text_at("items.0.progress.overruled.by") == "dee"
-    for other in [team.dee, team.bo, team.sue] {
-      expect other.get("/notices").int_at("items.size") == 0
-    }
+    for other in [team.dee, team.bo, team.sue] { expect other.size_of("/notices") == 0 }
   })
 }
 
@@ -31,11 +29,11 @@ test "whatever fails, a note isn't overruled without a notice, and a retry doesn
     reply = simulate(() => dee.post_note(note_on("s1", "lighter")))
 
     is_overruled = team.ann.status_of(darker) == "overruled"
-    expect is_overruled == (team.ann.get("/notices").int_at("items.size") == 1)
+    expect is_overruled == (team.ann.size_of("/notices") == 1)
     if reply.end is :status(201) { expect is_overruled }
 
     _ = dee.ask("s1", "lighter")
-    expect team.ann.get("/notes").int_at("items.size") == 2
-    expect team.ann.get("/notices").int_at("items.size") == 1
+    expect team.ann.size_of("/notes") == 2
+    expect team.ann.size_of("/notices") == 1
   })
 }

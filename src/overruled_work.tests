@@ -2,7 +2,7 @@
 import json
 import tasks
 import server/scenarios { kill, start }
-import ./helpers { Studio, refusal, studio, with_server }
+import ./helpers { Studio, bracket_at, item_count, refusal, studio, with_server }
 import ./replies
 
 with scenarios
@@ -39,9 +39,8 @@ test "an overruled request that a version names is done, and still shows what ov
     expect item.bracket is none and item.notes.map(voice => voice.id) == [lighter]
     expect item.notes[0].reverses is none
 
-    again = team.bo.progress(team.bo.ask("s1", "lighter"))
-    expect again.reverses == darker
-    expect again.bracket?.earlier.version == 1 and again.bracket?.later.version == 2
+    again = team.bo.get("/notes/{team.bo.ask("s1", "lighter")}")
+    expect again.text_at("shots.0.reverses") == darker and bracket_at(again, "shots.0") == (1, 2)
     expect refusal(team.sue.excuse(darker, "s1")) == (409, "closed")
   })
 }
@@ -147,9 +146,9 @@ test "work on an overruled request can make a swing" {
     expect swing.reversals == 2 and swing.is_open
     expect swing.course.map(step => "{step.needs} on {step.version}")
       == ["darker on 1", "lighter on 2", "darker on 2"]
-    expect swing.bracket?.earlier.version == 1 and swing.bracket?.later.version == 2
+    expect team.sue.first_bracket("/swings") == (1, 2)
     list = team.art.get("/lists/art")
-    expect list.int_at("items.size") == 1 and list.text_at("items.0.notes.0.id") == darker
+    expect item_count(list) == 1 and list.text_at("items.0.notes.0.id") == darker
     expect list.json_at("items.0.is_swinging") == "true"
   })
 }

@@ -1,6 +1,6 @@
 import tasks
 import server/scenarios { anonymous, kill, main_host, start }
-import ./helpers { founder, note_on, sign_up, studio, with_server }
+import ./helpers { founder, item_count, note_on, sign_up, studio, with_server }
 
 with scenarios
 
@@ -64,7 +64,7 @@ test "only a supervisor changes the crew, and someone who is removed is shut out
 
     expect sue.delete("/crew/ann").status() == 204
     expect ann.get("/crew").status() == 404
-    expect ann.client.get("/productions").int_at("items.size") == 0
+    expect item_count(ann.client.get("/productions")) == 0
     expect sue.get("/crew").int_at("crew.size") == 1
   })
 }
@@ -95,7 +95,7 @@ test "someone who is taken off the crew can't get a reply again by repeating its
 
     repeat = ann.post_note(note_on("s1", "darker"))
     expect repeat.text_at("error") == "not_found" and not repeat.contains(note)
-    expect team.sue.get("/notes").int_at("items.size") == 1
+    expect team.sue.size_of("/notes") == 1
   })
 }
 
@@ -107,7 +107,7 @@ test "a note that races its author's removal is saved or refused, and never sent
       if i == 0 { ann.post_note(note).status() } else { team.sue.delete("/crew/ann").status() }
     }))
 
-    was_saved = team.sue.get("/notes").int_at("items.size") == 1
+    was_saved = team.sue.size_of("/notes") == 1
     expect statuses == [if was_saved { 201 } else { 404 }, 204]
     expect ann.post_note(note).status() == 404
   })

@@ -1,7 +1,7 @@
 // How long a supervisor's ruling stands, and against whom.
 import tasks
 import server/scenarios { kill, start }
-import ./helpers { Colleague, Studio, note_on, studio, with_server }
+import ./helpers { Colleague, Studio, bracket_at, note_on, studio, with_server }
 
 with scenarios
 
@@ -55,7 +55,7 @@ test "a ruling ends when the upheld note is done" {
     expect team.art.submit("s1", [lighter]).int_at("version") == 3
     darker = team.ann.post_note(note_on("s1", "darker"))
     expect darker.text_at("shots.0.status") == "live"
-    expect ["earlier", "later"].map(end => darker.int_at("shots.0.bracket.{end}.version")) == [1, 3]
+    expect bracket_at(darker, "shots.0") == (1, 3)
   })
 }
 

@@ -1,5 +1,5 @@
 import server/scenarios
-import ./helpers { Draft, founder, studio, with_server }
+import ./helpers { Draft, founder, item_count, studio, with_server }
 
 with scenarios
 
@@ -18,7 +18,7 @@ test "shots come in pages" {
     sue = studio().sue
     first = sue.get("/shots?limit=3")
     rest = sue.get("/shots?from={first.text_at("next")}")
-    expect first.int_at("items.size") == 3 and rest.int_at("items.size") == 1
+    expect item_count(first) == 3 and item_count(rest) == 1
     expect rest.text_at("items.0.name") == "s4" and rest.json_at("next") == "null"
   })
 }
