@@ -2,16 +2,11 @@
 import json
 import random
 import server/saved_state
-import server/scenarios { Reply, anonymous, as_user, kill, start }
-import ./helpers { Colleague, founder, refusal, sign_up, with_server }
+import server/scenarios { anonymous, as_user, kill, start }
+import ./helpers { Colleague, enter, founder, refusal, sign_up, with_server }
 import ./main
 
 with scenarios
-
-// Sends a name and a password to /join or /login.
-fn enter(path: Str, name: Str) -> Reply {
-  anonymous().post(path, json.object().put("name", name).put("password", "ash and smoke").finish())
-}
 
 fn either_build() -> u8 {
   if Env.get("BUILD") != "old" { return main.main() }
@@ -65,8 +60,7 @@ fn found_with_sue(name: Str) -> Colleague {
 test "a name with an @ can't sign up" {
   with_server(() => {
     for name in ["eve@studio.com", "cy@home", "@cy"] {
-      form = "name={name.percent_encode()}&password=ash+and+smoke"
-      for reply in [enter("/join", name), anonymous().post("/join", form, :form)] {
+      for reply in [enter("/join", name), enter("/join", name, is_form: true)] {
         expect reply.status() == 400 and reply.text_at("error") == "bad_name"
       }
 
@@ -74,7 +68,7 @@ test "a name with an @ can't sign up" {
     }
 
     sue = founder("sue")
-    for name in ["a.b", "a b", "Zoë"] {
+    for name in ["e", "a.b", "a b", "Zoë"] {
       expect enter("/join", name).status() == 200
       expect sue.put("/crew/{name.percent_encode()}", `{"role":"artist"}`).text_at("name") == name
     }

@@ -8,8 +8,20 @@ import ./replies
 
 pub fn with_server(scene: fn()) { scenarios.run(main.main, scene) }
 
+// Sends a name, its password and any join code to /join or /login, as JSON or as a form.
+pub fn enter(path: Str, name: Str, code: Str? = none, is_form: Bool = false) -> Reply {
+  var fields: List<(Text, Text)> = [("name", name), ("password", "{name} password")]
+  if code is some(given) { fields.push(("code", given)) }
+  if not is_form {
+    return anonymous().post(path, json.encode(Map.of_pairs(fields)))
+  }
+
+  form = fields.map(((field, value)) => "{field}={value.percent_encode()}").join("&")
+  anonymous().post(path, form, :form)
+}
+
 pub fn sign_up(name: Str) -> TestClient {
-  as_user(name).with_login(anonymous().post("/join", "name={name}&password={name}+password", :form))
+  as_user(name).with_login(enter("/join", name, is_form: true))
 }
 
 // Someone who is signed in, with paths that are relative to one production.

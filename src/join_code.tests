@@ -1,6 +1,6 @@
 import json
 import server/scenarios { Reply, anonymous, as_user, checkpoint, kill, start }
-import ./helpers { sign_up, with_server }
+import ./helpers { enter, sign_up, with_server }
 import ./main
 
 const right_code = "ashfall-crew-2027"
@@ -9,22 +9,6 @@ const wrong_code = "ashfall-crew-2026"
 fn restart_with(code: Str) {
   kill()
   start(["JOIN_CODE={code}"])
-}
-
-// Sends a name, its password and any code to /join or /login, as a form or as JSON.
-fn enter(path: Str, name: Str, code: Str? = none, is_form: Bool = false) -> Reply {
-  var form = "name={name}&password={name}+password"
-  var object = json.object().put("name", name).put("password", "{name} password")
-  if code is some(given) {
-    form.add("&code={given.percent_encode()}")
-    object = object.put("code", given)
-  }
-
-  if is_form {
-    anonymous().post(path, form, :form)
-  } else {
-    anonymous().post(path, object.finish())
-  }
 }
 
 fn is_refused(reply: Reply) -> Bool {
