@@ -1,36 +1,7 @@
-import server/scenarios { kill, start }
+import server/scenarios
 import ./helpers { Draft, item_count, note_on, studio, with_server }
 
 with scenarios
-
-test "an overruled note stays on record, with what overruled it" {
-  with_server(() => {
-    team = studio()
-    darker = team.ann.ask("s1", "darker")
-    expect team.ann.status_of(darker) == "live"
-    lighter = team.dee.ask("s1", "lighter")
-
-    kill()
-    start([])
-    record = team.art.get("/notes")
-    expect record.text_at("items.0.shots.0.status") == "live"
-    expect record.text_at("items.1.direction") == "darker"
-    expect record.text_at("items.1.shots.0.status") == "overruled"
-    expect record.json_at("items.1.shots.0.overruled")
-      == json.object().put("cause", "higher_rank").put("by", "dee").put("note", lighter).finish()
-  })
-}
-
-test "a note keeps the rank that it was posted with" {
-  with_server(() => {
-    team = studio()
-    lighter = team.dee.ask("s1", "lighter")
-    expect team.sue.delete("/crew/dee").status() == 204
-    darker = team.ann.ask("s1", "darker")
-    expect team.ann.status_of(darker) == "overruled"
-    expect team.ann.get("/notes/{lighter}").text_at("author") == "dee"
-  })
-}
 
 test "a note has to be from a reviewer, and name things that exist" {
   with_server(() => {

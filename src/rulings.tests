@@ -1,4 +1,4 @@
-// How long a supervisor's ruling stands, and against whom.
+// A supervisor's ruling on a clash, and how long it stands and against whom.
 import tasks
 import server/scenarios { kill, start }
 import ./helpers { Colleague, Studio, bracket_at, note_on, studio, with_server }
@@ -35,6 +35,52 @@ fn defy_ruling(team: Studio, cy: Colleague) -> Text {
   start([])
   expect cy.overruling_of(cy.ask("s1", "darker")) == by_sue
   lighter
+}
+
+test "a clash waits for a supervisor, whose ruling puts one side on the list" {
+  with_server(() => {
+    team = studio()
+    darker = team.ann.ask("s1", "darker")
+    lighter = team.bo.ask("s1", "lighter")
+    queue = team.sue.get("/clashes")
+    expect queue.text_at("items.0.sides.0.direction") == "lighter"
+    expect [0, 1].map(i => queue.text_at("items.0.sides.{i}.notes.0.id")) == [lighter, darker]
+    expect team.ann.status_of(darker) == "held"
+
+    for other in [team.dee, team.ann, team.art] { expect other.uphold(darker).status() == 403 }
+    expect team.sue.post("/notes/{darker}/uphold", `{"shot":"s2","reason":"x"}`).status() == 409
+    expect team.sue.uphold(darker).text_at("shots.0.status") == "live"
+    expect team.art.todo("art") == ["s1 darker"]
+    expect team.sue.size_of("/clashes") == 0
+    expect team.bo.get("/notices").json_at("items.0.progress.overruled")
+      == `{"cause":"ruling","by":"sue","reason":"It matches the plate"}`
+  })
+}
+
+test "a note that lost one clash can't be upheld in the next" {
+  with_server(() => {
+    team = studio()
+    darker = team.ann.ask("s1", "darker")
+    lighter = team.bo.ask("s1", "lighter")
+    expect team.sue.uphold(darker).status() == 200
+    expect team.art.submit("s1", [darker]).status() == 201
+    _ = team.ann.ask("s1", "darker")
+    _ = team.bo.ask("s1", "lighter")
+    expect team.sue.uphold(lighter).text_at("error") == "no_clash"
+    expect team.sue.size_of("/clashes") == 1
+  })
+}
+
+test "when two supervisors rule opposite ways at once, only one ruling counts" {
+  with_server(() => {
+    team = studio()
+    supervisors = [team.sue, team.sue.hire("sam", "supervisor")]
+    notes = [team.ann.ask("s1", "darker"), team.bo.ask("s1", "lighter")]
+    statuses =
+      simulate(only: [], () => tasks.map_index(2, i => supervisors[i].uphold(notes[i]).status()))
+    expect statuses.sorted() == [200, 409]
+    expect team.art.todo("art") == [if statuses[0] == 200 { "s1 darker" } else { "s1 lighter" }]
+  })
 }
 
 test "a ruling overrules each equal who opposes the upheld note, and they're told" {

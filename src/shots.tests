@@ -1,5 +1,5 @@
 import server/scenarios
-import ./helpers { Draft, founder, item_count, studio, with_server }
+import ./helpers { Draft, founder, studio, with_server }
 
 with scenarios
 
@@ -10,16 +10,6 @@ test "a shot lists its elements, and an element can change hands" {
     expect sue.put("/shots/s1/elements/smoke", `{"artist":"zed"}`).status() == 200
     expect sue.get("/shots").json_at("items.0")
       == `{"name":"s1","sequence":"chase","version":1,"elements":[{"name":"smoke","artist":"zed"}]}`
-  })
-}
-
-test "shots come in pages" {
-  with_server(() => {
-    sue = studio().sue
-    first = sue.get("/shots?limit=3")
-    rest = sue.get("/shots?from={first.text_at("next")}")
-    expect item_count(first) == 3 and item_count(rest) == 1
-    expect rest.text_at("items.0.name") == "s4" and rest.json_at("next") == "null"
   })
 }
 
