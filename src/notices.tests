@@ -1,3 +1,4 @@
+// Telling authors that their notes were overruled.
 import server/scenarios { wait }
 import ./helpers { item_count, note_on, studio, with_server }
 

@@ -57,6 +57,20 @@ test "a clash waits for a supervisor, whose ruling puts one side on the list" {
   })
 }
 
+test "a ruling is for one shot if it names one, and otherwise for every clash of the note's" {
+  with_server(() => {
+    team = studio()
+    team.sue.add_shot("s5", "chase", "smoke", "art")
+    darker = team.ann.ask_sequence("chase", "darker")
+    lighter = team.bo.ask_sequence("chase", "lighter")
+    expect team.sue.post("/notes/{lighter}/uphold", `{"shot":"s2","reason":"Backlit"}`).status()
+      == 200
+    expect team.art.todo("art") == ["s2 lighter"]
+    expect team.sue.uphold(darker).status() == 200
+    expect team.art.todo("art") == ["s1 darker", "s2 lighter", "s5 darker"]
+  })
+}
+
 test "a note that lost one clash can't be upheld in the next" {
   with_server(() => {
     team = studio()
