@@ -1,6 +1,6 @@
 // Steps that the scenes share.
 import json { Json }
-import server/scenarios { Reply, TestClient, anonymous, as_user }
+import server/scenarios { Reply, TestClient, anonymous, as_user, served_routes }
 import ./main
 import ./replies
 
@@ -172,6 +172,9 @@ pub fn Colleague.status_of(self, note: Str, position: Int = 0) -> Text {
   @get("/notes/{note}").text_at("shots.{position}.status")
 }
 
+// Where a note on the sequence "chase" stands, on s1 and on s2.
+pub fn Colleague.statuses(self, note: Str) -> List<Text> { [0, 1].map(at => @status_of(note, at)) }
+
 pub fn Colleague.is_complete(self, note: Str) -> Bool {
   @get("/notes/{note}").json_at("is_complete") == "true"
 }
@@ -197,4 +200,33 @@ pub fn bracket_at(reply: Reply, path: Str) -> (Int, Int) {
 // Those of the first item on Art's list, or on another.
 pub fn Colleague.first_bracket(self, list: Str = "/lists/art") -> (Int, Int) {
   bracket_at(@get(list), "items.0")
+}
+
+// Trying every write
+
+// A route, a path and a body for each way that `sam`, a supervisor, can change a production.
+pub fn every_write(sam: Colleague, held: Str) -> List<(Text, Text, Text)> {
+  own = sam.ask("s4", "darker")
+  requests: List<(Text, Text, Text)> = [
+    ("PUT /crew/:name", "/crew/dee", `{"role":"artist"}`),
+    ("DELETE /crew/:name", "/crew/dee", ""),
+    ("POST /qualities", "/qualities", `{"name":"size","more":"bigger","less":"smaller"}`),
+    ("POST /shots", "/shots", `{"name":"s5","sequence":"chase"}`),
+    ("PUT /shots/:shot/elements/:element", "/shots/s5/elements/smoke", `{"artist":"sam"}`),
+    ("POST /shots/:shot/versions", "/shots/s5/versions", "\{}"),
+    ("POST /notes", "/notes", note_on("s2", "darker").body()),
+    ("POST /approvals", "/approvals", approval_on("s5").body()),
+    ("POST /notes/:id/uphold", "/notes/{held}/uphold", `{"reason":"It matches"}`),
+    ("POST /notes/:id/excuse", "/notes/{held}/excuse", `{"shot":"s1","reason":"Cut"}`),
+    ("POST /notes/:id/withdraw", "/notes/{own}/withdraw", ""),
+  ]
+
+  // A new route has to be added above.
+  served = served_routes().filter_map(((method, pattern)) => {
+    if method == "GET" { return none }
+    "{method} {try pattern.strip_prefix("/productions/:production")}"
+  })
+
+  expect served.sorted() == requests.map(request => request.0).sorted()
+  requests
 }

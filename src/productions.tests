@@ -1,6 +1,6 @@
-import tasks
-import server/scenarios { anonymous, kill, main_host, start }
-import ./helpers { founder, item_count, note_on, sign_up, studio, with_server }
+// Starting a production.
+import server/scenarios { anonymous }
+import ./helpers { sign_up, with_server }
 
 with scenarios
 
@@ -22,120 +22,5 @@ test "an account starts at most 100 productions" {
 
     expect sue.post("/productions", `{"title":"A"}`).text_at("error") == "over_quota"
     expect sign_up("bo").post("/productions", `{"title":"A"}`).status() == 201
-  })
-}
-
-test "the crew is listed in its order of authority" {
-  with_server(() => {
-    sue = founder("sue")
-    _ = sue.hire("ann", "reviewer", 5)
-    dee = sue.hire("dee", "reviewer", 9)
-    expect dee.client.get("/productions").text_at("items.0.title") == "sue's film"
-    crew = dee.get("/crew")
-    expect [0, 1, 2].map(i => crew.text_at("crew.{i}.name")) == ["dee", "ann", "sue"]
-  })
-}
-
-test "a change of role keeps a rank, and someone who is new or comes back starts at 0" {
-  with_server(() => {
-    team = studio()
-    expect team.sue.put("/crew/dee", `{"role":"supervisor"}`).int_at("rank") == 9
-    _ = team.dee.ask("s1", "lighter")
-    expect team.ann.status_of(team.ann.ask("s1", "darker")) == "overruled"
-
-    expect team.sue.put("/crew/ann", `{"role":"reviewer","rank":null}`).status() == 400
-    expect team.sue.put("/crew/ann", `{"role":"reviewer","rank":0}`).int_at("rank") == 0
-    expect team.sue.delete("/crew/bo").status() == 204
-    _ = sign_up("cy")
-    for name in ["bo", "cy"] {
-      expect team.sue.put("/crew/{name}", `{"role":"reviewer"}`).int_at("rank") == 0
-    }
-  })
-}
-
-test "only a supervisor changes the crew, and someone who is removed is shut out" {
-  with_server(() => {
-    sue = founder("sue")
-    ann = sue.hire("ann", "reviewer", 5)
-    expect ann.put("/crew/ann", `{"role":"reviewer","rank":99}`).status() == 403
-    expect ann.delete("/crew/sue").status() == 403
-    expect sue.put("/crew/nobody", `{"role":"artist"}`).status() == 404
-    expect sue.put("/crew/ann", `{"role":"former"}`).status() == 400
-
-    expect sue.delete("/crew/ann").status() == 204
-    expect ann.get("/crew").status() == 404
-    expect item_count(ann.client.get("/productions")) == 0
-    expect sue.get("/crew").int_at("crew.size") == 1
-  })
-}
-
-test "when both supervisors step down at once, one has to stay" {
-  with_server(() => {
-    sue = founder("sue")
-    leaving = [(sue, "sue"), (sue.hire("sam", "supervisor"), "sam")]
-    statuses = simulate(only: [], () => {
-      tasks.map_index(2, i => leaving[i].0.delete("/crew/{leaving[i].1}").status())
-    })
-
-    expect statuses.sorted() == [204, 409]
-  })
-}
-
-test "someone who is taken off the crew can't get a reply again by repeating its key" {
-  with_server(() => {
-    team = studio()
-    ann = team.ann.with_key("k")
-    note = ann.ask("s1", "darker")
-    expect ann.ask("s1", "darker") == note
-    expect team.sue.delete("/crew/ann").status() == 204
-    if each(false, true) {
-      kill()
-      start([])
-    }
-
-    repeat = ann.post_note(note_on("s1", "darker"))
-    expect repeat.text_at("error") == "not_found" and not repeat.contains(note)
-    expect team.sue.size_of("/notes") == 1
-  })
-}
-
-test "a note that races its author's removal is saved or refused, and never sent again" {
-  with_server(() => {
-    team = studio()
-    (ann, note) = (team.ann.with_key("k"), note_on("s1", "darker"))
-    statuses = simulate(only: [], () => tasks.map_index(2, i => {
-      if i == 0 { ann.post_note(note).status() } else { team.sue.delete("/crew/ann").status() }
-    }))
-
-    was_saved = team.sue.size_of("/notes") == 1
-    expect statuses == [if was_saved { 201 } else { 404 }, 204]
-    expect ann.post_note(note).status() == 404
-  })
-}
-
-test "a stranger who adds someone to a crew and drops them doesn't spoil their retries" {
-  with_server(() => {
-    ann = studio().ann.with_key("k")
-    note = ann.ask("s1", "darker")
-    eve = founder("eve")
-    expect eve.put("/crew/ann", `{"role":"artist"}`).status() == 200
-    expect eve.delete("/crew/ann").status() == 204
-
-    repeat = ann.post_note(note_on("s1", "darker"))
-    expect repeat.status() == 201 and repeat.text_at("id") == note
-  })
-}
-
-test "someone can be taken off a crew when the disk has no room for anything else" {
-  with_server(() => {
-    team = studio()
-    main_host().edit_disk(disk => { disk.free_bytes = 0 })
-    expect team.ann.post_note(note_on("s1", "darker")).status() == 507
-    expect team.sue.delete("/crew/ann").status() == 204
-
-    // Neither of these may use up the room that's kept for removals.
-    expect team.sue.put("/crew/ann", `{"role":"artist"}`).status() == 507
-    expect team.sue.delete("/crew/ann").status() == 507
-    expect team.ann.get("/notes").status() == 404
   })
 }

@@ -1,8 +1,8 @@
-// What every write gets when it has a query, or is repeated under its idempotency key while crews
-// change.
+// What a write gets when it's repeated under its idempotency key, while crews change.
 import json
-import server/scenarios { Reply, kill, served_routes, start, stored_rows }
-import ./helpers { Colleague, approval_on, founder, note_on, studio, with_server }
+import tasks
+import server/scenarios { Reply, kill, start }
+import ./helpers { Colleague, every_write, founder, note_on, studio, with_server }
 
 with scenarios
 
@@ -13,60 +13,11 @@ fn Colleague.send(self, route: Str, path: Str, body: Str) -> Reply {
   @with_key("{route.replace(" ", "")}").client.call(route.cut(' ').0, "{@base}{path}", body)
 }
 
-// A route, a path and a body for each way that `sam`, a supervisor, can change a production.
-fn every_write(sam: Colleague, held: Str) -> List<(Text, Text, Text)> {
-  own = sam.ask("s4", "darker")
-  requests: List<(Text, Text, Text)> = [
-    ("PUT /crew/:name", "/crew/dee", `{"role":"artist"}`),
-    ("DELETE /crew/:name", "/crew/dee", ""),
-    ("POST /qualities", "/qualities", `{"name":"size","more":"bigger","less":"smaller"}`),
-    ("POST /shots", "/shots", `{"name":"s5","sequence":"chase"}`),
-    ("PUT /shots/:shot/elements/:element", "/shots/s5/elements/smoke", `{"artist":"sam"}`),
-    ("POST /shots/:shot/versions", "/shots/s5/versions", "\{}"),
-    ("POST /notes", "/notes", note_on("s2", "darker").body()),
-    ("POST /approvals", "/approvals", approval_on("s5").body()),
-    ("POST /notes/:id/uphold", "/notes/{held}/uphold", `{"reason":"It matches"}`),
-    ("POST /notes/:id/excuse", "/notes/{held}/excuse", `{"shot":"s1","reason":"Cut"}`),
-    ("POST /notes/:id/withdraw", "/notes/{own}/withdraw", ""),
-  ]
-
-  // A new route has to be added above.
-  served = served_routes().filter_map(((method, pattern)) => {
-    if method == "GET" { return none }
-    "{method} {try pattern.strip_prefix("/productions/:production")}"
-  })
-
-  expect served.sorted() == requests.map(request => request.0).sorted()
-  requests
-}
-
 fn write_everything(sam: Colleague, held: Str) -> List<Write> {
   every_write(sam, held).map(((route, path, body)) => {
     first = sam.send(route, path, body)
     expect first.status() is 200 | 201 | 204
     Write { route, path, body, first }
-  })
-}
-
-test "every write under /productions refuses a query, and saves nothing" {
-  no_query = each("", "?")
-  with_server(() => {
-    team = studio()
-    sam = team.sue.hire("sam", "supervisor")
-    _ = team.bo.ask("s1", "lighter")
-    var writes = every_write(sam, team.ann.ask("s1", "darker"))
-      .map(((route, path, body)) => { (Text(route.cut(' ').0), "{sam.base}{path}", body) })
-
-    writes.push(("POST", "/productions", `{"title":"Ashfall"}`))
-    for (method, path, body) in writes {
-      before = stored_rows()
-      for query in ["shot=s1", "shot=", "shot", "dry_run=1", "=", "&"] {
-        expect sam.client.call(method, "{path}?{query}", body).status() == 400
-      }
-
-      expect stored_rows() == before
-      expect sam.client.call(method, path + no_query, body).status() is 200 | 201 | 204
-    }
   })
 }
 
@@ -124,5 +75,50 @@ test "a repeat gets the first reply just while its sender is on that crew" {
         expect (repeat.status(), repeat.body) == (wanted.status(), wanted.body)
       }
     }
+  })
+}
+
+test "someone who is taken off the crew can't get a reply again by repeating its key" {
+  with_server(() => {
+    team = studio()
+    ann = team.ann.with_key("k")
+    note = ann.ask("s1", "darker")
+    expect ann.ask("s1", "darker") == note
+    expect team.sue.delete("/crew/ann").status() == 204
+    if each(false, true) {
+      kill()
+      start([])
+    }
+
+    repeat = ann.post_note(note_on("s1", "darker"))
+    expect repeat.text_at("error") == "not_found" and not repeat.contains(note)
+    expect team.sue.size_of("/notes") == 1
+  })
+}
+
+test "a note that races its author's removal is saved or refused, and never sent again" {
+  with_server(() => {
+    team = studio()
+    (ann, note) = (team.ann.with_key("k"), note_on("s1", "darker"))
+    statuses = simulate(only: [], () => tasks.map_index(2, i => {
+      if i == 0 { ann.post_note(note).status() } else { team.sue.delete("/crew/ann").status() }
+    }))
+
+    was_saved = team.sue.size_of("/notes") == 1
+    expect statuses == [if was_saved { 201 } else { 404 }, 204]
+    expect ann.post_note(note).status() == 404
+  })
+}
+
+test "a stranger who adds someone to a crew and drops them doesn't spoil their retries" {
+  with_server(() => {
+    ann = studio().ann.with_key("k")
+    note = ann.ask("s1", "darker")
+    eve = founder("eve")
+    expect eve.put("/crew/ann", `{"role":"artist"}`).status() == 200
+    expect eve.delete("/crew/ann").status() == 204
+
+    repeat = ann.post_note(note_on("s1", "darker"))
+    expect repeat.status() == 201 and repeat.text_at("id") == note
   })
 }
