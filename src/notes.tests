@@ -23,19 +23,6 @@ test "a note has to be from a reviewer, and name things that exist" {
   })
 }
 
-test "one thread takes 100 notes" {
-  with_server(() => {
-    ann = studio().ann
-    for _ in 0..100 { _ = ann.ask("s2", "darker") }
-    expect ann.post_note(note_on("s2", "darker")).text_at("error") == "over_quota"
-
-    // A sequence note reaches all of its shots or none.
-    on_sequence = Draft { sequence: "chase", direction: "darker" }
-    expect ann.post_note(on_sequence).text_at("error") == "over_quota"
-    expect ann.todo("art") == ["s2 darker"]
-  })
-}
-
 test "a note names one shot or one sequence" {
   with_server(() => {
     ann = studio().ann

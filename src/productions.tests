@@ -12,15 +12,3 @@ test "starting a production takes an account and a title" {
     expect sue.post("/productions", `{"title":"Ashfall"}`).text_at("title") == "Ashfall"
   })
 }
-
-test "an account starts at most 100 productions" {
-  with_server(() => {
-    sue = sign_up("sue")
-    for _ in 0..100 {
-      expect sue.post("/productions", `{"title":"A"}`).status() == 201
-    }
-
-    expect sue.post("/productions", `{"title":"A"}`).text_at("error") == "over_quota"
-    expect sign_up("bo").post("/productions", `{"title":"A"}`).status() == 201
-  })
-}

@@ -18,7 +18,7 @@ pub fn State.post_note(
   claim if target is :shot(name, _) { only_changes_shot(old self, self, name) }
 
   viewer.permit(:review)
-  quotas.check(:notes, @notes.count_under(viewer.production))
+  check_quota(:notes, @notes.count_under(viewer.production))
   direction = @direction_of(viewer, remark)
   covered = @shots_covered(viewer, target, remark.element)
   error.check(not covered.is_empty(), "No shot there has that element.", code: "unknown_element")
@@ -217,8 +217,8 @@ fn State.direction_of(self, viewer: Viewer, remark: Remark) -> Direction? {
 fn State.add_entry(edit self, tx: Tx, topic: Topic, take thread: Thread, take entry: Entry) {
   require entry.is_open()
 
-  if not @threads.has(topic) { quotas.check(:threads, @threads.count_under(topic.0)) }
-  quotas.check(:notes_in_thread, thread.entries.size)
+  if not @threads.has(topic) { check_quota(:threads, @threads.count_under(topic.0)) }
+  check_quota(:notes_in_thread, thread.entries.size)
   if thread.has_overtaken(entry) {
     fail error.conflict("A later version has changed that quality.", code: "changed_since")
   }

@@ -5,7 +5,7 @@ import server/members
 
 // Returns the new production's id. Its founder is its first supervisor.
 pub fn State.add_production(edit self, edit tx: Tx, title: Title) -> Text {
-  quotas.check(:productions, @productions.count_by(it => it.founder, tx.user_id))
+  check_quota(:productions, @productions.count_by(it => it.founder, tx.user_id))
   name = tx.members.get(tx.user_id)?.name else panic("an account is never removed")
   id = tx.new_id()
   @productions.insert(id, Production { title, founder: tx.user_id })
@@ -43,7 +43,7 @@ pub fn State.put_person(
   key = (viewer.production, account.id)
   if not @crew.has(key) {
     if role == :former { fail error.not_found() }
-    quotas.check(:crew, @crew.count_under(viewer.production))
+    check_quota(:crew, @crew.count_under(viewer.production))
   }
 
   // A removal keeps its row, so the store can't tell that it's one.
@@ -101,7 +101,7 @@ pub fn State.add_quality(edit self, viewer: Viewer, name: Name, quality: Quality
     fail error.conflict("That quality already exists.", code: "taken")
   }
 
-  quotas.check(:qualities, @qualities.count_under(viewer.production))
+  check_quota(:qualities, @qualities.count_under(viewer.production))
   @qualities.insert(key, quality)
 }
 
@@ -116,8 +116,8 @@ pub fn State.add_shot(edit self, viewer: Viewer, name: Name, shot: Shot) {
     fail error.conflict("That shot already exists.", code: "taken")
   }
 
-  quotas.check(:shots, @shots.count_under(viewer.production))
-  quotas.check(
+  check_quota(:shots, @shots.count_under(viewer.production))
+  check_quota(
     :shots_in_sequence,
     @shots.count_by(it => it.sequence, (viewer.production, shot.sequence)),
   )
@@ -139,7 +139,7 @@ pub fn State.all_shots(self, viewer: Viewer) -> store.Iter<(Text, Text), Shot> {
 pub fn State.assign(edit self, tx: Tx, viewer: Viewer, shot_name: Str, element: Name, artist: Str) {
   viewer.permit(:set_up)
   var shot = @shot(viewer, shot_name)
-  if not shot.artists.has(element) { quotas.check(:elements, shot.artists.size) }
+  if not shot.artists.has(element) { check_quota(:elements, shot.artists.size) }
   match @person_named(viewer, tx.members, artist) {
     some((id, person)) if may(person.role, :work) => shot.artists[element] = id
     else =>

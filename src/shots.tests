@@ -44,37 +44,3 @@ test "only a supervisor sets up shots, and only for someone who can work on them
     }
   })
 }
-
-test "a shot can start at any version, and stops at the last" {
-  with_server(() => {
-    team = studio()
-    expect team.sue.post("/shots", `{"name":"s9","sequence":"a","version":99998}`).status() == 201
-    expect team.sue.put("/shots/s9/elements/smoke", `{"artist":"art"}`).status() == 200
-    expect team.art.submit("s9", []).int_at("version") == 99_999
-    expect team.art.submit("s9", []).text_at("error") == "over_quota"
-  })
-}
-
-test "a shot takes 50 elements, and those can still change hands" {
-  with_server(() => {
-    sue = studio().sue
-    for i in 1..50 {
-      expect sue.put("/shots/s1/elements/e{i}", `{"artist":"art"}`).status() == 200
-    }
-
-    expect sue.put("/shots/s1/elements/e50", `{"artist":"art"}`).text_at("error") == "over_quota"
-    expect sue.put("/shots/s1/elements/smoke", `{"artist":"sue"}`).status() == 200
-  })
-}
-
-test "a sequence takes 500 shots" {
-  with_server(() => {
-    sue = founder("sue")
-    for i in 0..=500 {
-      shot = json.object().put("name", "s{i}").put("sequence", "chase").finish()
-      expect sue.post("/shots", shot).status() == if i < 500 { 201 } else { 409 }
-    }
-
-    expect sue.post("/shots", `{"name":"s500","sequence":"finale"}`).status() == 201
-  })
-}

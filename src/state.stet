@@ -1,12 +1,11 @@
 // The stored data, and the rules that every change has to follow.
-part access, review, rules, secrecy, setup
+part access, quotas, review, rules, secrecy, setup
 
 import error
 import server/http
 import server/saved_state { Tx }
 import server/store
 import ./paging { Paging }
-import ./quotas
 import ./swings
 import ./thread { Direction, Entry, may_be_named, Rank, Thread, Version }
 import ./unread

@@ -1,7 +1,7 @@
-// These tests find every route by themselves, and try each with generated requests.
+// Nobody outside a crew sees or changes its production. These tests find every route by themselves,
+// and try each with generated requests.
 import json
 import server/access_test { Customer }
-import server/request_search
 import server/scenarios { Reply }
 import server/two_worlds
 import ./helpers { Colleague, Draft, founder, note_on, with_server }
@@ -15,7 +15,7 @@ fn note_in(author: Colleague, name: Str, draft: Draft) -> Text {
 }
 
 // One production, with someone in each role.
-fn set_up_production(name: Str) -> Customer {
+pub fn set_up_production(name: Str) -> Customer {
   supervisor = founder(name)
   reviewer = supervisor.hire("{name}reviewer", "reviewer")
   artist = supervisor.hire("{name}artist", "artist")
@@ -67,10 +67,6 @@ test "each route keeps productions apart" {
   access_test.run(with_server, set_up_production, [
     :shared_input("PUT /productions/:production/crew/:name", "name"),
   ])
-}
-
-test "no sequence of requests breaks a rule" (seed: request_search.Seed) {
-  request_search.run(with_server, seed, set_up_production)
 }
 
 // Every word and id in the scene is tried in each input of each route, so it has few of them.

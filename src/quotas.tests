@@ -1,4 +1,68 @@
-// The quotas that are too large to fill by requests. Each test stores all but one of the rows that
+// How much may be stored.
+import json
+import server/scenarios
+import ./helpers { Draft, founder, note_on, sign_up, studio, with_server }
+
+test "an account starts at most 100 productions" with scenarios {
+  with_server(() => {
+    sue = sign_up("sue")
+    for _ in 0..100 {
+      expect sue.post("/productions", `{"title":"A"}`).status() == 201
+    }
+
+    expect sue.post("/productions", `{"title":"A"}`).text_at("error") == "over_quota"
+    expect sign_up("bo").post("/productions", `{"title":"A"}`).status() == 201
+  })
+}
+
+test "a shot can start at any version, and stops at the last" with scenarios {
+  with_server(() => {
+    team = studio()
+    expect team.sue.post("/shots", `{"name":"s9","sequence":"a","version":99998}`).status() == 201
+    expect team.sue.put("/shots/s9/elements/smoke", `{"artist":"art"}`).status() == 200
+    expect team.art.submit("s9", []).int_at("version") == 99_999
+    expect team.art.submit("s9", []).text_at("error") == "over_quota"
+  })
+}
+
+test "a shot takes 50 elements, and those can still change hands" with scenarios {
+  with_server(() => {
+    sue = studio().sue
+    for i in 1..50 {
+      expect sue.put("/shots/s1/elements/e{i}", `{"artist":"art"}`).status() == 200
+    }
+
+    expect sue.put("/shots/s1/elements/e50", `{"artist":"art"}`).text_at("error") == "over_quota"
+    expect sue.put("/shots/s1/elements/smoke", `{"artist":"sue"}`).status() == 200
+  })
+}
+
+test "a sequence takes 500 shots" with scenarios {
+  with_server(() => {
+    sue = founder("sue")
+    for i in 0..=500 {
+      shot = json.object().put("name", "s{i}").put("sequence", "chase").finish()
+      expect sue.post("/shots", shot).status() == if i < 500 { 201 } else { 409 }
+    }
+
+    expect sue.post("/shots", `{"name":"s500","sequence":"finale"}`).status() == 201
+  })
+}
+
+test "one thread takes 100 notes" with scenarios {
+  with_server(() => {
+    ann = studio().ann
+    for _ in 0..100 { _ = ann.ask("s2", "darker") }
+    expect ann.post_note(note_on("s2", "darker")).text_at("error") == "over_quota"
+
+    // A sequence note reaches all of its shots or none.
+    on_sequence = Draft { sequence: "chase", direction: "darker" }
+    expect ann.post_note(on_sequence).text_at("error") == "over_quota"
+    expect ann.todo("art") == ["s2 darker"]
+  })
+}
+
+// The other quotas are too large to fill over HTTP. Each test stores all but one of the rows that
 // README.md allows, and then asks for two more. The rows of the production "other" mustn't count.
 
 // Sue supervises "p", where the shot s1 has smoke. So does the s1 of "other", which has a note.
