@@ -1,9 +1,9 @@
-// Which names can sign up, and that a crew can manage everyone who has.
+// Logging out, which names can sign up, and that a crew can manage everyone who has.
 import json
 import random
 import server/saved_state
 import server/scenarios { anonymous, as_user, kill, start }
-import ./helpers { Colleague, enter, founder, refusal, sign_up, with_server }
+import ./helpers { Colleague, enter, founder, refusal, sign_up, studio, with_server }
 import ./main
 
 with scenarios
@@ -55,6 +55,19 @@ fn found_with_sue(name: Str) -> Colleague {
   expect owner.post("/shots", `{"name":"s1","sequence":"chase"}`).status() == 201
   expect owner.put("/crew/sue", `{"role":"supervisor"}`).status() == 200
   owner
+}
+
+test "a logout ends just its own token, and that outlasts a restart" {
+  with_server(() => {
+    first = studio().ann
+    second = Colleague { ..first, client: as_user("ann").with_login(enter("/login", "ann")) }
+    expect second.client.post("/logout", "").status() == 204
+    expect second.client.post("/logout", "").status() == 401
+
+    kill()
+    start([])
+    expect second.get("/crew").status() == 401 and first.get("/crew").status() == 200
+  })
 }
 
 test "a name with an @ can't sign up" {

@@ -145,8 +145,8 @@ pub fn Colleague.submit(self, shot: Str, done: List<Text>) -> Reply {
   @post("/shots/{shot}/versions", json.object().put("done", done).finish())
 }
 
-pub fn Colleague.excuse(self, note: Str, shot: Str) -> Reply {
-  @post("/notes/{note}/excuse", json.object().put("shot", shot).put("reason", "Cut").finish())
+pub fn Colleague.excuse(self, note: Str, shot: Str, reason: Str = "Cut") -> Reply {
+  @post("/notes/{note}/excuse", json.object().put("shot", shot).put("reason", reason).finish())
 }
 
 pub fn Colleague.withdraw(self, note: Str) -> Reply { @post("/notes/{note}/withdraw", "") }

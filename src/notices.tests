@@ -22,6 +22,22 @@ test "each overruled author is told once, and nobody else is" {
   })
 }
 
+test "an author who was overruled while off the crew is told when they come back" {
+  with_server(() => {
+    team = studio()
+    darker = team.ann.ask("s1", "darker")
+    expect team.sue.delete("/crew/ann").status() == 204
+    _ = team.dee.ask("s1", "lighter")
+    expect team.ann.get("/notices").status() == 404
+
+    expect team.sue.put("/crew/ann", `{"role":"reviewer"}`).status() == 200
+    notices = team.ann.get("/notices")
+    expect item_count(notices) == 1 and notices.text_at("items.0.note") == darker
+    expect notices.text_at("items.0.event") == "overruled"
+    expect team.ann.get("/notes/{darker}").int_at("rank") == 5
+  })
+}
+
 test "whatever fails, a note isn't overruled without a notice, and a retry doesn't post twice" {
   with_server(() => {
     team = studio()

@@ -71,6 +71,18 @@ test "a ruling is for one shot if it names one, and otherwise for every clash of
   })
 }
 
+test "a ruling whose shot is null is for every shot where the note is held" {
+  with_server(() => {
+    team = studio()
+    darker = team.ann.ask_sequence("chase", "darker")
+    lighter = team.bo.ask_sequence("chase", "lighter")
+    expect team.sue.post("/notes/{darker}/uphold", `{"shot":null,"reason":"r"}`).status() == 200
+    expect team.sue.statuses(darker) == ["live", "live"]
+    expect team.sue.statuses(lighter) == ["overruled", "overruled"]
+    expect team.bo.size_of("/notices") == 2
+  })
+}
+
 test "a note that lost one clash can't be upheld in the next" {
   with_server(() => {
     team = studio()

@@ -1,7 +1,7 @@
 // What /swings lists, and when.
 import json
 import server/scenarios
-import ./helpers { bracket_at, studio, with_server }
+import ./helpers { bracket_at, item_count, studio, with_server }
 import ./replies
 
 with scenarios
@@ -59,5 +59,23 @@ test "a swing stays listed while its reversal is held, until a ruling goes again
 
     expect team.sue.uphold(lighter).status() == 200
     expect team.sue.size_of("/swings") == 0
+  })
+}
+
+test "an approval that overrules the second reversal ends a swing, even once it's withdrawn" {
+  with_server(() => {
+    team = studio()
+    expect team.art.submit("s1", [team.ann.ask("s1", "darker")]).int_at("version") == 2
+    expect team.art.submit("s1", [team.bo.ask("s1", "lighter")]).int_at("version") == 3
+    again = team.ann.ask("s1", "darker")
+    report = team.sue.get("/swings")
+    expect item_count(report) == 1 and report.int_at("items.0.reversals") == 2
+
+    approval = team.dee.approve("s1")
+    expect team.ann.status_of(again) == "overruled" and team.sue.size_of("/swings") == 0
+
+    expect team.dee.withdraw(approval).status() == 200
+    expect team.ann.status_of(again) == "overruled" and team.sue.size_of("/swings") == 0
+    expect team.art.todo("art").is_empty()
   })
 }

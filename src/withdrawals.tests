@@ -31,3 +31,17 @@ test "an author is told when a withdrawal leaves their note outranked" {
     expect team.sue.get("/notices").text_at("items.0.progress.overruled.by") == "bo"
   })
 }
+
+test "a withdrawal leaves a note overruled where it was, so a version can still name it there" {
+  with_server(() => {
+    team = studio()
+    darker = team.ann.ask_sequence("chase", "darker")
+    _ = team.dee.ask("s1", "lighter")
+    expect team.ann.withdraw(darker).status() == 200
+    expect team.ann.statuses(darker) == ["overruled", "withdrawn"]
+
+    expect team.art.submit("s1", [darker]).status() == 201
+    expect team.ann.statuses(darker) == ["done", "withdrawn"]
+    expect team.ann.get("/notes/{darker}").json_at("is_complete") == "false"
+  })
+}
