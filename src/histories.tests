@@ -75,7 +75,7 @@ fn play(edit rng: random.Rng, side_count: Int) -> History {
   history
 }
 
-fn live_notes(thread: Thread) -> List<Entry> { thread.live() + thread.approvals() }
+fn live_notes(thread: Thread) -> List<Entry> { thread.live_requests() + thread.live_approvals() }
 
 fn many_histories(seed: u64) -> List<History> {
   var rng = random.new(seed)
@@ -121,8 +121,8 @@ test "a note that leaves a thread in a clash never lowers its count of reversals
 test "a look that's approved has no work asked for or done on it since" (seed: u64) {
   for post in many_posts(seed) {
     for thread in [post.before, post.after] {
-      for approval in thread.approvals() {
-        expect thread.live().is_empty()
+      for approval in thread.live_approvals() {
+        expect thread.live_requests().is_empty()
         expect thread.entries
           .filter_map(entry => entry.done_in())
           .all(done => done <= approval.seen)

@@ -102,10 +102,10 @@ data Item is Json {
 
 // Returns none if the thread has nothing for its artist to do.
 fn item_for(state: State, viewer: Viewer, topic: Topic, thread: Thread) -> Item? {
-  claim (result is none) == thread.live().is_empty()
+  claim (result is none) == thread.live_requests().is_empty()
   claim if result is some(item) {
     (item.shot, item.element, item.quality) == (topic.1, topic.2, topic.3)
-      and voices_just(item.notes, thread.live())
+      and voices_just(item.notes, thread.live_requests())
   }
 
   // Nobody who is still waiting has asked for anything but what the artist is told.
@@ -118,13 +118,13 @@ fn item_for(state: State, viewer: Viewer, topic: Topic, thread: Thread) -> Item?
   }
 
   claim if result is some(item) {
-    item.bracket == latest_bracket(state, viewer, topic.3, thread, thread.live())
+    item.bracket == latest_bracket(state, viewer, topic.3, thread, thread.live_requests())
   }
 
-  claim if result is some(item) { is_up_to_date(item.bracket, thread, thread.live()) }
+  claim if result is some(item) { is_up_to_date(item.bracket, thread, thread.live_requests()) }
 
   (_, shot, element, quality) = topic
-  live = thread.live()
+  live = thread.live_requests()
   if live.is_empty() { return none }
   direction = live[0].direction else panic("a request has a direction")
   bracket = latest_bracket(state, viewer, quality, thread, live)
@@ -151,12 +151,17 @@ fn artist_list(
   database.read(request, state => {
     viewer = state.viewer(caller, production)
     (artist_id, _) = error.found(state.person_named(viewer, accounts, artist))
-    threads = state.live_threads_of(viewer, artist_id, read_cursor(paging.from), paging.limit + 1)
+    threads = state.threads_with_live_requests(
+      viewer,
+      artist_id,
+      read_cursor(paging.from),
+      paging.limit + 1,
+    )
     paging.page_of(
       threads,
       ((topic, _)) => cursor_after(topic),
       ((topic, thread)) => {
-        item_for(state, viewer, topic, thread) else panic("a live thread has an item")
+        item_for(state, viewer, topic, thread) else panic("a live request makes an item")
       },
     )
   })
@@ -237,7 +242,7 @@ data Swing is Json {
 }
 
 fn swing_in(state: State, viewer: Viewer, topic: Topic, thread: Thread) -> Swing {
-  claim result.is_open == (thread.has_clash() or not thread.live().is_empty())
+  claim result.is_open == (thread.has_clash() or not thread.live_requests().is_empty())
   claim result.bracket == latest_bracket(state, viewer, topic.3, thread, swings.course(thread))
   claim is_up_to_date(result.bracket, thread, swings.course(thread))
   claim result.approved is some(shown) and match thread.approved_version() {
@@ -285,11 +290,11 @@ data ApprovedLook is Json {
 
 // Returns none if the thread has no live approval.
 fn look_in(state: State, viewer: Viewer, topic: Topic, thread: Thread) -> ApprovedLook? {
-  claim (result is none) == thread.approvals().is_empty()
+  claim (result is none) == thread.live_approvals().is_empty()
   claim if result is some(look) {
     (look.shot, look.element, look.quality) == (topic.1, topic.2, topic.3)
       and look.version == thread.approved_version()
-      and voices_just(look.notes, thread.approvals())
+      and voices_just(look.notes, thread.live_approvals())
   }
 
   (_, shot, element, quality) = topic
@@ -299,7 +304,7 @@ fn look_in(state: State, viewer: Viewer, topic: Topic, thread: Thread) -> Approv
     element,
     quality,
     version,
-    notes: voices_of(state, viewer, thread.approvals()),
+    notes: voices_of(state, viewer, thread.live_approvals()),
   }
 }
 

@@ -520,9 +520,9 @@ pub fn State.thread_of(self, viewer: Viewer, note: Note, shot: Str) -> Thread {
   @threads.get(note.topic(viewer.production, shot)) else panic("a note has a thread on each shot")
 }
 
-// The first `limit` of an artist's live threads that come after a shot, an element and a quality.
-// This visits only their own elements.
-pub fn State.live_threads_of(
+// The first `limit` of the threads on an artist's list that come after a shot, an element and a
+// quality. This visits only their own elements.
+pub fn State.threads_with_live_requests(
   self,
   viewer: Viewer,
   artist: Str,
@@ -533,7 +533,8 @@ pub fn State.live_threads_of(
   work = @shots.all_by(it => it.work).under((viewer.production, artist))
   for row in work.from((viewer.production, artist, after.0, after.1)) {
     (production, _, shot, element) = row.walk_key()
-    live = @threads.all_with_key(it => it.live, production).under((production, shot, element))
+    live =
+      @threads.all_with_key(it => it.live_requests, production).under((production, shot, element))
     rest = live.after((production, after.0, after.1, after.2))
     found.append(rest.limit(limit - found.size).to_list())
     if found.size == limit { break }

@@ -377,7 +377,7 @@ test "a saved request for work that had been done stays live, and can be carried
   var before = sample()
   before.carry_out(2, 2)
   before.record(Entry { ..darker(), note: "late" })
-  expect before.thread().live().map(entry => entry.note) == ["late"]
+  expect before.thread().live_requests().map(entry => entry.note) == ["late"]
   expect broken_from(before, "ann", state => {
     state.record(Entry { ..darker(), note: "again", seen: 2 })
   }) is none

@@ -87,7 +87,7 @@ fn Note.topic(self, production: Str, shot: Str) -> Topic { (production, shot, @e
 
 // Each of these is by production.
 data ThreadIndexes {
-  live: store.Index<Text>,
+  live_requests: store.Index<Text>,
   clashing: store.Index<Text>,
   swinging: store.Index<Text>,
   approved: store.Index<Text>,
@@ -95,10 +95,10 @@ data ThreadIndexes {
 
 ThreadIndexes is store.Indexes<Topic, Thread> {
   fn add_keys(edit self, topic: Topic, thread: Thread) {
-    if not thread.live().is_empty() { @live.add(topic.0) }
+    if not thread.live_requests().is_empty() { @live_requests.add(topic.0) }
     if thread.has_clash() { @clashing.add(topic.0) }
     if swings.is_swinging(thread) { @swinging.add(topic.0) }
-    if not thread.approvals().is_empty() { @approved.add(topic.0) }
+    if not thread.live_approvals().is_empty() { @approved.add(topic.0) }
   }
 }
 

@@ -191,8 +191,8 @@ fn Entry.continues(self, was: Entry) -> Bool {
   }
 }
 
-// The live requests, which belong on the artist's list.
-pub fn Thread.live(self) -> List<Entry> {
+// These belong on the artist's list.
+pub fn Thread.live_requests(self) -> List<Entry> {
   claim every a in result {
     every b in result { a.direction == b.direction }
   }
@@ -210,8 +210,7 @@ pub fn Thread.live(self) -> List<Entry> {
   if @has_clash() { [] } else { @entries.filter(entry => entry.is_open_request()) }
 }
 
-// The approvals that are live.
-pub fn Thread.approvals(self) -> List<Entry> {
+pub fn Thread.live_approvals(self) -> List<Entry> {
   claim result == @entries.filter(entry => entry.direction is none and @status_of(entry) == :live)
 
   if @has_clash() { [] } else { @side(none) }
@@ -219,20 +218,20 @@ pub fn Thread.approvals(self) -> List<Entry> {
 
 // The latest version that a live approval names.
 pub fn Thread.approved_version(self) -> Version? {
-  claim (result is none) == @approvals().is_empty()
+  claim (result is none) == @live_approvals().is_empty()
   claim if result is some(version) {
-    @approvals().any(entry => entry.seen == version)
-      and every entry in @approvals() { entry.seen <= version }
+    @live_approvals().any(entry => entry.seen == version)
+      and every entry in @live_approvals() { entry.seen <= version }
   }
 
-  @approvals().map(entry => entry.seen).max()
+  @live_approvals().map(entry => entry.seen).max()
 }
 
 // A look that's approved stays: nobody is asked to change it, and no later version has.
 pub proof fn approved_looks_stay(thread: Thread) {
   claim every approval in thread.entries {
     if approval.direction is none and thread.status_of(approval) == :live {
-      thread.live().is_empty() and every entry in thread.entries {
+      thread.live_requests().is_empty() and every entry in thread.entries {
         if entry.outcome is some(:done(version)) { version <= approval.seen }
       }
     }
@@ -243,7 +242,7 @@ pub proof fn approved_looks_stay(thread: Thread) {
 pub proof fn approvals_are_never_work(thread: Thread) {
   claim every entry in thread.entries {
     if entry.direction is none {
-      not thread.live().has(entry) and entry.outcome is not some(:done(_))
+      not thread.live_requests().has(entry) and entry.outcome is not some(:done(_))
     }
   }
 }

@@ -9,12 +9,12 @@ fn thread_of(notes: [(Str, Int, Direction?)]) -> Thread {
   thread
 }
 
-fn Thread.live_notes(self) -> List<Text> { @live().map(entry => entry.note) }
+fn Thread.live_request_ids(self) -> List<Text> { @live_requests().map(entry => entry.note) }
 fn Thread.outcomes(self) -> List<Outcome?> { @entries.map(entry => entry.outcome) }
 
 test "notes that agree are all live, whatever their ranks" {
-  expect Thread {}.live().is_empty()
-  expect thread_of([("ann", 1, :less), ("dee", 9, :less)]).live_notes() == ["0", "1"]
+  expect Thread {}.live_requests().is_empty()
+  expect thread_of([("ann", 1, :less), ("dee", 9, :less)]).live_request_ids() == ["0", "1"]
 }
 
 test "the higher rank wins, whether it comes first or last" {
@@ -26,20 +26,20 @@ test "the higher rank wins, whether it comes first or last" {
 
 test "a side is as strong as its highest rank, and numbers don't count" {
   backed = thread_of([("ann", 1, :less), ("dee", 9, :less), ("bo", 5, :more)])
-  expect backed.live_notes() == ["0", "1"]
+  expect backed.live_request_ids() == ["0", "1"]
   outnumbered = thread_of([("ann", 1, :less), ("bo", 1, :less), ("dee", 2, :more)])
-  expect outnumbered.live_notes() == ["2"]
+  expect outnumbered.live_request_ids() == ["2"]
 }
 
 test "equals clash, and a lower rank doesn't break the tie" {
   thread = thread_of([("ann", 5, :less), ("bo", 5, :more), ("cy", 1, :more)])
-  expect thread.has_clash() and thread.live().is_empty()
+  expect thread.has_clash() and thread.live_requests().is_empty()
   expect thread.outcomes() == [none, none, none]
 }
 
 test "a higher rank settles a clash" {
   thread = thread_of([("ann", 5, :less), ("bo", 5, :more), ("dee", 9, :less)])
-  expect thread.live_notes() == ["0", "2"]
+  expect thread.live_request_ids() == ["0", "2"]
 }
 
 test "an author who changes their mind replaces their own note, even from a lower rank" {
@@ -49,7 +49,7 @@ test "an author who changes their mind replaces their own note, even from a lowe
 
 test "an author who changes sides ends the clash that their rank kept up" {
   thread = thread_of([("cy", 1, :less), ("ann", 5, :less), ("bo", 5, :more), ("ann", 5, :more)])
-  expect thread.live_notes() == ["2", "3"]
+  expect thread.live_request_ids() == ["2", "3"]
 }
 
 // Bo's note is upheld over Ann's. Then Dee backs it, and clashes with Eve at a higher rank.
@@ -70,7 +70,7 @@ test "a ruling doesn't overrule a note that joins a clash of a higher rank" {
 test "a ruling doesn't overrule a change of mind that lets a higher rank win" {
   var thread = upheld_in_higher_clash()
   thread.add(Entry { note: "4", author: "dee", rank: 5, direction: :less, seen: 1 })
-  expect thread.live_notes() == ["3", "4"]
+  expect thread.live_request_ids() == ["3", "4"]
 }
 
 test "a thread that has reopened an overruled note doesn't continue the old one" {
@@ -96,7 +96,7 @@ test "an overruled note only continues as one that's done if it keeps what overr
 test "excusing the note that kept up a clash lets rank settle the rest" {
   var thread = thread_of([("cy", 1, :less), ("ann", 5, :less), ("bo", 5, :more)])
   expect thread.excuse("1", "decision")
-  expect thread.live_notes() == ["2"]
+  expect thread.live_request_ids() == ["2"]
   expect thread.outcomes() == [:overruled(:by_rank("2")), none, none]
 }
 
@@ -104,7 +104,7 @@ fn Thread.statuses(self) -> List<Status> { @entries.map(entry => @status_of(entr
 
 test "approvals agree with each other, and are never work" {
   var thread = thread_of([("ann", 1, none), ("dee", 9, none)])
-  expect thread.statuses() == [:live, :live] and thread.live().is_empty()
+  expect thread.statuses() == [:live, :live] and thread.live_requests().is_empty()
   expect not thread.mark_done("0", 2)
 }
 
@@ -131,5 +131,5 @@ test "a ruling for a lower third side stands against its equals, but not against
   thread.add(Entry { note: "3", author: "eve", rank: 1, direction: :less, seen: 1 })
   expect thread.statuses() == [:overruled, :overruled, :live, :overruled]
   thread.add(Entry { note: "4", author: "ann", rank: 5, direction: :less, seen: 1 })
-  expect thread.live_notes() == ["4"]
+  expect thread.live_request_ids() == ["4"]
 }
