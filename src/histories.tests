@@ -51,7 +51,9 @@ fn play(edit rng: random.Rng, side_count: Int) -> History {
     open = thread.entries.filter(entry => entry.is_open())
     if open.is_empty() or rng.below(2) == 0 {
       (before, new) = (copy thread, any_note(edit rng, "note {step}", version, side_count))
-      if new.is_approval() and thread.has_changed_since(new.seen) { continue }
+
+      // Overtaken requests are drawn on purpose, since saved threads may have them.
+      if new.is_approval() and thread.has_overtaken(new) { continue }
       thread.add(new)
       history.posts.push(Post { before, new, after: thread, upheld })
       continue

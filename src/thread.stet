@@ -107,13 +107,6 @@ fn Entry.is_done_with_opposite(self, entries: [Entry]) -> Bool {
     and entries.any(other => other.direction != @direction and other.done_in() == version)
 }
 
-// Whether a version after this one has carried out a note.
-pub fn Thread.has_changed_since(self, seen: Version) -> Bool {
-  claim result == any entry in @entries { entry.outcome is some(:done(version)) and version > seen }
-
-  @entries.any(entry => entry.done_in() is some(version) and version > seen)
-}
-
 // Whether a version that a new note's author hadn't seen has changed the look that it approves, or
 // has done what it asks.
 pub fn Thread.has_overtaken(self, new: Entry) -> Bool {
@@ -123,9 +116,10 @@ pub fn Thread.has_overtaken(self, new: Entry) -> Bool {
       and (new.direction is none or new.direction == work.direction)
   }
 
-  if new.is_approval() { return @has_changed_since(new.seen) }
   @entries.any(work => {
-    work.direction == new.direction and work.done_in() is some(version) and version > new.seen
+    work.done_in() is some(version)
+      and version > new.seen
+      and (new.is_approval() or work.direction == new.direction)
   })
 }
 
@@ -271,9 +265,12 @@ pub proof fn clashes_are_between_equals(thread: Thread) {
 }
 
 // Adds a new note's entry, and applies any ruling that stands, and then the order of authority.
+//
+// Posting refuses any note that's overtaken, but only such an approval would break a Thread's
+// claims. An overtaken request is allowed here, since earlier releases saved some.
 pub fn Thread.add(edit self, take new: Entry) {
   require new.is_open()
-  require not (new.is_approval() and @has_changed_since(new.seen))
+  require not (new.is_approval() and @has_overtaken(new))
   claim @entries.size == (old @entries).size + 1
   claim stands_or_is_outranked(new, @entries[@entries.size - 1], @entries)
     or is_ruled_out(new, @entries[@entries.size - 1], @entries)
