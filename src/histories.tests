@@ -104,12 +104,13 @@ test "nobody else takes an upheld note off the list by posting at its rank" (see
 // Whether the author has changed their mind about a request that nobody else was making, and left
 // the other direction in a clash with an approval. Their request is then overruled, and not held.
 fn gives_up_a_request(post: Post) -> Bool {
-  not post.after.side(none).is_empty() and Direction.all.any(way => {
-    asking = post.before.side(way)
-    way != post.new.direction
-      and not asking.is_empty()
-      and asking.all(entry => entry.author == post.new.author)
-  })
+  post.after.entries.any(entry => entry.is_open() and entry.is_approval())
+    and Direction.all.any(way => {
+      asking = post.before.side(way)
+      way != post.new.direction
+        and not asking.is_empty()
+        and asking.all(entry => entry.author == post.new.author)
+    })
 }
 
 test "a note that leaves a thread in a clash never lowers its count of reversals" (seed: u64) {

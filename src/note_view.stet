@@ -70,7 +70,7 @@ fn of_found_note(state: State, viewer: Viewer, id: Str, note: Note) -> NoteView 
     quality: note.quality,
     direction: some(of_direction(state, viewer, note.quality, note.direction)),
     text: note.text,
-    is_complete: some(if note.direction is none { none } else { is_complete }),
+    is_complete: some(if note.is_approval() { none } else { is_complete }),
     shots,
   }
 }

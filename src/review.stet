@@ -381,7 +381,7 @@ pub fn State.submit_version(
 
   var shot = @shot(viewer, shot_name)
   viewer.permit_work_on(shot)
-  if done.any(id => @is_approval(viewer, id)) {
+  if done.any(id => @has_approval(viewer, id)) {
     fail error.conflict("An approval can't be carried out.", code: "is_approval")
   }
 
@@ -421,8 +421,8 @@ pub fn State.submit_version(
   shot.version
 }
 
-fn State.is_approval(self, viewer: Viewer, id: Str) -> Bool {
-  @notes.read((viewer.production, id), note => note.direction is none) == true
+fn State.has_approval(self, viewer: Viewer, id: Str) -> Bool {
+  @notes.read((viewer.production, id), note => note.is_approval()) == true
 }
 
 spec fn only_carries_out(was: Thread, now: Thread, done: Set<Text>, version: Version) -> Bool {

@@ -80,6 +80,8 @@ pub data Note {
   text: Comment,
 }
 
+pub fn Note.is_approval(self) -> Bool { @direction is none }
+
 // What a thread is about: a production, a shot, an element and a quality.
 pub type Topic = (Text, Text, Text, Text)
 

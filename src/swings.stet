@@ -17,12 +17,12 @@ pub fn reversed_by(thread: Thread, direction: Direction?) -> Text? {
       }
   }
 
-  if direction is none { return none }
+  way = try direction
 
   // Notes can be carried out in any order. Of those in one version, this takes the newest.
   latest = try thread.entries.filter_map(entry => entry.done_in()).max()
   last_done = try thread.entries.last_where(entry => entry.done_in() == latest)
-  if last_done.direction == direction { none } else { last_done.note }
+  if last_done.direction == way { none } else { last_done.note }
 }
 
 spec fn is_latest_work(thread: Thread, entry: Entry) -> Bool {

@@ -47,6 +47,7 @@ pub fn Entry.is_open(self) -> Bool {
   @outcome is none and @excuse is none
 }
 
+// Claims and rules spell this out as `direction is none`, so that they can't share a slip with it.
 pub fn Entry.is_approval(self) -> Bool { @direction is none }
 
 // Whether this is a request for change that's live or held.
@@ -207,7 +208,11 @@ pub fn Thread.live_requests(self) -> List<Entry> {
 pub fn Thread.live_approvals(self) -> List<Entry> {
   claim result == @entries.filter(entry => entry.direction is none and @status_of(entry) == :live)
 
-  if @has_clash() { [] } else { @side(none) }
+  if @has_clash() {
+    []
+  } else {
+    @entries.filter(entry => entry.is_open() and entry.is_approval())
+  }
 }
 
 // The latest version that a live approval names.

@@ -63,8 +63,9 @@ fn address(listing: Listing, id: Str) -> Url {
 // Only the quickest reads count, since other work on the machine can slow any of them.
 fn stays_quick(quiet: Colleague, crowded: Colleague, listing: Listing) -> Bool {
   var quickest: [Duration; 2] = [forever, forever]
+  productions = [quiet, crowded]
   for _ in 0..100 {
-    for i, sue in [quiet, crowded] {
+    for i, sue in productions {
       began = Clock.monotonic()
       _ = sue.api.get_json<json.Tree>(address(listing, sue.production))
       quickest[i] = min(quickest[i], Clock.monotonic() - began)
