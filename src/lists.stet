@@ -221,11 +221,9 @@ fn clashes(
 ) -> Listing<Clash> {
   database.read(request, state => {
     viewer = state.viewer(caller, production)
-    page = state.clashing_threads(viewer).page(paging.from, paging.limit, (topic, thread) => {
+    paging.page(state.clashing_threads(viewer), (topic, thread) => {
       clash_in(state, viewer, topic, thread)
     })
-
-    Listing { items: page.items, next: page.next }
   })
 }
 
@@ -272,11 +270,9 @@ fn swinging_shots(
 ) -> Listing<Swing> {
   database.read(request, state => {
     viewer = state.viewer(caller, production)
-    page = state.swinging_threads(viewer).page(paging.from, paging.limit, (topic, thread) => {
+    paging.page(state.swinging_threads(viewer), (topic, thread) => {
       swing_in(state, viewer, topic, thread)
     })
-
-    Listing { items: page.items, next: page.next }
   })
 }
 
@@ -317,9 +313,9 @@ fn approvals(
 ) -> Listing<ApprovedLook> {
   database.read(request, state => {
     viewer = state.viewer(caller, production)
-    page = state.approved_threads(viewer, filter.shot)
-      .page(paging.from, paging.limit, (topic, thread) => look_in(state, viewer, topic, thread))
-
-    Listing { items: page.items, next: page.next }
+    paging.page(
+      state.approved_threads(viewer, filter.shot),
+      (topic, thread) => look_in(state, viewer, topic, thread),
+    )
   })
 }

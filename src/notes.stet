@@ -98,10 +98,7 @@ fn list(
       return paging.page_of(ids[first..], id => id, id => note_view.of_note(state, viewer, id))
     }
 
-    page = state.newest_notes(viewer)
-      .page(paging.from, paging.limit, ((_, id), _) => { note_view.of_note(state, viewer, id) })
-
-    Listing { items: page.items, next: page.next }
+    paging.page(state.newest_notes(viewer), ((_, id), _) => note_view.of_note(state, viewer, id))
   })
 }
 

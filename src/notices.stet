@@ -31,20 +31,17 @@ fn list(
 ) -> Listing<NoticeView> {
   database.read(request, state => {
     viewer = state.viewer(caller, production)
-    page = state.newest_notices(viewer)
-      .page(paging.from, paging.limit, ((_, _, id, shot, _), notice) => {
-        note = state.cited_note(viewer, id)
-        NoticeView {
-          at: notice.at,
-          event: notice.event,
-          note: id,
-          element: note.element,
-          quality: note.quality,
-          direction: note_view.of_direction(state, viewer, note.quality, note.direction),
-          progress: note_view.of_progress(state, viewer, id, note, shot),
-        }
-      })
-
-    Listing { items: page.items, next: page.next }
+    paging.page(state.newest_notices(viewer), ((_, _, id, shot, _), notice) => {
+      note = state.cited_note(viewer, id)
+      NoticeView {
+        at: notice.at,
+        event: notice.event,
+        note: id,
+        element: note.element,
+        quality: note.quality,
+        direction: note_view.of_direction(state, viewer, note.quality, note.direction),
+        progress: note_view.of_progress(state, viewer, id, note, shot),
+      }
+    })
   })
 }

@@ -2,6 +2,7 @@
 import error
 import json { Json }
 import server/http
+import server/store { InMemory, Order, SavedKey }
 import ./state { Name }
 
 pub type PageSize = Int where 1 <= it <= 200
@@ -15,6 +16,18 @@ pub Filter is http.Query { null_is_none = false }
 
 pub data Listing<T> { items: List<T>, next: Text? }
 pub Listing<T: Json> is Json { writes_null = true }
+
+// One page of a walk of the store. A row is left out if `to_item` returns none.
+pub fn Paging.page<K: SavedKey, V: Copy + Owned, O: Order<K, V, InMemory>, T: Owned, E>(
+  self,
+  take rows: store.Iter<K, V, InMemory, O>,
+  to_item: fn(K, V) -> T? fails E,
+) -> Listing<T> fails E {
+  require not rows.has_started
+
+  page = rows.page(@from, @limit, to_item)
+  Listing { items: take page.items, next: page.next }
+}
 
 const max_page_bytes = 1 << 20
 

@@ -28,11 +28,7 @@ fn create(caller: SignedIn<Text>, request: Request, new: NewProduction) -> Respo
 
 fn list(caller: SignedIn<Text>, request: Request, paging: Paging) -> Listing<ProductionView> {
   database.read(request, state => {
-    page = state.productions_of(caller, paging)
-    Listing {
-      items: page.items.map(((id, title)) => ProductionView { id, title }),
-      next: page.next,
-    }
+    state.productions_of(caller, paging, (id, title) => ProductionView { id, title })
   })
 }
 

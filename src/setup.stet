@@ -13,14 +13,15 @@ pub fn State.add_production(edit self, edit tx: Tx, title: Title) -> Text {
   id
 }
 
-// One page of the productions that the caller is on, as ids and titles.
-pub fn State.productions_of(
+// One page of the productions that the caller is on. `to_item` is given each one's id and title.
+pub fn State.productions_of<T: Owned>(
   self,
   caller: http.SignedIn<Text>,
   paging: Paging,
-) -> store.Page<(Text, Text)> {
-  @crew.all_with_key(it => it.account, caller.id).page(paging.from, paging.limit, ((id, _), _) => {
-    (id, @productions.get(id)?.title else panic("a production is never removed"))
+  to_item: fn(Text, Text) -> T,
+) -> Listing<T> {
+  paging.page(@crew.all_with_key(it => it.account, caller.id), ((id, _), _) => {
+    to_item(id, @productions.get(id)?.title else panic("a production is never removed"))
   })
 }
 

@@ -72,10 +72,7 @@ fn list_shots(
 ) -> Listing<ShotView> {
   database.read(request, state => {
     viewer = state.viewer(caller, production)
-    page = state.all_shots(viewer)
-      .page(paging.from, paging.limit, ((_, name), shot) => { view_of(state, viewer, name, shot) })
-
-    Listing { items: page.items, next: page.next }
+    paging.page(state.all_shots(viewer), ((_, name), shot) => view_of(state, viewer, name, shot))
   })
 }
 

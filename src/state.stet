@@ -5,7 +5,7 @@ import error
 import server/http
 import server/saved_state { Tx }
 import server/store
-import ./paging { Paging }
+import ./paging { Listing, Paging }
 import ./swings
 import ./thread { Direction, Entry, may_be_named, Rank, Thread, Version }
 import ./unread
