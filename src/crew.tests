@@ -49,6 +49,16 @@ test "only a supervisor changes the crew, and someone who is removed is shut out
   })
 }
 
+test "removing someone who was never on the crew gets 404, and removing them twice doesn't" {
+  with_server(() => {
+    team = studio()
+    _ = sign_up("cy")
+    expect ["nobody", "cy", "ann", "ann"].map(name => team.sue.delete("/crew/{name}").status())
+      == [404, 404, 204, 204]
+    expect ["cy", "ann"].map(name => team.sue.get("/lists/{name}").status()) == [404, 200]
+  })
+}
+
 test "when both supervisors step down at once, one has to stay" {
   with_server(() => {
     sue = founder("sue")

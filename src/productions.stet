@@ -3,7 +3,7 @@ import json { Json }
 import server/http { Created, Reply, Request, Response, SignedIn }
 import server/verbs { Verbs }
 import ./paging { Listing, Paging }
-import ./state { database, Person, Role, Title, write_as_crew }
+import ./state { CurrentRole, database, Person, Role, Title, write_as_crew }
 import ./thread { Rank }
 import ./unread
 
@@ -47,7 +47,6 @@ fn list_crew(caller: SignedIn<Text>, request: Request, production: Str) -> CrewV
   })
 }
 
-type CurrentRole = Role where it != :former, "must be supervisor, reviewer or artist"
 data Seat { role: CurrentRole, rank: Rank? }
 Seat is Json { null_is_none = false }
 
@@ -59,13 +58,13 @@ fn put_person(
   seat: Seat,
 ) -> Response {
   write_as_crew(request, caller, production, (state, tx, viewer) => {
-    http.json_of(200, view_of(state.put_person(edit tx, viewer, name, seat.role, seat.rank)))
+    http.json_of(200, view_of(state.put_person(tx, viewer, name, seat.role, seat.rank)))
   })
 }
 
 fn remove_person(caller: SignedIn<Text>, request: Request, production: Str, name: Str) -> Response {
   write_as_crew(request, caller, production, (state, tx, viewer) => {
-    _ = state.put_person(edit tx, viewer, name, :former, 0)
+    state.remove_person(edit tx, viewer, name)
     http.empty(204)
   })
 }

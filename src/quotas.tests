@@ -101,15 +101,13 @@ test "a production takes 1,000 people, counting those who have left, who can sti
   }
 
   sue = state.writer(tx, "p")
-  for role in [Role.reviewer, :former] {
-    _ = state.put_person(edit tx, sue, "ann", role, 0)
-    expect state.put_person(edit tx, sue, "bo", :artist, 0) fails error.Error {
-      code: "over_quota",
-      ..,
-    }
+  _ = state.put_person(tx, sue, "ann", :reviewer, 0)
+  for has_left in [false, true] {
+    if has_left { state.remove_person(edit tx, sue, "ann") }
+    expect state.put_person(tx, sue, "bo", :artist, 0) fails error.Error { code: "over_quota", .. }
   }
 
-  expect state.put_person(edit tx, sue, "ann", :artist, 0).role == :artist
+  expect state.put_person(tx, sue, "ann", :artist, 0).role == :artist
 }
 
 test "a production takes 200 qualities" {

@@ -33,35 +33,40 @@ pub fn State.current_crew(self, viewer: Viewer) -> List<Person> {
 // someone who's on the crew keeps theirs, and anyone else gets 0.
 pub fn State.put_person(
   edit self,
-  edit tx: Tx,
+  tx: Tx,
   viewer: Viewer,
   name: Str,
-  role: Role,
+  role: CurrentRole,
   rank: Rank?,
 ) -> Person {
   viewer.permit(:set_up)
   account = error.found(@account_named(viewer, tx.members, name))
   key = (viewer.production, account.id)
-  if not @crew.has(key) {
-    if role == :former { fail error.not_found() }
-    check_quota(:crew, @crew.count_under(viewer.production))
-  }
-
-  // A removal keeps its row, so the store can't tell that it's one.
-  if role == :former and @is_on_crew(viewer.production, account.id) { tx.allow_when_full() }
+  if not @crew.has(key) { check_quota(:crew, @crew.count_under(viewer.production)) }
 
   current_rank = if @crew.get(key) is some(was) and was.role != :former { was.rank } else { 0 }
   person = Person { name: account.name, role, rank: rank else current_rank }
   @crew.put(key, person)
-  if not @has_supervisor(viewer.production) {
-    fail error.conflict("A production needs a supervisor.", code: "last_supervisor")
-  }
-
+  @check_has_supervisor(viewer.production)
   person
 }
 
-fn State.has_supervisor(self, production: Str) -> Bool {
-  @crew.all().under(production).values().any(person => person.role == :supervisor)
+// Takes someone off the crew. Their row stays, so this also succeeds if they had already left.
+pub fn State.remove_person(edit self, edit tx: Tx, viewer: Viewer, name: Str) {
+  viewer.permit(:set_up)
+  (id, person) = error.found(@person_named(viewer, tx.members, name))
+
+  // The store lets a removal through a full disk, but can't tell that this edit is one.
+  if person.role != :former { tx.allow_when_full() }
+
+  @crew.put((viewer.production, id), Person { name: person.name, role: :former, rank: 0 })
+  @check_has_supervisor(viewer.production)
+}
+
+fn State.check_has_supervisor(self, production: Str) {
+  if not @crew.all().under(production).values().any(person => person.role == :supervisor) {
+    fail error.conflict("A production needs a supervisor.", code: "last_supervisor")
+  }
 }
 
 // The name behind an account id that one of the production's rows holds.

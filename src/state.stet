@@ -29,6 +29,7 @@ ProductionIndexes is store.Indexes<Text, Production> {
 
 // Someone who is taken off the crew keeps their row, as `former`, so that the record can name them.
 pub type Role = supervisor | reviewer | artist | former
+pub type CurrentRole = Role where it != :former, "must be supervisor, reviewer or artist"
 
 pub data Person { name: Text, role: Role, rank: Rank }
 
