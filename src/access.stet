@@ -16,7 +16,7 @@ pub inline fn write_as_crew(
   production: Str,
   change: pure fn(edit State, edit Tx, Viewer) -> http.Response fails error.Error,
 ) -> http.Response {
-  unread.refuse_query(request)
+  stray_input.refuse_query(request)
 
   // A repeat of an idempotency key skips the change, so it's only stopped by this first check.
   _ = database.state().viewer(caller, production)

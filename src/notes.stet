@@ -6,8 +6,8 @@ import server/verbs { Verbs }
 import ./note_view { NoteView }
 import ./paging { Filter, Listing, Paging }
 import ./state { Comment, database, Name, Reason, Remark, Target, write_as_crew }
+import ./stray_input
 import ./thread { Version }
-import ./unread
 
 pub fn add_routes(edit router: http.Router<Text>) {
   router.read("GET /productions/:production/notes", list)
@@ -143,7 +143,7 @@ fn withdraw(
   id: Str,
   body: http.Body,
 ) -> Response {
-  unread.refuse_fields(body)
+  stray_input.refuse_fields(body)
   write_as_crew(request, caller, production, (state, tx, viewer) => {
     state.withdraw(tx, viewer, id)
     http.json_of(200, note_view.of_note(state, viewer, id))

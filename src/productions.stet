@@ -4,8 +4,8 @@ import server/http { Created, Reply, Request, Response, SignedIn }
 import server/verbs { Verbs }
 import ./paging { Listing, Paging }
 import ./state { CurrentRole, database, Person, Role, Title, write_as_crew }
+import ./stray_input
 import ./thread { Rank }
-import ./unread
 
 pub fn add_routes(edit router: http.Router<Text>) {
   router.write("POST /productions", create)
@@ -19,7 +19,7 @@ data NewProduction is Json { title: Title }
 data ProductionView is Json { id: Text, title: Text }
 
 fn create(caller: SignedIn<Text>, request: Request, new: NewProduction) -> Response {
-  unread.refuse_query(request)
+  stray_input.refuse_query(request)
   database.write(request, caller, (state, tx) => {
     id = state.add_production(edit tx, new.title)
     Created(ProductionView { id, title: new.title }).respond()

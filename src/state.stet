@@ -6,9 +6,9 @@ import server/http
 import server/saved_state { Tx }
 import server/store
 import ./paging { Listing, Paging }
+import ./stray_input
 import ./swings
 import ./thread { Direction, Entry, may_be_named, Rank, Thread, Version }
-import ./unread
 
 pub type Title = Text
   where not it.is_blank() and it.char_count() <= 200, "must be 1 to 200 characters"
