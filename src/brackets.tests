@@ -2,10 +2,23 @@
 import json
 import server/scenarios
 import ./helpers { bracket_at, note_on, studio, with_server }
+import ./swings { carried_out, request }
 
-with scenarios
+test "a bracket narrows with each version, from whichever side" {
+  expect other_end(carried_out([:less, :less]), request(:more, 3))?.seen == 2
+  expect other_end(carried_out([:less, :more]), request(:less, 3))?.seen == 2
+  expect other_end(carried_out([:less, :more]), request(:more, 3))?.seen == 1
+  expect other_end(carried_out([:less, :less]), request(:less, 3)) is none
+}
 
-test "a reversal is pointed out to its author and to the artist, with the versions around it" {
+test "a late note on an old version isn't bracketed by work that it hadn't seen" {
+  thread = carried_out([:less, :less])
+  expect other_end(thread, request(:more, 1)) is none
+  expect other_end(thread, request(:more, 2))?.seen == 1
+}
+
+test "a reversal is pointed out to its author and to the artist, with the versions around it"
+    with scenarios {
   with_server(() => {
     team = studio()
     darker = team.dee.ask("s1", "darker")
@@ -28,7 +41,7 @@ test "a reversal is pointed out to its author and to the artist, with the versio
   })
 }
 
-test "a reversal that's about the version before the work has no bracket" {
+test "a reversal that's about the version before the work has no bracket" with scenarios {
   with_server(() => {
     team = studio()
     darker = team.dee.ask("s1", "darker")
@@ -38,7 +51,7 @@ test "a reversal that's about the version before the work has no bracket" {
   })
 }
 
-test "a sequence note is about each shot's latest version, and its brackets say so" {
+test "a sequence note is about each shot's latest version, and its brackets say so" with scenarios {
   with_server(() => {
     team = studio()
     expect team.art.submit("s1", [team.ann.ask("s1", "darker")]).int_at("version") == 2
@@ -53,7 +66,8 @@ test "a sequence note is about each shot's latest version, and its brackets say 
   })
 }
 
-test "an item's bracket is the latest version's, and the newest note's on a tie, whatever the ranks" {
+test "an item's bracket is the latest version's, and the newest note's on a tie, whatever the ranks"
+    with scenarios {
   with_server(() => {
     team = studio()
     expect team.art.submit("s1", [team.ann.ask("s1", "darker")]).int_at("version") == 2
@@ -70,7 +84,7 @@ test "an item's bracket is the latest version's, and the newest note's on a tie,
   })
 }
 
-test "a late note that agrees doesn't take the bracket off an item or a swing" {
+test "a late note that agrees doesn't take the bracket off an item or a swing" with scenarios {
   with_server(() => {
     team = studio()
     for direction in ["darker", "lighter"] {
@@ -89,7 +103,7 @@ test "a late note that agrees doesn't take the bracket off an item or a swing" {
   })
 }
 
-test "a late note that agrees doesn't drag the bracket back" {
+test "a late note that agrees doesn't drag the bracket back" with scenarios {
   with_server(() => {
     team = studio()
     expect team.art.submit("s1", [team.ann.ask("s1", "darker")]).status() == 201

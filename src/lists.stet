@@ -3,7 +3,8 @@ import error
 import json { Json }
 import server/http { Request, SignedIn }
 import server/verbs { Verbs }
-import ./note_view { BracketView, Verdict }
+import ./brackets { BracketView, is_up_to_date, latest_bracket, Verdict, verdict_of }
+import ./note_view
 import ./paging { Filter, Listing, Paging }
 import ./state { database, State, Topic, Viewer }
 import ./swings
@@ -37,56 +38,6 @@ spec fn voices_just(voices: [Voice], entries: [Entry]) -> Bool {
   voices.size == entries.size
     and every voice in voices { entries.any(entry => entry.note == voice.id) }
     and every entry in entries { voices.any(voice => voice.id == entry.note) }
-}
-
-// Of the entries that have a bracket, that of the one on the latest version, or the newest of
-// those.
-fn latest_bracket(
-  state: State,
-  viewer: Viewer,
-  quality: Str,
-  thread: Thread,
-  entries: [Entry],
-) -> BracketView? {
-  claim (result is none) == every entry in entries { swings.other_end(thread, entry) is none }
-  claim result is none or any i, entry in entries {
-    result == note_view.of_bracket(state, viewer, quality, thread, entry)
-      and every j, other in entries {
-        swings.other_end(thread, other) is none or yields_to(entries, j, i)
-      }
-  }
-
-  // Finding a bracket reads the whole thread, so this starts with the entry that's likeliest to
-  // win.
-  var best: Size? = none
-  for at, entry in reverse entries {
-    invariant if best is some(i) {
-      at <= i < entries.size and swings.other_end(thread, entries[i]) is not none
-    }
-
-    invariant every j in at..entries.size {
-      swings.other_end(thread, entries[j]) is none or (best is some(i) and yields_to(entries, j, i))
-    }
-
-    if best is some(newer) and entries[newer].seen >= entry.seen { continue }
-    if swings.other_end(thread, entry) is not none { best = at }
-  }
-
-  note_view.of_bracket(state, viewer, quality, thread, entries[try best])
-}
-
-// The entry at `j` is on an earlier version than the one at `i`, or on the same one and no newer.
-spec fn yields_to(entries: [Entry], j: Int, i: Int) -> Bool {
-  entries[j].seen < entries[i].seen or (entries[j].seen == entries[i].seen and j <= i)
-}
-
-// Whichever of these entries has a bracket, the reader is shown one that's at least as recent.
-spec fn is_up_to_date(shown: BracketView?, thread: Thread, entries: [Entry]) -> Bool {
-  every entry in entries {
-    if swings.other_end(thread, entry) is not none {
-      shown is some(bracket) and entry.seen <= bracket.later.version
-    }
-  }
 }
 
 data Item is Json {
@@ -256,7 +207,7 @@ fn swing_in(state: State, viewer: Viewer, topic: Topic, thread: Thread) -> Swing
     quality,
     reversals: swings.reversals(thread),
     is_open: thread.entries.any(entry => entry.is_open_request()),
-    course: course.map(entry => note_view.of_verdict(state, viewer, quality, entry)),
+    course: course.map(entry => verdict_of(state, viewer, quality, entry)),
     bracket: latest_bracket(state, viewer, quality, thread, course),
     approved: some(thread.approved_version().map(version => Int(version))),
   }

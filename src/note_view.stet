@@ -1,8 +1,8 @@
 // How a note and its progress are shown.
 import json { Json }
+import ./brackets { bracket_of, BracketView }
 import ./state { Note, State, Viewer }
-import ./swings
-import ./thread { Direction, Entry, Overruling, Status, Thread }
+import ./thread { Direction, Entry, Overruling, Status }
 
 // A `T??` here is always sent, and is null for an approval. A `T?` that's none is left out.
 pub data NoteView is Json {
@@ -30,12 +30,6 @@ pub data ProgressView is Json {
   reverses: Text?,
   bracket: BracketView?,
 }
-
-// The wanted look is between these two versions.
-pub data BracketView is Json { earlier: Verdict, later: Verdict }
-
-// A note's finding that a version had to be, say, darker.
-pub data Verdict is Json { version: Int, needs: Text, note: Text }
 
 pub data ExcuseView is Json { by: Text, reason: Text }
 
@@ -93,7 +87,7 @@ spec fn is_done_or_excused(entry: Entry) -> Bool {
 pub fn of_progress(state: State, viewer: Viewer, id: Str, note: Note, shot: Str) -> ProgressView {
   claim (result.status is :done | :excused)
     == is_done_or_excused(state.thread_of(viewer, note, shot).entry_of(id))
-  claim result.bracket == of_bracket(
+  claim result.bracket == bracket_of(
     state,
     viewer,
     note.quality,
@@ -111,40 +105,8 @@ pub fn of_progress(state: State, viewer: Viewer, id: Str, note: Note, shot: Str)
     overruled: entry.overruling().map(why => of_overruling(state, viewer, why)),
     excused: entry.excuse.map(decision => of_excuse(state, viewer, decision)),
     reverses: entry.reverses,
-    bracket: of_bracket(state, viewer, note.quality, thread, entry),
+    bracket: bracket_of(state, viewer, note.quality, thread, entry),
   }
-}
-
-pub fn of_bracket(
-  state: State,
-  viewer: Viewer,
-  quality: Str,
-  thread: Thread,
-  later: Entry,
-) -> BracketView? {
-  claim (result is none) == (swings.other_end(thread, later) is none)
-  claim if result is some(bracket) {
-    bracket.earlier.version < bracket.later.version
-      and bracket.later == of_verdict(state, viewer, quality, later)
-      and swings.other_end(thread, later) is some(entry)
-      and entry.direction != later.direction
-      and bracket.earlier == of_verdict(state, viewer, quality, entry)
-  }
-
-  earlier = try swings.other_end(thread, later)
-  BracketView {
-    earlier: of_verdict(state, viewer, quality, earlier),
-    later: of_verdict(state, viewer, quality, later),
-  }
-}
-
-pub fn of_verdict(state: State, viewer: Viewer, quality: Str, entry: Entry) -> Verdict {
-  claim result.note == entry.note and result.version == entry.seen
-  claim entry.direction is some(way) and result.needs == state.word_for(viewer, quality, way)
-
-  needs =
-    of_direction(state, viewer, quality, entry.direction) else panic("a request has a direction")
-  Verdict { version: entry.seen, needs, note: entry.note }
 }
 
 fn of_overruling(state: State, viewer: Viewer, why: Overruling) -> OverrulingView {

@@ -1,4 +1,4 @@
-// Finds requests that undo earlier work, and the versions that lie on each side of the wanted look.
+// Finds requests that undo earlier work, and the threads that keep going back and forth.
 import ./thread { Direction, Entry, sides, Thread }
 
 // The note that a new request would undo: the last to be carried out, if it went the other way.
@@ -84,36 +84,3 @@ pub fn reversals(thread: Thread) -> Size {
 
 // One reversal is an ordinary overshoot. A second means that the shot is going back and forth.
 pub fn is_swinging(thread: Thread) -> Bool { reversals(thread) >= 2 }
-
-// Finds the other end of a bracket. If `later` says that its version is too dark, this is the note
-// on the latest version that was found too light and then darkened. The wanted look is between
-// the versions that the two notes saw. An approval is never either end.
-pub fn other_end(thread: Thread, later: Entry) -> Entry? {
-  claim if result is some(earlier) {
-    thread.entries.has(earlier)
-      and was_overshot(earlier, later)
-      and earlier.seen < later.seen
-      and every entry in thread.entries {
-        if was_overshot(entry, later) { entry.seen <= earlier.seen }
-      }
-  } else {
-    every entry in thread.entries { not was_overshot(entry, later) }
-  }
-
-  if later.is_approval() { return none }
-  thread.entries
-    .filter(entry => {
-      entry.direction != later.direction
-        and entry.done_in() is some(version)
-        and entry.seen < version <= later.seen
-    })
-    .max_by(entry => entry.seen)
-}
-
-// `earlier` was carried out, and `later` saw the result and asked to go back.
-spec fn was_overshot(earlier: Entry, later: Entry) -> Bool {
-  earlier.outcome is some(:done(version))
-    and earlier.seen < version <= later.seen
-    and (earlier.direction, later.direction) is (some(:more), some(:less))
-      | (some(:less), some(:more))
-}

@@ -1,6 +1,9 @@
+// Reversals and the course, on threads that are built by hand. swing_report.tests covers /swings.
+import ./brackets
+
 // Builds a thread in which each request is made on the latest version, and carried out in the next.
 // Each note is named after the version that it saw.
-fn carried_out(directions: [Direction]) -> Thread {
+pub fn carried_out(directions: [Direction]) -> Thread {
   var thread = Thread()
   for i, direction in directions {
     thread.add(request(direction, i + 1))
@@ -10,7 +13,7 @@ fn carried_out(directions: [Direction]) -> Thread {
   thread
 }
 
-fn request(direction: Direction, seen: Int) -> Entry {
+pub fn request(direction: Direction, seen: Int) -> Entry {
   Entry { note: "v{seen}", author: "ann", rank: 5, direction, seen }
 }
 
@@ -35,20 +38,7 @@ test "a note that was never carried out is neither reversed nor the end of a bra
   var thread = Thread()
   thread.add(request(:less, 1))
   expect reversed_by(thread, :more) is none
-  expect other_end(thread, request(:more, 2)) is none
-}
-
-test "a bracket narrows with each version, from whichever side" {
-  expect other_end(carried_out([:less, :less]), request(:more, 3))?.seen == 2
-  expect other_end(carried_out([:less, :more]), request(:less, 3))?.seen == 2
-  expect other_end(carried_out([:less, :more]), request(:more, 3))?.seen == 1
-  expect other_end(carried_out([:less, :less]), request(:less, 3)) is none
-}
-
-test "a late note on an old version isn't bracketed by work that it hadn't seen" {
-  thread = carried_out([:less, :less])
-  expect other_end(thread, request(:more, 1)) is none
-  expect other_end(thread, request(:more, 2))?.seen == 1
+  expect brackets.other_end(thread, request(:more, 2)) is none
 }
 
 test "a thread swings from its second reversal" {
@@ -81,7 +71,7 @@ fn approval(seen: Int) -> Entry {
 test "an approval reverses nothing, has no bracket, and isn't in the course" {
   var thread = carried_out([:less, :more])
   thread.add(approval(3))
-  expect reversed_by(thread, none) is none and other_end(thread, approval(3)) is none
+  expect reversed_by(thread, none) is none and brackets.other_end(thread, approval(3)) is none
   expect course(thread).map(entry => entry.note) == ["v1", "v2"]
 }
 
