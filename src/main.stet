@@ -10,6 +10,8 @@ import server/http
 import server/members
 import server/saved_state
 import ./accounts
+import ./approvals
+import ./clashes
 import ./join_code
 import ./lists
 import ./notes
@@ -17,6 +19,7 @@ import ./notices
 import ./productions
 import ./shots
 import ./state { database }
+import ./swing_report
 
 // No sign-up skips the join code. package.stet rules out the other ways that server/members has
 // to add an account.
@@ -28,6 +31,9 @@ fn add_routes(edit router: http.Router<Text>) {
   shots.add_routes(edit router)
   notes.add_routes(edit router)
   lists.add_routes(edit router)
+  clashes.add_routes(edit router)
+  swing_report.add_routes(edit router)
+  approvals.add_routes(edit router)
   notices.add_routes(edit router)
   router.health("/healthz", () => true)
 }
