@@ -1,5 +1,7 @@
 // The stored data, and the rules that every change has to follow.
-part access, quotas, review, rules, secrecy, setup
+part access, lookups, quotas, rules, secrecy, setup
+part changes/posting, changes/upholding, changes/excusing, changes/withdrawing, changes/submitting
+part changes/saving
 
 import error
 import server/http
