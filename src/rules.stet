@@ -1,5 +1,8 @@
-// The longer conditions in `State.rules`. Of the helpers that the routes decide with, they call
-// only those whose claims say what they return, so that a slip in one can't be in a rule too.
+// The conditions behind `State.rules`. Of the helpers that the routes decide with, they call only
+// those whose claims say what they return, so that a slip in one can't be in a rule too.
+//
+// A new rule about how one thread may change is a row of `ThreadRule`, and the compiler then asks
+// for its condition. Any other rule is a function here, which `State.rules` names.
 part of state
 
 // Whether no thread was removed, and `rule` holds of each changed one as it was and as it's now.
@@ -19,12 +22,169 @@ inline fn all_thread_changes(
   })
 }
 
+fn State.is_supervisor(self, production: Str, id: Str) -> Bool {
+  @crew.get((production, id))?.role == :supervisor
+}
+
+fn State.is_on_crew(self, production: Str, id: Str) -> Bool {
+  @crew.get((production, id)) is some(person) and person.role != :former
+}
+
+fn productions_stay(before: State, after: State) -> Bool {
+  after.productions.all_old_rows(before.productions, _ => false)
+}
+
+fn supervisors_set_up(before: State, after: State, user: Str) -> Bool {
+  after.crew.all_changes(before.crew, ((production, _), _, _) => {
+    before.is_supervisor(production, user) or not before.productions.has(production)
+  })
+    and after.qualities.all_changes(before.qualities, ((production, _), _, _) => {
+      before.is_supervisor(production, user)
+    })
+    and after.shots.all_changes(before.shots, ((production, _), was, now) => {
+      before.is_supervisor(production, user)
+        or (was?.sequence == now?.sequence and was?.artists == now?.artists)
+    })
+}
+
+fn only_crew_changes(before: State, after: State, user: Str) -> Bool {
+  after.notes.all_changes(before.notes, (key, _, _) => before.is_on_crew(key.0, user))
+    and after.threads.all_changes(before.threads, (key, _, _) => before.is_on_crew(key.0, user))
+    and after.shots.all_changes(before.shots, (key, _, _) => before.is_on_crew(key.0, user))
+    and after.decisions.all_changes(before.decisions, (key, _, _) => before.is_on_crew(key.0, user))
+    and after.notices.all_changes(before.notices, (key, _, _) => before.is_on_crew(key.0, user))
+}
+
+// A note's direction is shown in its quality's words, so those are part of the record.
+fn record_is_kept(before: State, after: State) -> Bool {
+  after.notes.all_old_rows(before.notes, _ => false)
+    and after.qualities.all_old_rows(before.qualities, _ => false)
+    and after.decisions.all_old_rows(before.decisions, _ => false)
+    and all_thread_changes(before, after, (_, was, now) => now.continues(was))
+}
+
+// This spells the key out, so that it can't share a slip with `notice_key`.
+fn authors_are_told(before: State, after: State) -> Bool {
+  after.notices.all_old_rows(before.notices, _ => false)
+    and all_thread_changes(before, after, (topic, _, now) => {
+      now.entries.all(entry => {
+        entry.outcome is not some(:overruled(_))
+          or after.notices.has((topic.0, entry.author, entry.note, topic.1, Event.overruled.name))
+      })
+    })
+}
+
+// This is half of its rule. `ThreadRule.own_rank` adds that a note's entries say what it does.
+fn notes_are_signed(before: State, after: State, user: Str) -> Bool {
+  after.notes.all_changes(before.notes, (key, _, now) => {
+    now is some(note) and before.may_sign(key.0, user, note)
+  })
+}
+
 // Whether `user` may post this note in their own name and with their own rank.
 fn State.may_sign(self, production: Str, user: Str, note: Note) -> Bool {
   note.author == user
     and @crew.get((production, user)) is some(person)
     and person.role is :reviewer | :supervisor
     and note.rank == person.rank
+}
+
+fn shots_are_covered(before: State, after: State) -> Bool {
+  after.notes.all_changes(before.notes, ((production, id), _, now) => {
+    now is some(note) and covers_its_shots(before, after, production, id, note)
+  })
+}
+
+// Whether a new note has an entry on each shot that it lists, about a version that exists. A
+// sequence note has to list just its sequence's shots that have its element, each at its latest
+// version.
+fn covers_its_shots(before: State, after: State, production: Str, id: Str, note: Note) -> Bool {
+  not note.shots.is_empty()
+    and note.shots.all(name => {
+      before.shots.get((production, name)) is some(shot)
+        and shot.artists.has(note.element)
+        and (note.sequence is none or note.sequence == shot.sequence)
+        and after.threads.get((production, name, note.element, note.quality)) is some(thread)
+        and thread.entries.last() is some(entry)
+        and entry.note == id
+        and entry.seen <= shot.version
+        and (note.sequence is none or entry.seen == shot.version)
+    })
+    and match note.sequence {
+      none => note.shots.size == 1
+      some(sequence) => before.shots
+        .all_with_key(it => it.sequence, (production, sequence))
+        .to_list()
+        .all((((_, name), shot)) => not shot.artists.has(note.element) or note.shots.has(name))
+    }
+}
+
+// Otherwise a bracket's version could come to mean another picture.
+fn versions_count_up(before: State, after: State) -> Bool {
+  after.shots.all_changes(before.shots, (_, was, now) => match (was, now) {
+    (some(earlier), some(shot)) => earlier.version <= shot.version <= earlier.version + 1
+    (_, _) => now is not none
+  })
+}
+
+// Rules about one thread
+
+table ThreadRule  | text: Literal {
+  own_rank        | "a note counts with its author's own rank"
+  still_needed    | "no new request asks for work that's been done"
+  fair_overruling | "only rank, a supervisor or its author overrules a note"
+  real_upholding  | "only a supervisor's ruling upholds a note"
+  standing_ruling | "no equal takes an upheld note off the list"
+  real_work       | "only its artist's next version carries out a note"
+  allowed_release | "only its author or a supervisor lets a note go"
+}
+
+// Whether `user`'s change follows this rule, in a thread that it takes from `was` to `now`.
+fn ThreadRule.holds(
+  self,
+  before: State,
+  after: State,
+  user: Str,
+  topic: Topic,
+  was: Thread,
+  now: Thread,
+) -> Bool {
+  match self {
+    :own_rank => gains_are_faithful(before, after, topic, was, now)
+    :still_needed => gains_are_still_needed(was, now)
+    :fair_overruling => overrulings_are_fair(before, after, user, topic, was, now.entries)
+    :real_upholding => upholdings_are_real(before, after, user, topic, was, now.entries)
+    :standing_ruling => rulings_stand(was, now)
+    :real_work => work_is_real(before, after, user, topic, was, now.entries)
+    :allowed_release => releases_are_allowed(before, after, user, topic, was, now.entries)
+  }
+}
+
+fn follows_rules(
+  before: State,
+  after: State,
+  user: Str,
+  topic: Topic,
+  was: Thread,
+  now: Thread,
+) -> Bool {
+  ThreadRule.all.all(rule => rule.holds(before, after, user, topic, was, now))
+}
+
+// Each pass over the threads copies every one that has changed, so these rules share one.
+fn threads_follow_rules(before: State, after: State, user: Str) -> Bool {
+  all_thread_changes(before, after, (topic, was, now) => {
+    follows_rules(before, after, user, topic, was, now)
+  })
+}
+
+// Once the shared pass has failed, this makes one for each rule, to name the first that's broken.
+fn broken_thread_rule(before: State, after: State, user: Str) -> ThreadRule {
+  ThreadRule.all.first_where(rule => {
+    not all_thread_changes(before, after, (topic, was, now) => {
+      rule.holds(before, after, user, topic, was, now)
+    })
+  }) else panic("one of them has failed")
 }
 
 // Whether each entry that a thread has gained is of a new note, and asks just what that note does.
@@ -192,28 +352,4 @@ fn releases_are_allowed(
 
 fn State.is_author(self, production: Str, user: Str, entry: Entry) -> Bool {
   @notes.read((production, entry.note), note => note.author == user) == true
-}
-
-// Whether a new note has an entry on each shot that it lists, about a version that exists. A
-// sequence note has to list just its sequence's shots that have its element, each at its latest
-// version.
-fn covers_its_shots(before: State, after: State, production: Str, id: Str, note: Note) -> Bool {
-  not note.shots.is_empty()
-    and note.shots.all(name => {
-      before.shots.get((production, name)) is some(shot)
-        and shot.artists.has(note.element)
-        and (note.sequence is none or note.sequence == shot.sequence)
-        and after.threads.get((production, name, note.element, note.quality)) is some(thread)
-        and thread.entries.last() is some(entry)
-        and entry.note == id
-        and entry.seen <= shot.version
-        and (note.sequence is none or entry.seen == shot.version)
-    })
-    and match note.sequence {
-      none => note.shots.size == 1
-      some(sequence) => before.shots
-        .all_with_key(it => it.sequence, (production, sequence))
-        .to_list()
-        .all((((_, name), shot)) => not shot.artists.has(note.element) or note.shots.has(name))
-    }
 }

@@ -155,148 +155,59 @@ pub const database = saved_state.Database<State>.new()
 pub State is saved_state.Stored {
   keeps_members = true
 
-  // These are proved of every route, and also tested at each change.
+  // These are proved of every route, and also tested at each change. rules.stet has their
+  // conditions, and says where a new one goes.
   fn rules(before: State, after: State, edit tx: Tx) {
-    // A new table won't compile until it's listed here.
-    State { productions, crew, qualities, shots, notes, threads, decisions, notices } = after
+    // A new table won't compile until it's listed here, so decide then which rules cover it.
+    State {
+      productions: _,
+      crew: _,
+      qualities: _,
+      shots: _,
+      notes: _,
+      threads: _,
+      decisions: _,
+      notices: _,
+    } = after
 
-    productions_stay = productions.all_old_rows(before.productions, _ => false)
-    kept_productions = tx.keeps_rule("a production is never changed or removed", productions_stay)
+    user = tx.user_id
+    kept_productions =
+      tx.keeps_rule("a production is never changed or removed", productions_stay(before, after))
     proved require kept_productions
 
-    supervisors_set_up = crew.all_changes(before.crew, ((production, _), _, _) => {
-      before.is_supervisor(production, tx.user_id) or not before.productions.has(production)
-    })
-      and qualities.all_changes(before.qualities, ((production, _), _, _) => {
-        before.is_supervisor(production, tx.user_id)
-      })
-      and shots.all_changes(before.shots, ((production, _), was, now) => {
-        before.is_supervisor(production, tx.user_id)
-          or (was?.sequence == now?.sequence and was?.artists == now?.artists)
-      })
-
-    kept_set_up = tx.keeps_rule("only a supervisor sets up a production", supervisors_set_up)
+    kept_set_up = tx.keeps_rule(
+      "only a supervisor sets up a production",
+      supervisors_set_up(before, after, user),
+    )
     proved require kept_set_up
 
-    only_crew = notes.all_changes(before.notes, (key, _, _) => before.is_on_crew(key.0, tx.user_id))
-      and threads.all_changes(before.threads, (key, _, _) => before.is_on_crew(key.0, tx.user_id))
-      and shots.all_changes(before.shots, (key, _, _) => before.is_on_crew(key.0, tx.user_id))
-      and decisions.all_changes(
-        before.decisions,
-        (key, _, _) => before.is_on_crew(key.0, tx.user_id),
-      )
-      and notices.all_changes(before.notices, (key, _, _) => before.is_on_crew(key.0, tx.user_id))
-
-    kept_only_crew = tx.keeps_rule("only its crew changes a production", only_crew)
+    kept_only_crew =
+      tx.keeps_rule("only its crew changes a production", only_crew_changes(before, after, user))
     proved require kept_only_crew
 
-    // A note's direction is shown in its quality's words, so those are part of the record.
-    record_is_kept = notes.all_old_rows(before.notes, _ => false)
-      and qualities.all_old_rows(before.qualities, _ => false)
-      and decisions.all_old_rows(before.decisions, _ => false)
-      and all_thread_changes(before, after, (_, was, now) => now.continues(was))
-
-    kept_record = tx.keeps_rule("every note stays on record", record_is_kept)
+    kept_record = tx.keeps_rule("every note stays on record", record_is_kept(before, after))
     proved require kept_record
 
-    // This spells the key out, so that it can't share a slip with `notice_key`.
-    authors_are_told = notices.all_old_rows(before.notices, _ => false)
-      and all_thread_changes(before, after, (topic, _, now) => {
-        now.entries.all(entry => {
-          entry.outcome is not some(:overruled(_))
-            or notices.has((topic.0, entry.author, entry.note, topic.1, Event.overruled.name))
-        })
-      })
-
-    kept_notices = tx.keeps_rule("an overruled note's author is told", authors_are_told)
+    kept_notices =
+      tx.keeps_rule("an overruled note's author is told", authors_are_told(before, after))
     proved require kept_notices
 
-    // Each pass over the threads copies every one that has changed. So the next seven rules share
-    // one, and only make their own to find out which of them is broken.
-    all_hold = all_thread_changes(before, after, (topic, was, now) => {
-      gains_are_faithful(before, after, topic, was, now)
-        and gains_are_still_needed(was, now)
-        and overrulings_are_fair(before, after, tx.user_id, topic, was, now.entries)
-        and upholdings_are_real(before, after, tx.user_id, topic, was, now.entries)
-        and rulings_stand(was, now)
-        and work_is_real(before, after, tx.user_id, topic, was, now.entries)
-        and releases_are_allowed(before, after, tx.user_id, topic, was, now.entries)
-    })
-
-    notes_are_signed = notes.all_changes(before.notes, (key, _, now) => {
-      now is some(note) and before.may_sign(key.0, tx.user_id, note)
-    })
-      and (all_hold or all_thread_changes(before, after, (topic, was, now) => {
-        gains_are_faithful(before, after, topic, was, now)
-      }))
-
-    kept_signed = tx.keeps_rule("a note counts with its author's own rank", notes_are_signed)
+    kept_signed = tx.keeps_rule(ThreadRule.own_rank.text, notes_are_signed(before, after, user))
     proved require kept_signed
 
-    still_needed = all_hold
-      or all_thread_changes(before, after, (_, was, now) => gains_are_still_needed(was, now))
+    if not threads_follow_rules(before, after, user) {
+      kept_threads = tx.keeps_rule(broken_thread_rule(before, after, user).text, false)
+      proved require kept_threads
+    }
 
-    kept_needed = tx.keeps_rule("no new request asks for work that's been done", still_needed)
-    proved require kept_needed
-
-    fairly_overruled = all_hold or all_thread_changes(before, after, (topic, was, now) => {
-      overrulings_are_fair(before, after, tx.user_id, topic, was, now.entries)
-    })
-
-    kept_fair =
-      tx.keeps_rule("only rank, a supervisor or its author overrules a note", fairly_overruled)
-    proved require kept_fair
-
-    really_upheld = all_hold or all_thread_changes(before, after, (topic, was, now) => {
-      upholdings_are_real(before, after, tx.user_id, topic, was, now.entries)
-    })
-
-    kept_upheld = tx.keeps_rule("only a supervisor's ruling upholds a note", really_upheld)
-    proved require kept_upheld
-
-    upheld_stay_live =
-      all_hold or all_thread_changes(before, after, (_, was, now) => { rulings_stand(was, now) })
-
-    kept_live = tx.keeps_rule("no equal takes an upheld note off the list", upheld_stay_live)
-    proved require kept_live
-
-    really_done = all_hold or all_thread_changes(before, after, (topic, was, now) => {
-      work_is_real(before, after, tx.user_id, topic, was, now.entries)
-    })
-
-    kept_done = tx.keeps_rule("only its artist's next version carries out a note", really_done)
-    proved require kept_done
-
-    rightly_released = all_hold or all_thread_changes(before, after, (topic, was, now) => {
-      releases_are_allowed(before, after, tx.user_id, topic, was, now.entries)
-    })
-
-    kept_released =
-      tx.keeps_rule("only its author or a supervisor lets a note go", rightly_released)
-    proved require kept_released
-
-    shots_are_covered = notes.all_changes(before.notes, ((production, id), _, now) => {
-      now is some(note) and covers_its_shots(before, after, production, id, note)
-    })
-
-    kept_covered = tx.keeps_rule("a note reaches each shot that it covers", shots_are_covered)
+    kept_covered =
+      tx.keeps_rule("a note reaches each shot that it covers", shots_are_covered(before, after))
     proved require kept_covered
 
-    // Otherwise a bracket's version could come to mean another picture.
-    versions_count_up = shots.all_changes(before.shots, (_, was, now) => match (was, now) {
-      (some(earlier), some(shot)) => earlier.version <= shot.version <= earlier.version + 1
-      (_, _) => now is not none
-    })
-
-    kept_versions = tx.keeps_rule("a shot stays, and its versions only count up", versions_count_up)
+    kept_versions = tx.keeps_rule(
+      "a shot stays, and its versions only count up",
+      versions_count_up(before, after),
+    )
     proved require kept_versions
   }
-}
-
-fn State.is_supervisor(self, production: Str, id: Str) -> Bool {
-  @crew.get((production, id))?.role == :supervisor
-}
-
-fn State.is_on_crew(self, production: Str, id: Str) -> Bool {
-  @crew.get((production, id)) is some(person) and person.role != :former
 }

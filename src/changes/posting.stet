@@ -107,22 +107,6 @@ pub fn State.post_note(
   id
 }
 
-spec fn follows_rules(
-  before: State,
-  after: State,
-  user: Str,
-  topic: Topic,
-  was: Thread,
-  now: Thread,
-) -> Bool {
-  gains_are_faithful(before, after, topic, was, now)
-    and overrulings_are_fair(before, after, user, topic, was, now.entries)
-    and upholdings_are_real(before, after, user, topic, was, now.entries)
-    and rulings_stand(was, now)
-    and work_is_real(before, after, user, topic, was, now.entries)
-    and releases_are_allowed(before, after, user, topic, was, now.entries)
-}
-
 // A thread has gained this note's entry. Nothing else has changed, except by an overruling.
 spec fn only_adds(was: Thread, now: Thread, id: Str, note: Note, topic: Topic) -> Bool {
   now.entries.size == was.entries.size + 1
