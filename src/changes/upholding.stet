@@ -16,7 +16,7 @@ pub fn State.uphold(
   note = @note(viewer, id)
   decision = @add_decision(edit tx, viewer, reason)
   var has_ruled = false
-  start = copy self  // as in `post_note`
+  start = copy self  // as in `join_threads`
   for shot in note.shots {
     invariant every topic: Topic {
       identical(@threads.row(topic), start.threads.row(topic))

@@ -6,7 +6,7 @@ pub fn State.withdraw(edit self, tx: Tx, viewer: Viewer, id: Str) {
   note = @note(viewer, id)
   viewer.permit_withdrawing(note)
   var was_open = false
-  start = copy self  // as in `post_note`
+  start = copy self  // as in `join_threads`
   for shot in note.shots {
     invariant every topic: Topic {
       identical(@threads.row(topic), start.threads.row(topic))
