@@ -48,7 +48,7 @@ None.
 - A note that's done has no more authority. Any reviewer may ask for its opposite.
 - An overruled note never comes back to a list, even if what overruled it does not last. Its author
   may post it again.
-- A clash holds every open note on all of its sides, whatever its rank. Numbers never break a tie.
+- Numbers never break a tie between sides.
 - Closed notes count toward the 100 on one quality of an element. So one reviewer can use them up
   for good, which also blocks every sequence note on that quality and element.
 
@@ -65,9 +65,7 @@ None.
   there.
 
 ### Reversals, brackets and swings
-- A note `reverses` only the request that was carried out last, or the newest of those that one
-  version did. A note against one that's still open is a clash or an overruling, and neither gives
-  a bracket.
+- Of the requests that one version carried out, a note `reverses` the newest.
 - A bracket can rest on a request that was overruled, even by its own author, if a version carried
   it out anyway. The bracket doesn't show that.
 - If a swing's second reversal was never carried out, an approval that overrules it takes the shot

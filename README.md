@@ -1,11 +1,14 @@
 # Notes That Pull Both Ways
 
-An HTTP service that merges several reviewers' notes into each effects artist's list. It combines
-notes that agree, settles opposing ones by the production's order of authority, and sends ties to a
-supervisor. It also spots notes that undo earlier work, and shows which two versions bracket the
-wanted look. A reviewer can approve a look, so that it stays.
+A visual effects artist may be told by one reviewer to make the smoke darker, and by another to make
+it lighter. This HTTP service merges the reviewers' notes into one list for each artist, which never
+asks for both. It combines notes that agree, settles opposing ones by the reviewers' ranks, and
+sends ties to a supervisor. It also spots notes that undo earlier work, and shows which two versions
+the wanted look lies between.
 
 ## Running it
+With the Stet toolchain installed, build the service and start it:
+
     stet build
     tmp/main
 
@@ -14,13 +17,12 @@ Behind a domain name, set `HOSTS` to that name.
 
 **Set `JOIN_CODE` if anyone whom you don't trust can reach the server,** and give the code to your
 crews. Without it, any stranger can sign up, fill the server's memory and stop every production.
-Someone who has an account can still do that: about 1,000 notes on a sequence of 500 shots fill
-256 MB, and then nobody can post, and nothing can be removed. The code needs at least 16 characters,
-or the service won't start. Make it random, since wrong guesses aren't limited. Setting or changing
-it doesn't affect accounts, logins or tokens.
+The code needs at least 16 characters, or the service won't start. Make it random, since wrong
+guesses aren't limited. Setting or changing it doesn't affect accounts, logins or tokens.
 
-This shell session has Ann ask for darker smoke, and then Bo for lighter once that's done. Ann
-also approves the smoke's size:
+## A first review
+This example needs `python3` and curl 7.82 or later. Start the service as above, with no data yet
+and no `JOIN_CODE`, and then run these lines in another shell.
 
 ```sh
 field() { python3 -c "import json, sys; print(json.load(sys.stdin)['$1'])"; }
@@ -28,37 +30,120 @@ sign_up() {
   curl -s 127.0.0.1:8080/join -d "name=$1&password=$1's+long+password" | field token
 }
 call() {
-  curl -s -H "Authorization: Bearer $1" -X "$2" "127.0.0.1:8080$3" ${4:+--json "$4"}; echo
+  curl -s -H "Authorization: Bearer $1" -X "$2" "127.0.0.1:8080$3" ${4:+--json} ${4:+"$4"}; echo
 }
 
+# Sue starts a production. Ann and Bo review it as equals, and Art has the smoke in shot s10.
 SUE=$(sign_up sue) ANN=$(sign_up ann) BO=$(sign_up bo) ART=$(sign_up art)
 P=/productions/$(call $SUE POST /productions '{"title":"Ashfall"}' | field id)
 call $SUE PUT $P/crew/ann '{"role":"reviewer","rank":5}'
 call $SUE PUT $P/crew/bo '{"role":"reviewer","rank":5}'
 call $SUE PUT $P/crew/art '{"role":"artist"}'
 call $SUE POST $P/qualities '{"name":"brightness","more":"lighter","less":"darker"}'
-call $SUE POST $P/qualities '{"name":"size","more":"bigger","less":"smaller"}'
 call $SUE POST $P/shots '{"name":"s10","sequence":"chase"}'
 call $SUE PUT $P/shots/s10/elements/smoke '{"artist":"art"}'
 
-SMOKE='"element":"smoke","quality":"brightness"'
-NOTE=$(call $ANN POST $P/notes '{"sequence":"chase",'$SMOKE',"direction":"darker"}' | field id)
-call $ART POST $P/shots/s10/versions '{"done":["'$NOTE'"]}'
-call $BO POST $P/notes '{"shot":"s10",'$SMOKE',"direction":"lighter","text":"Too sooty"}'
-call $ANN POST $P/approvals '{"shot":"s10","element":"smoke","quality":"size"}'
+# Ann wants the smoke darker, and Bo wants it lighter. Sue rules for Ann.
+SMOKE='"shot":"s10","element":"smoke","quality":"brightness"'
+DARKER=$(call $ANN POST $P/notes '{'$SMOKE',"direction":"darker"}' | field id)
+call $BO POST $P/notes '{'$SMOKE',"direction":"lighter"}'
+call $SUE GET $P/clashes
+call $SUE POST $P/notes/$DARKER/uphold '{"reason":"It matches the plate"}'
+call $ART GET $P/lists/art
+
+# Art darkens the smoke in version 2, and Bo finds that too dark.
+call $ART POST $P/shots/s10/versions '{"done":["'$DARKER'"]}'
+call $BO POST $P/notes '{'$SMOKE',"direction":"lighter","text":"Too sooty"}'
 call $ART GET $P/lists/art
 ```
 
-Art's list then has one item, `lighter`. Its `bracket` says that version 1 needs to be darker and
-version 2 needs to be lighter, so the wanted look is between them. Its `keep` is `["size"]`.
+After the ruling, Art's list has one item, `darker`. At the end it has one item, `lighter`, whose
+`bracket` says that version 1 needs to be darker and version 2 needs to be lighter. So the wanted
+look is between them.
+
+## How notes are settled
+A production has *shots*, each of which is in a *sequence*. A shot has *elements*, such as its
+smoke, and each element has an artist. A *quality*, such as brightness, has a word for each of its
+two directions.
+
+A *note* is about one quality of one element, and there are two kinds. A *request* asks for a change
+in one direction. An *approval* says that the look is right. (This page never says "request" for an
+HTTP call.) A note is posted on one shot, or on a sequence. A sequence note covers the shots that
+have its element at that moment, and no shot that's added later. It's settled on each shot
+separately, where it has one of these statuses:
+
+| Status | Meaning |
+|-|-|
+| `live` | It stands. A live request is on its artist's list. |
+| `held` | It's in a clash, which keeps it off the list. |
+| `done` | A version has carried it out. |
+| `overruled` | It has lost to an opposing note. It stays on record, and its author gets a notice. |
+| `withdrawn` | Its author has taken it back. |
+| `excused` | Its author or a supervisor has let this shot off it. |
+
+A note is *open* while it's live or held. A request `is_complete` once each shot that it covers is
+done or excused.
+
+### Opposing notes
+Requests in the same direction agree, and become one item on the artist's list. Approvals agree with
+each other and oppose both directions, so there can be three *sides*. When a new note opposes open
+ones, these steps apply in order:
+
+1. Its author's own opposing notes are overruled, since they've changed their mind.
+2. If one side alone has the highest rank, it overrules the others.
+3. Otherwise there's a *clash*, and every open note is held for a supervisor.
+
+The supervisor's *ruling* upholds every note that was held on one side, and overrules the rest. It
+then stands on the shots that it settled. If a new note would start a clash with a live, upheld note
+of its own rank, the latest such ruling overrules it at once. Different ranks settle things as
+usual. A ruling has no force once the notes that it upheld are closed, so a supervisor can undo one
+by excusing them.
+
+### Versions, brackets and swings
+An artist adds a shot's next *version*, and names the requests that it carries out. A new request
+`reverses` the last one that was carried out, if that went the other way.
+
+A request has a *bracket* if an opposing one was carried out in the version that it's about, or in
+an earlier one. The bracket shows the two versions that they're about, and the wanted look is
+between those. If several opposing requests fit, it takes the one about the latest version. An item
+or a swing shows one of its notes' brackets: the latest version's, or the newest note's on a tie.
+
+A quality *swings* from its second reversal, as in darker, lighter, darker. A swing's `reversals`,
+`course` and `bracket` come from the requests that are done or live. In a clash, the held requests
+that go against the last one carried out count too. The others don't, and if nothing was carried
+out, none do. The `course` is in the order of posting, and a swing `is_open` while a request is
+open.
+
+### Approvals
+An approval is never carried out, so its `direction` and `is_complete` are null, and a version that
+names one gets 409 `is_approval`. New versions don't end it. **The service can't see a change that
+an artist makes without a note,** so an approval stays live even if such a version changes the look.
+
+### When notes and versions cross
+**A note that names no version is about the latest when it arrives,** and a sequence note never
+names one. So if a version lands while a reviewer is writing, their bracket or their approval can be
+of a version that they never saw.
+
+A note on one shot may name an earlier version. It gets 409 `changed_since`, and isn't saved, if a
+later version has overtaken it on that quality of the element. A request is overtaken by work in the
+same direction, and an approval by work in either. Look at the later version, and post again if the
+note still applies.
+
+An artist may already be working on a request when it's overruled, so a version can still name it.
+The request becomes `done` and counts like any other work, but still shows what overruled it. Its
+author keeps their notice, nobody gets a new one, and no other note changes its status. The version
+gets 409 `not_live` instead, and saves nothing, if on that quality of the shot's element:
+- an opposing request that was posted before the overruled one is still open;
+- the same version names an opposing request;
+- an opposing request was carried out by a version after the one that the overruled one is about; or
+- an approval is open, since an approved look has to stay.
+
+Naming a request that's held, withdrawn, excused or already done gets `not_live` too.
 
 ## The API
 `POST /join` and `POST /login` take a `name` and a `password`, and return a bearer `token`, which
 `POST /logout` ends. If `JOIN_CODE` is set, `POST /join` also takes that as `code`, in its form or
-its JSON. A missing or wrong one gets 403 `bad_code`. After that, a name with an `@` gets 400
-`bad_name`, since the service can't tell whose an email address is. An account that already has such
-a name still logs in, and is found by it wherever it is or was on the crew. One that's named by an
-address can't be added to any other crew.
+its JSON. A missing or wrong one gets 403 `bad_code`.
 
 `POST /productions` takes a `title`, and makes you its supervisor. `GET /productions` lists yours.
 The other routes are under `/productions/ID`:
@@ -71,65 +156,18 @@ The other routes are under `/productions/ID`:
 | `POST /shots` | supervisor | Adds a shot's `name` to a `sequence`, at a `version` that's 1 by default |
 | `PUT /shots/SHOT/elements/ELEMENT` | supervisor | Adds or reassigns an element. Its `artist` may be a supervisor |
 | `GET /crew`, `/qualities`, `/shots` | crew | Lists those |
-| `POST /notes` | reviewer, supervisor | Takes a `shot` or a `sequence`, an `element`, a `quality`, a `direction` and an optional `text`. A shot's `version` is its latest unless you give one |
-| `POST /approvals` | reviewer, supervisor | Takes the same, without a `direction`, and says that the quality is right in that version |
-| `GET /notes`, `/notes?shot=SHOT`, `/notes/ID` | crew | The record, newest first |
+| `POST /notes` | reviewer, supervisor | Posts a request. It takes a `shot` or a `sequence`, an `element`, a `quality`, a `direction`, an optional `text`, and for a shot an optional `version` |
+| `POST /approvals` | reviewer, supervisor | Posts an approval. It takes the same, without a `direction` |
+| `GET /notes`, `/notes?shot=SHOT`, `/notes/ID` | crew | Shows the record, newest first. On each shot, a note has its `status`, and any `reverses` and `bracket` |
 | `POST /notes/ID/uphold` | supervisor | Rules for this note's side, with a `reason`, on one `shot` or else wherever it's held |
 | `POST /notes/ID/excuse` | author, supervisor | Lets a `shot` off the note, with a `reason` |
-| `POST /notes/ID/withdraw` | author | Takes the note back wherever it's live or held. Any body but an empty one or `{}` gets 400 |
-| `POST /shots/SHOT/versions` | the shot's artists | Adds the next version. `done` lists the ids of the live or overruled requests that it carries out |
-| `GET /lists/NAME` | crew | An artist's list, with one item for each quality of each element. An item's `keep` names that element's qualities that have a live approval on its shot |
-| `GET /clashes` | crew | What's waiting for a supervisor, with the `sides` that are held, in the order more, less, approvals |
-| `GET /approvals`, `/approvals?shot=SHOT` | crew | Each quality of an element that has live approvals, with those `notes`, and the latest `version` that they name |
-| `GET /swings` | crew | What has reversed twice or more |
-| `GET /notices` | crew | Your own notes that were overruled, or that someone else excused, newest first |
-
-On each of its shots, a note is `live`, `held` in a clash, `done`, `overruled`, `withdrawn` or
-`excused`. It also shows the note that it `reverses` there and its `bracket`, if it has them.
-
-A request gets 409 `changed_since`, and saves nothing, if a version after the one that it names has
-carried out a request in the same direction, on that quality of the shot's element. That includes
-work on an overruled request. Look at the later version, and post again if it still needs the
-change.
-
-A version can name a request that's overruled on its shot, whatever the cause, so that work which
-was already under way goes on record. The request becomes `done` there, and still shows its
-`overruled` details. Its author keeps their notice, nobody gets a new one, and no other note changes
-its status. It then counts like any other work in `is_complete`, brackets, swings and the `reverses`
-of notes posted afterward. The version gets 409 `not_live`, and saves nothing, if on that quality of
-the shot's element:
-- an opposing request that was posted before the overruled one is still live or held;
-- an opposing request is in the same `done`, in either order;
-- an opposing request was carried out by a version after the one that the overruled one is about; or
-- an approval is live or held, since an approved look has to stay.
-
-Naming a request that's held, withdrawn, excused or already done gets `not_live` too.
-
-An approval is a note whose `direction` and `is_complete` are null. It opposes both directions and
-agrees with other approvals, so there can be three sides. If one side alone has the highest rank, it
-overrules the others, and otherwise every open note is held. New versions don't end an approval. A
-version whose `done` names one gets 409 `is_approval`. An earlier version can be approved, unless a
-later one has carried out a note on that quality of that element, which gets 409 `changed_since`.
-
-**The service can't see a change that an artist makes without a note.** An approval stays live
-through such a version, even if the look has changed.
-
-A ruling upholds every note that was held on the winning side, on the shots that it settled. If a
-new note would start a clash with a live, upheld note of its own rank, the latest such ruling
-overrules it at once on that shot. It's still recorded, and its author is told. An author's change
-of mind is applied first, and different ranks settle things as usual. A ruling has no force once the
-notes that it upheld are closed, so a supervisor can undo one by excusing them.
-
-A swing's `reversals`, `course` and `bracket` come from the requests that are done or live, and
-never from an approval. In a clash, the held requests that go against the last one carried out count
-as if they were live, though they stay off the artist's list. The others don't count, and if nothing
-was carried out, none do. A swing `is_open` while a request is live or held. Its `approved` is the
-`version` that /approvals gives for it, or else null. Its `course` is in the order of posting.
-
-**A note that names no version is taken to be about the latest when it arrives,** and a sequence
-note never names one. If a version lands while a reviewer is writing, a bracket can then show one
-that they never saw. An approval that names no version may likewise land on one that its author
-never saw.
+| `POST /notes/ID/withdraw` | author | Takes the note back wherever it's open. Any body but an empty one or `{}` gets 400 |
+| `POST /shots/SHOT/versions` | the shot's artists | Adds the next version. `done` lists the ids of the requests that it carries out, in any order |
+| `GET /lists/NAME` | crew | Shows an artist's list, with one item for each quality of each element. An item's `keep` names that element's qualities that have a live approval on its shot |
+| `GET /clashes` | crew | Lists the clashes, each with the `sides` that are held, in the order more, less, approvals |
+| `GET /approvals`, `/approvals?shot=SHOT` | crew | Lists each quality of an element that has live approvals, with those `notes`, and the latest `version` that they name |
+| `GET /swings` | crew | Lists the swings. A swing's `approved` is the `version` that /approvals gives for it, or else null |
+| `GET /notices` | crew | Lists your own notes that were overruled, or that someone else excused, newest first |
 
 A long list is sent as `items` and `next`. Pass `next` back as `?from=`, and set the page's size
 with `?limit=`, up to 200. A refusal has an `error` code and a `message`.
@@ -138,13 +176,20 @@ A write to `/productions`, or to a route under it, gets 400 if it has a query. O
 `Idempotency-Key` header within a day isn't done again, and gets the first reply. If that was over
 1 MB, it gets 409 `already_done`.
 
+## Limits
 The names of sequences, shots, elements, qualities and directions are 1 to 64 lower-case letters,
 digits, hyphens or underscores. A title has up to 200 characters, a note 2,000 and a reason 500. An
 account can start 100 productions. Each can have 1,000 people, 200 qualities, 10,000 shots, 500
 shots in a sequence, 50 elements in a shot and 100,000 notes. Those can be about 200,000 different
 qualities of elements of shots, with 100 notes on any one. Versions go up to 99,999.
 
-## Known limits
+- One account can fill the memory. About 1,000 notes on a sequence of 500 shots fill 256 MB, and
+  then nobody can post, and nothing can be removed. Large reads can then get 503, including an
+  artist's list, though a smaller `?limit=` may still work.
+- A new account's name gets 400 `bad_name` if it has an `@`, since the service can't tell whose an
+  email address is. An older account with such a name still logs in, and is found by it wherever it
+  is or was on the crew. One that's named by an address can't be added to any other crew.
+- Different names can look alike, such as `sue` and `ѕue`, whose first letter is Cyrillic.
 - Sign-up, login and logout don't honor an `Idempotency-Key`. A repeated sign-up gets 409 `taken`, a
   repeated login makes a second token, and a repeated logout gets 401.
 - A token ends at its logout, or 30 days after its login. An account keeps 20, so one more login
@@ -152,109 +197,54 @@ qualities of elements of shots, with 100 notes on any one. Versions go up to 99,
 - A password can't be changed or reset.
 - Notices are in the order of the machine's clock. If that's set back, a new notice can be listed
   below older ones.
-- With memory full, large reads can get 503, including an artist's list. A smaller `?limit=` may
-  still work.
-- Different names can look alike, such as `sue` and `ѕue`, whose first letter is Cyrillic.
 
-## What's proved, and what's tested
-NOTES.md has the rules, and the decisions that were made where the spec is silent. Below, a note is
-*open* if it's live or held.
+## What's proved, and what's only tested
+`stet prove --thorough` checks the proofs, and `stet test --thorough --scripts` runs the tests. The
+table has the rules that must always hold, by their numbers in NOTES.md. Each name in its last
+column is a .tests file in src/.
 
-Proved of every route, and also checked at every change:
-- A note is saved in its author's name, with the rank that they have then, and only if they're a
-  reviewer or a supervisor. That's the rank and the direction that count on each of its shots.
-- Only three things overrule a note: an opposing note of higher rank that's new or open, a new
-  opposing note from its own author, or a supervisor's ruling on a clash, saved in their name.
-- A ruling only overrules a later note if it upheld an opposing one of that rank, which is still
-  open.
-- Only a supervisor's ruling upholds a note, and only one that's held. It then stays upheld, and
-  while it's live, nobody else takes it off the list by posting at its rank.
-- Notes, their outcomes, notices and a quality's words are never removed or rewritten. The one
-  exception is that an overruled note can become done, and it then keeps what overruled it.
-- When a note is overruled, a notice for its author is saved in the same change.
-- When a sequence note is posted, it covers just the shots of its sequence that have its element,
-  each at its latest version. It doesn't cover a shot that's added later.
-- No note is about a version that doesn't exist yet, and versions only count up.
-- No request is saved if a version after the one that it's about has already carried out one in the
-  same direction, on that quality of the shot's element.
-- A note is only done on a shot if it was live or overruled there, and its element's artist added
-  the next version. If it was overruled, no opposing note from before it was open, and no opposing
-  note had been carried out since the version that it's about.
+| Rule | Proved? | What is only tested | Tests |
+|-|-|-|-|
+| 1. No opposing notes on a list | Yes, of each item | That a list has each of its artist's items once | lists, paging |
+| 2. A note is only overruled fairly | Yes, of every route | That /clashes shows each clash, and that a ruling goes to the side that was named | authority, rulings |
+| 3. An overruled note stays, and its author is told | Yes, of every route | That /notes and /notices show what was saved | authority, notices |
+| 4. When a sequence note is complete | Yes, of `is_complete` | Which shots the reply lists | sequences, excuses |
+| 5. A bracket's ends are opposite | Yes, of each bracket | Its JSON | brackets |
+| 6. A clash hides no swing | In part: holding a live reversal leaves the same notes counting | Counting the reversals, and so the rule itself | swings, swing_report, histories |
+| 7. An approved look stays | Yes, of the stored notes and each item | An item's `keep` | approvals, histories |
+| 8. No version does opposing requests | Yes, of the stored notes | The refusal's code | overruled_work, histories |
+| 9. No request for work that's done | Yes, of every route | The refusal's code, and that other late notes are accepted | late_notes |
+| 10. A write changes only what it names | Yes, of each change for one shot | That a route passes on the shot that was named, and refuses one that it wouldn't read | one_shot, stray_input, versions |
+| 11. Outsiders are kept out | In part: yes for changes, of every route. For reads, only that an outsider is refused as if there were no such production, and that one note's reply doesn't depend on the notes of productions that its reader is outside | That no other reply tells an outsider anything | outsiders, repeats |
+| 12. Anyone but the last supervisor can be removed | No | All of it | crew, accounts |
+| 13. No account without the join code | In part: no account is made until a check of the code's hash has passed | That the check compares `JOIN_CODE` with the `code` that was sent, and that no reply or log shows either | join_code |
+
+What's proved of every route is also checked at every change. Those proofs say what a change can't
+do. That a valid call is accepted, and saved as it was sent, is only tested. All of the proofs take
+the store's word that rows read back as they were saved, and say nothing of a call that panics.
+
+These are also proved of every route:
+- Notes, their outcomes, notices and a quality's words are never removed or rewritten, except that
+  an overruled note can become done.
+- Only a reviewer or a supervisor posts a note, in their own name and with the rank they have then.
+- A note is about a version that exists, and versions only count up. A sequence note covers just the
+  shots of its sequence that have its element, each at its latest version.
+- Only its element's artist marks a note done, in the shot's next version.
+- Only a supervisor's ruling upholds a note, and only one that's held.
 - Only its author withdraws a note. Only a supervisor, or its author while they're still a reviewer,
   excuses a shot from it.
-- Nobody outside the crew changes a production. Only a supervisor changes its crew, its qualities, a
-  shot's sequence or who has its elements.
 
-Those proofs say what a change can't do. That a valid request is accepted, and saved as it was sent,
-is only tested. So it isn't proved that a supervisor can always take someone off the crew, or that a
-version marks every note that it names as done.
+These are also proved of the notes on one quality of one element of a shot:
+- A clash is only left standing if two of its sides share the highest rank. A ruling for one side
+  upholds all of that side's open notes, and overrules all of the others'.
+- A version can carry out just the requests that this page says it can, taken one note at a time.
+- They make an entry for /approvals exactly when some approvals are live, with just those and the
+  latest version that they name. A swing is open exactly when it has open requests.
+- A request, an item and a swing each show just the bracket that this page says they do.
+- The note that's found for `reverses` went the other way, and no note was carried out after it.
+  Saving it is only tested.
 
-Proved of adding a version: each note that it doesn't name keeps its status, on every shot.
-
-Proved of a note, an approval, a ruling, an excuse or a version that's for one shot: every note on
-the other shots stays as it was.
-
-Proved of the notes on one quality of one element of a shot:
-- No version has carried out two of them that oppose each other.
-- A version can carry out a live request, unless it also carries out the opposite. It can carry out
-  an overruled one, except in the four cases that get `not_live` under "The API". It can carry out
-  nothing else. That's proved of one note at a time.
-- They make an item for the artist's list exactly when some requests are open and no open note
-  opposes them. It has just the open notes, and its direction is the word for what each one asks.
-- While an approval is live, they make no item, and none of them was carried out by a version after
-  the approved one. An approval is never in an item, and is never carried out.
-- They make an entry for /approvals exactly when some approvals are live. It has just those, and the
-  latest version that they name. A swing shows that version too, and is then closed.
-- A clash is only left standing if two of its sides share the highest rank.
-- A ruling for one side upholds all of that side's open notes, and overrules all of the others'.
-- A request has a bracket exactly when an opposing request was carried out in the version that it's
-  about, or in an earlier one. The bracket shows the versions that those two are about, and the word
-  for what each asked. If several opposing requests fit, it takes the one about the latest version.
-  That request may have been overruled before it was carried out, even by its own author.
-- If any of its notes has a bracket, an item or a swing shows one. It's from the note about the
-  latest version, or the newest note on a tie.
-- The note that a new request `reverses` pulled the other way, and no note was carried out after it.
-  An approval reverses none. Finding that note is proved, and saving it is only tested.
-- A swing is open exactly when it has requests that are live or held.
-- The notes that count on a swing are just the requests that are done, live, or held against the
-  last one carried out. If a new note puts a live reversal in a clash, and overrules nothing, the
-  same notes still count.
-
-Proved of other replies:
-- A request is shown as complete exactly when each shot that it covers is done or excused. An
-  approval is shown as neither complete nor incomplete.
-- The check that admits someone to a production refuses an outsider just as if it didn't exist. One
-  note's reply doesn't depend on the notes of a production that its reader is outside.
-
-Proved of signing up: no account is made until the join code has been checked. If a code is set, the
-check passes just one with the same SHA-256 hash. That it compares `JOIN_CODE` with the request's
-`code`, and that no reply or log shows either, is only tested.
-
-These proofs stop at the functions that make an item, a bracket or a note's `is_complete`. They take
-the store's word that rows read back as they were saved, and say nothing of a request that panics.
-
-Only tested:
-- That each item, clash, swing, approval and notice is shown to the right people, once.
-- An item's `keep`, the rest of each reply, and its JSON. That includes which shots a note's reply
-  lists, and telling an overruled note from a withdrawn one.
-- That a ruling goes to the side that was named, and that the ruling which is cited is the latest.
-- That a clash holds its lower-ranked notes too.
-- Which refusals are `changed_since` and `is_approval`, and that other notes on earlier versions are
-  accepted.
-- That the order of `done` doesn't matter, and that a version gives nobody a notice.
-- Counting reversals, and so that a clash never takes a shot off /swings.
-- That no other reply tells an outsider anything, even if they repeat a write to a production that
-  they've left.
-- That a supervisor can take anyone but the last supervisor off the crew, whatever their name.
-- That a write acts on the shot that its request names, and refuses one that it wouldn't read, in a
-  query or in the body of a withdrawal.
-- The quotas, and recovery from crashes.
-
-The tests compare whole replies with a plain model's, while the crew, its ranks and its artists
-change. They search long histories of one thread for a ruling that doesn't stand, a clash that hides
-a reversal, work on an approved look, or a course that turns where the work didn't. They also race
-callers, compare what an outsider is sent with and without a production's notes, and run 100 notes
-on a sequence of 500 shots through the built program, with a request or an approval as the last. The
-quotas on crew, qualities, a production's shots and notes, and different things noted are tested on
-stored rows, without HTTP. A script checks that a short list stays quick among 50,000 of someone
-else's items. Another adds a version that names as many overruled requests as a body can hold.
+Everything else is only tested, including the limits, repeats of a write and recovery from crashes.
+src/model.tests compares whole replies with a plain model's through generated reviews, and other
+tests race callers against each other. The scripts in test/ run the largest inputs through the built
+program. The quotas that are too large to fill over HTTP are tested on stored rows.
